@@ -1,0 +1,24 @@
+// The parts that people play. server/members stores each person's role as its rank.
+import json { Json }
+
+// The chair is a member of the committee who also appoints and dismisses the staff.
+pub table Role | rank: Int {
+  witness      | 0
+  astronomer   | 1
+  committee    | 2
+  chair        | 3
+}
+
+pub Role is Json
+
+pub fn of_rank(rank: Int) -> Role {
+  claim result.rank == rank
+
+  match rank {
+    0 => :witness
+    1 => :astronomer
+    2 => :committee
+    3 => :chair
+    else => panic("every stored rank is a role's")
+  }
+}
