@@ -11,10 +11,12 @@ import server/saved_state
 import ./accounts
 import ./roles { Role }
 import ./sites
+import ./staff
 import ./state { database }
 
 fn add_routes(edit router: http.Router<Text>) {
   accounts.add_routes(edit router)
+  staff.add_routes(edit router)
   sites.add_routes(edit router)
   router.health("/healthz", () => true)
 }
@@ -30,7 +32,7 @@ fn main() {
   http_config = http.Config {
     max_body: 65_536,
     staff_role: Role.astronomer.rank,
-    logged_params: ["site"],
+    logged_params: ["site", "name"],
   }
 
   // Check the settings first, since opening the data may upgrade it, and that can't be undone.

@@ -1,4 +1,6 @@
 // These tests run the real server on a simulated network, disk and clock.
+import json
+import tasks
 import server/scenarios { TestClient, anonymous, as_user, kill, start }
 
 const chair_settings: List<Text> = ["CHAIR_NAME=chair", "CHAIR_PASSWORD=chair password"]
@@ -14,6 +16,12 @@ fn log_in(name: Str) -> TestClient {
     .with_login(anonymous().post("/login", "name={name}&password={name}+password", :form))
 }
 
+fn appointed(chair: TestClient, name: Str, role: Role) -> TestClient {
+  client = sign_up(name)
+  expect chair.put("/staff/{name}", json.object().put("role", role.name).finish()).status() == 200
+  client
+}
+
 test "only staff add a site, and it survives a crash" with scenarios {
   with_server(() => {
     (chair, site) = (log_in("chair"), `{"name":"Signal Hill"}`)
@@ -25,5 +33,48 @@ test "only staff add a site, and it survives a crash" with scenarios {
     kill()
     start([])
     expect chair.put("/sites/hill", site).status() == 200
+  })
+}
+
+test "only a chair appoints and dismisses staff, who never become witnesses again" with scenarios {
+  with_server(() => {
+    chair = log_in("chair")
+    (qadi, amina) = (appointed(chair, "qadi", :committee), sign_up("amina"))
+    for client in [qadi, amina] {
+      expect client.put("/staff/amina", `{"role":"committee"}`).status() == 403
+      expect client.delete("/staff/chair").status() == 403
+      expect client.get("/staff").status() == 403
+    }
+
+    expect chair.put("/staff/qadi", `{"role":"witness"}`).status() == 400
+    expect chair.put("/staff/chair", `{"role":"committee"}`).status() == 409
+    expect chair.delete("/staff/chair").status() == 409
+    expect chair.delete("/staff/amina").status() == 404
+
+    expect chair.delete("/staff/qadi").status() == 204
+    expect qadi.put("/sites/hill", `{"name":"Hill"}`).status() == 401
+    expect chair.get("/staff").json_at("staff.1")
+      == `{"name":"qadi","role":"committee","is_dismissed":true}`
+
+    expect chair.put("/staff/qadi", `{"role":"astronomer"}`).status() == 200
+    expect log_in("qadi").put("/sites/hill", `{"name":"Hill"}`).status() == 201
+  })
+}
+
+test "when two chairs dismiss each other at once, one is left" with scenarios {
+  with_server(() => {
+    first = log_in("chair")
+    (chairs, others) = ([first, appointed(first, "deputy", :chair)], ["deputy", "chair"])
+    _ = simulate(only: [], () => tasks.map_index(2, i => chairs[i].delete("/staff/{others[i]}")))
+    expect chairs.count(chair => chair.get("/staff").status() == 200) == 1
+  })
+}
+
+test "a new password replaces the old one" with scenarios {
+  with_server(() => {
+    body = `{"old_password":"chair password","new_password":"a longer secret"}`
+    expect log_in("chair").post("/password", body).status() == 200
+    expect anonymous().post("/login", "name=chair&password=chair+password", :form).status() == 401
+    expect anonymous().post("/login", "name=chair&password=a+longer+secret", :form).status() == 200
   })
 }

@@ -1,5 +1,6 @@
 // The parts that people play. server/members stores each person's role as its rank.
 import json { Json }
+import server/verbs { HasRole }
 
 // The chair is a member of the committee who also appoints and dismisses the staff.
 pub table Role | rank: Int {
@@ -10,6 +11,9 @@ pub table Role | rank: Int {
 }
 
 pub Role is Json
+
+// A route's caller. A type can't look its rank up in the table.
+pub type Chair = HasRole<Text, 3>
 
 pub fn of_rank(rank: Int) -> Role {
   claim result.rank == rank
