@@ -7,17 +7,24 @@ import server/auth
 import server/config
 import server/http
 import server/members
+import server/private_rows
 import server/saved_state
+import ./access
 import ./accounts
 import ./roles { Role }
 import ./sites
 import ./staff
 import ./state { database }
+import ./tables
+
+// These are the only ways to look inside a private row.
+claim never uses private_rows.read_as except [access.sky]
 
 fn add_routes(edit router: http.Router<Text>) {
   accounts.add_routes(edit router)
   staff.add_routes(edit router)
   sites.add_routes(edit router)
+  tables.add_routes(edit router)
   router.health("/healthz", () => true)
 }
 
@@ -32,7 +39,7 @@ fn main() {
   http_config = http.Config {
     max_body: 65_536,
     staff_role: Role.astronomer.rank,
-    logged_params: ["site", "name"],
+    logged_params: ["date", "site", "name"],
   }
 
   // Check the settings first, since opening the data may upgrade it, and that can't be undone.

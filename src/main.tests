@@ -2,6 +2,7 @@
 import json
 import tasks
 import server/scenarios { TestClient, anonymous, as_user, kill, start }
+import ./samples { sample_table }
 
 const chair_settings: List<Text> = ["CHAIR_NAME=chair", "CHAIR_PASSWORD=chair password"]
 
@@ -22,6 +23,19 @@ fn appointed(chair: TestClient, name: Str, role: Role) -> TestClient {
   client
 }
 
+const sky_path = "/sky/2027-02-28/hill"
+
+data Officials { chair: TestClient, astronomer: TestClient }
+
+// Adds a site, and the sample table for the evening before the scene starts.
+fn prepare_evening() -> Officials {
+  chair = log_in("chair")
+  astronomer = appointed(chair, "falak", :astronomer)
+  expect astronomer.put("/sites/hill", `{"name":"Signal Hill"}`).status() == 201
+  expect astronomer.put(sky_path, sample_table).status() == 201
+  Officials { chair, astronomer }
+}
+
 test "only staff add a site, and it survives a crash" with scenarios {
   with_server(() => {
     (chair, site) = (log_in("chair"), `{"name":"Signal Hill"}`)
@@ -33,6 +47,7 @@ test "only staff add a site, and it survives a crash" with scenarios {
     kill()
     start([])
     expect chair.put("/sites/hill", site).status() == 200
+    expect log_in("amina").get("/sites").json_at("sites") == `[{"id":"hill","name":"Signal Hill"}]`
   })
 }
 
@@ -76,5 +91,38 @@ test "a new password replaces the old one" with scenarios {
     expect log_in("chair").post("/password", body).status() == 200
     expect anonymous().post("/login", "name=chair&password=chair+password", :form).status() == 401
     expect anonymous().post("/login", "name=chair&password=a+longer+secret", :form).status() == 200
+  })
+}
+
+test "only the astronomer supplies a table, only staff read it, and its revisions are kept"
+    with scenarios {
+  with_server(() => {
+    Officials { chair, astronomer } = prepare_evening()
+    amina = sign_up("amina")
+    expect amina.get(sky_path).status() == 403
+    for client in [amina, chair] { expect client.put(sky_path, sample_table).status() == 403 }
+
+    expect astronomer.put(sky_path, sample_table.replace("18:50", "18:51")).int_at("revision") == 2
+    expect chair.get(sky_path).text_at("sky.moonset") == "18:51"
+    expect chair.get("{sky_path}?revision=1").text_at("sky.moonset") == "18:50"
+    expect chair.get("{sky_path}?revision=3").status() == 404
+    expect astronomer.put("/sky/2027-02-28/nowhere", sample_table).status() == 404
+  })
+}
+
+test "a table with a slip in it is refused" with scenarios {
+  with_server(() => {
+    astronomer = prepare_evening().astronomer
+    for (right, wrong, field) in [
+      (`"19:00"`, `"00:10"`, "moon"),
+      (`"19:00"`, `"18:00"`, "moon"),
+      (`"sunset": "18:00"`, `"sunset": "06:00"`, "sunset"),
+      (`"18:50"`, `"6:50"`, "moonset"),
+      ("266", "366", "moon[1].azimuth"),
+      ("34", "134", "planets[0].positions[0].altitude"),
+    ] {
+      reply = astronomer.put(sky_path, sample_table.replace(right, wrong))
+      expect reply.status() == 400 and reply.text_at("field") == field
+    }
   })
 }

@@ -1,0 +1,23 @@
+// An evening that several test files use. The moon sinks a degree every five minutes, a little left
+// of where the sun set, and Venus is well above it and further left.
+import json
+import time { Date }
+import ./sky { Sky }
+
+pub const sample_date = Date { year: 2027, month: 2, day: 28 }
+
+pub const sample_table = """
+  \{
+    "sunset": "18:00", "sunset_azimuth": 270, "moonset": "18:50",
+    "moon": [
+      \{"time": "18:00", "azimuth": 260, "altitude": 10, "tilt": 150},
+      \{"time": "19:00", "azimuth": 266, "altitude": -2, "tilt": 156}
+    ],
+    "planets": [\{"name": "Venus", "positions": [
+      \{"time": "18:00", "azimuth": 225, "altitude": 34},
+      \{"time": "21:00", "azimuth": 243, "altitude": -2}
+    ]}]
+  }
+  """
+
+pub fn sample_sky() -> Sky { json.decode<Sky>(sample_table) }
