@@ -1,0 +1,192 @@
+// Splits an answer into words, and finds the phrases in it that give an estimate.
+import unicode
+import ../estimates { Clarity, Estimate, Reading }
+
+// A phrase of `size` words. One with no estimate is understood, but adds nothing.
+internal data Phrase { estimate: Estimate?, size: Int }
+
+// Reads an answer, where `phrase_at` recognizes a phrase at the start of the words that it's given.
+//
+// Other words are passed over, so that people can speak freely. But a number, a denial or one of
+// `qualifiers` among them may change what the phrases mean, and makes the answer vague.
+internal fn read(answer: Str, qualifiers: [Str], phrase_at: fn([Text]) -> Phrase?) -> Reading {
+  words = words_of(answer)
+  var estimates = List<Estimate>(), is_qualified = false, at = 0
+  while at < words.size {
+    if phrase_at(words[at..]) is some(phrase) {
+      if phrase.estimate is some(estimate) { estimates.push(estimate) }
+      at += phrase.size
+    } else {
+      word = words[at]
+      if word[0].is_digit() or doubts.has(word) or qualifiers.has(word) { is_qualified = true }
+      at += 1
+    }
+  }
+
+  clarity: Clarity = if estimates.is_empty() {
+    if words.has("unsure") and not words.any(word => word[0].is_digit()) { :unsure } else { :vague }
+  } else if estimates.any(a => estimates.any(b => a.contradicts(b))) {
+    :conflicting
+  } else if is_qualified {
+    :vague
+  } else {
+    :clear
+  }
+
+  Reading { clarity, estimates }
+}
+
+const doubts: List<Str> = """
+  not no never wasnt werent isnt didnt than least minus plus half quarter hundred
+  """.words()
+  .list()
+
+// Other ways of saying the same thing. Each is replaced by the first, in this order.
+const synonyms: List<List<Str>> = [
+  [
+    "unsure", "dont know", "do not know", "not sure", "not certain", "no idea", "dont remember",
+    "do not remember", "cant remember", "cannot remember", "dont recall", "cant recall",
+    "cant tell", "cant say", "couldnt tell", "didnt notice", "did not notice",
+  ],
+  ["im", "i am"],
+  ["oclock", "o clock"],
+  ["pm", "p , m", "in the evening", "in the afternoon"],
+  ["am", "a , m", "in the morning"],
+  ["2", "a couple of"],
+  [
+    "sunset", "the sunset", "sundown", "maghrib", "the sun set", "the sun had set",
+    "the sun went down",
+  ],
+]
+
+// Returns lower-case words, with numbers in ASCII digits and "," for any pause. None is empty.
+fn words_of(answer: Str) -> List<Text> {
+  chars = unicode.lower(answer).char_list()
+  var spaced = " "
+  for at, c in chars {
+    is_after_digit = at > 0 and unicode.is_digit(chars[at - 1])
+    is_before_digit = at + 1 < chars.size and unicode.is_digit(chars[at + 1])
+    if unicode.digit_value(c) is some(digit) {
+      spaced.add_int(digit)
+      if not is_before_digit and chars.get(at + 1) is not some(':' | '.') { spaced.push(' ') }
+    } else if unicode.is_letter(c) {
+      spaced.push_char(c)
+      if is_before_digit { spaced.push(' ') }
+    } else {
+      spaced.add(match c {
+        '\'' | '’' => ""
+        ':' if is_after_digit and is_before_digit => ":"
+        '.'
+          if is_before_digit
+            and (at == 0 or not unicode.is_letter(chars[at - 1])) => if is_after_digit {
+              "."
+            } else {
+              " 0."
+            }
+        '-' | '−' if is_before_digit and not is_after_digit => " minus "
+        '°' => " degrees "
+        '½' => " half "
+        ',' | '.' | ';' | ':' | '!' | '?' | '/' | '\n' => " , "
+        else => " "
+      })
+    }
+  }
+
+  var text = " {with_digits(spaced).join(" ")} "
+  for group in synonyms {
+    for other in group[1..] { text = text.replace(" {other} ", " {group[0]} ") }
+  }
+
+  text.words().map(word => copy word)
+}
+
+const small_numbers: List<Str> = """
+  zero one two three four five six seven eight nine ten eleven twelve thirteen fourteen fifteen
+  sixteen seventeen eighteen nineteen
+  """.words()
+  .list()
+
+const tens: List<Str> = "twenty thirty forty fifty sixty seventy eighty ninety".words().list()
+
+// Turns "six forty five" into "6" and "45".
+fn with_digits(text: Str) -> List<Text> {
+  var words = List<Text>(), open_tens: Int? = none
+  for word in text.words() {
+    previous_tens = open_tens.take()
+    if tens.find(word) is some(index) {
+      open_tens = (index + 2) * 10
+      words.push("{(index + 2) * 10}")
+    } else if small_numbers.find(word) is some(number) {
+      if previous_tens is some(base) and 1 <= number <= 9 {
+        words[words.size - 1] = "{base + number}"
+      } else {
+        words.push("{number}")
+      }
+    } else {
+      words.push(word)
+    }
+  }
+
+  words
+}
+
+// Past the end there's a pause, so that a phrase can look ahead without counting.
+internal fn word_at(words: [Text], at: Int) -> Str {
+  if at < words.size { words[at] } else { "," }
+}
+
+// Returns the position of the first word from `at` on that isn't one of `fillers`.
+internal fn skip(words: [Text], at: Int, fillers: [Str]) -> Int {
+  var next = at
+  while next < words.size and fillers.has(words[next]) { next += 1 }
+  next
+}
+
+// Nothing that a witness measures takes more than three digits.
+internal fn whole_number(word: Str) -> Int? {
+  if word.size > 3 { none } else { Int(try word.parse_digits(10)) }
+}
+
+// A value, and the position of the word after it.
+internal data Amount { value: Int, end: Int }
+
+// Reads "20 minutes", "half a fist", "an hour and a half" or "a fist and 2 fingers", rounded to the
+// nearest whole number of what `unit_size` counts in.
+internal fn amount(words: [Text], unit_size: fn(Str) -> Int?) -> Amount? {
+  count = try hundredths(words, 0)
+  unit = try unit_size(word_at(words, count.end))
+  var total = count.value * unit, end = count.end + 1
+  next = skip(words, end, ["and"])
+  if hundredths(words, next) is some(more)
+      and unit_size(word_at(words, more.end)) is some(smaller)
+      and smaller < unit {
+    total += more.value * smaller
+    end = more.end + 1
+  } else if words[end..] is ["and", "a", "half", ..] {
+    total += 50 * unit
+    end += 3
+  }
+
+  Amount { value: (total + 50) / 100, end }
+}
+
+fn hundredths(words: [Text], at: Int) -> Amount? {
+  match words[at..] {
+    ["half", ..] => Amount { value: 50, end: skip(words, at + 1, ["of", "a", "an"]) }
+    ["quarter", ..] => Amount { value: 25, end: skip(words, at + 1, ["of", "a", "an"]) }
+    ["3", "quarters", ..] => Amount { value: 75, end: skip(words, at + 2, ["of", "a", "an"]) }
+    ["a" | "an", ..] => Amount { value: 100, end: at + 1 }
+    [number, "and", "a", "half", ..] => Amount {
+      value: 100 * (try whole_number(number)) + 50,
+      end: at + 4,
+    }
+    [number, ..] => {
+      (whole, fraction) = number.cut('.')
+      places = fraction else ""
+      if places.size > 2 { return none }
+      value = 100 * (try whole_number(whole)) + (try whole_number(places.pad_end(2, '0')))
+      Amount { value, end: at + 1 }
+    }
+    [] => none
+  }
+}
