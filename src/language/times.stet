@@ -1,0 +1,111 @@
+// Reads when a witness saw it, as in "twenty to seven" or "half an hour after maghrib".
+import ../estimates { Estimate, Reading }
+import ./phrases { Phrase, whole_number, word_at }
+
+const margin_minutes = 10
+
+const qualifiers: List<Str> = """
+  after before past later earlier ago until till minute minutes min mins hour hours prayer prayers
+  am morning midnight dawn sunrise next yesterday tomorrow utc gmt fast slow
+  """.words()
+  .list()
+
+pub fn read(answer: Str) -> Reading {
+  phrases.read(
+    answer,
+    qualifiers,
+    words => from_sunset(words) else past_or_to(words) else on_the_clock(words),
+  )
+}
+
+fn from_sunset(words: [Text]) -> Phrase? {
+  match words {
+    ["at" | "around", "sunset", ..] => return phrase(:after_sunset, 0, 2)
+    ["after" | "before", "sunset", ..] => return Phrase { estimate: none, size: 2 }
+    else => {}
+  }
+
+  duration = try phrases.amount(words, unit => minutes_in(unit))
+  match words[duration.end..] {
+    ["after" | "past", "sunset", ..] => phrase(:after_sunset, duration.value, duration.end + 2)
+    ["before", "sunset", ..] => phrase(:after_sunset, -duration.value, duration.end + 2)
+    else => none
+  }
+}
+
+fn minutes_in(unit: Str) -> Int? {
+  match unit {
+    "minute" | "minutes" | "min" | "mins" => 1
+    "hour" | "hours" | "hr" | "hrs" => 60
+    else => none
+  }
+}
+
+fn past_or_to(words: [Text]) -> Phrase? {
+  at = phrases.skip(words, 1, ["minutes", "mins"])
+  minutes = match word_at(words, 0) {
+    "quarter" => 15
+    "half" => 30
+    else => try whole_number(words[0])
+  }
+
+  // "6 to 7" is more likely a range than 6:54.
+  is_usual = at > 1 or minutes is 5 | 10 | 15 | 20 | 25
+  offset = match word_at(words, at) {
+    "past" | "after" if minutes < 60 => minutes
+    "to" | "before" if minutes < 60 and is_usual => -minutes
+    else => return none
+  }
+
+  on_the_hour(words, at + 1, word_at(words, at + 1), offset)
+}
+
+fn on_the_clock(words: [Text]) -> Phrase? {
+  first = word_at(words, 0)
+  if first.replace(".", ":").cut(':') is (hour, some(minutes)) {
+    return on_the_hour(words, 0, hour, try minute_of_hour(minutes))
+  }
+
+  if first.size == 4 and first.parse_digits(10) is not none {
+    return on_the_hour(words, 0, first[..2], try minute_of_hour(first[2..]))
+  }
+
+  second = word_at(words, 1)
+  if minute_of_hour(second) is some(minutes) { return on_the_hour(words, 1, first, minutes) }
+
+  // A number alone is an hour only if it can't be counting something, as in "with 5 friends".
+  if second is "," | "oclock" | "am" | "pm" | "ish" | "or" {
+    on_the_hour(words, 0, first, 0)
+  } else {
+    none
+  }
+}
+
+fn minute_of_hour(digits: Str) -> Int? {
+  minutes = try whole_number(digits)
+  if digits.size == 2 and minutes < 60 { minutes } else { none }
+}
+
+// Finishes a phrase whose numbers end with the word at `last`, and which may go on with am or pm.
+//
+// Every morning hour counts as the morning after, so that it's later than the evening's moonset.
+// An hour that could be either isn't guessed at, unless it's an ordinary one for an evening.
+fn on_the_hour(words: [Text], last: Int, digits: Str, offset: Int) -> Phrase? {
+  said = try whole_number(digits)
+  next = phrases.skip(words, last + 1, ["oclock", "ish"])
+  suffix = word_at(words, next)
+  hour = match said {
+    1..=12 if suffix == "am" => said % 12 + 24
+    1..=11 if suffix == "pm" => said + 12
+    4..=11 if not digits.starts_with("0") => said + 12
+    13..=23 if suffix != "am" => said
+    0 if digits == "00" => 24
+    else => return none
+  }
+
+  phrase(:clock, hour * 60 + offset, if suffix is "am" | "pm" { next + 1 } else { next })
+}
+
+fn phrase(scale: estimates.Scale, value: Int, size: Int) -> Phrase {
+  Phrase { estimate: Estimate { scale, value, margin: margin_minutes }, size }
+}
