@@ -1,0 +1,126 @@
+// Reads where in the sky a witness saw it, as in "a fist left of the sunset" or "three fingers up".
+import ../estimates { Estimate, Reading, Scale }
+import ./phrases { Amount, Phrase, whole_number, word_at }
+
+const direction_qualifiers: List<Str> = """
+  left right opposite away behind back degrees finger fingers fist fists hand hands
+  """.words()
+  .list()
+
+pub fn read_direction(answer: Str) -> Reading {
+  phrases.read(
+    answer,
+    direction_qualifiers,
+    words => from_sunset(words) else bearing(words) else compass_point(words),
+  )
+}
+
+fn from_sunset(words: [Text]) -> Phrase? {
+  if words is ["where" | "above" | "over" | "toward" | "towards", "sunset", ..] {
+    return phrase(:right_of_sunset, 0, 10, 2)
+  }
+
+  distance = try length(words, 180)
+  side = phrases.skip(words, distance.end, ["to", "the", "width", "widths"])
+  value = match word_at(words, side) {
+    "left" => -distance.value
+    "right" => distance.value
+    else => return none
+  }
+
+  anchor = phrases.skip(words, side + 1, ["of", "from", "where", "the"])
+  if word_at(words, anchor) is not ("sunset" | "sun") { return none }
+  phrase(:right_of_sunset, value, margin_of(distance.value), anchor + 1)
+}
+
+fn bearing(words: [Text]) -> Phrase? {
+  degrees = try whole_number(word_at(words, 0))
+  if degrees > 360 or word_at(words, 1) is not ("degrees" | "deg" | ",") { return none }
+  phrase(:compass, degrees % 360, 8, min(2, words.size))
+}
+
+const compass_points: List<Str> =
+  "n nne ne ene e ese se sse s ssw sw wsw w wnw nw nnw".words().list()
+
+// Takes the longest run of words that names one point, as "west south west" does.
+fn compass_point(words: [Text]) -> Phrase? {
+  first = try initials(word_at(words, 0))
+  if word_at(words, 1) == "of" and initials(word_at(words, 2)) is some(main) {
+    // "South of west" is west-south-west.
+    return point("{main}{first}{main}", 3) else point("{main}{main}{first}", 3)
+  }
+
+  var letters = "", found: Phrase? = none
+  for at in 0..3 {
+    letters.add(initials(word_at(words, at)) else break)
+    if point(letters, at + 1) is some(longer) { found = longer }
+  }
+
+  found
+}
+
+fn initials(word: Str) -> Text? {
+  stem = word.trim_suffix("wards").trim_suffix("ward").trim_suffix("erly").trim_suffix("ern")
+  letters =
+    stem.replace("north", "n").replace("east", "e").replace("south", "s").replace("west", "w")
+  if compass_points.has(letters) { letters } else { none }
+}
+
+// Someone who says "west" may mean anything nearer to that than to southwest or northwest.
+fn point(letters: Str, size: Int) -> Phrase? {
+  index = try compass_points.find(letters)
+  phrase(:compass, (index * 45 + 1) / 2, if letters.size == 3 { 12 } else { 23 }, size)
+}
+
+const height_qualifiers: List<Str> = """
+  above over below under beneath higher lower left right long wide finger fingers fist fists hand hands
+  """.words()
+  .list()
+
+pub fn read_height(answer: Str) -> Reading {
+  phrases.read(answer, height_qualifiers, words => measured_height(words) else named_height(words))
+}
+
+// A height above anything but the horizon leaves "above" unread, which makes the answer vague.
+fn measured_height(words: [Text]) -> Phrase? {
+  height = try length(words, 90)
+  anchor = phrases.skip(words, height.end, ["width", "widths", "up", "above", "over", "the"])
+  size = if is_horizon(word_at(words, anchor)) { anchor + 1 } else { height.end }
+  phrase(:above_horizon, height.value, margin_of(height.value), size)
+}
+
+fn named_height(words: [Text]) -> Phrase? {
+  match words {
+    ["on" | "touching", "the", "horizon", ..] => phrase(:above_horizon, 0, 3, 3)
+    ["just" | "barely", "above", "the", "horizon", ..] => phrase(:above_horizon, 3, 4, 4)
+    ["above", "the", anchor, ..] if is_horizon(anchor) => Phrase { estimate: none, size: 3 }
+    ["halfway", "up", ..] => phrase(:above_horizon, 45, 15, 2)
+    ["overhead", ..] => phrase(:above_horizon, 90, 20, 1)
+    else => none
+  }
+}
+
+fn is_horizon(word: Str) -> Bool { word is "horizon" | "skyline" | "ground" | "sea" }
+
+fn length(words: [Text], largest: Int) -> Amount? {
+  found = try phrases.amount(words, unit => degrees_in(unit))
+  if found.value <= largest { found } else { none }
+}
+
+// The usual rules of thumb, for a hand at arm's length.
+fn degrees_in(unit: Str) -> Int? {
+  match unit.trim_suffix("s") {
+    "degree" | "deg" => 1
+    "finger" | "thumb" => 2
+    "fist" | "hand" | "palm" => 10
+    "span" | "handspan" => 20
+    else => none
+  }
+}
+
+// People judge a larger angle less exactly.
+fn margin_of(degrees: Int) -> Int { 3 + degrees / 4 }
+
+fn phrase(scale: Scale, value: Int, margin: Int, size: Int) -> Phrase {
+  Phrase { estimate: Estimate { scale, value, margin }, size }
+}

@@ -1,0 +1,82 @@
+fn direction(answer: Str) -> Text {
+  read_direction(answer).best()?.in_words() else "not understood"
+}
+
+test "a direction is understood from the compass" {
+  expect direction(each("west", "Due W.", "in the western sky", "270", "about 270°"))
+    == "bearing 270°"
+  expect direction(each("west-south-west", "WSW", "west southwest", "a bit south of west"))
+    == "bearing 248°"
+  expect direction(each("north east", "northeast")) == "bearing 45°"
+  expect direction("west of north") == "bearing 338°"
+  expect direction("west, 262 degrees by my phone") == "bearing 262°"
+}
+
+test "a direction is understood from where the sun set" {
+  expect direction(each("a fist to the left of where the sun went down", "10° left of the sunset"))
+    == "10° left of where the sun set"
+  expect direction("west, three fingers right of the sun") == "6° right of where the sun set"
+  expect direction("where the sun set") == "0° right of where the sun set"
+}
+
+test "a direction that could mean something else isn't guessed at" {
+  expect read_direction(
+    each(
+      "over there",
+      "above the minaret",
+      "a little left of where the sun set",
+      "not west",
+      "400 degrees",
+      "a fist left of the mosque",
+      "opposite where the sun set",
+      "20 degrees left",
+      "we saw it",
+    )
+  ).clarity == :vague
+  expect read_direction(each("west, or was it east", "west, 90 degrees")).clarity == :conflicting
+}
+
+test "a height is understood from a hand at arm's length" {
+  (answer, degrees) = each(
+    ("three fingers", 6),
+    ("a fist and a half above the horizon", 15),
+    ("half a fist", 5),
+    ("a fist and two fingers up", 14),
+    ("a hand's width at arm's length", 10),
+    ("7.5°", 8),
+    ("a couple of fingers over the sea", 4),
+    ("on the horizon", 0),
+    ("directly overhead", 90),
+    ("Above the horizon by 2 fists", 20),
+  )
+  expect read_height(answer).best()?.value == degrees
+}
+
+test "a height that could mean something else isn't guessed at" {
+  expect read_height(
+    each(
+      "low",
+      "quite high up",
+      "two fingers above the roof",
+      "less than a fist",
+      "-5 degrees",
+      "12 fists",
+      "a few fingers",
+      "3 metres",
+      "one or three fists",
+      "1/2 fist",
+    )
+  ).clarity == :vague
+  expect read_height("two fingers, or maybe three fists").clarity == :conflicting
+}
+
+const vocabulary: List<Str> = """
+  0 2 360 999 0.5 a half and of the to left sunset where above horizon fist fingers degrees west n ,
+  """.words()
+  .list()
+
+test "any run of these words gives angles that are in range" (picks: List<u8>) {
+  answer = picks.map(pick => vocabulary[Int(pick) % vocabulary.size]).join(" ")
+  expect read_direction(answer).estimates.all(estimate => -180 <= estimate.value < 360)
+  expect read_height(answer).estimates.all(estimate => 0 <= estimate.value <= 90)
+}

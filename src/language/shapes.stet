@@ -1,0 +1,82 @@
+// Reads how it was tilted, as in "bright side at five o'clock" or "horns pointing up and left".
+import ../estimates { Estimate, Reading }
+import ./phrases { Phrase, whole_number, word_at }
+
+// These face away from the bright edge.
+const hollow_side: List<Str> = "horns tips points ends opening open hollow dark".words().list()
+
+// "Tilted left" doesn't say from what, or which part was on the left.
+const qualifiers: List<Str> = hollow_side
+  + """
+    tilted tilting tipped leaning turned rotated upside backward backwards reversed mirrored opposite
+    """.words()
+    .list()
+
+const fillers: List<Str> = """
+  side part was were pointing pointed facing faced to toward towards at on the about roughly straight
+  """.words()
+  .list()
+
+pub fn read_tilt(answer: Str) -> Reading {
+  phrases.read(
+    answer,
+    qualifiers,
+    words => from_hollow_side(words) else likeness(words) else facing(words, 0),
+  )
+}
+
+fn from_hollow_side(words: [Text]) -> Phrase? {
+  if not hollow_side.has(word_at(words, 0)) { return none }
+  Phrase { estimate, size } = try facing(words, phrases.skip(words, 1, fillers))
+  hollow = try estimate
+  edge((hollow.value + 180) % 360, hollow.margin, size)
+}
+
+fn likeness(words: [Text]) -> Phrase? {
+  match words {
+    ["smile" | "boat" | "bowl" | "cup" | "u", ..] => edge(180, 45, 1)
+    ["frown" | "arch" | "rainbow" | "umbrella", ..] => edge(0, 45, 1)
+    ["c", ..] => edge(270, 45, 1)
+    ["backward" | "backwards" | "reversed", "c", ..] => edge(90, 45, 2)
+    ["dot" | "speck" | "star" | "pinpoint", ..] => point_of_light(1)
+    ["a", "point", ..] | ["no", "shape", ..] => point_of_light(2)
+    else => none
+  }
+}
+
+// Reads an hour on a clock face, a side or a corner, from the word at `at`.
+fn facing(words: [Text], at: Int) -> Phrase? {
+  first = word_at(words, at)
+  if whole_number(first) is some(hour) {
+    is_hour = 1 <= hour <= 12 and word_at(words, at + 1) is "oclock" | "," | "or" | "ish"
+    return if is_hour { edge(hour % 12 * 30, 30, at + 1) } else { none }
+  }
+
+  angle = try side(first)
+  next = phrases.skip(words, at + 1, ["and", "to", "the", "slightly"])
+  match (angle, side(word_at(words, next))) {
+    (0, some(90)) | (90, some(0)) => edge(45, 45, next + 1)
+    (180, some(90)) | (90, some(180)) => edge(135, 45, next + 1)
+    (180, some(270)) | (270, some(180)) => edge(225, 45, next + 1)
+    (0, some(270)) | (270, some(0)) => edge(315, 45, next + 1)
+    else => edge(angle, 45, at + 1)
+  }
+}
+
+fn side(word: Str) -> Int? {
+  match word {
+    "top" | "up" | "upper" | "upward" | "upwards" => 0
+    "right" => 90
+    "bottom" | "down" | "lower" | "downward" | "downwards" | "underneath" => 180
+    "left" => 270
+    else => none
+  }
+}
+
+fn edge(value: Int, margin: Int, size: Int) -> Phrase {
+  Phrase { estimate: Estimate { scale: :bright_edge, value, margin }, size }
+}
+
+fn point_of_light(size: Int) -> Phrase {
+  Phrase { estimate: Estimate { scale: :point_of_light, value: 0, margin: 0 }, size }
+}

@@ -1,0 +1,39 @@
+test "a tilt is understood as the way that the bright edge faced" {
+  (answer, degrees) = each(
+    ("five o'clock", 150),
+    ("12", 0),
+    ("4 or 5 o'clock", 120),
+    ("bright at the bottom right", 135),
+    ("horns pointing up and to the left", 135),
+    ("the tips were at 11 o'clock", 150),
+    ("dark side on top", 180),
+    ("like a smile", 180),
+    ("a backwards C", 90),
+    ("like the letter C", 270),
+  )
+  expect read_tilt(answer).best()?.value == degrees
+}
+
+test "something with no shape is a point of light" {
+  expect read_tilt(each("just a dot", "a point of light", "it had no shape")).best()?.scale
+    == :point_of_light
+}
+
+test "a tilt that could mean something else isn't guessed at" {
+  expect read_tilt(
+    each("thin", "tilted left", "13 o'clock", "45 degrees", "an upside down U", "horns at 2 and 8")
+  ).clarity == :vague
+}
+
+test "a tilt can conflict with itself" {
+  expect read_tilt(each("bright side down, horns down", "a smile, or a dot", "left, right")).clarity
+    == :conflicting
+}
+
+const vocabulary: List<Str> =
+  "0 5 12 oclock horns up left and the a point c backwards ,".words().list()
+
+test "any run of these words gives angles that are in range" (picks: List<u8>) {
+  answer = picks.map(pick => vocabulary[Int(pick) % vocabulary.size]).join(" ")
+  expect read_tilt(answer).estimates.all(estimate => 0 <= estimate.value < 360)
+}
