@@ -2,6 +2,7 @@
 // of where the sun set, and Venus is well above it and further left.
 import json
 import time { Date }
+import ./interview { Interview }
 import ./sky { Sky }
 
 pub const sample_date = Date { year: 2027, month: 2, day: 28 }
@@ -21,3 +22,10 @@ pub const sample_table = """
   """
 
 pub fn sample_sky() -> Sky { json.decode<Sky>(sample_table) }
+
+// Answers each question in turn.
+pub fn interview_of(answers: [Str]) -> Interview {
+  var interview = Interview {}
+  for words in answers { interview.answer(interview.question_number(), words, Moment.epoch()) }
+  interview
+}

@@ -1,0 +1,113 @@
+// One witness's answers, and what to ask them next. That depends on their own answers alone.
+import unicode
+import ./estimates { Estimate, Reading, Topic }
+import ./language/places
+import ./language/shapes
+import ./language/times
+import ./questions { Cause, Question }
+
+// Pressing a witness until they give a usable answer would itself be leading.
+const max_follow_ups_in_a_row = 2
+
+const max_corrections_per_topic = 10
+
+pub type Words = Text
+  where it.size <= 1_000 and not unicode.trim(it).is_empty(),
+    "must have some words, in at most 1,000 bytes"
+
+// The wording is stored, so that the record stays true if a question is reworded.
+pub data Asked { cause: Cause, wording: Text }
+
+// `asked` is none for a correction, which the witness volunteers.
+pub data Answer { topic: Topic, asked: Asked?, words: Words, reading: Reading, given_at: Moment }
+
+pub data Interview { answers: List<Answer> = [] }
+
+pub type Refusal = not_the_open_question | nothing_to_correct | too_many_corrections
+
+// Any answer or correction may change what's asked next, so each gives the question a new number.
+pub fn Interview.question_number(self) -> Int { @answers.size + 1 }
+
+// Returns none once the interview is complete.
+pub fn Interview.next_question(self) -> Question? {
+  for topic in Topic.all {
+    if cause_to_ask(@about(topic)) is some(cause) { return Question { topic, cause } }
+  }
+
+  none
+}
+
+pub fn Interview.about(self, topic: Topic) -> List<Answer> {
+  @answers.filter(answer => answer.topic == topic)
+}
+
+// `answers` are those about one topic.
+fn cause_to_ask(answers: [Answer]) -> Cause? {
+  last = answers.last() else return :opening
+  latest = answers.last_items(max_follow_ups_in_a_row)
+  if latest.all(answer => answer.is_to_follow_up()) { return none }
+
+  match last.reading.clarity {
+    :vague => :vague
+    :conflicting => :conflicting
+    :unsure => none
+    :clear => {
+      was_just_asked = last.asked?.cause == :changed
+      if not was_just_asked and ends_with_change(clear_estimates(answers)) {
+        :changed
+      } else {
+        none
+      }
+    }
+  }
+}
+
+fn Answer.is_to_follow_up(self) -> Bool { @asked is some(asked) and asked.cause != :opening }
+
+pub fn clear_estimates(answers: [Answer]) -> List<Estimate> {
+  answers.filter_map(answer => answer.reading.best())
+}
+
+fn ends_with_change(estimates: [Estimate]) -> Bool {
+  estimates is [.., previous, last] and last.contradicts(previous)
+}
+
+// Records the answer to the open question, which `number` has to name.
+pub fn Interview.answer(edit self, number: Int, words: Words, now: Moment) {
+  claim if succeeds { is_added(old @answers, @answers, words) } else { @answers == old @answers }
+
+  question = @next_question() else fail Refusal.not_the_open_question
+  if number != @question_number() { fail Refusal.not_the_open_question }
+  asked = Asked { cause: question.cause, wording: question.wording() }
+  @answers.push(heard(question.topic, asked, words, now))
+}
+
+pub fn Interview.correct(edit self, topic: Topic, words: Words, now: Moment) {
+  claim if succeeds { is_added(old @answers, @answers, words) } else { @answers == old @answers }
+
+  earlier = @about(topic)
+  if earlier.is_empty() { fail Refusal.nothing_to_correct }
+  if earlier.count(answer => answer.asked is none) >= max_corrections_per_topic {
+    fail Refusal.too_many_corrections
+  }
+
+  @answers.push(heard(topic, none, words, now))
+}
+
+// Every earlier answer is as it was, and is followed by exactly these words.
+spec fn is_added(before: [Answer], after: [Answer], words: Str) -> Bool {
+  after.size == before.size + 1
+    and after[..before.size] == before
+    and after[before.size].words == words
+}
+
+fn heard(topic: Topic, asked: Asked?, words: Words, now: Moment) -> Answer {
+  reading = match topic {
+    :time => times.read(words)
+    :direction => places.read_direction(words)
+    :height => places.read_height(words)
+    :tilt => shapes.read_tilt(words)
+  }
+
+  Answer { topic, asked, words, reading, given_at: now }
+}

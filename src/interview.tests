@@ -1,0 +1,77 @@
+import ./samples { interview_of }
+
+const now = Moment.epoch()
+
+fn is_asking(interview: Interview, topic: Topic, cause: Cause) -> Bool {
+  interview.next_question() == Question { topic, cause }
+}
+
+test "clear answers are asked for once each, however unlikely they are" {
+  answers = each(["6:20", "west", "3 fingers", "5 o'clock"], ["11pm", "east", "overhead", "a dot"])
+  for at, topic in Topic.all {
+    expect is_asking(interview_of(answers[..at]), topic, :opening)
+  }
+
+  expect interview_of(answers).next_question() is none
+}
+
+test "a vague or conflicting answer is followed up, but only twice" {
+  expect is_asking(interview_of(["at dusk"]), :time, :vague)
+  expect is_asking(interview_of(["at dusk", "6:10 or 7"]), :time, :conflicting)
+  expect is_asking(interview_of(["at dusk", "6:10"]), :direction, :opening)
+  expect is_asking(interview_of(["at dusk", "early", "quite early"]), :direction, :opening)
+}
+
+test "a witness who doesn't know isn't pressed" {
+  expect is_asking(interview_of(["I don't know"]), :direction, :opening)
+}
+
+test "a correction that contradicts the earlier answer is asked about once" {
+  var interview = interview_of(["6:20", "west"])
+  interview.correct(:time, "6:25", now)
+  expect is_asking(interview, :height, :opening)
+  interview.correct(:direction, "east", now)
+  expect is_asking(interview, :direction, :changed)
+  interview.answer(5, each("west", "east"), now)
+  expect is_asking(interview, :height, :opening)
+}
+
+test "an answer has to be to the open question" {
+  var interview = interview_of(["6:20"]), complete = interview_of(["6:20", "w", "a fist", "5"])
+  expect interview.answer(each(1, 3), "west", now) fails :not_the_open_question
+  expect complete.answer(5, "west", now) fails :not_the_open_question
+  expect interview.correct(:height, "a fist", now) fails :nothing_to_correct
+}
+
+test "each topic can be corrected ten times" {
+  var interview = interview_of(["6:20", "west"])
+  for _ in 0..10 { interview.correct(:time, "6:20", now) }
+  expect interview.correct(:time, "6:20", now) fails :too_many_corrections
+  interview.correct(:direction, "west", now)
+}
+
+test "whatever is said, the interview covers each topic and ends within twelve questions" (
+  said: List<Words>,
+) {
+  var interview = Interview {}
+  while interview.next_question() is not none {
+    expect interview.answers.size < 12
+    words: Words = said.get(interview.answers.size) else "hmm"
+    interview.answer(interview.question_number(), words, now)
+  }
+
+  expect Topic.all.all(topic => not interview.about(topic).is_empty())
+}
+
+test "no question holds an answer that could be repeated back" {
+  question = Question { topic: each(Topic.all), cause: each(Cause.all) }
+  wording = question.wording().lower_ascii()
+  expect not wording.bytes.any(byte => byte.is_digit())
+  for word in ["moon", "crescent", "planet", "west", "east", "north", "south", " low", "thin"] {
+    expect not wording.contains(word)
+  }
+
+  // Where a question names one side, it names the other.
+  expect wording.contains("left") == wording.contains("right of")
+  expect wording.contains("after") == wording.contains("before")
+}
