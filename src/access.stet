@@ -1,14 +1,46 @@
 // Who may see what. Handlers look inside private rows only through these functions.
 
+import error
 import time { Date }
 import server/http
 import server/private_rows
 import server/saved_state { Tx }
-import ./state { SkyRevision, State, staff_owner }
+import ./roles { Role }
+import ./state { SkyRevision, State, Testimony, staff_owner }
 
 pub fn name_of_caller(tx: Tx) -> Text {
   member = tx.members.get(tx.user_id) else panic("accounts are never deleted")
   member.name
+}
+
+// Someone who may testify. Staff may not, since they can read the tables.
+pub check Witness { pub readonly id: Text }
+
+pub fn witness(caller: http.SignedIn<Text>) -> Witness {
+  claim if succeeds { result.id == caller.id and caller.role == Role.witness.rank }
+
+  if caller.role != Role.witness.rank { fail not_a_witness() }
+  Witness { id: caller.id }
+}
+
+// The stored role counts too, since the caller may have been appointed after their request began.
+pub fn witness_in(tx: Tx) -> Witness {
+  claim if succeeds { result.id == tx.user_id and tx.role == Role.witness.rank }
+
+  if tx.role != Role.witness.rank or tx.members.get(tx.user_id)?.role != tx.role {
+    fail not_a_witness()
+  }
+
+  Witness { id: tx.user_id }
+}
+
+fn not_a_witness() -> error.Error {
+  error.forbidden("staff can't testify", code: "not_a_witness")
+}
+
+pub fn own_testimony(state: State, viewer: Witness, date: Date, site: Str) -> Testimony? {
+  stored = try state.testimony.get((date, site, viewer.id))
+  stored.read(private_rows.read_as(stored.owner))
 }
 
 // Someone who may see the astronomer's tables.

@@ -16,15 +16,17 @@ import ./sites
 import ./staff
 import ./state { database }
 import ./tables
+import ./witnesses
 
 // These are the only ways to look inside a private row.
-claim never uses private_rows.read_as except [access.sky]
+claim never uses private_rows.read_as except [access.own_testimony, access.sky, state.State.rules]
 
 fn add_routes(edit router: http.Router<Text>) {
   accounts.add_routes(edit router)
   staff.add_routes(edit router)
   sites.add_routes(edit router)
   tables.add_routes(edit router)
+  witnesses.add_routes(edit router)
   router.health("/healthz", () => true)
 }
 

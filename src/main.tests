@@ -1,7 +1,7 @@
 // These tests run the real server on a simulated network, disk and clock.
 import json
 import tasks
-import server/scenarios { TestClient, anonymous, as_user, kill, start }
+import server/scenarios { Reply, TestClient, anonymous, as_user, kill, start }
 import ./samples { sample_table }
 
 const chair_settings: List<Text> = ["CHAIR_NAME=chair", "CHAIR_PASSWORD=chair password"]
@@ -34,6 +34,29 @@ fn prepare_evening() -> Officials {
   expect astronomer.put("/sites/hill", `{"name":"Signal Hill"}`).status() == 201
   expect astronomer.put(sky_path, sample_table).status() == 201
   Officials { chair, astronomer }
+}
+
+const interview_path = "/interviews/2027-02-28/hill"
+
+fn answer(witness: TestClient, question: Int, words: Str) -> Reply {
+  witness.post(
+    "{interview_path}/answers",
+    json.object().put("question", question).put("words", words).finish(),
+  )
+}
+
+fn correct(witness: TestClient, topic: Str, words: Str) -> Reply {
+  witness.post(
+    "{interview_path}/corrections",
+    json.object().put("topic", topic).put("words", words).finish(),
+  )
+}
+
+// Signs a witness up, and has them answer each question in turn.
+fn testified(name: Str, answers: [Str]) -> TestClient {
+  witness = sign_up(name)
+  for at, words in answers { expect answer(witness, at + 1, words).status() == 201 }
+  witness
 }
 
 test "only staff add a site, and it survives a crash" with scenarios {
@@ -124,5 +147,93 @@ test "a table with a slip in it is refused" with scenarios {
       reply = astronomer.put(sky_path, sample_table.replace(right, wrong))
       expect reply.status() == 400 and reply.text_at("field") == field
     }
+  })
+}
+
+test "first answers are kept word for word beside follow-ups and corrections" with scenarios {
+  with_server(() => {
+    _ = prepare_evening()
+    (amina, first_words) = (sign_up("amina"), "  Just after \"maghrib\",\nالحمد لله ")
+    expect amina.get(interview_path).text_at("next_question.wording").starts_with("What time")
+    expect answer(amina, 1, first_words).text_at("next_question.cause") == "vague"
+    expect answer(amina, 2, "twenty past six").text_at("next_question.topic") == "direction"
+    expect correct(amina, "time", "6:25").int_at("next_question.number") == 4
+
+    kill()
+    start([])
+    kept = amina.get(interview_path)
+    expect [0, 1, 2].map(i => kept.text_at("answers.{i}.words"))
+      == [first_words, "twenty past six", "6:25"]
+    expect kept.text_at("answers.1.understood_as") == "6:20 pm"
+    expect kept.json_at("answers.2.is_correction") == "true"
+  })
+}
+
+test "an answer is refused if it's blank, out of turn, or about no real evening" with scenarios {
+  with_server(() => {
+    _ = prepare_evening()
+    (amina, body) = (sign_up("amina"), `{"question":1,"words":"6:20"}`)
+    expect answer(amina, 1, " ").status() == 400
+    expect answer(amina, 2, "6:20").text_at("error") == "not_the_open_question"
+    expect correct(amina, "time", "6:20").text_at("error") == "nothing_to_correct"
+    expect amina.post("/interviews/2027-02-28/bay/answers", body).status() == 404
+    expect amina.post("/interviews/2027-03-02/hill/answers", body).text_at("error")
+      == "future_evening"
+
+    // Testimony doesn't wait for a table.
+    expect amina.post("/interviews/2027-03-01/hill/answers", body).status() == 201
+  })
+}
+
+test "nobody is both a witness and on the staff, even if they try at once" with scenarios {
+  with_server(() => {
+    Officials { chair, astronomer } = prepare_evening()
+    for official in [chair, astronomer] {
+      expect official.get(interview_path).status() == 403
+      expect answer(official, 1, "6:20").status() == 403
+    }
+
+    amina = sign_up("amina")
+    statuses = simulate(only: [], () => tasks.map_index(2, i => {
+      reply = if i == 0 {
+        answer(amina, 1, "6:20")
+      } else {
+        chair.put("/staff/amina", `{"role":"committee"}`)
+      }
+
+      reply.status()
+    }))
+
+    expect statuses == [201, 409] or statuses == [403, 200]
+  })
+}
+
+test "when one question is answered twice at once, only one answer is taken" with scenarios {
+  with_server(() => {
+    _ = prepare_evening()
+    amina = sign_up("amina")
+    statuses =
+      simulate(only: [], () => tasks.map_index(2, i => answer(amina, 1, "6:2{i}").status()))
+    expect statuses.sorted() == [201, 409]
+    expect amina.get(interview_path).int_at("answers.size") == 1
+  })
+}
+
+test "whatever fails, an acknowledged correction is kept, and a retry doesn't add it twice"
+    with scenarios {
+  with_server(() => {
+    _ = prepare_evening()
+    amina = testified("amina", ["6:20"])
+    clients = [0, 1].map(i => amina.with_header("idempotency-key", "key-{i}"))
+    replies = simulate(() => tasks.map_index(2, i => correct(clients[i], "time", "maybe 6:2{i}")))
+    for i, reply in replies {
+      if reply.end is :status(201) { expect amina.get(interview_path).contains("maybe 6:2{i}") }
+    }
+
+    for i, client in clients {
+      expect correct(client, "time", "maybe 6:2{i}").status() == 201
+    }
+
+    expect amina.get(interview_path).int_at("answers.size") == 3
   })
 }

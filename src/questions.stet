@@ -14,8 +14,10 @@ pub fn Question.wording(self) -> Text {
   ask = match @cause {
     :opening => opening(@topic)
     :vague => clarifying(@topic)
-    :conflicting => "Your answer about {subject} can be read in more than one way. What do you remember best?"
-    :changed => "You have described {subject} in different ways, and each is kept. What do you remember best?"
+    :conflicting =>
+      "Your answer about {subject} can be read in more than one way. What do you remember best?"
+    :changed =>
+      "You have described {subject} in different ways, and each is kept. What do you remember best?"
   }
 
   "{ask} If you don't know, it's fine to say so."

@@ -26,6 +26,9 @@ pub fn sample_sky() -> Sky { json.decode<Sky>(sample_table) }
 // Answers each question in turn.
 pub fn interview_of(answers: [Str]) -> Interview {
   var interview = Interview {}
-  for words in answers { interview.answer(interview.question_number(), words, Moment.epoch()) }
+  for words in answers {
+    interview.answer(interview.question_number(), words, Moment.epoch())
+  }
+
   interview
 }

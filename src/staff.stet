@@ -32,9 +32,16 @@ data Appointment is Json { role: Role }
 fn appoint(chair: Chair, request: Request, name: Str, appointment: Appointment) -> Response {
   role = appointment.role
   error.check(role != :witness, "staff can be dismissed, but can't become witnesses", "bad_role")
-  database.write(request, chair.caller, (_, tx) => {
+  database.write(request, chair.caller, (state, tx) => {
     member = error.found(tx.members.by_name(name))
     refuse_own_account(member, tx.user_id)
+    if state.interview_count(member.id) > 0 {
+      fail error.conflict(
+        "an account that has testified can't be on the staff",
+        code: "has_testified",
+      )
+    }
+
     members.set_role(edit tx, member.id, role.rank, members.allowed_by_app(), database)
     members.enable(edit tx, member.id, members.allowed_by_app(), database)
     http.json_of(200, StaffView { name: member.name, role, is_dismissed: false })

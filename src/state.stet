@@ -3,6 +3,7 @@ import time { Date }
 import server/private_rows { Private }
 import server/saved_state { Tx }
 import server/store
+import ./interview { Interview }
 import ./roles { Role }
 import ./sky { Sky }
 
@@ -23,11 +24,30 @@ pub data SkyRevision { sky: Sky, supplied_by: Text, supplied_at: Moment }
 // The owner of the private rows that no witness may read. It's no member's id.
 pub const staff_owner = "staff"
 
+pub data Testimony { witness_name: Text, interview: Interview }
+
+// The evening's date, the site and the witness's id. A witness has one interview for each, so they
+// can't leave their first answers behind by starting again.
+pub type TestimonyKey = (Date, Text, Text)
+
+pub data TestimonyIndexes { witness: store.Index<Text> }
+
+pub TestimonyIndexes is store.Indexes<TestimonyKey, Private<Testimony>> {
+  fn add_keys(edit self, key: TestimonyKey, _row: Private<Testimony>) { @witness.add(key.2) }
+}
+
 pub type State {
   pub sites: store.Table<Text, Site> = store.Table(),
 
   // By date, site and revision.
   pub skies: store.Table<(Date, Text, Int), Private<SkyRevision>> = store.Table(),
+
+  pub testimony: store.Table<TestimonyKey, Private<Testimony>, store.InMemory, TestimonyIndexes> =
+    store.Table(),
+}
+
+pub fn State.interview_count(self, witness_id: Str) -> Int {
+  @testimony.count_by(it => it.witness, witness_id)
 }
 
 pub State is store.Tables
@@ -39,7 +59,7 @@ pub State is saved_state.Stored {
 
   fn rules(before: State, after: State, edit tx: Tx) {
     // A new table won't compile until it's listed here.
-    State { sites, skies } = after
+    State { sites, skies, testimony } = after
 
     staff_keep_sites = sites.all_changes(
       before.sites,
@@ -52,5 +72,36 @@ pub State is saved_state.Stored {
       (_, earlier, _) => earlier is none and tx.role == Role.astronomer.rank,
     )
     tx.guard_rule("only an astronomer adds a table, and nobody edits one", astronomer_adds_tables)
+
+    own_testimony = testimony.all_changes(
+      before.testimony,
+      ((_, _, witness_id), _, _) => witness_id == tx.user_id and tx.role == Role.witness.rank,
+    )
+    tx.guard_rule("only a witness adds to their testimony", own_testimony)
+
+    answers_stay = testimony.all_changes(
+      before.testimony,
+      (_, earlier, later) => match (earlier, later) {
+        (none, _) => true
+        (some(_), none) => false
+        (some(first), some(second)) => keeps_answers(first, second)
+      },
+    )
+    tx.guard_rule("no answer is ever edited or removed", answers_stay)
+
+    interviews = after.interview_count(tx.user_id)
+    within_quota = interviews <= 1_000 or interviews <= before.interview_count(tx.user_id)
+    tx.guard_rule(
+      "a witness has at most 1,000 interviews",
+      within_quota,
+      message: "You have too many interviews.",
+    )
   }
+}
+
+fn keeps_answers(earlier: Private<Testimony>, later: Private<Testimony>) -> Bool {
+  first = earlier.read(private_rows.read_as(earlier.owner)) else return false
+  second = later.read(private_rows.read_as(later.owner)) else return false
+  kept = first.interview.answers
+  kept.size <= second.interview.answers.size and second.interview.answers[..kept.size] == kept
 }

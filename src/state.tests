@@ -1,12 +1,18 @@
 // These tests break each rule in `State.rules` on purpose. The routes never do, so nothing else
 // would notice if a rule were weakened or removed.
-import ./samples { sample_date, sample_sky }
+import ./samples { interview_of, sample_date, sample_sky }
 
 fn sample_state() -> State {
   var state = State {}
   state.sites.put("hill", Site { name: "Signal Hill" })
   put_sky(edit state, 1, "falak")
+  put_testimony(edit state, "amina", ["6:20", "west"])
   state
+}
+
+fn put_testimony(edit state: State, witness_id: Str, answers: [Str], site: Str = "hill") {
+  row = Testimony { witness_name: witness_id, interview: interview_of(answers) }
+  state.testimony.put((sample_date, site, witness_id), Private(witness_id, row))
 }
 
 fn put_sky(edit state: State, revision: Int, supplied_by: Str) {
@@ -35,4 +41,32 @@ test "only an astronomer adds a table, and nobody edits one" {
   expect is_allowed("x", role, state => put_sky(edit state, 2, "x")) == (role == :astronomer)
   expect not is_allowed("x", role, state => put_sky(edit state, 1, "x"))
   expect not is_allowed("x", role, state => state.skies.remove((sample_date, "hill", 1)))
+}
+
+test "only a witness adds to their testimony" {
+  (user_id, role) = (each("amina", "bilal"), each(Role.all))
+  expect is_allowed(user_id, role, state => put_testimony(edit state, "amina", [
+    "6:20", "west", "low",
+  ])) == (user_id == "amina" and role == :witness)
+}
+
+test "no answer is ever edited or removed" {
+  expect not is_allowed("amina", :witness, state => put_testimony(edit state, "amina", ["6:20"]))
+  expect not is_allowed("amina", :witness, state => put_testimony(edit state, "amina", [
+    "6:20 ", "west", "low",
+  ]))
+  expect not is_allowed(
+    "amina",
+    :witness,
+    state => state.testimony.remove((sample_date, "hill", "amina")),
+  )
+}
+
+test "a witness has at most 1,000 interviews" {
+  more = each(999, 1_000)
+  expect is_allowed(
+    "amina",
+    :witness,
+    state => for i in 0..more { put_testimony(edit state, "amina", [], "{i}") },
+  ) == (more == 999)
 }
