@@ -1,0 +1,124 @@
+// What the committee should notice about an account. A flag never accepts or rejects it.
+import json { Json }
+import ./comparison { Comparison, Description }
+import ./estimates { Estimate, Topic }
+import ./interview { Answer, Interview }
+import ./sky { Sky }
+
+pub type Flag =
+  | after_moonset
+  | unchecked_time
+  | no_table
+  | outside_table
+  | possible_planet
+  | point_of_light
+  | changed_answer
+  | incomplete
+
+pub Flag is Json
+
+pub fn of(given: Interview, table: Sky?) -> List<Flag> {
+  claim result.has(:after_moonset) == (table is some(tabled) and names_a_late_time(given, tabled))
+
+  // The harm would be a late sighting that passes in silence, for want of a table or because its
+  // time wasn't understood.
+  claim result.has(:after_moonset)
+    or result.has(:unchecked_time)
+    or result.has(:no_table)
+    or (table is some(tabled) and is_known_to_be_in_time(given, tabled))
+
+  others = other_flags(given, table)
+  var flags = List<Flag>()
+  if table is some(tabled) {
+    if given.answers.any(answer => is_after_moonset(answer, tabled)) { flags.push(:after_moonset) }
+  } else {
+    flags.push(:no_table)
+  }
+
+  if has_unchecked_time(given) { flags.push(:unchecked_time) }
+  flags + others
+}
+
+// Every time in every answer counts, so that neither a correction nor a hedge takes the flag away.
+pub fn is_after_moonset(answer: Answer, table: Sky) -> Bool {
+  answer.reading.estimates.any(estimate => {
+    time = comparison.anchored(estimate, table)
+    time.scale == :clock and time.value > table.moonset.minute
+  })
+}
+
+// An answer that wasn't fully understood may name a late time, even if a later one was clear.
+fn has_unchecked_time(given: Interview) -> Bool {
+  not given.answers.any(answer => answer.topic == :time)
+    or given.answers.any(answer => answer.topic == :time and not is_clear_time(answer))
+}
+
+fn is_clear_time(answer: Answer) -> Bool {
+  answer.reading.clarity == :clear
+    and answer.reading.estimates.all(estimate => estimate.scale is :clock | :after_sunset)
+}
+
+fn other_flags(given: Interview, table: Sky?) -> List<Flag> {
+  claim not result.has(:after_moonset)
+
+  (first, last) = (comparison.earliest(given, table), comparison.latest(given, table))
+  var flags = List<Flag>()
+  if table is some(tabled) {
+    if is_outside_table(first, tabled) or is_outside_table(last, tabled) {
+      flags.push(:outside_table)
+    }
+
+    if fits_a_planet(first, tabled) or fits_a_planet(last, tabled) { flags.push(:possible_planet) }
+  }
+
+  if given.answers.any(answer => answer.reading.best()?.scale == :point_of_light) {
+    flags.push(:point_of_light)
+  }
+
+  if Topic.all.any(topic => has_changed(given, topic, table)) { flags.push(:changed_answer) }
+  if given.next_question() is not none { flags.push(:incomplete) }
+  flags
+}
+
+fn is_outside_table(seen: Description, table: Sky) -> Bool {
+  seen.time is not none and comparison.compare(seen, table)?.moon is none
+}
+
+fn fits_a_planet(seen: Description, table: Sky) -> Bool {
+  comparison.compare(seen, table) is some(found)
+    and found.planets.any(planet => planet.is_possible_confusion)
+}
+
+// With the table, this also finds what the interview couldn't: a clock time that contradicts a time
+// after sunset, say.
+fn has_changed(given: Interview, topic: Topic, table: Sky?) -> Bool {
+  said = interview.clear_estimates(given.about(topic))
+    .map(estimate => comparison.anchored(estimate, table))
+  said.any(a => said.any(b => a.contradicts(b)))
+}
+
+spec fn names_a_late_time(given: Interview, table: Sky) -> Bool {
+  any answer in given.answers {
+    any estimate in answer.reading.estimates {
+      minute_of(estimate, table) is some(minute) and minute > table.moonset.minute
+    }
+  }
+}
+
+spec fn is_known_to_be_in_time(given: Interview, table: Sky) -> Bool {
+  (any answer in given.answers { answer.topic == :time }) and every answer in given.answers {
+    if answer.topic == :time {
+      answer.reading.clarity == :clear and every estimate in answer.reading.estimates {
+        minute_of(estimate, table) is some(minute) and minute <= table.moonset.minute
+      }
+    }
+  }
+}
+
+spec fn minute_of(estimate: Estimate, table: Sky) -> Int? {
+  match estimate.scale {
+    :clock => estimate.value
+    :after_sunset => table.sunset.minute + estimate.value
+    else => none
+  }
+}

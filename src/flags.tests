@@ -1,0 +1,59 @@
+import json
+import ./samples { interview_of, sample_sky, sample_table }
+
+fn seen_at(time: Str) -> Interview { interview_of([time, "west", "3 fingers", "5 o'clock"]) }
+
+test "a sighting is flagged from the minute after moonset" {
+  expect of(seen_at(each("6:20", "6:50", "50 minutes after sunset")), sample_sky()) == []
+  expect of(seen_at(each("6:51", "51 minutes after sunset", "6:45 or 6:55")), sample_sky())
+    == [:after_moonset]
+}
+
+test "a sighting long after the table's last row is flagged" {
+  late = seen_at(each("11pm", "12:10 am", "6:20 am", "999 hours after sunset"))
+  expect of(late, sample_sky()) == [:after_moonset, :outside_table]
+}
+
+test "no correction takes the moonset flag away, and one can bring it" {
+  (first, second) = each(("6:55", "6:48"), ("6:48", "6:55"))
+  var given = seen_at(first)
+  given.correct(:time, second, Moment.epoch())
+  expect of(given, sample_sky()) == [:after_moonset]
+}
+
+test "a late time in an unclear answer is flagged" {
+  flags = of(interview_of([each("6:20 or 7:20", "after 7pm"), "6:20"]), sample_sky())
+  expect flags.has(:after_moonset) and flags.has(:unchecked_time)
+}
+
+test "an account that can't be checked against moonset says so" {
+  expect of(seen_at("6:20"), none) == [:no_table]
+  expect of(seen_at("I don't know"), sample_sky()) == [:unchecked_time]
+  expect of(interview_of(["سات بجے", "6:20", "west"]), sample_sky())
+    == [:unchecked_time, :incomplete]
+}
+
+test "a moonset may come before sunset, or after midnight" {
+  (moonset, time, is_late) = each(
+    ("17:40", "6:05", true),
+    ("11:30", "6:05", true),
+    ("24:40", "11:50 pm", false),
+    ("24:40", "12:40 am", false),
+    ("24:40", "12:41 am", true),
+  )
+  table = json.decode<Sky>(sample_table.replace("18:50", moonset))
+  expect of(seen_at(time), table).has(:after_moonset) == is_late
+}
+
+test "an account that first fitted a planet stays flagged once it's moved onto the moon" {
+  var given = interview_of(["6:20", "southwest", "three fists", "a dot"])
+  expect of(given, sample_sky()) == [:possible_planet, :point_of_light]
+  for _ in 0..2 { given.correct(:height, "3 fingers", Moment.epoch()) }
+  expect of(given, sample_sky()) == [:possible_planet, :point_of_light, :changed_answer]
+}
+
+test "a change that only the table shows is flagged, and isn't asked about" {
+  var given = seen_at("6:45")
+  given.correct(:time, "10 minutes after sunset", Moment.epoch())
+  expect of(given, sample_sky()) == [:changed_answer]
+}
