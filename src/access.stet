@@ -3,7 +3,7 @@
 import error
 import time { Date }
 import server/http
-import server/private_rows
+import server/private_rows { Private }
 import server/saved_state { Tx }
 import ./roles { Role }
 import ./state { SkyRevision, State, Testimony, staff_owner }
@@ -56,4 +56,19 @@ pub fn revision_count(state: State, _: Official, date: Date, site: Str) -> Int {
 pub fn sky(state: State, _: Official, date: Date, site: Str, revision: Int) -> SkyRevision? {
   stored = try state.skies.get((date, site, revision))
   stored.read(private_rows.read_as(staff_owner))
+}
+
+// Someone who may read and weigh everyone's testimony. The astronomer may not, so that no table is
+// adjusted to suit an account.
+pub check Committee { pub readonly official: Official }
+
+pub fn committee(caller: http.SignedIn<Text>) -> Committee {
+  claim if succeeds { caller.role >= Role.committee.rank }
+
+  if caller.role < Role.committee.rank { fail error.forbidden() }
+  Committee { official: Official {} }
+}
+
+pub fn read_testimony(_: Committee, stored: Private<Testimony>) -> Testimony {
+  stored.read(private_rows.read_as(stored.owner)) else panic("a row's owner can read it")
 }

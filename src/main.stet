@@ -11,6 +11,7 @@ import server/private_rows
 import server/saved_state
 import ./access
 import ./accounts
+import ./reports
 import ./roles { Role }
 import ./sites
 import ./staff
@@ -19,7 +20,12 @@ import ./tables
 import ./witnesses
 
 // These are the only ways to look inside a private row.
-claim never uses private_rows.read_as except [access.own_testimony, access.sky, state.State.rules]
+claim never uses private_rows.read_as except [
+  access.own_testimony,
+  access.read_testimony,
+  access.sky,
+  state.State.rules,
+]
 
 fn add_routes(edit router: http.Router<Text>) {
   accounts.add_routes(edit router)
@@ -27,6 +33,7 @@ fn add_routes(edit router: http.Router<Text>) {
   sites.add_routes(edit router)
   tables.add_routes(edit router)
   witnesses.add_routes(edit router)
+  reports.add_routes(edit router)
   router.health("/healthz", () => true)
 }
 

@@ -237,3 +237,84 @@ test "whatever fails, an acknowledged correction is kept, and a retry doesn't ad
     expect amina.get(interview_path).int_at("answers.size") == 3
   })
 }
+
+fn testimony_path(chair: TestClient, name: Str) -> Text {
+  listed = chair.get("/testimony")
+  for i in 0..listed.int_at("testimony.size") {
+    if listed.text_at("testimony.{i}.witness") == name {
+      return "/testimony/2027-02-28/hill/{listed.text_at("testimony.{i}.witness_id")}"
+    }
+  }
+
+  panic("{name} hasn't testified")
+}
+
+test "the committee gets each account beside the sky, the planets and the other witnesses"
+    with scenarios {
+  with_server(() => {
+    Officials { chair, astronomer } = prepare_evening()
+    amina = testified("amina", ["6:20", "west", "three fingers", "5 o'clock"])
+    _ = testified("bilal", ["6:25", "southwest", "three fists", "a dot"])
+
+    report = chair.get(testimony_path(chair, "amina"))
+    expect report.json_at("flags") == "[]" and report.text_at("answers.2.words") == "three fingers"
+    expect report.json_at("as_it_stands.moon.position")
+      == `{"time":"18:20","azimuth":262.00,"altitude":6.00,"tilt":152.00}`
+    expect report.json_at("agreement.closest.0.agree_on") == `["time"]`
+
+    other = chair.get(testimony_path(chair, "bilal"))
+    expect other.json_at("flags") == `["possible_planet","point_of_light"]`
+    expect other.json_at("as_it_stands.planets.0.is_possible_confusion") == "true"
+
+    for client in [amina, astronomer] {
+      for path in ["/testimony", testimony_path(chair, "amina")] {
+        expect client.get(path).status() == 403
+      }
+    }
+  })
+}
+
+test "a sighting after moonset is flagged once there's a table, and after it's corrected"
+    with scenarios {
+  with_server(() => {
+    Officials { chair, astronomer } = prepare_evening()
+    expect astronomer.put("/sites/bay", `{"name":"Three Anchor Bay"}`).status() == 201
+    amina = sign_up("amina")
+    expect amina.post("/interviews/2027-02-28/bay/answers", `{"question":1,"words":"7pm"}`).status()
+      == 201
+    expect chair.get("/testimony").json_at("testimony.0.flags") == `["no_table","incomplete"]`
+
+    expect astronomer.put("/sky/2027-02-28/bay", sample_table).status() == 201
+    expect amina.post("/interviews/2027-02-28/bay/corrections", `{"topic":"time","words":"6:20"}`)
+        .status()
+      == 201
+    listed = chair.get("/testimony")
+    expect listed.text_at("testimony.0.flags.0") == "after_moonset"
+    expect listed.json_at("testimony.0.answers_after_moonset") == "[1]"
+    expect listed.text_at("testimony.0.as_first_given.time") == "19:00"
+    expect listed.text_at("testimony.0.as_it_stands.time") == "18:20"
+
+    expect astronomer.put("/sky/2027-02-28/bay", sample_table.replace("18:50", "18:15")).status()
+      == 200
+    expect chair.get("/testimony").json_at("testimony.0.answers_after_moonset") == "[1,2]"
+  })
+}
+
+test "testimony comes in pages, and each account is compared within its own evening"
+    with scenarios {
+  with_server(() => {
+    chair = prepare_evening().chair
+    for name in ["amina", "bilal", "dawud"] { _ = testified(name, ["7pm"]) }
+    expect log_in("amina")
+        .post("/interviews/2027-03-01/hill/answers", `{"question":1,"words":"7pm"}`)
+        .status()
+      == 201
+
+    first = chair.get("/testimony?limit=2")
+    expect [0, 1].map(i => first.text_at("testimony.{i}.flags.0")) == ["no_table", "after_moonset"]
+    expect [0, 1].map(i => first.int_at("testimony.{i}.agreement.other_witnesses")) == [0, 2]
+    second = chair.get("/testimony?limit=2&from={first.text_at("next")}")
+    expect second.int_at("testimony.size") == 2 and second.json_at("next") == "null"
+    expect chair.get("/testimony?date=2027-02-28").int_at("testimony.size") == 3
+  })
+}

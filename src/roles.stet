@@ -12,7 +12,8 @@ pub table Role | rank: Int {
 
 pub Role is Json
 
-// A route's caller. A type can't look its rank up in the table.
+// Routes' callers. A type can't look its rank up in the table.
+pub type CommitteeMember = HasRole<Text, 2>
 pub type Chair = HasRole<Text, 3>
 
 pub fn of_rank(rank: Int) -> Role {
