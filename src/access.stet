@@ -6,7 +6,8 @@ import server/http
 import server/private_rows { Private }
 import server/saved_state { Tx }
 import ./roles { Role }
-import ./state { SkyRevision, State, Testimony, staff_owner }
+import ./state { SkyRevision, State, Testimony }
+import ./verdicts { Decision, Ruling }
 
 pub fn name_of_caller(tx: Tx) -> Text {
   member = tx.members.get(tx.user_id) else panic("accounts are never deleted")
@@ -39,8 +40,7 @@ fn not_a_witness() -> error.Error {
 }
 
 pub fn own_testimony(state: State, viewer: Witness, date: Date, site: Str) -> Testimony? {
-  stored = try state.testimony.get((date, site, viewer.id))
-  stored.read(private_rows.read_as(stored.owner))
+  open(try state.testimony.get((date, site, viewer.id)))
 }
 
 // Someone who may see the astronomer's tables.
@@ -54,8 +54,7 @@ pub fn revision_count(state: State, _: Official, date: Date, site: Str) -> Int {
 }
 
 pub fn sky(state: State, _: Official, date: Date, site: Str, revision: Int) -> SkyRevision? {
-  stored = try state.skies.get((date, site, revision))
-  stored.read(private_rows.read_as(staff_owner))
+  open(try state.skies.get((date, site, revision)))
 }
 
 // Someone who may read and weigh everyone's testimony. The astronomer may not, so that no table is
@@ -69,6 +68,24 @@ pub fn committee(caller: http.SignedIn<Text>) -> Committee {
   Committee { official: Official {} }
 }
 
-pub fn read_testimony(_: Committee, stored: Private<Testimony>) -> Testimony {
+pub fn committee_in(tx: Tx) -> Committee {
+  claim if succeeds { tx.role >= Role.committee.rank }
+
+  if tx.role < Role.committee.rank { fail error.forbidden() }
+  Committee { official: Official {} }
+}
+
+pub fn read_testimony(_: Committee, stored: Private<Testimony>) -> Testimony { open(stored) }
+
+// The oldest comes first.
+pub fn rulings(state: State, _: Committee, date: Date, site: Str, witness_id: Str) -> List<Ruling> {
+  state.rulings.all().under((date, site, witness_id)).map(row => open(row.value()))
+}
+
+pub fn decisions(state: State, _: Committee, date: Date) -> List<Decision> {
+  state.decisions.all().under(date).map(row => open(row.value()))
+}
+
+fn open<T: Copy + Owned>(stored: Private<T>) -> T {
   stored.read(private_rows.read_as(stored.owner)) else panic("a row's owner can read it")
 }

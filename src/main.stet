@@ -13,6 +13,7 @@ import ./access
 import ./accounts
 import ./reports
 import ./roles { Role }
+import ./rulings
 import ./sites
 import ./staff
 import ./state { database }
@@ -23,6 +24,8 @@ import ./witnesses
 claim never uses private_rows.read_as except [
   access.own_testimony,
   access.read_testimony,
+  access.rulings,
+  access.decisions,
   access.sky,
   state.State.rules,
 ]
@@ -34,6 +37,7 @@ fn add_routes(edit router: http.Router<Text>) {
   tables.add_routes(edit router)
   witnesses.add_routes(edit router)
   reports.add_routes(edit router)
+  rulings.add_routes(edit router)
   router.health("/healthz", () => true)
 }
 
@@ -48,7 +52,7 @@ fn main() {
   http_config = http.Config {
     max_body: 65_536,
     staff_role: Role.astronomer.rank,
-    logged_params: ["date", "site", "name"],
+    logged_params: ["date", "site", "name", "witness_id"],
   }
 
   // Check the settings first, since opening the data may upgrade it, and that can't be undone.

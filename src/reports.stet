@@ -11,6 +11,7 @@ import ./flags { Flag }
 import ./roles { CommitteeMember }
 import ./sky { ClockTime, Sky }
 import ./state { database, SiteId, State, Testimony }
+import ./verdicts { Basis, Ruling, Standing }
 import ./witnesses { AnswerView }
 
 pub fn add_routes(edit router: http.Router<Text>) {
@@ -44,7 +45,10 @@ fn list(caller: CommitteeMember, request: Request, wanted: Wanted) -> Reports {
     for group in page.items.chunks_by(((key, _)) => (key.0, key.1[..])) {
       (date, site, _) = group[0].0
       evening = evening_at(state, committee, date, site)
-      for (key, given) in group { testimony.push(report(evening, key.2, given)) }
+      for (key, given) in group {
+        rulings = access.rulings(state, committee, date, site, key.2)
+        testimony.push(report(evening, key.2, given, rulings))
+      }
     }
 
     Reports { testimony, next: page.next }
@@ -65,6 +69,7 @@ fn show(
       evening_at(state, committee, date, site),
       witness_id,
       access.read_testimony(committee, stored),
+      access.rulings(state, committee, date, site, witness_id),
     )
   })
 }
@@ -95,21 +100,24 @@ data Report {
   flags: List<Flag>,
   answers: List<AnswerView>,
   answers_after_moonset: List<Int>,
-  sky_revision: Int,
   sunset: ClockTime?,
   moonset: ClockTime?,
   as_first_given: Comparison?,
   as_it_stands: Comparison?,
   agreement: Agreement,
+  basis: Basis,
+  standing: Standing,
+  rulings: List<Ruling>,
 }
 
 Report is Json { writes_null = true }
 
-fn report(evening: Evening, witness_id: Str, given: Testimony) -> Report {
+fn report(evening: Evening, witness_id: Str, given: Testimony, rulings: List<Ruling>) -> Report {
   claim result.flags == flags.of(given.interview, evening.table)
 
   (interview, table) = (given.interview, evening.table)
   (first, latest) = (comparison.earliest(interview, table), comparison.latest(interview, table))
+  basis = Basis { answers: interview.answers.size, sky_revision: evening.sky_revision }
   Report {
     date: evening.date,
     site: evening.site,
@@ -118,12 +126,14 @@ fn report(evening: Evening, witness_id: Str, given: Testimony) -> Report {
     flags: flags.of(interview, table),
     answers: witnesses.transcript(interview),
     answers_after_moonset: if table is some(tabled) { late_answers(given, tabled) } else { [] },
-    sky_revision: evening.sky_revision,
     sunset: table?.sunset,
     moonset: table?.moonset,
     as_first_given: if table is some(tabled) { comparison.compare(first, tabled) } else { none },
     as_it_stands: if table is some(tabled) { comparison.compare(latest, tabled) } else { none },
     agreement: agreement.with_others(witness_id, latest, evening.speakers),
+    basis,
+    standing: verdicts.standing(rulings, basis),
+    rulings,
   }
 }
 

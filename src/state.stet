@@ -6,6 +6,7 @@ import server/store
 import ./interview { Interview }
 import ./roles { Role }
 import ./sky { Sky }
+import ./verdicts { Decision, Ruling }
 
 const site_id_characters = ascii_set("abcdefghijklmnopqrstuvwxyz0123456789-")
 
@@ -44,6 +45,12 @@ pub type State {
 
   pub testimony: store.Table<TestimonyKey, Private<Testimony>, store.InMemory, TestimonyIndexes> =
     store.Table(),
+
+  // By the testimony's key, and then in order.
+  pub rulings: store.Table<(Date, Text, Text, Int), Private<Ruling>> = store.Table(),
+
+  // By date, and then in order.
+  pub decisions: store.Table<(Date, Int), Private<Decision>> = store.Table(),
 }
 
 pub fn State.interview_count(self, witness_id: Str) -> Int {
@@ -59,7 +66,7 @@ pub State is saved_state.Stored {
 
   fn rules(before: State, after: State, edit tx: Tx) {
     // A new table won't compile until it's listed here.
-    State { sites, skies, testimony } = after
+    State { sites, skies, testimony, rulings, decisions } = after
 
     staff_keep_sites = sites.all_changes(
       before.sites,
@@ -88,6 +95,15 @@ pub State is saved_state.Stored {
       },
     )
     tx.guard_rule("no answer is ever edited or removed", answers_stay)
+
+    is_committee = tx.role >= Role.committee.rank
+    committee_rules =
+      rulings.all_changes(before.rulings, (_, earlier, _) => earlier is none and is_committee)
+    tx.guard_rule("only the committee adds a ruling, and nobody edits one", committee_rules)
+
+    committee_decides =
+      decisions.all_changes(before.decisions, (_, earlier, _) => earlier is none and is_committee)
+    tx.guard_rule("only the committee adds a decision, and nobody edits one", committee_decides)
 
     interviews = after.interview_count(tx.user_id)
     within_quota = interviews <= 1_000 or interviews <= before.interview_count(tx.user_id)

@@ -7,7 +7,28 @@ fn sample_state() -> State {
   state.sites.put("hill", Site { name: "Signal Hill" })
   put_sky(edit state, 1, "falak")
   put_testimony(edit state, "amina", ["6:20", "west"])
+  put_ruling(edit state, 1, "qadi")
+  put_decision(edit state, 1, "qadi")
   state
+}
+
+fn put_ruling(edit state: State, number: Int, recorded_by: Str) {
+  basis = verdicts.Basis { answers: 2, sky_revision: 1 }
+  row = Ruling {
+    verdict: :accepted,
+    reason: "Sound",
+    basis,
+    flags: [],
+    recorded_by,
+    recorded_at: Moment.epoch(),
+  }
+
+  state.rulings.put((sample_date, "hill", "amina", number), Private(staff_owner, row))
+}
+
+fn put_decision(edit state: State, number: Int, recorded_by: Str) {
+  row = Decision { outcome: :sighted, reason: "Seen", recorded_by, recorded_at: Moment.epoch() }
+  state.decisions.put((sample_date, number), Private(staff_owner, row))
 }
 
 fn put_testimony(edit state: State, witness_id: Str, answers: [Str], site: Str = "hill") {
@@ -69,4 +90,15 @@ test "a witness has at most 1,000 interviews" {
     :witness,
     state => for i in 0..more { put_testimony(edit state, "amina", [], "{i}") },
   ) == (more == 999)
+}
+
+test "only the committee adds a ruling or a decision, and nobody edits one" {
+  role = each(Role.all)
+  is_committee = role is :committee | :chair
+  expect is_allowed("x", role, state => put_ruling(edit state, 2, "x")) == is_committee
+  expect is_allowed("x", role, state => put_decision(edit state, 2, "x")) == is_committee
+  expect not is_allowed("x", role, state => put_ruling(edit state, 1, "x"))
+  expect not is_allowed("x", role, state => put_decision(edit state, 1, "x"))
+  expect not is_allowed("x", role, state => state.rulings.clear())
+  expect not is_allowed("x", role, state => state.decisions.clear())
 }

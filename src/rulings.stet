@@ -1,0 +1,88 @@
+// The routes by which the committee rules on an account, and decides on an evening. Nothing is
+// overwritten: the committee changes its mind by recording another, and the last one stands.
+import error
+import json { Json }
+import time { Date }
+import server/http { Request, Response }
+import server/private_rows { Private }
+import server/verbs { Verbs }
+import ./access
+import ./flags
+import ./roles { CommitteeMember }
+import ./state { database, SiteId, staff_owner }
+import ./verdicts { Basis, Decision, Outcome, Reason, Ruling, Verdict }
+
+pub fn add_routes(edit router: http.Router<Text>) {
+  router.write("POST /testimony/:date/:site/:witness_id/rulings", rule)
+  router.write("POST /decisions/:date", decide)
+  router.read("GET /decisions/:date", list_decisions)
+}
+
+data NewRuling is Json { verdict: Verdict, reason: Reason, basis: Basis }
+
+fn rule(
+  caller: CommitteeMember,
+  request: Request,
+  date: Date,
+  site: SiteId,
+  witness_id: Str,
+  new: NewRuling,
+) -> Response {
+  database.write(request, caller.caller, (state, tx) => {
+    committee = access.committee_in(tx)
+    given =
+      access.read_testimony(committee, error.found(state.testimony.get((date, site, witness_id))))
+    sky_revision = access.revision_count(state, committee.official, date, site)
+    if new.basis != (Basis { answers: given.interview.answers.size, sky_revision }) {
+      fail error.conflict(
+        "the account or the table has changed, so read it again",
+        code: "out_of_date",
+      )
+    }
+
+    table = access.sky(state, committee.official, date, site, sky_revision)?.sky
+    ruling = Ruling {
+      verdict: new.verdict,
+      reason: new.reason,
+      basis: new.basis,
+      flags: flags.of(given.interview, table),
+      recorded_by: access.name_of_caller(tx),
+      recorded_at: tx.now,
+    }
+
+    number = state.rulings.count_under((date, site, witness_id)) + 1
+    state.rulings.insert((date, site, witness_id, number), Private(staff_owner, ruling))
+    http.json_of(201, ruling)
+  })
+}
+
+data NewDecision is Json { outcome: Outcome, reason: Reason }
+
+// This doesn't look at the rulings, since a committee may also weigh reports from elsewhere.
+fn decide(caller: CommitteeMember, request: Request, date: Date, new: NewDecision) -> Response {
+  database.write(request, caller.caller, (state, tx) => {
+    _ = access.committee_in(tx)
+    decision = Decision {
+      outcome: new.outcome,
+      reason: new.reason,
+      recorded_by: access.name_of_caller(tx),
+      recorded_at: tx.now,
+    }
+
+    state.decisions.insert(
+      (date, state.decisions.count_under(date) + 1),
+      Private(staff_owner, decision),
+    )
+    http.json_of(201, decision)
+  })
+}
+
+data Decisions { outcome: Outcome?, decisions: List<Decision> }
+Decisions is Json { writes_null = true }
+
+fn list_decisions(caller: CommitteeMember, request: Request, date: Date) -> Decisions {
+  database.read(request, state => {
+    decisions = access.decisions(state, access.committee(caller.caller), date)
+    Decisions { outcome: decisions.last()?.outcome, decisions }
+  })
+}
