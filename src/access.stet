@@ -48,6 +48,13 @@ pub check Official {}
 
 pub fn official(_: http.Staff<Text>) -> Official { Official {} }
 
+pub fn astronomer_in(tx: Tx) -> Official {
+  claim if succeeds { tx.role == Role.astronomer.rank }
+
+  if tx.role != Role.astronomer.rank { fail error.forbidden("only an astronomer supplies tables") }
+  Official {}
+}
+
 // Revisions are numbered from 1, so this is also the number of the latest.
 pub fn revision_count(state: State, _: Official, date: Date, site: Str) -> Int {
   state.skies.count_under((date, site))

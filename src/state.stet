@@ -72,19 +72,24 @@ pub State is saved_state.Stored {
       before.sites,
       (_, _, site) => tx.role >= Role.astronomer.rank and site is not none,
     )
-    tx.guard_rule("only staff add or rename a site, and nobody removes one", staff_keep_sites)
+    kept_staff_keep_sites =
+      tx.keeps_rule("only staff add or rename a site, and nobody removes one", staff_keep_sites)
+    proved require kept_staff_keep_sites
 
     astronomer_adds_tables = skies.all_changes(
       before.skies,
       (_, earlier, _) => earlier is none and tx.role == Role.astronomer.rank,
     )
-    tx.guard_rule("only an astronomer adds a table, and nobody edits one", astronomer_adds_tables)
+    kept_astronomer_adds_tables =
+      tx.keeps_rule("only an astronomer adds a table, and nobody edits one", astronomer_adds_tables)
+    proved require kept_astronomer_adds_tables
 
     own_testimony = testimony.all_changes(
       before.testimony,
       ((_, _, witness_id), _, _) => witness_id == tx.user_id and tx.role == Role.witness.rank,
     )
-    tx.guard_rule("only a witness adds to their testimony", own_testimony)
+    kept_own_testimony = tx.keeps_rule("only a witness adds to their testimony", own_testimony)
+    proved require kept_own_testimony
 
     answers_stay = testimony.all_changes(
       before.testimony,
@@ -94,16 +99,21 @@ pub State is saved_state.Stored {
         (some(first), some(second)) => keeps_answers(first, second)
       },
     )
-    tx.guard_rule("no answer is ever edited or removed", answers_stay)
+    kept_answers_stay = tx.keeps_rule("no answer is ever edited or removed", answers_stay)
+    proved require kept_answers_stay
 
     is_committee = tx.role >= Role.committee.rank
     committee_rules =
       rulings.all_changes(before.rulings, (_, earlier, _) => earlier is none and is_committee)
-    tx.guard_rule("only the committee adds a ruling, and nobody edits one", committee_rules)
+    kept_committee_rules =
+      tx.keeps_rule("only the committee adds a ruling, and nobody edits one", committee_rules)
+    proved require kept_committee_rules
 
     committee_decides =
       decisions.all_changes(before.decisions, (_, earlier, _) => earlier is none and is_committee)
-    tx.guard_rule("only the committee adds a decision, and nobody edits one", committee_decides)
+    kept_committee_decides =
+      tx.keeps_rule("only the committee adds a decision, and nobody edits one", committee_decides)
+    proved require kept_committee_decides
 
     interviews = after.interview_count(tx.user_id)
     within_quota = interviews <= 1_000 or interviews <= before.interview_count(tx.user_id)

@@ -6,7 +6,6 @@ import server/http { Request, Response, Staff }
 import server/private_rows { Private }
 import server/verbs { Verbs }
 import ./access
-import ./roles { Role }
 import ./sky { Sky }
 import ./state { database, SiteId, SkyRevision, staff_owner }
 
@@ -21,21 +20,11 @@ pub fn add_routes(edit router: http.Router<Text>) {
 
 data Supplied is Json { revision: Int }
 
-fn supply(
-  caller: Staff<Text>,
-  request: Request,
-  date: Date,
-  site: SiteId,
-  body: http.Later<Sky>,
-) -> Response {
-  if caller.role != Role.astronomer.rank {
-    fail error.forbidden("only an astronomer supplies tables")
-  }
-
-  sky = body.read()
+fn supply(caller: Staff<Text>, request: Request, date: Date, site: SiteId, sky: Sky) -> Response {
   database.write(request, caller, (state, tx) => {
+    astronomer = access.astronomer_in(tx)
     _ = error.found(state.sites.get(site))
-    revision = access.revision_count(state, access.official(caller), date, site) + 1
+    revision = access.revision_count(state, astronomer, date, site) + 1
     row = SkyRevision { sky, supplied_by: access.name_of_caller(tx), supplied_at: tx.now }
     state.skies.insert((date, site, revision), Private(staff_owner, row))
     http.json_of(if revision == 1 { 201 } else { 200 }, Supplied { revision })
