@@ -14,6 +14,7 @@ import ./accounts
 import ./reports
 import ./roles { Role }
 import ./rulings
+import ./secrecy
 import ./sites
 import ./staff
 import ./state { database }
