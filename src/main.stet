@@ -53,7 +53,7 @@ fn main() {
   http_config = http.Config {
     max_body: 65_536,
     staff_role: Role.astronomer.rank,
-    logged_params: ["date", "site", "name", "witness_id"],
+    logged_params: ["date", "site", "name", "id"],
   }
 
   // Check the settings first, since opening the data may upgrade it, and that can't be undone.

@@ -242,7 +242,7 @@ fn testimony_path(chair: TestClient, name: Str) -> Text {
   listed = chair.get("/testimony")
   for i in 0..listed.int_at("testimony.size") {
     if listed.text_at("testimony.{i}.witness") == name {
-      return "/testimony/2027-02-28/hill/{listed.text_at("testimony.{i}.witness_id")}"
+      return "/testimony/{listed.text_at("testimony.{i}.id")}"
     }
   }
 
@@ -349,7 +349,7 @@ test "only the committee accepts or rejects testimony, and a flag does neither" 
     expect rejected.text_at("testimony.0.standing.verdict") == "rejected"
     expect [0, 1].map(i => rejected.text_at("testimony.0.rulings.{i}.recorded_by"))
       == ["qadi", "chair"]
-    expect rule(chair, "/testimony/2027-02-28/hill/nobody", "accepted", 2).status() == 404
+    expect rule(chair, "/testimony/2027-02-28.hill.nobody", "accepted", 2).status() == 404
   })
 }
 

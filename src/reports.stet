@@ -10,13 +10,13 @@ import ./comparison { Comparison }
 import ./flags { Flag }
 import ./roles { CommitteeMember }
 import ./sky { ClockTime, Sky }
-import ./state { database, SiteId, State, Testimony }
+import ./state { database, State, Testimony, TestimonyId }
 import ./verdicts { Basis, Ruling, Standing }
 import ./witnesses { AnswerView }
 
 pub fn add_routes(edit router: http.Router<Text>) {
   router.read("GET /testimony", list)
-  router.read("GET /testimony/:date/:site/:witness_id", show)
+  router.read("GET /testimony/:id", show)
 }
 
 type PageSize = Int where 1 <= it <= 100
@@ -55,13 +55,8 @@ fn list(caller: CommitteeMember, request: Request, wanted: Wanted) -> Reports {
   })
 }
 
-fn show(
-  caller: CommitteeMember,
-  request: Request,
-  date: Date,
-  site: SiteId,
-  witness_id: Str,
-) -> Report {
+fn show(caller: CommitteeMember, request: Request, id: TestimonyId) -> Report {
+  TestimonyId { date, site, witness_id } = id
   database.read(request, state => {
     committee = access.committee(caller.caller)
     stored = error.found(state.testimony.get((date, site, witness_id)))
@@ -93,6 +88,7 @@ fn evening_at(state: State, committee: Committee, date: Date, site: Str) -> Even
 }
 
 data Report {
+  id: TestimonyId,
   date: Date,
   site: Text,
   witness_id: Text,
@@ -119,6 +115,7 @@ fn report(evening: Evening, witness_id: Str, given: Testimony, rulings: List<Rul
   (first, latest) = (comparison.earliest(interview, table), comparison.latest(interview, table))
   basis = Basis { answers: interview.answers.size, sky_revision: evening.sky_revision }
   Report {
+    id: TestimonyId { date: evening.date, site: evening.site, witness_id },
     date: evening.date,
     site: evening.site,
     witness_id,

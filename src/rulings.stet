@@ -9,25 +9,19 @@ import server/verbs { Verbs }
 import ./access
 import ./flags
 import ./roles { CommitteeMember }
-import ./state { database, SiteId, staff_owner }
+import ./state { database, staff_owner, TestimonyId }
 import ./verdicts { Basis, Decision, Outcome, Reason, Ruling, Verdict }
 
 pub fn add_routes(edit router: http.Router<Text>) {
-  router.write("POST /testimony/:date/:site/:witness_id/rulings", rule)
+  router.write("POST /testimony/:id/rulings", rule)
   router.write("POST /decisions/:date", decide)
   router.read("GET /decisions/:date", list_decisions)
 }
 
 data NewRuling is Json { verdict: Verdict, reason: Reason, basis: Basis }
 
-fn rule(
-  caller: CommitteeMember,
-  request: Request,
-  date: Date,
-  site: SiteId,
-  witness_id: Str,
-  new: NewRuling,
-) -> Response {
+fn rule(caller: CommitteeMember, request: Request, id: TestimonyId, new: NewRuling) -> Response {
+  TestimonyId { date, site, witness_id } = id
   database.write(request, caller.caller, (state, tx) => {
     committee = access.committee_in(tx)
     given =

@@ -31,6 +31,20 @@ pub data Testimony { witness_name: Text, interview: Interview }
 // can't leave their first answers behind by starting again.
 pub type TestimonyKey = (Date, Text, Text)
 
+// That key as one word, by which the committee's routes name an account. No part has a dot in it.
+pub data TestimonyId { date: Date, site: Text, witness_id: Text }
+
+pub TestimonyId is Shown {
+  fn text(self) -> Text { "{@date}.{@site}.{@witness_id}" }
+}
+
+pub TestimonyId is FromText {
+  fn read(text: Str) -> TestimonyId? {
+    [date, site, witness_id] = text.split('.').list() else return none
+    TestimonyId { date: try Date.parse(date), site, witness_id }
+  }
+}
+
 pub data TestimonyIndexes { witness: store.Index<Text> }
 
 pub TestimonyIndexes is store.Indexes<TestimonyKey, Private<Testimony>> {
