@@ -1,7 +1,10 @@
 // These tests run the real server on a simulated network, disk and clock.
 import json
 import tasks
+import server/access_test { Customer }
+import server/request_search
 import server/scenarios { Reply, TestClient, anonymous, as_user, kill, start }
+import server/two_worlds
 import ./samples { sample_table }
 
 const chair_settings: List<Text> = ["CHAIR_NAME=chair", "CHAIR_PASSWORD=chair password"]
@@ -396,4 +399,84 @@ test "only the committee decides on an evening, and its earlier decisions are ke
     expect decided.text_at("outcome") == "sighted"
       and decided.text_at("decisions.0.reason") == "Cloud"
   })
+}
+
+// `two_worlds` runs each of these twice, and fails if a witness is sent anything different.
+test "a witness can't tell what the table says" with scenarios {
+  set_time_limit(10m)
+  two_worlds.run(with_server, worlds => {
+    astronomer = prepare_evening().astronomer
+    amina = testified("amina", ["6:20"])
+    _ = worlds.secretly(
+      owner: astronomer,
+      outsiders: [amina, anonymous()],
+      () => astronomer.put(sky_path, sample_table.replace("18:50", "18:05").replace("270", "90")),
+    )
+
+    _ = correct(amina, "time", "20 minutes after sunset")
+    for at, words in ["west", "low", "a fist", "a smile"] { _ = answer(amina, at + 3, words) }
+  })
+}
+
+test "a witness can't tell that another has testified" with scenarios {
+  set_time_limit(10m)
+  two_worlds.run(with_server, worlds => {
+    astronomer = prepare_evening().astronomer
+    (amina, bilal) = (sign_up("amina"), sign_up("bilal"))
+    _ = worlds.secretly(
+      owner: bilal,
+      outsiders: [amina, astronomer, anonymous()],
+      () => answer(bilal, 1, "7:30"),
+    )
+    _ = answer(amina, 1, "6:20")
+  })
+}
+
+test "a witness can't tell how the committee has ruled" with scenarios {
+  set_time_limit(10m)
+  two_worlds.run(with_server, worlds => {
+    chair = prepare_evening().chair
+    amina = testified("amina", ["6:55"])
+    path = testimony_path(chair, "amina")
+    _ = worlds.secretly(owner: chair, outsiders: [amina], () => rule(chair, path, "rejected", 1))
+    _ = correct(amina, "time", "6:20")
+  })
+}
+
+fn with_evening(scenario: fn()) {
+  with_server(() => {
+    _ = prepare_evening()
+    scenario()
+  })
+}
+
+// One witness, whose testimony has been through every route. The next two tests find the routes by
+// themselves, including any that are added later.
+fn set_up_witness(name: Str) -> Customer {
+  (chair, astronomer) = (log_in("chair"), log_in("falak"))
+  password =
+    json.object().put("old_password", "{name} password").put("new_password", "{name} password")
+  _ = testified(name, ["6:20, says {name}", "west", "a fist", "5"])
+    .post("/password", password.finish())
+  (witness, spare) = (log_in(name), log_in(name))
+  _ = correct(witness, "time", "6:25, says {name}")
+  _ = rule(chair, testimony_path(chair, name), "accepted", 5)
+  _ = chair.post("/decisions/2027-02-28", `{"outcome":"sighted","reason":"Two witnesses"}`)
+  Customer {
+    people: [witness],
+    staff: [chair, astronomer],
+    staff_only: ["/staff/*", "PUT /sites/*", "/sky/*", "/testimony/*", "/decisions/*"],
+    refused: [(astronomer, "/* except /sites/* /sky/* /join /login /logout /password /healthz")],
+    leavers: [(spare, spare.new_request("POST", "/logout", ""))],
+  }
+}
+
+test "each route keeps witnesses apart" with scenarios {
+  set_time_limit(5m)
+  access_test.run(with_evening, set_up_witness, [:shared("GET /sites")])
+}
+
+test "no sequence of requests breaks a rule" (seed: request_search.Seed) with scenarios {
+  set_time_limit(5m)
+  request_search.run(with_evening, seed, set_up_witness)
 }
