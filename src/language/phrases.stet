@@ -7,18 +7,22 @@ internal data Phrase { estimate: Estimate?, size: Int }
 
 // Reads an answer, where `phrase_at` recognizes a phrase at the start of the words that it's given.
 //
-// Other words are passed over, so that people can speak freely. But a number, a denial or one of
-// `qualifiers` among them may change what the phrases mean, and makes the answer vague.
+// Other words are passed over, so that people can speak freely. But a number, a denial, a word in
+// another script or one of `qualifiers` may change what the phrases mean, and makes the answer
+// vague.
 internal fn read(answer: Str, qualifiers: [Str], phrase_at: fn([Text]) -> Phrase?) -> Reading {
   words = words_of(answer)
   var estimates = List<Estimate>(), is_qualified = false, at = 0
   while at < words.size {
     if phrase_at(words[at..]) is some(phrase) {
-      if phrase.estimate is some(estimate) { estimates.push(estimate) }
+      if phrase.estimate is some(estimate) { _ = estimates.push_unique(estimate) }
       at += phrase.size
     } else {
       word = words[at]
-      if word[0].is_digit() or doubts.has(word) or qualifiers.has(word) { is_qualified = true }
+      if word[0].is_digit() or not word.is_ascii() or doubts.has(word) or qualifiers.has(word) {
+        is_qualified = true
+      }
+
       at += 1
     }
   }

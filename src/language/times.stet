@@ -5,8 +5,8 @@ import ./phrases { Phrase, whole_number, word_at }
 const margin_minutes = 10
 
 const qualifiers: List<Str> = """
-  after before past later earlier ago until till minute minutes min mins hour hours prayer prayers
-  am morning midnight dawn sunrise next yesterday tomorrow utc gmt fast slow
+  after before over past later earlier ago until till minute minutes min mins hour hours prayer prayers
+  am morning midnight dawn fajr sunrise next yesterday tomorrow utc gmt fast slow
   """.words()
   .list()
 

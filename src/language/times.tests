@@ -57,6 +57,9 @@ test "a time that could mean something else isn't guessed at" {
       "10 minutes after maghrib prayer",
       "6:40 the next day",
       "مغرب کے بعد",
+      "ساڑھے 6",  // half past six, in Urdu
+      "6:10, at fajr",
+      "over 40 minutes after sunset",
     )
   ).clarity == :vague
 }
