@@ -1,0 +1,104 @@
+// Runs the built server on the largest table and the longest interview that it allows, kills it,
+// and has the committee read the result.
+import exec
+import json { Json }
+import settings
+import unix
+import web
+import /src/sky { ClockTime, Planet, Position, Sky }
+
+data Login is Json { name: Text, password: Text }
+data Session is Json { token: Text }
+data Question is Json { number: Int }
+data Progress is Json { next_question: Question? }
+data Answer is Json { words: Text }
+data Report is Json { flags: List<Text>, answers: List<Answer> }
+data Reports is Json { testimony: List<Report> }
+
+// Starts the server, and waits until it says that it's ready.
+fn start() -> exec.Child {
+  program = settings.program("PROGRAM") else panic("PROGRAM isn't set")
+  options = exec.Start {
+    output: :pipe,
+    error: :inherit,
+    env: [
+      exec.Variable { name: "CHAIR_NAME", value: "chair" },
+      exec.Variable { name: "CHAIR_PASSWORD", value: "chair password" },
+    ],
+    overrides: exec.any_environment(),
+  }
+
+  :started(server) = exec.start(program, options) else panic("the server didn't start")
+  if Exec.stream(server, :output)?.next() is none { panic("the server didn't start") }
+  server
+}
+
+fn signed_in(route: Url, name: Str) -> web.Client {
+  url = settings.url("URL") else panic("URL isn't set")
+  var api = web.Client { site: web.site(url) }
+  token =
+    api.post_json<Session>(route, json.encode(Login { name, password: "{name} password" })).token
+  api.auth = web.bearer_from_secret(copy token, url)
+  api
+}
+
+fn put(api: web.Client, path: Url, body: Text) {
+  _ = api.request(path, web.Request { method: "PUT", body: :bytes("application/json", body.bytes) })
+}
+
+fn largest_table() -> Sky {
+  rows = List.filled_by(1_440, i => Position {
+    time: ClockTime { minute: 720 + i },
+    azimuth: 260.25,
+    altitude: -10.25,
+    tilt: 150.25,
+  })
+
+  Sky {
+    sunset: ClockTime { minute: 18 * 60 },
+    sunset_azimuth: 270,
+    moonset: ClockTime { minute: 18 * 60 + 50 },
+    moon: rows,
+    planets: List.filled_by(12, i => Planet { name: "planet {i}", positions: rows }),
+  }
+}
+
+// Gives the same words to every question, until there are none left.
+fn answer_all(witness: web.Client, words: Str) {
+  var progress = witness.get_json<Progress>("/interviews/2024-03-10/hill")
+  while progress.next_question is some(question) {
+    body = json.object().put("question", question.number).put("words", words).finish()
+    progress = witness.post_json<Progress>("/interviews/2024-03-10/hill/answers", body)
+  }
+}
+
+fn main() {
+  var server = start()
+  (chair, astronomer) = (signed_in("/login", "chair"), signed_in("/join", "falak"))
+  put(chair, "/staff/falak", `{"role":"astronomer"}`)
+  put(astronomer, "/sites/hill", `{"name":"Signal Hill"}`)
+  put(astronomer, "/sky/2024-03-10/hill", json.encode(largest_table()))
+
+  // These 1,000 bytes are never clear, so each correction gets both of its follow-ups.
+  (witness, words) = (signed_in("/join", "amina"), "not " + "7,".repeat(498))
+  answer_all(witness, words)
+  for topic in ["time", "direction", "height", "tilt"] {
+    for _ in 0..10 {
+      body = json.object().put("topic", topic).put("words", words).finish()
+      _ = witness.post_json<Progress>("/interviews/2024-03-10/hill/corrections", body)
+      answer_all(witness, words)
+    }
+  }
+
+  _ = exec.stop(server, :kill, 0s)
+  server = start()
+  [report] = chair.get_json<Reports>("/testimony").testimony else panic("the testimony is lost")
+  if report.answers != List.filled(132, Answer { words }) { panic("the answers have changed") }
+  if report.flags != ["after_moonset", "unchecked_time"] { panic("the flags are {report.flags}") }
+
+  // On Windows, :term is a kill.
+  stopped = exec.stop(server, :term, 10s)
+  if stopped is not :exited(0) and Process.system() is not :windows {
+    panic("the server didn't stop cleanly")
+  }
+}
