@@ -20,3 +20,39 @@
 5. Only the committee can accept or reject testimony. The service never does.
 6. The sky that's shown beside an account comes from the astronomer's table, and is never a guess
    beyond its ends.
+
+## Other rules
+**People**
+- Staff can't testify, and an account that has testified can't be appointed. A witness who is to
+  join the staff signs up again.
+- Dismissal closes an account, and appointing it again reopens it. Nobody goes back to being a witness.
+- A chair can't change their own role. Starting with a new `CHAIR_NAME` adds another chair.
+- The astronomer can't read testimony. No account, site, testimony or ruling is ever deleted.
+
+**Interviews**
+- A witness has one interview for each site and date, and at most 1,000 in all. It can begin once
+  it's noon on that date anywhere, whether or not there's a table.
+- An answer has at most 1,000 bytes. Each topic can be corrected ten times, even after a ruling.
+- An answer is followed up if it's vague, contradicts itself, or contradicts the last clear one on its
+  topic. It's never followed up for being unlikely. There are at most two follow-ups in a row, and
+  none after "I don't know".
+- An hour from 4 to 11 means pm. "06:40", and 12 to 3, need am or pm. Any morning hour is the morning
+  after the date, and "maghrib" is the tabled sunset.
+- A finger is 2°, a fist or a hand 10°, and a span 20°. A height is from the horizon.
+- An answer with a word in another script is treated as vague, since the word may change its meaning.
+
+**Comparing**
+- The margin is 10 minutes for a time, 23° for a compass point (12° for one like WSW), 8° for a bearing,
+  30° for an hour on the clock face, 45° for a side or a likeness, and 3° plus a quarter for a measured
+  angle. Moonset has no margin: its own minute is in time, and the next is late.
+- Two witnesses agree on a topic if their latest answers are within the wider of their margins. Only
+  those at the same site and date are compared, and the ten closest are named.
+- A planet counts as up from 1° below the horizon. One whose rows don't reach the time has a null `fit`.
+- A table has at most 12 planets, and 1,440 rows for each body. Reports use its latest revision, so a
+  corrected table can add or remove a flag. A ruling keeps the flags that it was made with.
+
+**Rulings**
+- A ruling has to send the report's `basis`, and gets 409 if the account or the table has changed since.
+  A later change leaves the verdict standing, and sets `standing.has_changed_since`.
+- The committee may accept a flagged account, and decide on an evening whatever its rulings are. The
+  last ruling or decision stands, and the earlier ones are kept.

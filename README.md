@@ -1,4 +1,96 @@
 # Crescent Witness Interview
 
-An HTTP service that takes moon sighting testimony without leading the witness, and sets each
-account beside the expected sky for a committee to weigh.
+An HTTP service that takes moon sighting testimony without leading the witness. It sets each account
+beside the astronomer's tables, flags what needs a closer look, and records what the committee decides.
+
+## Running it
+
+    stet build
+    CHAIR_NAME=chair CHAIR_PASSWORD='a long password' tmp/main
+
+It listens on 127.0.0.1:8080 (`HOST`, `PORT`) and keeps its data in data/ (`DATA`). The two settings
+above make the first account, the committee's chair. This goes through one evening, with curl and jq:
+
+```sh
+call() { curl -s -X "$2" "127.0.0.1:8080$3" ${1:+-H "Authorization: Bearer $1"} ${4:+--json "$4"}; }
+token() { call '' POST "$1" '{"name": "'$2'", "password": "a long password"}' | jq -r .token; }
+chair=$(token /login chair) falak=$(token /join falak) amina=$(token /join amina)
+
+# The chair appoints an astronomer, who adds a site and its table.
+call $chair PUT /staff/falak '{"role": "astronomer"}'
+call $falak PUT /sites/hill '{"name": "Signal Hill"}'
+call $falak PUT /sky/2026-03-20/hill '{
+  "sunset": "18:00", "sunset_azimuth": 270, "moonset": "18:50",
+  "moon": [{"time": "18:00", "azimuth": 260, "altitude": 10, "tilt": 150},
+           {"time": "19:00", "azimuth": 266, "altitude": -2, "tilt": 156}],
+  "planets": [{"name": "Venus", "positions": [
+           {"time": "18:00", "azimuth": 225, "altitude": 34},
+           {"time": "21:00", "azimuth": 243, "altitude": -2}]}]}'
+
+# A witness answers. Each reply has the next question, and her second is a follow-up.
+interview=/interviews/2026-03-20/hill
+call $amina GET $interview
+call $amina POST $interview/answers '{"question": 1, "words": "a while after maghrib"}'
+call $amina POST $interview/answers '{"question": 2, "words": "five to seven"}'
+call $amina POST $interview/answers '{"question": 3, "words": "southwest"}'
+call $amina POST $interview/answers '{"question": 4, "words": "two fists and a half"}'
+call $amina POST $interview/answers '{"question": 5, "words": "just a bright dot"}'
+call $amina POST $interview/corrections '{"topic": "time", "words": "nearer 6:45"}'
+
+# The committee reads her account, rules on it, and decides on the evening.
+report=$(call $chair GET '/testimony?date=2026-03-20' | jq '.testimony[0]')
+echo "$report" | jq .flags
+call $chair POST /testimony/$(echo "$report" | jq -r .id)/rulings \
+  "$(echo "$report" | jq '{verdict: "rejected", reason: "It was Venus", basis}')"
+call $chair POST /decisions/2026-03-20 '{"outcome": "not_sighted", "reason": "No sound report"}'
+```
+
+## Routes
+
+| Who | Routes |
+|-|-|
+| Anyone | `POST /join` (as a witness), `POST /login`, `GET /healthz` |
+| Anyone signed in | `GET /sites`, `POST /logout`, `POST /password` with `old_password` and `new_password` |
+| A witness | `GET /interviews/:date/:site`, and `POST` to its `/answers` and `/corrections` |
+| The astronomer | `PUT /sky/:date/:site` |
+| The astronomer or the committee | `PUT /sites/:site`, `GET /sky/:date/:site?revision=` |
+| The committee | `GET /testimony?date=&from=&limit=`, `GET /testimony/:id`, `POST /testimony/:id/rulings`, `GET` and `POST /decisions/:date` |
+| Its chair | `GET /staff`, `PUT /staff/:name` (`astronomer`, `committee` or `chair`), `DELETE /staff/:name` |
+
+**A table's** times are the site's own clock times, and go on past midnight, as in `24:40`. Angles are
+degrees, with up to two places. Azimuth goes clockwise from north. Tilt, which is optional, is the way
+that the middle of the bright edge faces, clockwise from straight up.
+
+**A report** has the `answers` word for word, the sky beside them (`as_first_given` and
+`as_it_stands`), the `agreement` with other witnesses at that site, and the `rulings`. A verdict is
+`accepted` or `rejected`, and an evening is `sighted` or `not_sighted`. Pass a page's `next` as `from`.
+
+| Flag | Meaning |
+|-|-|
+| `after_moonset` | Some answer, even one that was corrected, gives a time after the tabled moonset |
+| `unchecked_time` | Some answer about the time gave none, or wasn't fully understood. Read it yourself |
+| `no_table`, `outside_table` | There's no table, or the moon's rows don't reach the time |
+| `possible_planet` | A planet was up, and neither the direction nor the height rules it out |
+| `point_of_light` | The witness described something with no shape |
+| `changed_answer` | Two clear answers on one topic contradict each other |
+| `incomplete` | A question is still open |
+
+## What's proved, and what's tested
+
+Proved, trusting the server library's sign-in and store:
+- The questions and replies of a witness's interview are the same whatever the tables, the other
+  witnesses and the committee have said. That the fixed wording is neutral is a judgment, with a test
+  for leading words. That no other route tells a witness anything is only tested.
+- No route can edit or remove a stored answer, and only its witness can add one. An interview adds
+  exactly the words that it's handed. That they get there unchanged from the request is only tested.
+- An account is flagged `after_moonset` exactly when a time that was found in one of its answers is
+  after the table's moonset. If it has none of `after_moonset`, `unchecked_time` and `no_table`, then
+  every answer about the time was judged clear, and none is late. Finding the times in a witness's
+  words, judging them clear and fetching the right table are only tested.
+- Only the committee can add a ruling or a decision, only an astronomer a table, and no route can edit
+  or remove any of those. The rules on stored data are also checked at every change.
+- A tabled body has a position exactly from its first row to its last. That's a row itself, or has an
+  altitude and an azimuth between those of the rows on either side.
+
+Only tested: understanding everyday words, which follow-up is asked, the exact interpolated values, the
+comparisons, the other flags, the agreements, who may read what, and surviving crashes and races.

@@ -1,4 +1,12 @@
 // Takes moon sighting testimony, and sets it beside the expected sky for a committee to weigh.
+//
+// What must never happen, and what stops it:
+// - A witness learns the expected sky, or another's account. secrecy.stet proves that their replies
+//   depend on neither, and only access.stet can open those rows.
+// - An answer is edited or lost. `State.rules` lets an interview only grow.
+// - A sighting after moonset passes unflagged. See the claims on `flags.of`.
+// - Someone other than the committee rules on testimony. `State.rules` refuses that.
+// - The sky is guessed at beyond a table's ends. See the claims on `sky.position_at`.
 
 import cores
 import settings
