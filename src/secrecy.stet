@@ -15,9 +15,10 @@ fn outcome(reply: fn() -> InterviewView fails error.Error) -> Outcome {
   :replied(reply() catch failure { return :refused(failure) })
 }
 
+// This reads the table itself, so that a slip in `access.own_testimony` would fail the proofs.
 fn look_alike(a: State, b: State, witness: Witness, date: Date, site: Str) -> Bool {
-  a.sites.has(site) == b.sites.has(site)
-    and access.own_testimony(a, witness, date, site) == access.own_testimony(b, witness, date, site)
+  key: state.TestimonyKey = (date, site, witness.id)
+  a.sites.has(site) == b.sites.has(site) and a.testimony.get(key) == b.testimony.get(key)
 }
 
 pub fn reading_tells_nothing(
