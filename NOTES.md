@@ -1,17 +1,5 @@
 # Notes
 
-## Open questions
-- **Does "reported after the tabled moonset" mean when it was seen, or when it was sent in?** It's
-  taken as when the witness says that they saw it. Honest reports often arrive after moonset.
-- **Who may be a witness?** Anyone who signs up. The service can't tell whether two accounts are one
-  person, so the committee has to know its witnesses by other means.
-- **How does the committee reach a decision?** Outside the service. Any one member records it, under
-  their own name, and no quorum is counted.
-- **May witnesses learn the outcome?** Not from this service, since a ruling hints at the expected
-  answer, and they can still correct theirs. The committee announces the month itself.
-- **Which languages?** Questions are in English, and only English answers are understood. An answer
-  in any language is kept, and shown to the committee.
-
 ## Rules that must always hold
 1. Nothing that I'm asked or shown as a witness gives away where the moon should have been.
 2. Nothing that I'm asked or shown as a witness gives away what another witness said.
@@ -23,6 +11,8 @@
 
 ## Other rules
 **People**
+- Anyone who signs up may be a witness. The service can't tell whether two accounts are one person, so
+  the committee has to know its witnesses by other means.
 - Staff can't testify, and an account that has testified can't be appointed. A witness who is to
   join the staff signs up again.
 - Dismissal closes an account, and appointing it again reopens it. Nobody goes back to being a witness.
@@ -32,6 +22,8 @@
 **Interviews**
 - A witness has one interview for each site and date, and at most 1,000 in all. It can begin once
   it's noon on that date anywhere, whether or not there's a table.
+- Questions are in English, and only English answers are understood. An answer in any language is
+  kept, and shown to the committee.
 - An answer has at most 1,000 bytes. Each topic can be corrected ten times, even after a ruling.
 - An answer is followed up if it's vague, contradicts itself, or contradicts the last clear one on its
   topic. It's never followed up for being unlikely. There are at most two follow-ups in a row, and
@@ -42,6 +34,7 @@
 - An answer with a word in another script is treated as vague, since the word may change its meaning.
 
 **Comparing**
+- Moonset is compared with when the witness says that they saw it, and not with when they sent it in.
 - The margin is 10 minutes for a time, 23° for a compass point (12° for one like WSW), 8° for a bearing,
   30° for an hour on the clock face, 45° for a side or a likeness, and 3° plus a quarter for a measured
   angle. Moonset has no margin: its own minute is in time, and the next is late.
@@ -52,6 +45,10 @@
   corrected table can add or remove a flag. A ruling keeps the flags that it was made with.
 
 **Rulings**
+- Any one member records a ruling or a decision for the committee, under their own name. No quorum is
+  counted.
+- Witnesses aren't told any outcome, since it hints at the expected answer and they can still correct
+  theirs. The committee announces the month itself.
 - A ruling has to send the report's `basis`, and gets 409 if the account or the table has changed since.
   A later change leaves the verdict standing, and sets `standing.has_changed_since`.
 - The committee may accept a flagged account, and decide on an evening whatever its rulings are. The
