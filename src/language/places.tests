@@ -80,3 +80,8 @@ test "any run of these words gives angles that are in range" (picks: List<u8>) {
   expect read_direction(answer).estimates.all(estimate => -180 <= estimate.value < 360)
   expect read_height(answer).estimates.all(estimate => 0 <= estimate.value <= 90)
 }
+
+test "a hand span is a span" {
+  expect read_height(each("a hand span", "a hand-span above the horizon")).best()?.in_words()
+    == "20° above the horizon"
+}
