@@ -85,3 +85,25 @@ test "a hand span is a span" {
   expect read_height(each("a hand span", "a hand-span above the horizon")).best()?.in_words()
     == "20° above the horizon"
 }
+
+test "every measure has the size that the notes give it, however it's written" {
+  (unit, size) = each(
+    ("finger", 2),
+    ("fist", 10),
+    ("hand", 10),
+    ("hand's width", 10),
+    ("span", 20),
+    ("handspan", 20),
+    ("hand span", 20),
+    ("hand-span", 20),
+    ("hand's span", 20),
+  )
+  (measure, degrees) = each(
+    ("a {unit}", size),
+    ("half a {unit}", size / 2),
+    ("two {unit}s", 2 * size),
+    ("one and a half {unit}s", 3 * size / 2),
+  )
+  expect read_height(each(measure, "{measure} above the horizon")).best()?.value == degrees
+  expect read_direction("{measure} left of the sunset").best()?.value == -degrees
+}
