@@ -30,7 +30,7 @@
   none after "I don't know".
 - An hour from 4 to 11 means pm. "06:40", and 12 to 3, need am or pm. Any morning hour is the morning
   after the date, and "maghrib" is the tabled sunset.
-- A finger is 2°, a fist or a hand 10°, and a span 20°. A height is from the horizon.
+- A finger is 2°, a fist or a hand 10°, and a span or a hand span 20°. A height is from the horizon.
 - An answer with a word in another script is treated as vague, since the word may change its meaning.
 
 **Comparing**

@@ -57,6 +57,8 @@ const synonyms: List<List<Str>> = [
   ["pm", "p , m", "in the evening", "in the afternoon"],
   ["am", "a , m", "in the morning"],
   ["2", "a couple of"],
+  ["span", "hand span", "hands span"],
+  ["spans", "hand spans", "hands spans"],
   [
     "sunset", "the sunset", "sundown", "maghrib", "the sun set", "the sun had set",
     "the sun went down",
