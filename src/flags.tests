@@ -57,3 +57,21 @@ test "a change that only the table shows is flagged, and isn't asked about" {
   given.correct(:time, "10 minutes after sunset", Moment.epoch())
   expect of(given, sample_sky()) == [:changed_answer]
 }
+
+test "a time with a stray word is followed up and left unchecked, and flagged if it's late" {
+  (words, is_late) = each(
+    ("We went up at sunset and saw it at isha", false),
+    ("7:10 pm, from the roof of the madrasa", true),
+  )
+  given = interview_of([words])
+  expect given.next_question()?.cause == :vague
+  expect of(given, sample_sky()).has(:unchecked_time)
+  expect of(given, sample_sky()).has(:after_moonset) == is_late
+}
+
+test "a crescent is never flagged as a point of light, and a dot is" {
+  tilt = each("a thin crescent near a star", "a thin crescent and a star")
+  expect of(interview_of(["6:20", "west", "3 fingers", tilt]), sample_sky()) == [:incomplete]
+  expect of(interview_of(["6:20", "west", "3 fingers", "just a bright dot"]), sample_sky())
+    == [:point_of_light]
+}

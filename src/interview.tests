@@ -22,6 +22,43 @@ test "a vague or conflicting answer is followed up, but only twice" {
   expect is_asking(interview_of(["at dusk", "early", "quite early"]), :direction, :opening)
 }
 
+test "an answer with a stray word is followed up, and isn't taken to say anything" {
+  (topic, words) = each(
+    (Topic.time, "We went up at sunset and saw it at isha"),
+    (Topic.direction, "a little north of the sunset"),
+    (Topic.height, "a third of a fist"),
+    (Topic.tilt, "a thin crescent right above the horizon"),
+    (Topic.tilt, "a thin sliver, I looked up and there it was"),
+    (Topic.tilt, "a thin crescent near a star"),
+    (Topic.tilt, "a thin crescent and a star"),
+  )
+  var interview = interview_of(["6:20", "west", "a fist"][..Int(topic)])
+  interview.answer(interview.question_number(), words, now)
+  expect is_asking(interview, topic, :vague)
+  expect clear_estimates(interview.about(topic)) == []
+}
+
+test "plain answers complete an interview in four questions" {
+  said = each(
+    [
+      ("I think it was about 6:20 pm", "6:20 pm"),
+      ("I was facing west", "bearing 270°"),
+      ("about three fingers above the horizon", "6° above the horizon"),
+      ("a thin crescent, bright side down", "bright edge 180° clockwise from the top"),
+    ],
+    [
+      ("I saw it around 20 minutes after maghrib", "20 minutes after sunset"),
+      ("a fist to the left of where the sun went down", "10° left of where the sun set"),
+      ("it was maybe half a fist high", "5° above the horizon"),
+      ("it looked like a smile", "bright edge 180° clockwise from the top"),
+    ],
+  )
+  interview = interview_of(said.map(pair => pair.0))
+  expect interview.next_question() is none
+  expect clear_estimates(interview.answers).map(estimate => estimate.in_words())
+    == said.map(pair => copy pair.1)
+}
+
 test "a witness who doesn't know isn't pressed" {
   expect is_asking(interview_of(["I don't know"]), :direction, :opening)
 }
