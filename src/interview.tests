@@ -59,6 +59,74 @@ test "plain answers complete an interview in four questions" {
     == said.map(pair => copy pair.1)
 }
 
+table plain_answers(topic: Topic) -> Str {
+  :time      => """
+    I think it was about 6:20 pm
+    I saw it around 20 minutes after maghrib
+    I first saw it at twenty past six by my watch
+    In the evening, at roughly a quarter to seven
+    between 6:20 and 6:25
+    Sorry, nearer 6:45
+    6:20 (I'm not sure)
+    """
+  :direction => """
+    I was facing west
+    a fist to the left of where the sun went down
+    We were looking towards the south-west
+    it was slightly north of west
+    roughly where the sun set
+    about 260° on my compass
+    """
+  :height    => """
+    about three fingers above the horizon
+    it was maybe half a fist high
+    Quite low, two fingers from the horizon
+    the width of a fist, held at arm's length
+    ~10 degrees or so up in the sky
+    """
+  :tilt      => """
+    a thin crescent, bright side down
+    it looked like a smile
+    A very thin sliver with the horns pointing up
+    the bright edge was facing the lower right
+    its brightest side was nearest to 5 o'clock
+    shaped like a "U"
+    just a bright dot
+    """
+}
+
+fn clarity_of(topic: Topic, words: Words) -> estimates.Clarity {
+  heard(topic, none, words, now).reading.clarity
+}
+
+fn with_word_at(answer: Str, at: Int, word: Str) -> Text {
+  var words = answer.words().list()
+  words.insert(at, word)
+  words.join(" ")
+}
+
+test "a plain answer is clear, until a word or a sign that could change it is put in anywhere" {
+  topic = each(Topic.all)
+  plain = each(plain_answers(topic).lines())
+  expect clarity_of(topic, plain) == :clear
+  for stray in "not twice third beyond except yesterday mosque Venus they نہیں < + ¼ 👎".words() {
+    for at in 0..=plain.words().count() {
+      expect clarity_of(topic, with_word_at(plain, at, stray)) != :clear
+    }
+  }
+}
+
+type Letter = u8 where 'a' <= it <= 'z'
+type Letters = List<Letter> where it.size <= 8
+
+test "no answer with a made-up word in it is clear" (topic: Topic, letters: Letters, pick: u8) {
+  made_up = "{letters.map(letter => "{Char(letter)}").join("")}q"
+  for plain in plain_answers(topic).lines() {
+    at = Int(pick) % (plain.words().count() + 1)
+    expect clarity_of(topic, with_word_at(plain, at, made_up)) != :clear
+  }
+}
+
 test "a witness who doesn't know isn't pressed" {
   expect is_asking(interview_of(["I don't know"]), :direction, :opening)
 }

@@ -37,3 +37,11 @@ test "any run of these words gives angles that are in range" (picks: List<u8>) {
   answer = picks.map(pick => vocabulary[Int(pick) % vocabulary.size]).join(" ")
   expect read_tilt(answer).estimates.all(estimate => 0 <= estimate.value < 360)
 }
+
+test "whatever else is said, a crescent is never a point of light" {
+  crescent = each("a crescent", "Crescents", "a thin sliver", "the hilal", "the moon")
+  point = each("a dot", "a speck", "a bright star", "a pinpoint", "a point of light", "no shape")
+  link = each(" ", ", ", " and ", " or ", " with ", " like ", " near ", ", it was just ")
+  expect read_tilt(point).best()?.scale == :point_of_light
+  expect read_tilt(each("{crescent}{link}{point}", "{point}{link}{crescent}")).clarity == :vague
+}
