@@ -8,6 +8,8 @@
 5. Only the committee can accept or reject testimony. The service never does.
 6. The sky that's shown beside an account comes from the astronomer's table, and is never a guess
    beyond its ends.
+7. An answer with a word that the service can't account for is never presented as clear.
+8. Whether I'm asked a follow-up depends on my own words alone.
 
 ## Other rules
 **People**
@@ -31,7 +33,10 @@
 - An hour from 4 to 11 means pm. "06:40", and 12 to 3, need am or pm. Any morning hour is the morning
   after the date, and "maghrib" is the tabled sunset.
 - A finger is 2°, a fist or a hand 10°, and a span or a hand span 20°. A height is from the horizon.
-- An answer with a word in another script is treated as vague, since the word may change its meaning.
+- A sign such as "<", "+", "¼" or an emoji counts as a word that can't be accounted for. "Not sure" is
+  harmless as a hedge, as in "not sure, maybe west", but not in "I'm not sure it was west".
+- An answer that mentions a crescent, a sliver, a curve, the hilal or the moon is never a point of light.
+- An answer is understood once, when it's given. A later version of the service doesn't read it again.
 
 **Comparing**
 - Moonset is compared with when the witness says that they saw it, and not with when they sent it in.

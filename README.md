@@ -75,6 +75,15 @@ that the middle of the bright edge faces, clockwise from straight up.
 | `changed_answer` | Two clear answers on one topic contradict each other |
 | `incomplete` | A question is still open |
 
+## What it understands
+
+The service knows a limited set of English phrases, and doesn't guess at the rest. An answer is `clear`
+only if every word in it is part of one of those, or is on a list of harmless words for its topic, such
+as "about", "I think it was" and "thin". The lists are in src/language. Any other word makes it `vague`,
+even if a person would find it plain, as with "6:20 pm, from the roof". It then has no `understood_as`
+and gets a follow-up, and a late time in it is still flagged. An answer that contradicts itself is
+`conflicting`, and "I don't know" is `unsure`.
+
 ## What's proved, and what's tested
 
 Proved, trusting the server library's sign-in and store:

@@ -7,6 +7,8 @@
 // - A sighting after moonset passes unflagged. See the claims on `flags.of`.
 // - Someone other than the committee rules on testimony. `State.rules` refuses that.
 // - The sky is guessed at beyond a table's ends. See the claims on `sky.position_at`.
+// - An answer is called clear despite a word that wasn't understood. Every topic is read by
+//   `phrases.read`, which passes over only the words that are listed as harmless.
 
 import cores
 import settings

@@ -456,11 +456,11 @@ fn set_up_witness(name: Str) -> Customer {
   (chair, astronomer) = (log_in("chair"), log_in("falak"))
   password =
     json.object().put("old_password", "{name} password").put("new_password", "{name} password")
-  _ = testified(name, ["6:20, says {name}", "west", "a fist", "5"])
+  _ = testified(name, ["6:20, says {name}", "6:20", "west", "a fist", "5"])
     .post("/password", password.finish())
   (witness, spare) = (log_in(name), log_in(name))
   _ = correct(witness, "time", "6:25, says {name}")
-  _ = rule(chair, testimony_path(chair, name), "accepted", 5)
+  _ = rule(chair, testimony_path(chair, name), "accepted", 6)
   _ = chair.post("/decisions/2027-02-28", `{"outcome":"sighted","reason":"Two witnesses"}`)
   Customer {
     people: [witness],

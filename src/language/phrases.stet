@@ -7,22 +7,19 @@ internal data Phrase { estimate: Estimate?, size: Int }
 
 // Reads an answer, where `phrase_at` recognizes a phrase at the start of the words that it's given.
 //
-// Other words are passed over, so that people can speak freely. But a number, a denial, a word in
-// another script or one of `qualifiers` may change what the phrases mean, and makes the answer
-// vague.
-internal fn read(answer: Str, qualifiers: [Str], phrase_at: fn([Text]) -> Phrase?) -> Reading {
+// Any other word may change what the phrases mean, so it makes the answer vague unless it's
+// harmless, on any topic or on this one.
+internal fn read(answer: Str, harmless: Wordings, phrase_at: fn([Text]) -> Phrase?) -> Reading {
   words = words_of(answer)
-  var estimates = List<Estimate>(), is_qualified = false, at = 0
+  var estimates = List<Estimate>(), has_stray = not answer.chars.all(c => is_plain(c)), at = 0
   while at < words.size {
     if phrase_at(words[at..]) is some(phrase) {
       if phrase.estimate is some(estimate) { _ = estimates.push_unique(estimate) }
       at += phrase.size
+    } else if harmless_size(words[at..], harmless) is some(size) {
+      at += size
     } else {
-      word = words[at]
-      if word[0].is_digit() or not word.is_ascii() or doubts.has(word) or qualifiers.has(word) {
-        is_qualified = true
-      }
-
+      has_stray = true
       at += 1
     }
   }
@@ -31,7 +28,7 @@ internal fn read(answer: Str, qualifiers: [Str], phrase_at: fn([Text]) -> Phrase
     if words.has("unsure") and not words.any(word => word[0].is_digit()) { :unsure } else { :vague }
   } else if estimates.any(a => estimates.any(b => a.contradicts(b))) {
     :conflicting
-  } else if is_qualified {
+  } else if has_stray {
     :vague
   } else {
     :clear
@@ -40,10 +37,48 @@ internal fn read(answer: Str, qualifiers: [Str], phrase_at: fn([Text]) -> Phrase
   Reading { clarity, estimates }
 }
 
-const doubts: List<Str> = """
-  not no never wasnt werent isnt didnt than least minus plus half quarter hundred
-  """.words()
-  .list()
+// Each is a word, or a run of words that's harmless only as a whole: "looked like" is, but "looked"
+// would let "I looked up" pass as a tilt. They're spelled as `words_of` returns them.
+internal type Wordings = List<List<Text>>
+
+internal fn wordings(listed: Str) -> Wordings {
+  listed.split(',').map(wording => wording.words().map(word => copy word))
+}
+
+const always_harmless: Wordings = wordings("""
+  a, an, the, i, im, id, we, my, it, its, that, is, was, were, or, but, so, like, just, only, very,
+  quite, really, about, around, roughly, approximately, approx, nearly, almost, exactly, ish, maybe,
+  may be, may have been, might be, might have been, must have been, perhaps, probably, possibly,
+  think, believe, guess, reckon, suppose, would say, id say, sure, pretty sure, certain, definitely,
+  as far as i remember, as i recall, saw, seen, spotted, sighted, noticed, appeared, seemed, to be,
+  yes, ok, okay, well, oh, um, er, hmm, sorry, actually, mean, meant, crescent, moon, new moon,
+  hilal, sliver, thin, faint, in the sky
+  """)
+
+// Returns how many words at the start are harmless.
+fn harmless_size(words: [Text], harmless: Wordings) -> Int? {
+  if words[0] == "," { return 1 }
+
+  // "Not sure, maybe west" is a hedge, but "I didn't notice a dot" is a denial.
+  if words[0] == "unsure" and word_at(words, 1) is "," | "but" | "maybe" | "exactly" | "i" {
+    return 1
+  }
+
+  longest_match(words, harmless) else longest_match(words, always_harmless)
+}
+
+fn longest_match(words: [Text], listed: Wordings) -> Int? {
+  listed.filter_map(run => if words.first_items(run.size) == run { run.size } else { none }).max()
+}
+
+// `words_of` drops any other sign, though one such as "<", "+" or "¼" says as much as a word.
+fn is_plain(c: Char) -> Bool {
+  unicode.is_letter(c)
+    or unicode.is_digit(c)
+    or unicode.is_default_ignorable(c)
+    or c.is_space()
+    or ",.;:!?/…،'‘’\"“”()-‐‑–—−~≈@&°½\u{a0}\u{202f}".chars.any(sign => sign == c)
+}
 
 // Other ways of saying the same thing. Each is replaced by the first, in this order.
 const synonyms: List<List<Str>> = [
@@ -66,7 +101,7 @@ const synonyms: List<List<Str>> = [
 ]
 
 // Returns lower-case words, with numbers in ASCII digits and "," for any pause. None is empty.
-fn words_of(answer: Str) -> List<Text> {
+internal fn words_of(answer: Str) -> List<Text> {
   chars = unicode.lower(answer).char_list()
   var spaced = " "
   for at, c in chars {

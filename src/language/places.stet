@@ -1,16 +1,18 @@
 // Reads where in the sky a witness saw it, as in "a fist left of the sunset" or "three fingers up".
 import ../estimates { Estimate, Reading, Scale }
-import ./phrases { Amount, Phrase, whole_number, word_at }
+import ./phrases { Amount, Phrase, Wordings, whole_number, word_at }
 
-const direction_qualifiers: List<Str> = """
-  left right opposite away behind back degrees finger fingers fist fists hand hands
-  """.words()
-  .list()
+const harmless_in_direction: Wordings = phrases.wordings("""
+  facing, faced, looking, looked, to, toward, towards, in, at, near, due, straight, directly,
+  somewhere, sky, horizon, on the horizon, direction, side, bearing, bearing of, compass,
+  by my compass, by the compass, on my compass, on the compass, by my phone, on my phone,
+  when i saw it, at arms length
+  """)
 
 pub fn read_direction(answer: Str) -> Reading {
   phrases.read(
     answer,
-    direction_qualifiers,
+    harmless_in_direction,
     words => from_sunset(words) else bearing(words) else compass_point(words),
   )
 }
@@ -44,10 +46,11 @@ const compass_points: List<Str> =
 
 // Takes the longest run of words that names one point, as "west south west" does.
 fn compass_point(words: [Text]) -> Phrase? {
-  first = try initials(word_at(words, 0))
-  if word_at(words, 1) == "of" and initials(word_at(words, 2)) is some(main) {
-    // "South of west" is west-south-west.
-    return point("{main}{first}{main}", 3) else point("{main}{main}{first}", 3)
+  // "A little south of west" is west-south-west, but "a little south" isn't south.
+  start = phrases.skip(words, 0, ["a", "bit", "little", "slightly"])
+  if word_at(words, start + 1) == "of" and initials(word_at(words, start + 2)) is some(main) {
+    first = try initials(word_at(words, start))
+    return point("{main}{first}{main}", start + 3) else point("{main}{main}{first}", start + 3)
   }
 
   var letters = "", found: Phrase? = none
@@ -72,13 +75,15 @@ fn point(letters: Str, size: Int) -> Phrase? {
   phrase(:compass, (index * 45 + 1) / 2, if letters.size == 3 { 12 } else { 23 }, size)
 }
 
-const height_qualifiers: List<Str> = """
-  above over below under beneath higher lower left right long wide finger fingers fist fists hand hands
-  """.words()
-  .list()
+const harmless_in_height: Wordings = phrases.wordings("""
+  high, low, up, height, height of, in height, altitude, elevation, at, by, straight, directly,
+  width, widths, width of, breadth, breadths, from the horizon, off the horizon, off the ground,
+  between it and the horizon, would fit, could fit, at arms length, held at arms length,
+  with my arm stretched out, with my arm outstretched, when i saw it
+  """)
 
 pub fn read_height(answer: Str) -> Reading {
-  phrases.read(answer, height_qualifiers, words => measured_height(words) else named_height(words))
+  phrases.read(answer, harmless_in_height, words => measured_height(words) else named_height(words))
 }
 
 // A height above anything but the horizon leaves "above" unread, which makes the answer vague.

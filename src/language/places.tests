@@ -31,6 +31,8 @@ test "a direction that could mean something else isn't guessed at" {
       "opposite where the sun set",
       "20 degrees left",
       "we saw it",
+      "a little north",
+      "east of west",
     )
   ).clarity == :vague
   expect read_direction(each("west, or was it east", "west, 90 degrees")).clarity == :conflicting

@@ -1,16 +1,20 @@
 // Reads how it was tilted, as in "bright side at five o'clock" or "horns pointing up and left".
 import ../estimates { Estimate, Reading }
-import ./phrases { Phrase, whole_number, word_at }
+import ./phrases { Phrase, Wordings, whole_number, word_at }
 
 // These face away from the bright edge.
 const hollow_side: List<Str> = "horns tips points ends opening open hollow dark".words().list()
 
-// "Tilted left" doesn't say from what, or which part was on the left.
-const qualifiers: List<Str> = hollow_side
-  + """
-    tilted tilting tipped leaning turned rotated upside backward backwards reversed mirrored opposite
-    """.words()
-    .list()
+// "Tilted left" doesn't say from what, and "pointing left" doesn't say which part was.
+const harmless: Wordings = phrases.wordings("""
+  bright, brightest, lit, light, of light, white, small, tiny, slim, narrow, fine, curve, curved,
+  arc, side, edge, part, side pointing, side pointed, side was pointing, edge pointing,
+  edge pointed, edge was pointing, facing, faced, to, toward, towards, at, on, with, and, had,
+  straight, oclock, nearest, closest, looked like, looks like, it looked, shape, shaped, shape of,
+  in the shape of, letter, a bit like, a little like, kind of, sort of
+  """)
+
+const crescent_names: List<Str> = "crescent moon hilal sliver curve curved arc".words().list()
 
 const fillers: List<Str> = """
   side part was were pointing pointed facing faced to toward towards at on the about roughly straight
@@ -18,11 +22,19 @@ const fillers: List<Str> = """
   .list()
 
 pub fn read_tilt(answer: Str) -> Reading {
-  phrases.read(
+  reading = phrases.read(
     answer,
-    qualifiers,
+    harmless,
     words => from_hollow_side(words) else likeness(words) else facing(words, 0),
   )
+
+  // In "a crescent and a star", the point of light is something else that was in the sky.
+  if reading.best()?.scale == :point_of_light
+      and phrases.words_of(answer).any(word => crescent_names.has(word)) {
+    return Reading { ..reading, clarity: :vague }
+  }
+
+  reading
 }
 
 fn from_hollow_side(words: [Text]) -> Phrase? {

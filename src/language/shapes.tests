@@ -45,3 +45,8 @@ test "whatever else is said, a crescent is never a point of light" {
   expect read_tilt(point).best()?.scale == :point_of_light
   expect read_tilt(each("{crescent}{link}{point}", "{point}{link}{crescent}")).clarity == :vague
 }
+
+test "words that are harmless together don't make a tilt apart" {
+  expect read_tilt(each("I looked up", "a crescent pointing up", "I didn't notice a dot")).clarity
+    == :vague
+}

@@ -1,19 +1,20 @@
 // Reads when a witness saw it, as in "twenty to seven" or "half an hour after maghrib".
 import ../estimates { Estimate, Reading }
-import ./phrases { Phrase, whole_number, word_at }
+import ./phrases { Phrase, Wordings, whole_number, word_at }
 
 const margin_minutes = 10
 
-const qualifiers: List<Str> = """
-  after before over past later earlier ago until till minute minutes min mins hour hours prayer prayers
-  am morning midnight dawn fajr sunrise next yesterday tomorrow utc gmt fast slow
-  """.words()
-  .list()
+const harmless: Wordings = phrases.wordings("""
+  at, right, from, to, between, and, near, nearer, close to, closer to, first, when, time,
+  local time, pm, oclock, hrs, sharp, on the dot, today, tonight, this evening, that evening,
+  at night, last night, by my watch, by my phone, by the clock, on my watch, on my phone,
+  on the clock, my watch said, my phone said, shortly, soon
+  """)
 
 pub fn read(answer: Str) -> Reading {
   phrases.read(
     answer,
-    qualifiers,
+    harmless,
     words => from_sunset(words) else past_or_to(words) else on_the_clock(words),
   )
 }
