@@ -75,3 +75,23 @@ test "a crescent is never flagged as a point of light, and a dot is" {
   expect of(interview_of(["6:20", "west", "3 fingers", "just a bright dot"]), sample_sky())
     == [:point_of_light]
 }
+
+test "a range of minutes is flagged only if an end is after moonset" {
+  (words, minutes, flags) = each(
+    ("10 or 15 minutes after maghrib", 10, List<Flag>()),
+    ("15 to 20 minutes after sunset", 15, List<Flag>()),
+    ("15-20 minutes after sunset", 15, List<Flag>()),
+    ("between 15 and 20 minutes after sunset", 15, List<Flag>()),
+    ("45 to 55 minutes after sunset", 45, List.filled(1, Flag.after_moonset)),
+  )
+  given = seen_at(words)
+  expect given.answers[0].reading.best()?.in_words() == "{minutes} minutes after sunset"
+  expect given.answers[1].topic == :direction
+  expect of(given, sample_sky()) == flags
+}
+
+test "a wide range of minutes is conflicting, and isn't late for that" {
+  given = interview_of(["20 to 40 minutes after sunset"])
+  expect given.next_question()?.cause == :conflicting
+  expect of(given, sample_sky()) == [:unchecked_time, :incomplete]
+}
