@@ -85,3 +85,92 @@ const vocabulary: List<Str> = """
 test "any run of these words can be read" (picks: List<u8>) {
   _ = read(picks.map(pick => vocabulary[Int(pick) % vocabulary.size]).join(" "))
 }
+
+fn times_in(answer: Str) -> List<Text> { read(answer).estimates.map(found => found.in_words()) }
+
+type Minutes = Int where 1 <= it <= 120
+
+test "a range of minutes names its two ends and no other time" (first: Minutes, last: Minutes) {
+  for range in [
+    "{first} to {last} minutes",
+    "{first} or {last} mins",
+    "{first} or maybe {last} minutes",
+    "{first}-{last} minutes",
+    "{first} – {last}min",
+    "{first} -{last} minutes",
+    "{first}min-{last}min",
+    "between {first} and {last} minutes",
+    "from {first} minutes to about {last} minutes",
+    "between {first} minutes and {last} minutes",
+  ] {
+    for (side, sign) in [("after maghrib", 1), ("before sunset", -1)] {
+      reading = read("I think it was {range} {side}")
+      expect reading.estimates.all(found => found.scale == :after_sunset)
+      ends: List<Int> = if first == last { [first] } else { [first, last] }
+      expect reading.estimates.map(found => sign * found.value) == ends
+      expect reading.best()?.value
+        == if (first - last).abs() <= 10 { some(sign * first) } else { none }
+      expect reading.clarity is :clear | :conflicting
+    }
+  }
+}
+
+test "the ends of a range may be in words, or in parts of an hour" {
+  (range, first, last) = each(
+    ("fifteen-twenty minutes", 15, 20),
+    ("twenty to twenty-five minutes", 20, 25),
+    ("five to seven minutes", 5, 7),
+    ("20 or half an hour", 20, 30),
+    ("45 minutes - an hour", 45, 60),
+    ("half an hour - 40 minutes", 30, 40),
+    ("between half an hour and 40 minutes", 30, 40),
+    ("between an hour and 45 minutes", 60, 45),
+    ("between an hour and a half and 2 hours", 90, 120),
+    ("an hour and ten minutes or an hour and a half", 70, 90),
+  )
+  expect times_in("{range} after sunset")
+    == ["{first} minutes after sunset", "{last} minutes after sunset"]
+}
+
+test "a count of minutes is never the hour, even if the rest isn't understood" {
+  count = each(1..=60)
+  for words in [
+    "{count} or {count + 5}",
+    "{count}-{count + 3}",
+    "{count} to 20",
+    "{count} or so",
+    "{count}ish",
+    "{count} or 20 or 25",
+  ] {
+    for rest in ["after the adhan", "later", "after sunset, from the roof"] {
+      expect read("{words} minutes {rest}").estimates.all(found => found.scale != :clock)
+    }
+  }
+}
+
+test "a round number that leads up to a count of minutes is a count too" {
+  reading = read(
+    each(
+      "10, maybe 15 minutes after sunset",
+      "ten fifteen minutes after sunset",
+      "15 to 20 after sunset",
+      "10-15 after maghrib",
+    )
+  )
+  expect reading.clarity == :vague and reading.estimates.all(found => found.scale != :clock)
+  expect times_in(each("10 or 15 past six", "10-15 minutes past six")) == ["6:10 pm", "6:15 pm"]
+}
+
+test "a clock time beside a count of minutes is still found" {
+  clock = each("7", "7pm", "7:10", "7.10", "7-10", "seven ten", "1910", "ten to seven", "5 to 7")
+  count = each("20", "15 or 20", "15-20", "between 15 and 20")
+  for answer in [
+    "at {clock}, {count} minutes after sunset",
+    "{count} minutes after sunset, at {clock}",
+  ] {
+    expect times_in(answer).has(understood(clock))
+  }
+}
+
+expect times_in("five to seven after sunset") == ["6:55 pm"]
+expect read("at seven (ten minutes after sunset)").estimates.any(found => found.value >= 19 * 60)
