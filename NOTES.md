@@ -1,10 +1,17 @@
 # Notes
 
+## Open questions
+- **Is a number with no unit an hour, or a count of minutes?** The words don't always say. Alone, as in
+  "about 20", it's an hour. Before a count, with only a pause between them, it's an hour too ("at 7, 20
+  minutes after sunset"), unless it's a multiple of five that the count exceeds by 5, 10 or 15 ("10,
+  maybe 15 minutes after sunset"). That answer is vague, and raises `unchecked_time`.
+
 ## Rules that must always hold
 1. Nothing that I'm asked or shown as a witness gives away where the moon should have been.
 2. Nothing that I'm asked or shown as a witness gives away what another witness said.
 3. My first answers are kept word for word, beside any corrections, and nobody can edit them.
-4. A sighting after the tabled moonset is always flagged, even if the time is corrected later.
+4. A sighting after the tabled moonset is always flagged, even if the time is corrected later. A count
+   of minutes is never mistaken for the hour.
 5. Only the committee can accept or reject testimony. The service never does.
 6. The sky that's shown beside an account comes from the astronomer's table, and is never a guess
    beyond its ends.
@@ -32,6 +39,9 @@
   none after "I don't know".
 - An hour from 4 to 11 means pm. "06:40", and 12 to 3, need am or pm. Any morning hour is the morning
   after the date, and "maghrib" is the tabled sunset.
+- A range of minutes before or after sunset, joined by "to", "or", a hyphen or "between … and", names
+  its two ends and no other time. As with two clock times, it's clear and stands for the first if they're
+  at most ten minutes apart, and is otherwise conflicting. "10 or 15 past six" is read the same way.
 - A finger is 2°, a fist or a hand 10°, and a span or a hand span 20°. A height is from the horizon.
 - A sign such as "<", "+", "¼" or an emoji counts as a word that can't be accounted for. "Not sure" is
   harmless as a hedge, as in "not sure, maybe west", but not in "I'm not sure it was west".

@@ -92,6 +92,7 @@ const synonyms: List<List<Str>> = [
   ["pm", "p , m", "in the evening", "in the afternoon"],
   ["am", "a , m", "in the morning"],
   ["2", "a couple of"],
+  ["minutes", "minute", "mins", "min", "or so minutes", "ish minutes"],
   ["span", "hand span", "hands span"],
   ["spans", "hand spans", "hands spans"],
   [
@@ -100,7 +101,8 @@ const synonyms: List<List<Str>> = [
   ],
 ]
 
-// Returns lower-case words, with numbers in ASCII digits and "," for any pause. None is empty.
+// Returns lower-case words, with numbers in ASCII digits, "," for any pause and "-" for a dash
+// between two numbers. None is empty.
 internal fn words_of(answer: Str) -> List<Text> {
   chars = unicode.lower(answer).char_list()
   var spaced = " "
@@ -124,7 +126,8 @@ internal fn words_of(answer: Str) -> List<Text> {
             } else {
               " 0."
             }
-        '-' | '−' if is_before_digit and not is_after_digit => " minus "
+        '-' | '−' if is_before_digit and is_sign(chars[..at]) => " minus "
+        '-' | '−' | '‐' | '‑' | '–' | '—' => " - "
         '°' => " degrees "
         '½' => " half "
         ',' | '.' | ';' | ':' | '!' | '?' | '/' | '\n' => " , "
@@ -141,6 +144,13 @@ internal fn words_of(answer: Str) -> List<Text> {
   text.words().map(word => copy word)
 }
 
+// Whether a dash that follows these is a minus sign. It isn't in "15 -20" or "15min-20min".
+fn is_sign(before: [Char]) -> Bool {
+  last = before.find_last_where(c => c != ' ') else return true
+  not unicode.is_digit(before[last])
+    and not (last + 1 == before.size and unicode.is_letter(before[last]))
+}
+
 const small_numbers: List<Str> = """
   zero one two three four five six seven eight nine ten eleven twelve thirteen fourteen fifteen
   sixteen seventeen eighteen nineteen
@@ -149,23 +159,34 @@ const small_numbers: List<Str> = """
 
 const tens: List<Str> = "twenty thirty forty fifty sixty seventy eighty ninety".words().list()
 
-// Turns "six forty five" into "6" and "45".
+// Turns "six forty-five" into "6" and "45", and drops any dash that isn't between two numbers.
 fn with_digits(text: Str) -> List<Text> {
-  var words = List<Text>(), open_tens: Int? = none
+  var words = List<Text>(), open_tens: Int? = none, is_after_dash = false
   for word in text.words() {
-    previous_tens = open_tens.take()
+    if word == "-" {
+      is_after_dash = true
+      continue
+    }
+
+    (previous_tens, has_dash) = (open_tens.take(), replace(edit is_after_dash, false))
+    var next = copy word
     if tens.find(word) is some(index) {
       open_tens = (index + 2) * 10
-      words.push("{(index + 2) * 10}")
+      next = "{(index + 2) * 10}"
     } else if small_numbers.find(word) is some(number) {
       if previous_tens is some(base) and 1 <= number <= 9 {
         words[words.size - 1] = "{base + number}"
-      } else {
-        words.push("{number}")
+        continue
       }
-    } else {
-      words.push(word)
+
+      next = "{number}"
     }
+
+    if has_dash and next[0].is_digit() and words.last() is some(last) and last[0].is_digit() {
+      words.push("-")
+    }
+
+    words.push(next)
   }
 
   words
@@ -200,7 +221,9 @@ internal fn amount(words: [Text], unit_size: fn(Str) -> Int?) -> Amount? {
   next = skip(words, end, ["and"])
   if hundredths(words, next) is some(more)
       and unit_size(word_at(words, more.end)) is some(smaller)
-      and smaller < unit {
+      and smaller < unit
+      // "Half an hour - 40 minutes" is a range, and "a fist (10 degrees)" says one thing twice.
+      and (next > end or more.value * smaller < total) {
     total += more.value * smaller
     end = more.end + 1
   } else if words[end..] is ["and", "a", "half", ..] {

@@ -38,6 +38,10 @@ fn from_sunset(words: [Text]) -> Phrase? {
 fn bearing(words: [Text]) -> Phrase? {
   degrees = try whole_number(word_at(words, 0))
   if degrees > 360 or word_at(words, 1) is not ("degrees" | "deg" | ",") { return none }
+
+  // In "2, maybe 3 fists left of the sunset", the 2 counts fists too.
+  rest = words[phrases.skip(words, 1, [",", "or", "maybe", "perhaps"])..]
+  if from_sunset(rest)?.estimate is some(offset) and offset.value.abs() > degrees { return none }
   phrase(:compass, degrees % 360, 8, min(2, words.size))
 }
 

@@ -33,6 +33,8 @@ test "a direction that could mean something else isn't guessed at" {
       "we saw it",
       "a little north",
       "east of west",
+      "2, maybe 3 fists left of the sunset",
+      "1/2 fist right of the sunset",
     )
   ).clarity == :vague
   expect read_direction(each("west, or was it east", "west, 90 degrees")).clarity == :conflicting
@@ -46,6 +48,7 @@ test "a height is understood from a hand at arm's length" {
     ("a fist and two fingers up", 14),
     ("a hand's width at arm's length", 10),
     ("7.5°", 8),
+    ("a fist (10 degrees)", 10),
     ("a couple of fingers over the sea", 4),
     ("on the horizon", 0),
     ("directly overhead", 90),

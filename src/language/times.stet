@@ -1,22 +1,27 @@
 // Reads when a witness saw it, as in "twenty to seven" or "half an hour after maghrib".
 import ../estimates { Estimate, Reading }
+import ./counts
 import ./phrases { Phrase, Wordings, whole_number, word_at }
 
 const margin_minutes = 10
 
 const harmless: Wordings = phrases.wordings("""
-  at, right, from, to, between, and, near, nearer, close to, closer to, first, when, time,
+  at, right, from, to, between, and, -, near, nearer, close to, closer to, first, when, time,
   local time, pm, oclock, hrs, sharp, on the dot, today, tonight, this evening, that evening,
   at night, last night, by my watch, by my phone, by the clock, on my watch, on my phone,
   on the clock, my watch said, my phone said, shortly, soon
   """)
 
-pub fn read(answer: Str) -> Reading {
-  phrases.read(
-    answer,
-    harmless,
-    words => from_sunset(words) else past_or_to(words) else on_the_clock(words),
-  )
+pub fn read(answer: Str) -> Reading { phrases.read(answer, harmless, words => phrase_at(words)) }
+
+fn phrase_at(words: [Text]) -> Phrase? {
+  count = counts.leading(words)
+    else return from_sunset(words) else past_or_to(words) else on_the_clock(words)
+
+  // The first end of a range is read as if it had been said in full. It's never an hour.
+  var in_full: List<Text> = ["{count.minutes}", "minutes"]
+  in_full.extend(words[(try count.ending)..])
+  Phrase { ..try (from_sunset(in_full) else past_or_to(in_full)), size: count.size }
 }
 
 fn from_sunset(words: [Text]) -> Phrase? {
@@ -26,7 +31,7 @@ fn from_sunset(words: [Text]) -> Phrase? {
     else => {}
   }
 
-  duration = try phrases.amount(words, unit => minutes_in(unit))
+  duration = try counts.duration(words)
   match words[duration.end..] {
     ["after" | "past", "sunset", ..] => phrase(:after_sunset, duration.value, duration.end + 2)
     ["before", "sunset", ..] => phrase(:after_sunset, -duration.value, duration.end + 2)
@@ -34,16 +39,8 @@ fn from_sunset(words: [Text]) -> Phrase? {
   }
 }
 
-fn minutes_in(unit: Str) -> Int? {
-  match unit {
-    "minute" | "minutes" | "min" | "mins" => 1
-    "hour" | "hours" | "hr" | "hrs" => 60
-    else => none
-  }
-}
-
 fn past_or_to(words: [Text]) -> Phrase? {
-  at = phrases.skip(words, 1, ["minutes", "mins"])
+  at = phrases.skip(words, 1, ["minutes"])
   minutes = match word_at(words, 0) {
     "quarter" => 15
     "half" => 30
@@ -71,8 +68,9 @@ fn on_the_clock(words: [Text]) -> Phrase? {
     return on_the_hour(words, 0, first[..2], try minute_of_hour(first[2..]))
   }
 
-  second = word_at(words, 1)
-  if minute_of_hour(second) is some(minutes) { return on_the_hour(words, 1, first, minutes) }
+  next = phrases.skip(words, 1, ["-"])
+  second = word_at(words, next)
+  if minute_of_hour(second) is some(minutes) { return on_the_hour(words, next, first, minutes) }
 
   // A number alone is an hour only if it can't be counting something, as in "with 5 friends".
   if second is "," | "oclock" | "am" | "pm" | "ish" | "or" {

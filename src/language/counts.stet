@@ -1,0 +1,86 @@
+// Finds counts of minutes. In "10 or 15 minutes after sunset", only the words after the 15 show
+// that the 10 is one, and not an hour.
+import ./phrases { Amount, whole_number, word_at }
+
+// A count of `size` words, which shares its ending with a later count. That ending, such as "after
+// sunset" or "past 6", starts at `ending`, and is none if the words are too loosely joined to tell.
+internal data Count { minutes: Int, size: Int, ending: Int? }
+
+const joiners: List<Str> = "to or -".words().list()
+const hedges: List<Str> = "about around roughly approximately maybe perhaps even ish".words().list()
+const links: List<Str> = joiners + hedges
+const links_and_pauses: List<Str> = links + ",".words().list()
+
+// Returns the count that the words start with, if it leads up to another.
+internal fn leading(words: [Text]) -> Count? {
+  // allow(may-not-terminate): each call has fewer words, and an answer is at most 1,000 bytes.
+  if word_at(words, 0) == "between" { return after_between(words) }
+  first = duration(words) else return without_unit(words)
+  next = phrases.skip(words, first.end, links)
+  Count {
+    minutes: first.value,
+    size: first.end,
+    ending: next + (try last_count(words[next..])).end,
+  }
+}
+
+// Reads "between X and Y" as "X to Y", or "half an hour and 40 minutes" would be a sum.
+fn after_between(words: [Text]) -> Count? {
+  start = phrases.skip(words, 1, hedges)
+  var range = copy words[start..]
+  for at in 0..range.size {
+    if range[at] != "and" or range[at..] is ["and", "a", "half", ..] { continue }
+    range[at] = "to"
+    first = try leading(range)
+    if first.size != at { break }
+    return Count { ..first, size: start + at + 1, ending: first.ending.map(end => start + end) }
+  }
+
+  none
+}
+
+// A number with no unit may be an hour, as in "at 7, 20 minutes after sunset" or "5 to 7". Unless
+// it's plainly joined to a count, it's taken for one only if it steps up as rough counts do.
+fn without_unit(words: [Text]) -> Count? {
+  minutes = try whole_number(word_at(words, 0))
+  if words[1..] is ["or", "more" | "less" | "fewer", "minutes", ..] {
+    return Count { minutes, size: 1, ending: none }
+  }
+
+  next = phrases.skip(words, 1, links_and_pauses)
+  (link, rest) = (words[1..next], words[next..])
+  is_joined = link.any(word => joiners.has(word)) and not link.has(",")
+  ending: Int? = if last_count(rest) is some(last) {
+    is_range = is_joined and (rest[last.end - 1] == "minutes" or minutes % 5 == 0)
+    if not (is_range or steps_up(minutes, last.value)) { return none }
+    last.end
+  } else {
+    is_step = steps_up(minutes, try whole_number(word_at(rest, 0)))
+    after = word_at(rest, 1)
+    if is_step and (after is "after" | "before" | "past" or (after == "to" and is_joined)) {
+      1  // as in "10 or 15 past 6"
+    } else if is_step or (is_joined and link.has("or")) {
+      (try leading(rest)).ending  // as in "10 or 15 or 20 minutes"
+    } else {
+      return none
+    }
+  }
+
+  Count { minutes, size: 1, ending: if is_joined { ending.map(end => next + end) } else { none } }
+}
+
+fn steps_up(first: Int, second: Int) -> Bool { first % 5 == 0 and second - first is 5 | 10 | 15 }
+
+// Four hours or more could be a clock time, as in "10 to 19 hrs".
+fn last_count(words: [Text]) -> Amount? {
+  found = try duration(words)
+  if found.value < 4 * 60 or words[found.end - 1] == "minutes" { found } else { none }
+}
+
+internal fn duration(words: [Text]) -> Amount? {
+  phrases.amount(words, unit => match unit {
+    "minutes" => 1
+    "hour" | "hours" | "hr" | "hrs" => 60
+    else => none
+  })
+}
