@@ -95,3 +95,13 @@ test "a wide range of minutes is conflicting, and isn't late for that" {
   expect given.next_question()?.cause == :conflicting
   expect of(given, sample_sky()) == [:unchecked_time, :incomplete]
 }
+
+test "a date is never flagged as a time, and a late time beside one is" {
+  (words, is_late) = each(
+    ("6:20 pm on 20 March 2026", false),
+    ("6:20 pm, 20/03/2026", false),
+    ("7:20 pm on 20 March 2026", true),
+    ("1920", true),
+  )
+  expect of(interview_of([words]), sample_sky()).has(:after_moonset) == is_late
+}
