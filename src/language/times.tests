@@ -174,3 +174,70 @@ test "a clock time beside a count of minutes is still found" {
 
 expect times_in("five to seven after sunset") == ["6:55 pm"]
 expect read("at seven (ten minutes after sunset)").estimates.any(found => found.value >= 19 * 60)
+
+const month_names: List<Str> = """
+  January February March April May June July August September October November December
+  """.words()
+  .list()
+
+fn ways_to_write(day: Int, month: Int, year: Int) -> List<Text> {
+  (name, dd, mm) = (month_names[month - 1], day.zero_pad(2), month.zero_pad(2))
+  [
+    "{day} {name} {year}",
+    "{day} {name}",
+    "{day}, {name}, {year}",
+    "{dd}-{name[..3]}-{year}",
+    "{dd}/{name[..3]}/{year}",
+    "Friday the {day}th of {name}, {year}",
+    "the twenty-first of {name} {year}",
+    "{name} {day}, {year}",
+    "{name} {day}",
+    "{name[..3]}. {day}th {year}",
+    "{name} the twentieth, {year}",
+    "{name} {year}",
+    "{year} {name} {day}",
+    "19-20 {name} {year}",
+    "{dd}/{mm}/{year}",
+    "{day}/{month}/{year % 100}",
+    "{month}/{day}/{year}",
+    "{dd}-{mm}-{year}",
+    "{dd}.{mm}.{year}",
+    "{year}-{mm}-{dd}",
+    "20/{mm}",
+  ]
+}
+
+type Day = Int where 1 <= it <= 31
+type Month = Int where 1 <= it <= 12
+type Year = Int where 2010 <= it <= 2099
+
+test "a date names no time, and hides none that's beside it" (day: Day, month: Month, year: Year) {
+  for date in ways_to_write(day, month, year) {
+    expect times_in(date) == []
+    for time in ["6:20 pm", "7pm", "1920", "ten to seven", "45 to 55 minutes after sunset"] {
+      for answer in ["{time} on {date}", "{date} at {time}", "on {date}, at about {time}"] {
+        expect times_in(answer) == times_in(time)
+
+        // It may not be the evening's own date, so somebody has to read it.
+        expect read(answer).clarity == :vague
+      }
+    }
+  }
+}
+
+test "a time right beside a date isn't taken for a part of it" {
+  date = each("20 March 2026", "March 20, 2026", "20th March", "March 20th", "20/03/2026")
+  time = each(
+    "7",
+    "7 pm",
+    "7:20",
+    "seven twenty",
+    "1920",
+    "twenty past seven",
+    "20 minutes after sunset",
+  )
+  expect times_in(each("{time}, {date}", "{date}, {time}", "{time} {date}")) == times_in(time)
+}
+
+expect times_in(each("20 March 1920 hrs", "seven twenty may be right", "in March, 7 20"))
+  == ["7:20 pm"]
