@@ -5,13 +5,18 @@
   "about 20", it's an hour. Before a count, with only a pause between them, it's an hour too ("at 7, 20
   minutes after sunset"), unless it's a multiple of five that the count exceeds by 5, 10 or 15 ("10,
   maybe 15 minutes after sunset"). That answer is vague, and raises `unchecked_time`.
+- **May an answer with a date in it be clear?** It's taken as vague, so it's followed up and raises
+  `unchecked_time`. The date isn't compared with the interview's, and "6:20 pm" on the next day is late.
+- **Are four digits a year or a time?** Beside an English month they're its year, except after a pause
+  if they don't begin with 20 ("20 March, 1920"), or before "hrs". Anywhere else they're a time, even in
+  "29 Ramadan 2026".
 
 ## Rules that must always hold
 1. Nothing that I'm asked or shown as a witness gives away where the moon should have been.
 2. Nothing that I'm asked or shown as a witness gives away what another witness said.
 3. My first answers are kept word for word, beside any corrections, and nobody can edit them.
 4. A sighting after the tabled moonset is always flagged, even if the time is corrected later. A count
-   of minutes is never mistaken for the hour.
+   of minutes or a date is never mistaken for the hour.
 5. Only the committee can accept or reject testimony. The service never does.
 6. The sky that's shown beside an account comes from the astronomer's table, and is never a guess
    beyond its ends.
@@ -42,6 +47,7 @@
 - A range of minutes before or after sunset, joined by "to", "or", a hyphen or "between … and", names
   its two ends and no other time. As with two clock times, it's clear and stands for the first if they're
   at most ten minutes apart, and is otherwise conflicting. "10 or 15 past six" is read the same way.
+- A date, written with an English month's name or in numbers as 20/03/2026, names no time.
 - A finger is 2°, a fist or a hand 10°, and a span or a hand span 20°. A height is from the horizon.
 - A sign such as "<", "+", "¼" or an emoji counts as a word that can't be accounted for. "Not sure" is
   harmless as a hedge, as in "not sure, maybe west", but not in "I'm not sure it was west".

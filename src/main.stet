@@ -9,6 +9,8 @@
 // - The sky is guessed at beyond a table's ends. See the claims on `sky.position_at`.
 // - An answer is called clear despite a word that wasn't understood. Every topic is read by
 //   `phrases.read`, which passes over only the words that are listed as harmless.
+// - A count of minutes or a date is taken for the hour. counts.stet and dates.stet find those words
+//   before any clock time is read, and times.tests draws both.
 
 import cores
 import settings

@@ -1,6 +1,7 @@
 // Splits an answer into words, and finds the phrases in it that give an estimate.
 import unicode
 import ../estimates { Clarity, Estimate, Reading }
+import ./dates
 
 // A phrase of `size` words. One with no estimate is understood, but adds nothing.
 internal data Phrase { estimate: Estimate?, size: Int }
@@ -25,7 +26,8 @@ internal fn read(answer: Str, harmless: Wordings, phrase_at: fn([Text]) -> Phras
   }
 
   clarity: Clarity = if estimates.is_empty() {
-    if words.has("unsure") and not words.any(word => word[0].is_digit()) { :unsure } else { :vague }
+    has_number = words.any(word => word.bytes.any(byte => byte.is_digit()))
+    if words.has("unsure") and not has_number { :unsure } else { :vague }
   } else if estimates.any(a => estimates.any(b => a.contradicts(b))) {
     :conflicting
   } else if has_stray {
@@ -130,13 +132,15 @@ internal fn words_of(answer: Str) -> List<Text> {
         '-' | '−' | '‐' | '‑' | '–' | '—' => " - "
         '°' => " degrees "
         '½' => " half "
-        ',' | '.' | ';' | ':' | '!' | '?' | '/' | '\n' => " , "
+        ',' | '.' | ';' | ':' | '!' | '?' | '\n' => " , "
+        '/' => " / "
         else => " "
       })
     }
   }
 
-  var text = " {with_digits(spaced).join(" ")} "
+  // Outside a date, a slash is a pause.
+  var text = " {dates.joined(with_digits(spaced)).join(" ")} ".replace(" /", " ,")
   for group in synonyms {
     for other in group[1..] { text = text.replace(" {other} ", " {group[0]} ") }
   }

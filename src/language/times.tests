@@ -215,7 +215,12 @@ test "a date names no time, and hides none that's beside it" (day: Day, month: M
   for date in ways_to_write(day, month, year) {
     expect times_in(date) == []
     for time in ["6:20 pm", "7pm", "1920", "ten to seven", "45 to 55 minutes after sunset"] {
-      for answer in ["{time} on {date}", "{date} at {time}", "on {date}, at about {time}"] {
+      for answer in [
+        "{time} on {date}",
+        "{date} at {time}",
+        "{date} in the evening, {time}",
+        "on {date}, at about {time}",
+      ] {
         expect times_in(answer) == times_in(time)
 
         // It may not be the evening's own date, so somebody has to read it.
@@ -241,3 +246,6 @@ test "a time right beside a date isn't taken for a part of it" {
 
 expect times_in(each("20 March 1920 hrs", "seven twenty may be right", "in March, 7 20"))
   == ["7:20 pm"]
+
+expect times_in("2015 March 20 2026") == ["8:15 pm"]
+expect times_in("20 March, first seen at 6:20") == ["6:20 pm"]
