@@ -94,7 +94,7 @@ const synonyms: List<List<Str>> = [
   ["pm", "p , m", "in the evening", "in the afternoon"],
   ["am", "a , m", "in the morning"],
   ["2", "a couple of"],
-  ["minutes", "minute", "mins", "min", "or so minutes", "ish minutes"],
+  ["minutes", "minute", "mins", "min", "or so minutes", "minutes or so", "ish minutes"],
   ["span", "hand span", "hands span"],
   ["spans", "hand spans", "hands spans"],
   [

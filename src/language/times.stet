@@ -9,7 +9,7 @@ const harmless: Wordings = phrases.wordings("""
   at, right, from, to, between, and, -, near, nearer, close to, closer to, first, when, time,
   local time, pm, oclock, hrs, sharp, on the dot, today, tonight, this evening, that evening,
   at night, last night, by my watch, by my phone, by the clock, on my watch, on my phone,
-  on the clock, my watch said, my phone said, shortly, soon
+  on the clock, my watch said, my phone said, somewhere, sometime, shortly, soon
   """)
 
 pub fn read(answer: Str) -> Reading { phrases.read(answer, harmless, words => phrase_at(words)) }

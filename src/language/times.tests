@@ -26,6 +26,9 @@ test "a time is understood from sunset" {
   expect understood(each("half an hour after maghrib", "30 mins after the sun went down"))
     == "30 minutes after sunset"
   expect understood("an hour and a quarter hour after sunset") != "15 minutes after sunset"
+  expect understood(
+    each("55 minutes or so after sunset", "sometime between 55 and 60 mins after sunset")
+  ) == "55 minutes after sunset"
   expect understood("five minutes before sundown") == "5 minutes before sunset"
   expect understood("right at sunset") == "0 minutes after sunset"
 }
