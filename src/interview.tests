@@ -75,11 +75,14 @@ table plain_answers(topic: Topic) -> Str {
     We were looking towards the south-west
     it was slightly north of west
     roughly where the sun set
+    just above where the sun went down
+    I looked to the western part of the sky and saw it
     about 260° on my compass
     """
   :height    => """
     about three fingers above the horizon
     it was maybe half a fist high
+    I measured two fists
     Quite low, two fingers from the horizon
     the width of a fist, held at arm's length
     ~10 degrees or so up in the sky
@@ -90,6 +93,7 @@ table plain_answers(topic: Topic) -> Str {
     A very thin sliver with the horns pointing up
     the bright edge was facing the lower right
     its brightest side was nearest to 5 o'clock
+    lit at the 5 o'clock position
     shaped like a "U"
     just a bright dot
     """

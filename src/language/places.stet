@@ -3,9 +3,9 @@ import ../estimates { Estimate, Reading, Scale }
 import ./phrases { Amount, Phrase, Wordings, whole_number, word_at }
 
 const harmless_in_direction: Wordings = phrases.wordings("""
-  facing, faced, looking, looked, to, toward, towards, in, at, near, due, straight, directly,
-  somewhere, sky, horizon, on the horizon, direction, side, bearing, bearing of, compass,
-  by my compass, by the compass, on my compass, on the compass, by my phone, on my phone,
+  facing, faced, looking, looked, to, toward, towards, in, at, near, due, straight, directly, and,
+  part of the sky, somewhere, sky, horizon, on the horizon, direction, side, bearing, bearing of,
+  compass, by my compass, by the compass, on my compass, on the compass, by my phone, on my phone,
   when i saw it, at arms length
   """)
 
@@ -20,6 +20,10 @@ pub fn read_direction(answer: Str) -> Reading {
 fn from_sunset(words: [Text]) -> Phrase? {
   if words is ["where" | "above" | "over" | "toward" | "towards", "sunset", ..] {
     return phrase(:right_of_sunset, 0, 10, 2)
+  }
+
+  if words is ["above" | "over", "where", "sunset", ..] {
+    return phrase(:right_of_sunset, 0, 10, 3)
   }
 
   distance = try length(words, 180)
@@ -82,8 +86,8 @@ fn point(letters: Str, size: Int) -> Phrase? {
 const harmless_in_height: Wordings = phrases.wordings("""
   high, low, up, height, height of, in height, altitude, elevation, at, by, straight, directly,
   width, widths, width of, breadth, breadths, from the horizon, off the horizon, off the ground,
-  between it and the horizon, would fit, could fit, at arms length, held at arms length,
-  with my arm stretched out, with my arm outstretched, when i saw it
+  between it and the horizon, measured, counted, would fit, could fit, at arms length,
+  held at arms length, with my arm stretched out, with my arm outstretched, when i saw it
   """)
 
 pub fn read_height(answer: Str) -> Reading {

@@ -10,8 +10,8 @@ const harmless: Wordings = phrases.wordings("""
   bright, brightest, lit, light, of light, white, small, tiny, slim, narrow, fine, curve, curved,
   arc, side, edge, part, side pointing, side pointed, side was pointing, edge pointing,
   edge pointed, edge was pointing, facing, faced, to, toward, towards, at, on, with, and, had,
-  straight, oclock, nearest, closest, looked like, looks like, it looked, shape, shaped, shape of,
-  in the shape of, letter, a bit like, a little like, kind of, sort of
+  straight, oclock, position, nearest, closest, looked like, looks like, it looked, shape, shaped,
+  shape of, in the shape of, letter, a bit like, a little like, kind of, sort of
   """)
 
 const crescent_names: List<Str> = "crescent moon hilal sliver curve curved arc".words().list()
