@@ -101,5 +101,7 @@ Proved, trusting the server library's sign-in and store:
 - A tabled body has a position exactly from its first row to its last. That's a row itself, or has an
   altitude and an azimuth between those of the rows on either side.
 
-Only tested: understanding everyday words, which follow-up is asked, the exact interpolated values, the
-comparisons, the other flags, the agreements, who may read what, and surviving crashes and races.
+Only tested: understanding everyday words, including that a stray word makes an answer vague and that a
+count of minutes or a date isn't taken for the hour. So are which follow-up is asked, the exact
+interpolated values, the comparisons, the other flags, the agreements, who may read what, and surviving
+crashes and races.
