@@ -44,6 +44,8 @@
   none after "I don't know".
 - An hour from 4 to 11 means pm. "06:40", and 12 to 3, need am or pm. Any morning hour is the morning
   after the date, and "maghrib" is the tabled sunset.
+- A number with no unit is an hour if a pause or a harmless word follows it, as in "7 I think" or "at 7
+  from the roof". Before any other word it may be counting something, as in "with 5 friends", and isn't.
 - A range of minutes before or after sunset, joined by "to", "or", a hyphen or "between … and", names
   its two ends and no other time. As with two clock times, it's clear and stands for the first if they're
   at most ten minutes apart, and is otherwise conflicting. "10 or 15 past six" is read the same way.

@@ -9,6 +9,12 @@ test "a sighting is flagged from the minute after moonset" {
     == [:after_moonset]
 }
 
+test "a late hour is flagged whatever harmless words come after it" {
+  late = seen_at(each("about 7", "about 7 I think", "around 7 this evening", "at 7 sharp"))
+  expect of(late, sample_sky()) == [:after_moonset]
+  expect of(interview_of(["at 7 from the roof"]), sample_sky()).has(:after_moonset)
+}
+
 test "a sighting long after the table's last row is flagged" {
   late = seen_at(each("11pm", "12:10 am", "6:20 am", "999 hours after sunset"))
   expect of(late, sample_sky()) == [:after_moonset, :outside_table]

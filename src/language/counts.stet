@@ -71,8 +71,16 @@ fn without_unit(words: [Text]) -> Count? {
 
 fn steps_up(first: Int, second: Int) -> Bool { first % 5 == 0 and second - first is 5 | 10 | 15 }
 
+// Whether the words start with a count, even one with no unit, as in "20 after sunset".
+internal fn starts_with_count(words: [Text]) -> Bool {
+  last_count(words) is not none
+    or leading(words) is not none
+    or (whole_number(word_at(words, 0)) is not none
+      and word_at(words, 1) is "after" | "before" | "past")
+}
+
 // Four hours or more could be a clock time, as in "10 to 19 hrs".
-fn last_count(words: [Text]) -> Amount? {
+internal fn last_count(words: [Text]) -> Amount? {
   found = try duration(words)
   if found.value < 4 * 60 or words[found.end - 1] == "minutes" { found } else { none }
 }

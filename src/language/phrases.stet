@@ -47,7 +47,7 @@ internal fn wordings(listed: Str) -> Wordings {
   listed.split(',').map(wording => wording.words().map(word => copy word))
 }
 
-const always_harmless: Wordings = wordings("""
+internal const always_harmless: Wordings = wordings("""
   a, an, the, i, im, id, we, my, it, its, that, is, was, were, or, but, so, like, just, only, very,
   quite, really, about, around, roughly, approximately, approx, nearly, almost, exactly, ish, maybe,
   may be, may have been, might be, might have been, must have been, perhaps, probably, possibly,
@@ -66,11 +66,18 @@ fn harmless_size(words: [Text], harmless: Wordings) -> Int? {
     return 1
   }
 
-  longest_match(words, harmless) else longest_match(words, always_harmless)
+  longest = max(longest_match(words, harmless), longest_match(words, always_harmless))
+  if longest > 0 { longest } else { none }
 }
 
-fn longest_match(words: [Text], listed: Wordings) -> Int? {
+// Whether the words start with something harmless. Their end counts, since it's a pause.
+internal fn starts_harmless(words: [Text], harmless: Wordings) -> Bool {
+  words.is_empty() or harmless_size(words, harmless) is not none
+}
+
+fn longest_match(words: [Text], listed: Wordings) -> Int {
   listed.filter_map(run => if words.first_items(run.size) == run { run.size } else { none }).max()
+    else 0
 }
 
 // `words_of` drops any other sign, though one such as "<", "+" or "¼" says as much as a word.

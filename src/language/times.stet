@@ -72,11 +72,20 @@ fn on_the_clock(words: [Text]) -> Phrase? {
   second = word_at(words, next)
   if minute_of_hour(second) is some(minutes) { return on_the_hour(words, next, first, minutes) }
 
-  // A number alone is an hour only if it can't be counting something, as in "with 5 friends".
-  if second is "," | "oclock" | "am" | "pm" | "ish" | "or" {
-    on_the_hour(words, 0, first, 0)
-  } else {
-    none
+  hour = try on_the_hour(words, 0, first, 0)
+  if is_counting(words) { none } else { hour }
+}
+
+// A number alone is an hour unless it may be counting something, as in "with 5 friends". A harmless
+// word after it counts nothing, so "about 7 I think" is as late as "about 7".
+fn is_counting(words: [Text]) -> Bool {
+  if counts.last_count(words) is not none { return true }
+  match words[1..] {
+    ["am", ..] => false
+    ["to" | "from", "sunset", ..] => true
+    ["to" | "-", next, ..] if next[0].is_digit() => true
+    ["and", ..] => counts.starts_with_count(words[2..])
+    else => not phrases.starts_harmless(words[1..], harmless)
   }
 }
 

@@ -252,3 +252,66 @@ expect times_in(each("20 March 1920 hrs", "seven twenty may be right", "in March
 
 expect times_in("2015 March 20 2026") == ["8:15 pm"]
 expect times_in("20 March, first seen at 6:20") == ["6:20 pm"]
+
+// These come from the lists themselves, so a wording that's added later is tried too. A dash is
+// left out, since it's only a word between two numbers.
+fn harmless_wordings() -> List<Text> {
+  (harmless + phrases.always_harmless).map(run => run.join(" ")).filter(wording => wording != "-")
+}
+
+const plain_times: List<Str> = """
+  7
+  seven
+  19
+  7 o'clock
+  7pm
+  6:55
+  1855
+  six fifty-five
+  five to seven
+  12:10 am
+  at sunset
+  an hour after sunset
+  55 minutes after maghrib
+  50 to 55 minutes after sunset
+  """.lines()
+
+test "no harmless word before or after a time hides it, or makes it unclear" {
+  time = each(plain_times)
+  for wording in harmless_wordings() {
+    for answer in ["{time} {wording}", "{wording} {time}", "{wording} {time} {wording}"] {
+      expect (answer, read(answer)) == (answer, read(time))
+    }
+  }
+
+  expect read(each("{time} (not sure)", "not sure, {time}")) == read(time)
+}
+
+type Picks = List<u16> where it.size <= 4
+
+fn harmless_run(picks: Picks) -> Text {
+  wordings = harmless_wordings()
+  picks.map(pick => wordings[Int(pick) % wordings.size]).join(" ")
+}
+
+test "no run of harmless words hides a time, whatever follows it" (before: Picks, after: Picks) {
+  for time in plain_times {
+    answer = "{harmless_run(before)} {time} {harmless_run(after)}"
+    expect times_in(answer) == times_in(time)
+    expect times_in("{answer} sharp, from the roof") == times_in(time)
+  }
+}
+
+test "an hour with harmless words after it is found beside another time" {
+  expect times_in(each("6 or 7 I think", "between 6 and 7 tonight")) == ["6:00 pm", "7:00 pm"]
+  expect times_in("between 7 and 6:45") == ["7:00 pm", "6:45 pm"]
+  expect times_in(each("7 and that was", "7 I think", "7 or so") + " 20 minutes after sunset")
+    == ["7:00 pm", "20 minutes after sunset"]
+}
+
+test "a harmless word that carries a count on doesn't make it an hour" {
+  expect times_in(each("20 to sunset", "10 from sunset", "5 and a half minutes later")) == []
+  expect times_in("10 and 15 minutes after sunset") == ["15 minutes after sunset"]
+  expect times_in("between 15 and 22 after sunset") == []
+  expect times_in("10 to 7:00") == ["7:00 pm"]
+}
