@@ -46,6 +46,9 @@
   after the date, and "maghrib" is the tabled sunset.
 - A number with no unit is an hour if a pause or a harmless word follows it, as in "7 I think" or "at 7
   from the roof". Before any other word it may be counting something, as in "with 5 friends", and isn't.
+- A time that up to twelve harmless words interrupt, as in "an hour or so after sunset", is read without
+  them and can be flagged, but is vague. A number that could be an hour stays one if a new thought may
+  follow it, as in "7, just minutes after sunset", "20, after sunset" or "seven, um, ten".
 - A range of minutes before or after sunset, joined by "to", "or", a hyphen or "between … and", names
   its two ends and no other time. As with two clock times, it's clear and stands for the first if they're
   at most ten minutes apart, and is otherwise conflicting. "10 or 15 past six" is read the same way.

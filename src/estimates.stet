@@ -30,6 +30,11 @@ pub fn Reading.best(self) -> Estimate? {
   if @clarity == :clear { @estimates.min_by(estimate => estimate.margin) } else { none }
 }
 
+// Keeps what was found, but never as a clear answer.
+pub fn Reading.doubted(take self) -> Reading {
+  if @clarity == :clear { Reading { ..self, clarity: :vague } } else { self }
+}
+
 pub fn Estimate.is_near(self, other: Estimate) -> Bool {
   gap = (@value - other.value).abs()
   goes_round = @scale is :compass | :bright_edge

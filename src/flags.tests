@@ -15,6 +15,13 @@ test "a late hour is flagged whatever harmless words come after it" {
   expect of(interview_of(["at 7 from the roof"]), sample_sky()).has(:after_moonset)
 }
 
+test "a late time is flagged though harmless words interrupt it" {
+  late =
+    each("an hour or so after sunset", "55 minutes, I think, after sunset", "five to, um, seven")
+  expect of(interview_of([late]), sample_sky()).has(:after_moonset)
+  expect not of(interview_of(["20 or so after sunset"]), sample_sky()).has(:after_moonset)
+}
+
 test "a sighting long after the table's last row is flagged" {
   late = seen_at(each("11pm", "12:10 am", "6:20 am", "999 hours after sunset"))
   expect of(late, sample_sky()) == [:after_moonset, :outside_table]

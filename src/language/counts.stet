@@ -69,7 +69,9 @@ fn without_unit(words: [Text]) -> Count? {
   Count { minutes, size: 1, ending: if is_joined { ending.map(end => next + end) } else { none } }
 }
 
-fn steps_up(first: Int, second: Int) -> Bool { first % 5 == 0 and second - first is 5 | 10 | 15 }
+internal fn steps_up(first: Int, second: Int) -> Bool {
+  first % 5 == 0 and second - first is 5 | 10 | 15
+}
 
 // Whether the words start with a count, even one with no unit, as in "20 after sunset".
 internal fn starts_with_count(words: [Text]) -> Bool {

@@ -11,8 +11,16 @@ internal data Phrase { estimate: Estimate?, size: Int }
 // Any other word may change what the phrases mean, so it makes the answer vague unless it's
 // harmless, on any topic or on this one.
 internal fn read(answer: Str, harmless: Wordings, phrase_at: fn([Text]) -> Phrase?) -> Reading {
-  words = words_of(answer)
-  var estimates = List<Estimate>(), has_stray = not answer.chars.all(c => is_plain(c)), at = 0
+  reading = read_words(words_of(answer), harmless, phrase_at)
+  if answer.chars.all(c => is_plain(c)) { reading } else { reading.doubted() }
+}
+
+internal fn read_words(
+  words: [Text],
+  harmless: Wordings,
+  phrase_at: fn([Text]) -> Phrase?,
+) -> Reading {
+  var estimates = List<Estimate>(), has_stray = false, at = 0
   while at < words.size {
     if phrase_at(words[at..]) is some(phrase) {
       if phrase.estimate is some(estimate) { _ = estimates.push_unique(estimate) }
@@ -58,7 +66,7 @@ internal const always_harmless: Wordings = wordings("""
   """)
 
 // Returns how many words at the start are harmless.
-fn harmless_size(words: [Text], harmless: Wordings) -> Int? {
+internal fn harmless_size(words: [Text], harmless: Wordings) -> Int? {
   if words[0] == "," { return 1 }
 
   // "Not sure, maybe west" is a hedge, but "I didn't notice a dot" is a denial.

@@ -31,7 +31,7 @@ pub fn read_tilt(answer: Str) -> Reading {
   // In "a crescent and a star", the point of light is something else that was in the sky.
   if reading.best()?.scale == :point_of_light
       and phrases.words_of(answer).any(word => crescent_names.has(word)) {
-    return Reading { ..reading, clarity: :vague }
+    return reading.doubted()
   }
 
   reading

@@ -1,5 +1,6 @@
 // Reads when a witness saw it, as in "twenty to seven" or "half an hour after maghrib".
 import ../estimates { Estimate, Reading }
+import ./asides
 import ./counts
 import ./phrases { Phrase, Wordings, whole_number, word_at }
 
@@ -12,7 +13,14 @@ const harmless: Wordings = phrases.wordings("""
   on the clock, my watch said, my phone said, somewhere, sometime, shortly, soon
   """)
 
-pub fn read(answer: Str) -> Reading { phrases.read(answer, harmless, words => phrase_at(words)) }
+// If harmless words interrupt a time, it's read without them, so that it can be flagged. They may
+// have been the end of a thought, so the witness is still asked again.
+pub fn read(answer: Str) -> Reading {
+  as_said = phrases.read(answer, harmless, words => phrase_at(words))
+  whole = asides.left_out(phrases.words_of(answer), harmless)
+  mended = phrases.read_words(whole, harmless, words => phrase_at(words))
+  if mended.estimates == as_said.estimates { as_said } else { mended.doubted() }
+}
 
 fn phrase_at(words: [Text]) -> Phrase? {
   count = counts.leading(words)

@@ -315,3 +315,83 @@ test "a harmless word that carries a count on doesn't make it an hour" {
   expect times_in("between 15 and 22 after sunset") == []
   expect times_in("10 to 7:00") == ["7:00 pm"]
 }
+
+// Each "_" is a place where a witness may break off.
+const times_in_parts: List<Str> = """
+  55 _ minutes _ after _ sunset
+  20 _ minutes _ before _ sunset
+  an _ hour _ after _ maghrib
+  1 _ hour _ after sunset
+  2 _ hours _ after sunset
+  half _ an _ hour _ after sunset
+  three _ quarters _ of _ an _ hour _ after sunset
+  an hour _ and _ ten _ minutes _ after sunset
+  an hour _ and _ a _ half _ after sunset
+  55 _ or _ 45 _ minutes _ after _ sunset
+  15 _ to _ 20 _ minutes _ after sunset
+  five _ to _ seven
+  a _ quarter _ to _ seven
+  half _ past _ seven
+  ten _ past _ seven
+  12 _ minutes _ past _ seven
+  six _ fifty-five
+  06:55 _ pm
+  6:20 _ in the morning
+  6 _ o'clock _ in the morning
+  at _ sunset
+  """.lines()
+
+// The others can be a part of a time, or begin a new thought, as in "at 7, just minutes after
+// sunset".
+fn mere_asides() -> List<Text> {
+  others = "a an and or from between at around pm oclock hrs just only right shortly soon"
+  harmless_wordings().filter(aside => not others.words().has(aside) and not aside.words().has("to"))
+}
+
+test "a harmless word in the middle of a time doesn't hide it, or turn it into another" {
+  parts = each(times_in_parts).split('_').list()
+  whole = times_in(parts.join(""))
+  expect not whole.is_empty()
+  for at in 1..parts.size {
+    for aside in mere_asides().flat_map(aside => ["{aside}", ", {aside},"]) {
+      answer = "{parts[..at].join("")}{aside}{parts[at..].join("")}"
+      expect (answer, times_in(answer)) == (answer, whole)
+    }
+  }
+}
+
+test "an interrupted time is found, but isn't clear" {
+  reading = read(each("an hour or so after sunset", "60 minutes, I think, after sunset"))
+  expect reading.clarity == :vague and reading.estimates.map(found => found.value) == [60]
+}
+
+test "a count of minutes that's interrupted still isn't the hour" {
+  reading = read(
+    each(
+      "20 or so after sunset",
+      "20 I think before sunset",
+      "20, I think, minutes later",
+      "10, I think 15 minutes after sunset",
+      "8 or I think 9 minutes after sunset",
+      "8 I think or 9 minutes after sunset",
+      "between 15 and like 20 minutes after sunset",
+    )
+  )
+  expect reading.clarity == :vague and reading.estimates.all(found => found.scale != :clock)
+  expect times_in(each("10 or so past six", "10ish past six")) == ["6:10 pm"]
+}
+
+test "an hour isn't run into the new thought that follows it" {
+  hour = each(5, 7, 10)
+  thought = each(
+    ", just minutes after sunset",
+    ", a minute after sunset",
+    " just after sunset",
+    ", after sunset",
+    ", just past sunset",
+    " or so (12 minutes after sunset)",
+    ", I think, 40 minutes after sunset",
+    ", or an hour after sunset",
+  )
+  expect times_in("at {hour}{thought}").has("{hour}:00 pm")
+}

@@ -1,0 +1,86 @@
+// Finds harmless words that interrupt a time, as in "55 minutes, I think, after sunset".
+import ./counts
+import ./phrases { Wordings, whole_number, word_at }
+
+// Without a limit, each word of a long answer could look through all the rest.
+const max_aside_words = 12
+
+// Returns the words without their asides, so that each interrupted time is whole again.
+internal fn left_out(words: [Text], harmless: Wordings) -> List<Text> {
+  var kept = List<Text>(), at = 0
+  while at < words.size {
+    previous = copy kept.last() else ","
+    kept.push(words[at])
+    at += 1 + (size_of_aside(previous, words[at..], harmless) else 0)
+  }
+
+  kept
+}
+
+// Returns how many harmless words stand between the first word and one that carries it on.
+fn size_of_aside(previous: Str, words: [Text], harmless: Wordings) -> Int? {
+  if counts.leading(words)?.ending is not none { return none }
+  var end = 1
+  while end < words.size and end <= max_aside_words + 1 {
+    if carries_on(previous, words[0], words[1..end], words[end..]) { return end - 1 }
+    end += try phrases.harmless_size(words[end..], harmless)
+  }
+
+  none
+}
+
+fn carries_on(previous: Str, word: Str, aside: [Text], rest: [Text]) -> Bool {
+  next = rest[0]
+  match word {
+    "a" | "an" => next is "hour" | "half"
+    "half" | "quarter" | "quarters" | "of" =>
+      next is "of" | "a" | "an" | "hour" | "hours" | "past" | "to" | "after" | "before"
+    "minutes" | "hour" | "hours" | "hr" | "hrs" =>
+      next is "after" | "before" | "past" or (is_joiner(next) and is_amount(word_at(rest, 1)))
+    "to" | "or" | "and" => is_amount(next) and joins_counts(previous, word, aside, next)
+    "after" | "before" | "past" => next == "sunset" or is_amount(next)
+    "at" | "around" => next == "sunset"
+    else => (next is "am" | "pm" and (word == "oclock" or is_amount(word)))
+      or (whole_number(word) is some(number) and carries_number_on(number, aside, rest))
+  }
+}
+
+// A number that could be an hour stays one, unless what follows is more likely to count with it.
+fn carries_number_on(number: Int, aside: [Text], rest: [Text]) -> Bool {
+  may_be_hour = number < 24
+
+  // As in "at 7, just minutes after sunset".
+  starts_afresh = aside.last() is some("a" | "an" | "just" | "only" | "right" | "shortly" | "soon")
+  if may_be_hour and starts_afresh { return false }
+  is_rough_count = not may_be_hour or number % 5 == 0
+  is_unbroken = not may_be_hour or not aside.has(",")
+  match rest {
+    ["minutes" | "hours" | "quarters", ..] | ["and", "a", "half", ..] => true
+    ["hour", ..] => number == 1
+    ["after" | "before" | "past", "sunset", ..] => is_rough_count and is_unbroken
+    ["after" | "before" | "past" | "to", hour, ..] if is_amount(hour) => is_rough_count
+    ["or" | "to", ..] => is_unbroken and counts.starts_with_count(rest[1..])
+    _ if aside.any(word => is_joiner(word)) => false
+    [word, ..] if whole_number(word) is some(second) => if counts.starts_with_count(rest) {
+      counts.steps_up(number, second)  // as in "10, I think 15 minutes"
+    } else {
+      number < 12 and 24 <= second < 60  // as in "six, um, fifty-five"
+    }
+    else => false
+  }
+}
+
+// "8 or I think 9 minutes" is a range, but "7 or so (10 minutes after sunset)" starts with an hour.
+fn joins_counts(first: Str, joiner: Str, aside: [Text], second: Str) -> Bool {
+  number =
+    whole_number(first) else return first is "minutes" | "hour" | "hours" | "hr" | "hrs" | "quarter"
+  if number >= 24 or joiner == "to" { return true }
+  other = whole_number(second) else return false
+  aside is not ["so", ..] and (other - number is 1..=5 or counts.steps_up(number, other))
+}
+
+fn is_joiner(word: Str) -> Bool { word is "to" | "or" | "and" | "-" }
+
+fn is_amount(word: Str) -> Bool {
+  word[0].is_digit() or word is "a" | "an" | "half" | "quarter"
+}
