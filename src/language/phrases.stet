@@ -136,13 +136,8 @@ internal fn words_of(answer: Str) -> List<Text> {
       spaced.add(match c {
         '\'' | '’' => ""
         ':' if is_after_digit and is_before_digit => ":"
-        '.'
-          if is_before_digit
-            and (at == 0 or not unicode.is_letter(chars[at - 1])) => if is_after_digit {
-              "."
-            } else {
-              " 0."
-            }
+        '.' if is_after_digit and is_before_digit => "."
+        '.' if is_before_digit and starts_fraction(chars[..at]) => " 0."
         '-' | '−' if is_before_digit and is_sign(chars[..at]) => " minus "
         '-' | '−' | '‐' | '‑' | '–' | '—' => " - "
         '°' => " degrees "
@@ -161,6 +156,12 @@ internal fn words_of(answer: Str) -> List<Text> {
   }
 
   text.words().map(word => copy word)
+}
+
+// Whether a point that follows these begins a number, as in ".5". It doesn't in "um...7" or "ok.7".
+fn starts_fraction(before: [Char]) -> Bool {
+  last = before.last() else return true
+  last != '.' and not unicode.is_letter(last)
 }
 
 // Whether a dash that follows these is a minus sign. It isn't in "15 -20" or "15min-20min".

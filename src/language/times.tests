@@ -395,3 +395,11 @@ test "an hour isn't run into the new thought that follows it" {
   )
   expect times_in("at {hour}{thought}").has("{hour}:00 pm")
 }
+
+test "no pause before or after a time hides it" {
+  (time, pause) =
+    (each(plain_times), each(",", ".", "...", "…", ";", ":", "!", "?", "\n", " - ", "/"))
+  for space in ["", " "] {
+    expect read("I think{pause}{space}{time}{pause}{space}yes").estimates == read(time).estimates
+  }
+}
