@@ -52,6 +52,7 @@
 - A range of minutes before or after sunset, joined by "to", "or", a hyphen or "between … and", names
   its two ends and no other time. As with two clock times, it's clear and stands for the first if they're
   at most ten minutes apart, and is otherwise conflicting. "10 or 15 past six" is read the same way.
+  With no unit, "15 to 22 after sunset" is vague and names no hour, but "5 to 7 after sunset" is 6:55.
 - A date, written with an English month's name or in numbers as 20/03/2026, names no time.
 - A finger is 2°, a fist or a hand 10°, and a span or a hand span 20°. A height is from the horizon.
 - A sign such as "<", "+", "¼" or an emoji counts as a word that can't be accounted for. "Not sure" is

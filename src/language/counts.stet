@@ -55,10 +55,12 @@ fn without_unit(words: [Text]) -> Count? {
     if not (is_range or steps_up(minutes, last.value)) { return none }
     last.end
   } else {
-    is_step = steps_up(minutes, try whole_number(word_at(rest, 0)))
-    after = word_at(rest, 1)
+    second = try whole_number(word_at(rest, 0))
+    (is_step, after) = (steps_up(minutes, second), word_at(rest, 1))
     if is_step and (after is "after" | "before" | "past" or (after == "to" and is_joined)) {
       1  // as in "10 or 15 past 6"
+    } else if is_joined and not link.has("-") and second > 12 and after is "after" | "before" {
+      1  // Nobody means 9:45 pm by "15 to 22 after sunset".
     } else if is_step or (is_joined and link.has("or")) {
       (try leading(rest)).ending  // as in "10 or 15 or 20 minutes"
     } else {

@@ -311,8 +311,8 @@ test "an hour with harmless words after it is found beside another time" {
 
 test "a harmless word that carries a count on doesn't make it an hour" {
   expect times_in(each("20 to sunset", "10 from sunset", "5 and a half minutes later")) == []
-  expect times_in("10 and 15 minutes after sunset") == ["15 minutes after sunset"]
-  expect times_in("between 15 and 22 after sunset") == []
+  expect times_in(each("10 and 15 minutes after sunset", "between 15 and 22 after sunset"))
+    == ["15 minutes after sunset"]
   expect times_in("10 to 7:00") == ["7:00 pm"]
 }
 
@@ -401,5 +401,14 @@ test "no pause before or after a time hides it" {
     (each(plain_times), each(",", ".", "...", "…", ";", ":", "!", "?", "\n", " - ", "/"))
   for space in ["", " "] {
     expect read("I think{pause}{space}{time}{pause}{space}yes").estimates == read(time).estimates
+  }
+}
+
+test "a range that ends past twelve is never a clock time, even with no unit" {
+  (first, last) = (each(1..=30), each(13..=30))
+  for joiner in ["to", "or"] {
+    reading = read("{first} {joiner} {last} after sunset")
+    expect reading.clarity == :vague
+    expect reading.estimates.map(found => (found.scale, found.value)) == [(:after_sunset, first)]
   }
 }
