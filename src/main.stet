@@ -7,8 +7,8 @@
 // - A sighting after moonset passes unflagged. See the claims on `flags.of`.
 // - Someone other than the committee rules on testimony. `State.rules` refuses that.
 // - The sky is guessed at beyond a table's ends. See the claims on `sky.position_at`.
-// - An answer is called clear despite a word that wasn't understood. Every topic is read by
-//   `phrases.read`, which passes over only the words that are listed as harmless.
+// - An answer is called clear despite a word that wasn't understood. Each topic's reader in
+//   src/language claims that a clear answer has only listed words.
 // - A count of minutes or a date is taken for the hour. counts.stet and dates.stet find those words
 //   before any clock time is read, and times.tests draws both.
 

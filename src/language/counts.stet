@@ -11,8 +11,22 @@ const hedges: List<Str> = "about around roughly approximately maybe perhaps even
 const links: List<Str> = joiners + hedges
 const links_and_pauses: List<Str> = links + ",".words().list()
 
+internal spec fn is_count_word(word: Str) -> Bool {
+  phrases.is_amount_word(word)
+    or hedges.has(word)
+    or word is "between" | "to" | "-" | "minutes" | "hour" | "hours" | "hr" | "hrs"
+}
+
+spec fn takes_only_count_words(count: Count?, words: [Text]) -> Bool {
+  if count is some(found) {
+    every at, word in words { at >= found.size or is_count_word(word) }
+  }
+}
+
 // Returns the count that the words start with, if it leads up to another.
 internal fn leading(words: [Text]) -> Count? {
+  claim takes_only_count_words(result, words)
+
   // allow(may-not-terminate): each call has fewer words, and an answer is at most 1,000 bytes.
   if word_at(words, 0) == "between" { return after_between(words) }
   first = duration(words) else return without_unit(words)
@@ -26,6 +40,9 @@ internal fn leading(words: [Text]) -> Count? {
 
 // Reads "between X and Y" as "X to Y", or "half an hour and 40 minutes" would be a sum.
 fn after_between(words: [Text]) -> Count? {
+  proved require words.size > 0 and words[0] == "between"
+  claim takes_only_count_words(result, words)
+
   start = phrases.skip(words, 1, hedges)
   var range = copy words[start..]
   for at in 0..range.size {
@@ -42,6 +59,8 @@ fn after_between(words: [Text]) -> Count? {
 // A number with no unit may be an hour, as in "at 7, 20 minutes after sunset" or "5 to 7". Unless
 // it's plainly joined to a count, it's taken for one only if it steps up as rough counts do.
 fn without_unit(words: [Text]) -> Count? {
+  claim takes_only_count_words(result, words)
+
   minutes = try whole_number(word_at(words, 0))
   if words[1..] is ["or", "more" | "less" | "fewer", "minutes", ..] {
     return Count { minutes, size: 1, ending: none }

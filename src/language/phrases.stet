@@ -11,6 +11,9 @@ internal data Phrase { estimate: Estimate?, size: Int }
 // Any other word may change what the phrases mean, so it makes the answer vague unless it's
 // harmless, on any topic or on this one.
 internal fn read(answer: Str, harmless: Wordings, phrase_at: fn([Text]) -> Phrase?) -> Reading {
+  claim if result.clarity == :clear { has_no_stray_sign(answer) }
+  claim if result.clarity == :clear { is_accounted_for(words_of(answer), harmless, phrase_at) }
+
   reading = read_words(words_of(answer), harmless, phrase_at)
   if answer.chars.all(c => is_plain(c)) { reading } else { reading.doubted() }
 }
@@ -20,8 +23,14 @@ internal fn read_words(
   harmless: Wordings,
   phrase_at: fn([Text]) -> Phrase?,
 ) -> Reading {
+  claim if result.clarity == :clear { is_accounted_for(words, harmless, phrase_at) }
+
   var estimates = List<Estimate>(), has_stray = false, at = 0
   while at < words.size {
+    invariant has_stray or every i in 0..min(at, words.size) {
+      is_in_phrase(words, i, phrase_at) or is_harmless_at(words, i, harmless)
+    }
+
     if phrase_at(words[at..]) is some(phrase) {
       if phrase.estimate is some(estimate) { _ = estimates.push_unique(estimate) }
       at += phrase.size
@@ -45,6 +54,41 @@ internal fn read_words(
   }
 
   Reading { clarity, estimates }
+}
+
+internal spec fn has_no_stray_sign(answer: Str) -> Bool {
+  every c in answer.chars { is_plain(c) }
+}
+
+spec fn is_accounted_for(
+  words: [Text],
+  harmless: Wordings,
+  phrase_at: fn([Text]) -> Phrase?,
+) -> Bool {
+  every at in 0..words.size {
+    is_in_phrase(words, at, phrase_at) or is_harmless_at(words, at, harmless)
+  }
+}
+
+spec fn is_in_phrase(words: [Text], at: Int, phrase_at: fn([Text]) -> Phrase?) -> Bool {
+  any start in 0..words.size {
+    phrase_at(words[start..]) is some(phrase) and start <= at < start + phrase.size
+  }
+}
+
+// Whether the word at `at` is a pause, a hedge, or in a whole wording from one of the lists.
+internal spec fn is_harmless_at(words: [Text], at: Int, harmless: Wordings) -> Bool {
+  words.get(at) is some("," | "unsure")
+    or is_in_wording(words, at, harmless)
+    or is_in_wording(words, at, always_harmless)
+}
+
+spec fn is_in_wording(words: [Text], at: Int, listed: Wordings) -> Bool {
+  any start in 0..words.size {
+    any run in listed {
+      start <= at < start + run.size and run.is_prefix_of(words[start..])
+    }
+  }
 }
 
 // Each is a word, or a run of words that's harmless only as a whole: "looked like" is, but "looked"
@@ -84,6 +128,8 @@ internal fn starts_harmless(words: [Text], harmless: Wordings) -> Bool {
 }
 
 fn longest_match(words: [Text], listed: Wordings) -> Int {
+  claim result == 0 or any run in listed { run.size == result and run.is_prefix_of(words) }
+
   listed.filter_map(run => if words.first_items(run.size) == run { run.size } else { none }).max()
     else 0
 }
@@ -219,6 +265,11 @@ internal fn word_at(words: [Text], at: Int) -> Str {
 
 // Returns the position of the first word from `at` on that isn't one of `fillers`.
 internal fn skip(words: [Text], at: Int, fillers: [Str]) -> Int {
+  claim at <= result <= max(at, words.size)
+  claim every i, word in words {
+    if at <= i < result { fillers.has(word) }
+  }
+
   var next = at
   while next < words.size and fillers.has(words[next]) { next += 1 }
   next
@@ -226,7 +277,18 @@ internal fn skip(words: [Text], at: Int, fillers: [Str]) -> Int {
 
 // Nothing that a witness measures takes more than three digits.
 internal fn whole_number(word: Str) -> Int? {
+  claim if result is not none { is_number(word.bytes) }
+
   if word.size > 3 { none } else { Int(try word.parse_digits(10)) }
+}
+
+// As in "20", "1.5" or "6:40". A date, which `words_of` joins with "_", isn't one.
+internal spec fn is_number(word: [u8]) -> Bool {
+  every byte in word { byte is '0'..='9' | '.' | ':' }
+}
+
+internal spec fn is_amount_word(word: Str) -> Bool {
+  is_number(word.bytes) or word is "half" | "quarter" | "quarters" | "of" | "a" | "an" | "and"
 }
 
 // A value, and the position of the word after it.
@@ -235,6 +297,12 @@ internal data Amount { value: Int, end: Int }
 // Reads "20 minutes", "half a fist", "an hour and a half" or "a fist and 2 fingers", rounded to the
 // nearest whole number of what `unit_size` counts in.
 internal fn amount(words: [Text], unit_size: fn(Str) -> Int?) -> Amount? {
+  claim if result is some(found) {
+    every at, word in words {
+      at >= found.end or is_amount_word(word) or unit_size(word) is not none
+    }
+  }
+
   count = try hundredths(words, 0)
   unit = try unit_size(word_at(words, count.end))
   var total = count.value * unit, end = count.end + 1
@@ -255,6 +323,10 @@ internal fn amount(words: [Text], unit_size: fn(Str) -> Int?) -> Amount? {
 }
 
 fn hundredths(words: [Text], at: Int) -> Amount? {
+  claim if result is some(found) {
+    at < found.end <= words.size and every i in at..found.end { is_amount_word(words[i]) }
+  }
+
   match words[at..] {
     ["half", ..] => Amount { value: 50, end: skip(words, at + 1, ["of", "a", "an"]) }
     ["quarter", ..] => Amount { value: 25, end: skip(words, at + 1, ["of", "a", "an"]) }

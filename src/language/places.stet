@@ -10,11 +10,33 @@ const harmless_in_direction: Wordings = phrases.wordings("""
   """)
 
 pub fn read_direction(answer: Str) -> Reading {
-  phrases.read(
-    answer,
-    harmless_in_direction,
-    words => from_sunset(words) else bearing(words) else compass_point(words),
-  )
+  claim if result.clarity == :clear { phrases.has_no_stray_sign(answer) }
+  claim if result.clarity == :clear { has_only_direction_words(phrases.words_of(answer)) }
+
+  phrases.read(answer, harmless_in_direction, words => direction_at(words))
+}
+
+spec fn has_only_direction_words(words: [Text]) -> Bool {
+  every at, word in words {
+    is_direction_word(word) or phrases.is_harmless_at(words, at, harmless_in_direction)
+  }
+}
+
+// Only proofs use this list. A phrase that takes a word which isn't on it fails them.
+spec fn is_direction_word(word: Str) -> Bool {
+  is_length_word(word)
+    or initials(word) is not none
+    or word is "where" | "above" | "over" | "toward" | "towards" | "sunset" | "sun"
+    or word is "left" | "right"
+    or word is "to" | "the" | "from" | "bit" | "little" | "slightly" | "degrees" | "deg" | ","
+}
+
+fn direction_at(words: [Text]) -> Phrase? {
+  claim if result is some(found) {
+    every at, word in words { at >= found.size or is_direction_word(word) }
+  }
+
+  from_sunset(words) else bearing(words) else compass_point(words)
 }
 
 fn from_sunset(words: [Text]) -> Phrase? {
@@ -91,7 +113,35 @@ const harmless_in_height: Wordings = phrases.wordings("""
   """)
 
 pub fn read_height(answer: Str) -> Reading {
-  phrases.read(answer, harmless_in_height, words => measured_height(words) else named_height(words))
+  claim if result.clarity == :clear { phrases.has_no_stray_sign(answer) }
+  claim if result.clarity == :clear { has_only_height_words(phrases.words_of(answer)) }
+
+  phrases.read(answer, harmless_in_height, words => height_at(words))
+}
+
+spec fn has_only_height_words(words: [Text]) -> Bool {
+  every at, word in words {
+    is_height_word(word) or phrases.is_harmless_at(words, at, harmless_in_height)
+  }
+}
+
+// Only proofs use this list. A phrase that takes a word which isn't on it fails them.
+spec fn is_height_word(word: Str) -> Bool {
+  is_length_word(word)
+    or word is "up" | "above" | "over" | "the" | "horizon" | "skyline" | "ground" | "sea"
+    or word is "on" | "touching" | "just" | "barely" | "halfway" | "overhead"
+}
+
+spec fn is_length_word(word: Str) -> Bool {
+  phrases.is_amount_word(word) or degrees_in(word) is not none or word is "width" | "widths"
+}
+
+fn height_at(words: [Text]) -> Phrase? {
+  claim if result is some(found) {
+    every at, word in words { at >= found.size or is_height_word(word) }
+  }
+
+  measured_height(words) else named_height(words)
 }
 
 // A height above anything but the horizon leaves "above" unread, which makes the answer vague.

@@ -22,11 +22,10 @@ const fillers: List<Str> = """
   .list()
 
 pub fn read_tilt(answer: Str) -> Reading {
-  reading = phrases.read(
-    answer,
-    harmless,
-    words => from_hollow_side(words) else likeness(words) else facing(words, 0),
-  )
+  claim if result.clarity == :clear { phrases.has_no_stray_sign(answer) }
+  claim if result.clarity == :clear { has_only_tilt_words(phrases.words_of(answer)) }
+
+  reading = phrases.read(answer, harmless, words => phrase_at(words))
 
   // In "a crescent and a star", the point of light is something else that was in the sky.
   if reading.best()?.scale == :point_of_light
@@ -35,6 +34,36 @@ pub fn read_tilt(answer: Str) -> Reading {
   }
 
   reading
+}
+
+spec fn has_only_tilt_words(words: [Text]) -> Bool {
+  every at, word in words {
+    is_tilt_word(word) or phrases.is_harmless_at(words, at, harmless)
+  }
+}
+
+// Only proofs use this list. A phrase that takes a word which isn't on it fails them.
+spec fn is_tilt_word(word: Str) -> Bool {
+  phrases.is_number(word.bytes)
+    or hollow_side.has(word)
+    or fillers.has(word)
+    or word is "smile" | "boat" | "bowl" | "cup" | "u" | "frown" | "arch" | "rainbow" | "umbrella"
+    or word is "c" | "backward" | "backwards" | "reversed" | "dot" | "speck" | "star" | "pinpoint"
+    or word is "a" | "point" | "no" | "shape" | "and" | "to" | "the" | "slightly"
+    or word is "top" | "up" | "upper" | "upward" | "upwards" | "right" | "left"
+    or word is "bottom" | "down" | "lower" | "downward" | "downwards" | "underneath"
+}
+
+spec fn takes_only_tilt_words(phrase: Phrase?, words: [Text]) -> Bool {
+  if phrase is some(found) {
+    every at, word in words { at >= found.size or is_tilt_word(word) }
+  }
+}
+
+fn phrase_at(words: [Text]) -> Phrase? {
+  claim takes_only_tilt_words(result, words)
+
+  from_hollow_side(words) else likeness(words) else facing(words, 0)
 }
 
 fn from_hollow_side(words: [Text]) -> Phrase? {

@@ -16,13 +16,36 @@ const harmless: Wordings = phrases.wordings("""
 // If harmless words interrupt a time, it's read without them, so that it can be flagged. They may
 // have been the end of a thought, so the witness is still asked again.
 pub fn read(answer: Str) -> Reading {
+  claim if result.clarity == :clear { phrases.has_no_stray_sign(answer) }
+  claim if result.clarity == :clear { has_only_time_words(phrases.words_of(answer)) }
+
   as_said = phrases.read(answer, harmless, words => phrase_at(words))
   whole = asides.left_out(phrases.words_of(answer), harmless)
   mended = phrases.read_words(whole, harmless, words => phrase_at(words))
   if mended.estimates == as_said.estimates { as_said } else { mended.doubted() }
 }
 
+spec fn has_only_time_words(words: [Text]) -> Bool {
+  every at, word in words {
+    is_time_word(word) or phrases.is_harmless_at(words, at, harmless)
+  }
+}
+
+// Only proofs use this list. A phrase that takes a word which isn't on it fails them.
+spec fn is_time_word(word: Str) -> Bool {
+  counts.is_count_word(word)
+    or word is "at" | "around" | "sunset" | "after" | "before" | "past" | "oclock" | "am" | "pm"
+}
+
+spec fn takes_only_time_words(phrase: Phrase?, words: [Text]) -> Bool {
+  if phrase is some(found) {
+    every at, word in words { at >= found.size or is_time_word(word) }
+  }
+}
+
 fn phrase_at(words: [Text]) -> Phrase? {
+  claim takes_only_time_words(result, words)
+
   count = counts.leading(words)
     else return from_sunset(words) else past_or_to(words) else on_the_clock(words)
 
@@ -33,6 +56,8 @@ fn phrase_at(words: [Text]) -> Phrase? {
 }
 
 fn from_sunset(words: [Text]) -> Phrase? {
+  claim takes_only_time_words(result, words)
+
   match words {
     ["at" | "around", "sunset", ..] => return phrase(:after_sunset, 0, 2)
     ["after" | "before", "sunset", ..] => return Phrase { estimate: none, size: 2 }
@@ -48,6 +73,8 @@ fn from_sunset(words: [Text]) -> Phrase? {
 }
 
 fn past_or_to(words: [Text]) -> Phrase? {
+  claim takes_only_time_words(result, words)
+
   at = phrases.skip(words, 1, ["minutes"])
   minutes = match word_at(words, 0) {
     "quarter" => 15
@@ -67,6 +94,8 @@ fn past_or_to(words: [Text]) -> Phrase? {
 }
 
 fn on_the_clock(words: [Text]) -> Phrase? {
+  claim takes_only_time_words(result, words)
+
   first = word_at(words, 0)
   if first.replace(".", ":").cut(':') is (hour, some(minutes)) {
     return on_the_hour(words, 0, hour, try minute_of_hour(minutes))
