@@ -112,3 +112,11 @@ test "every measure has the size that the notes give it, however it's written" {
   expect read_height(each(measure, "{measure} above the horizon")).best()?.value == degrees
   expect read_direction("{measure} left of the sunset").best()?.value == -degrees
 }
+
+test "only a compass point that's spelled out takes an ending" {
+  ending = each("ward", "wards", "erly", "ern")
+  expect direction("south{ending}") == "bearing 180°"
+  expect direction("southwest{ending}") == "bearing 225°"
+  made_up = "{each(compass_points)}{ending}"
+  expect read_direction(each(made_up, "{made_up} west")).clarity == :vague
+}
