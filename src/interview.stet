@@ -74,7 +74,9 @@ fn ends_with_change(estimates: [Estimate]) -> Bool {
 
 // Records the answer to the open question, which `number` has to name.
 pub fn Interview.answer(edit self, number: Int, words: Words, now: Moment) {
+  claim succeeds == ((old self).next_question() is not none and number == old @answers.size + 1)
   claim if succeeds { is_added(old @answers, @answers, words) } else { @answers == old @answers }
+  claim if succeeds { @answers.last()?.topic == (old self).next_question()?.topic }
 
   question = @next_question() else fail Refusal.not_the_open_question
   if number != @question_number() { fail Refusal.not_the_open_question }
@@ -83,7 +85,10 @@ pub fn Interview.answer(edit self, number: Int, words: Words, now: Moment) {
 }
 
 pub fn Interview.correct(edit self, topic: Topic, words: Words, now: Moment) {
+  spec corrections = (old @answers).count(answer => answer.topic == topic and answer.asked is none)
+  claim succeeds == ((old @answers).any(answer => answer.topic == topic) and corrections < 10)
   claim if succeeds { is_added(old @answers, @answers, words) } else { @answers == old @answers }
+  claim if succeeds { @answers.last()?.topic == topic }
 
   earlier = @about(topic)
   if earlier.is_empty() { fail Refusal.nothing_to_correct }
@@ -94,14 +99,27 @@ pub fn Interview.correct(edit self, topic: Topic, words: Words, now: Moment) {
   @answers.push(heard(topic, none, words, now))
 }
 
-// Every earlier answer is as it was, and is followed by exactly these words.
-spec fn is_added(before: [Answer], after: [Answer], words: Str) -> Bool {
+// Every earlier answer is as it was, and is followed by exactly these words and their reading.
+pub spec fn is_added(before: [Answer], after: [Answer], words: Str) -> Bool {
   after.size == before.size + 1
     and after[..before.size] == before
     and after[before.size].words == words
+    and has_own_reading(after[before.size])
+}
+
+// Whether the reading is what the reader for the answer's topic makes of the answer's words.
+pub spec fn has_own_reading(answer: Answer) -> Bool {
+  match answer.topic {
+    :time => answer.reading == times.read(answer.words)
+    :direction => answer.reading == places.read_direction(answer.words)
+    :height => answer.reading == places.read_height(answer.words)
+    :tilt => answer.reading == shapes.read_tilt(answer.words)
+  }
 }
 
 fn heard(topic: Topic, asked: Asked?, words: Words, now: Moment) -> Answer {
+  claim result.topic == topic and result.words == words and has_own_reading(result)
+
   reading = match topic {
     :time => times.read(words)
     :direction => places.read_direction(words)

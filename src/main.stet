@@ -3,7 +3,8 @@
 // What must never happen, and what stops it:
 // - A witness learns the expected sky, or another's account. secrecy.stet proves that their replies
 //   depend on neither, and only access.stet can open those rows.
-// - An answer is edited or lost. `State.rules` lets an interview only grow.
+// - An answer is edited or lost. `State.rules` lets an interview only grow, and only by answers
+//   whose readings are made from their words. `witnesses.record` claims to store what it was sent.
 // - A sighting after moonset passes unflagged. See the claims on `flags.of`.
 // - Someone other than the committee rules on testimony. `State.rules` refuses that.
 // - The sky is guessed at beyond a table's ends. See the claims on `sky.position_at`.

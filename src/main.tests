@@ -5,6 +5,7 @@ import server/access_test { Customer }
 import server/request_search
 import server/scenarios { Reply, TestClient, anonymous, as_user, kill, start }
 import server/two_worlds
+import ./interview { Words }
 import ./samples { sample_table }
 
 const chair_settings: List<Text> = ["CHAIR_NAME=chair", "CHAIR_PASSWORD=chair password"]
@@ -169,6 +170,19 @@ test "first answers are kept word for word beside follow-ups and corrections" wi
       == [first_words, "twenty past six", "6:25"]
     expect kept.text_at("answers.1.understood_as") == "6:20 pm"
     expect kept.json_at("answers.2.is_correction") == "true"
+  })
+}
+
+test "any words reach the committee as they were sent, after a crash" (first: Words, second: Words)
+    with scenarios {
+  with_server(() => {
+    chair = prepare_evening().chair
+    expect correct(testified("amina", [first]), "time", second).status() == 201
+
+    kill()
+    start([])
+    report = chair.get("/testimony")
+    expect [0, 1].map(i => report.text_at("testimony.0.answers.{i}.words")) == [first, second]
   })
 }
 

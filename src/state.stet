@@ -3,7 +3,7 @@ import time { Date }
 import server/private_rows { Private }
 import server/saved_state { Tx }
 import server/store
-import ./interview { Interview }
+import ./interview { Answer, Interview }
 import ./roles { Role }
 import ./sky { Sky }
 import ./verdicts { Decision, Ruling }
@@ -71,6 +71,17 @@ pub fn State.interview_count(self, witness_id: Str) -> Int {
   @testimony.count_by(it => it.witness, witness_id)
 }
 
+// What's stored for an interview, for claims to compare with. One that hasn't begun has no answers.
+pub spec fn State.answers_at(self, key: TestimonyKey) -> [Answer] {
+  answers_in(@testimony.row(key))
+}
+
+spec fn answers_in(row: Private<Testimony>?) -> [Answer] {
+  stored = row else return []
+  given = stored.read(private_rows.read_as(stored.owner)) else return []
+  given.interview.answers
+}
+
 pub State is store.Tables
 
 pub const database = saved_state.Database<State>.new()
@@ -116,6 +127,13 @@ pub State is saved_state.Stored {
     kept_answers_stay = tx.keeps_rule("no answer is ever edited or removed", answers_stay)
     proved require kept_answers_stay
 
+    // This is proved and never run, since running it would read each new answer a second time.
+    if not tx.skips_proof {
+      proved require every key: TestimonyKey {
+        adds_own_readings(before.answers_at(key), after.answers_at(key))
+      }
+    }
+
     is_committee = tx.role >= Role.committee.rank
     committee_rules =
       rulings.all_changes(before.rulings, (_, earlier, _) => earlier is none and is_committee)
@@ -144,4 +162,9 @@ fn keeps_answers(earlier: Private<Testimony>, later: Private<Testimony>) -> Bool
   second = later.read(private_rows.read_as(later.owner)) else return false
   kept = first.interview.answers
   kept.size <= second.interview.answers.size and second.interview.answers[..kept.size] == kept
+}
+
+// An older answer keeps the reading that it was given, whatever this version would make of it.
+spec fn adds_own_readings(earlier: [Answer], later: [Answer]) -> Bool {
+  every at in earlier.size..later.size { interview.has_own_reading(later[at]) }
 }

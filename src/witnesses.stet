@@ -7,7 +7,7 @@ import server/private_rows { Private }
 import server/verbs { Verbs }
 import ./access { Witness }
 import ./estimates { Clarity, Topic }
-import ./interview { Answer, Interview, Refusal, Words }
+import ./interview { Answer, Interview, Refusal, Words, is_added }
 import ./questions { Cause }
 import ./state { database, SiteId, State, Testimony }
 
@@ -32,6 +32,10 @@ fn answer(
   site: SiteId,
   new: NewAnswer,
 ) -> Response {
+  claim before record(date: saved_date, site: saved_site, said: said) {
+    saved_date == date and saved_site == site and said == :answer(new)
+  }
+
   save(caller, request, date, site, :answer(new))
 }
 
@@ -42,6 +46,10 @@ fn correct(
   site: SiteId,
   new: Correction,
 ) -> Response {
+  claim before record(date: saved_date, site: saved_site, said: said) {
+    saved_date == date and saved_site == site and said == :correction(new)
+  }
+
   save(caller, request, date, site, :correction(new))
 }
 
@@ -57,6 +65,10 @@ fn save(caller: SignedIn<Text>, request: Request, date: Date, site: Str, said: S
 
 // An interview needs no starting. Until its first answer, it's empty and isn't stored.
 pub fn so_far(state: State, witness: Witness, date: Date, site: Str) -> InterviewView {
+  claim if succeeds {
+    shows(result.answers, state.answers_at((date, site, witness.id)))
+  }
+
   view(own_interview(state, witness, date, site))
 }
 
@@ -69,6 +81,14 @@ pub fn record(
   said: Said,
   now: Moment,
 ) -> InterviewView {
+  spec key = (date, site, witness.id)
+  claim if succeeds {
+    is_added((old state).answers_at(key), state.answers_at(key), words_in(said))
+  }
+
+  claim if succeeds { shows(result.answers, state.answers_at(key)) }
+  claim state.testimony.differs_only_at(old state.testimony, key)
+
   var interview = own_interview(state, witness, date, site)
   if not has_begun(date, now) {
     fail error.conflict("that evening hasn't come yet", code: "future_evening")
@@ -85,6 +105,13 @@ pub fn record(
   row = Private(witness.id, Testimony { witness_name: name, interview })
   state.testimony.put((date, site, witness.id), row)
   reply
+}
+
+spec fn words_in(said: Said) -> Str {
+  match said {
+    :answer(new) => new.words
+    :correction(new) => new.words
+  }
 }
 
 fn own_interview(state: State, witness: Witness, date: Date, site: Str) -> Interview {
@@ -136,7 +163,20 @@ fn view(interview: Interview) -> InterviewView {
 }
 
 pub fn transcript(interview: Interview) -> List<AnswerView> {
+  claim shows(result, interview.answers)
+
   List.filled_by(interview.answers.size, at => answer_view(at + 1, interview.answers[at]))
+}
+
+// Each answer is there, in order and word for word, and only a clear one is shown as understood.
+pub spec fn shows(views: [AnswerView], answers: [Answer]) -> Bool {
+  views.size == answers.size and every at, answer in answers {
+    views[at].words == answer.words
+      and views[at].topic == answer.topic
+      and views[at].is_correction == (answer.asked is none)
+      and views[at].clarity == answer.reading.clarity
+      and (views[at].understood_as is not none) == (answer.reading.clarity == :clear)
+  }
 }
 
 fn answer_view(number: Int, given: Answer) -> AnswerView {
