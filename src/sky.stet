@@ -71,6 +71,7 @@ pub fn position_at(track: Track, minute: Int) -> Position? {
   claim if result is some(found) {
     track.has(found) and found.time.minute == minute or any i in 1..track.size {
       track[i - 1].time.minute < minute < track[i].time.minute
+        and is_in_proportion(track[i - 1], found, track[i])
         and found == between(track[i - 1], track[i], minute)
     }
   }
@@ -84,10 +85,15 @@ pub fn position_at(track: Track, minute: Int) -> Position? {
 fn between(earlier: Position, later: Position, minute: Int) -> Position {
   require earlier.time.minute < minute < later.time.minute
   claim result.time.minute == minute
+  claim is_in_proportion(earlier, result, later)
   claim min(earlier.altitude, later.altitude)
     <= result.altitude
     <= max(earlier.altitude, later.altitude)
   claim is_on_short_arc(earlier.azimuth, result.azimuth, later.azimuth)
+  claim match (earlier.tilt, later.tilt) {
+    (some(from), some(to)) => result.tilt is some(tilt) and is_on_short_arc(from, tilt, to)
+    else => result.tilt is none
+  }
 
   (elapsed, span) = (minute - earlier.time.minute, later.time.minute - earlier.time.minute)
   climb = later.altitude.units - earlier.altitude.units
@@ -106,6 +112,7 @@ fn between(earlier: Position, later: Position, minute: Int) -> Position {
 fn turned(from: Bearing, to: Bearing, elapsed: Minute, span: Minute) -> Bearing {
   require elapsed < span
   claim is_on_short_arc(from, result, to)
+  claim is_share(arc(from, result), arc(from, to), elapsed, span)
 
   turn = (to.units - from.units + half_turn).floor_mod(full_turn) - half_turn
   Degrees.units((from.units + share(turn, elapsed, span)).floor_mod(full_turn))
@@ -117,6 +124,28 @@ fn share(whole: Int, elapsed: Minute, span: Minute) -> Int {
   claim -span < result * span - whole * elapsed < span
 
   whole * elapsed / span
+}
+
+// Each angle has gone as much of its way as the time has, to within a hundredth of a degree.
+spec fn is_in_proportion(earlier: Position, found: Position, later: Position) -> Bool {
+  elapsed = found.time.minute - earlier.time.minute
+  span = later.time.minute - earlier.time.minute
+  start = earlier.altitude.units
+  is_share(found.altitude.units - start, later.altitude.units - start, elapsed, span)
+    and is_share(
+      arc(earlier.azimuth, found.azimuth),
+      arc(earlier.azimuth, later.azimuth),
+      elapsed,
+      span,
+    )
+    and match (earlier.tilt, found.tilt, later.tilt) {
+      (some(from), some(tilt), some(to)) => is_share(arc(from, tilt), arc(from, to), elapsed, span)
+      else => true
+    }
+}
+
+spec fn is_share(part: Int, whole: Int, elapsed: Int, span: Int) -> Bool {
+  -span < part * span - whole * elapsed < span
 }
 
 spec fn is_on_short_arc(from: Bearing, middle: Bearing, to: Bearing) -> Bool {

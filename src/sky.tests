@@ -26,3 +26,8 @@ test "a time reads back" (time: ClockTime) { expect ClockTime.read("{time}") == 
 
 expect ClockTime.read("24:40") == ClockTime { minute: 1480 }
 expect ClockTime.read(each("6:40", "18:60", "36:00", "18:40:00", "+8:40", "")) is none
+
+test "exactly opposite bearings turn anticlockwise, and 360 is north" {
+  track: Track = [row(1080, 90, 90, 360), row(1082, 270, -90, 0)]
+  expect position_at(track, 1081) == row(1081, 0, 0, 0)
+}
