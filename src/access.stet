@@ -55,9 +55,8 @@ pub fn astronomer_in(tx: Tx) -> Official {
   Official {}
 }
 
-// Revisions are numbered from 1, so this is also the number of the latest.
-pub fn revision_count(state: State, _: Official, date: Date, site: Str) -> Int {
-  state.skies.count_under((date, site))
+pub fn latest_revision(state: State, _: Official, date: Date, site: Str) -> Int {
+  state.latest_revision(date, site)
 }
 
 pub fn sky(state: State, _: Official, date: Date, site: Str, revision: Int) -> SkyRevision? {

@@ -73,7 +73,7 @@ fn show(caller: CommitteeMember, request: Request, id: TestimonyId) -> Report {
 data Evening { date: Date, site: Text, sky_revision: Int, table: Sky?, speakers: List<Speaker> }
 
 fn evening_at(state: State, committee: Committee, date: Date, site: Str) -> Evening {
-  sky_revision = access.revision_count(state, committee.official, date, site)
+  sky_revision = access.latest_revision(state, committee.official, date, site)
   table = access.sky(state, committee.official, date, site, sky_revision)?.sky
   speakers = state.testimony.all().under((date, site)).map(row => {
     given = access.read_testimony(committee, row.value())

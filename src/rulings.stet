@@ -26,7 +26,7 @@ fn rule(caller: CommitteeMember, request: Request, id: TestimonyId, new: NewRuli
     committee = access.committee_in(tx)
     given =
       access.read_testimony(committee, error.found(state.testimony.get((date, site, witness_id))))
-    sky_revision = access.revision_count(state, committee.official, date, site)
+    sky_revision = access.latest_revision(state, committee.official, date, site)
     if new.basis != (Basis { answers: given.interview.answers.size, sky_revision }) {
       fail error.conflict(
         "the account or the table has changed, so read it again",

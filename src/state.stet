@@ -71,6 +71,17 @@ pub fn State.interview_count(self, witness_id: Str) -> Int {
   @testimony.count_by(it => it.witness, witness_id)
 }
 
+// Revisions are numbered from 1, so this is 0 if there's no table.
+pub fn State.latest_revision(self, date: Date, site: Str) -> Int {
+  claim every revision: Int {
+    if @skies.row((date, site, revision)) is not none {
+      revision <= result and @skies.row((date, site, result)) is not none
+    }
+  }
+
+  @skies.all().under((date, site)).reversed().first()?.key().2 else 0
+}
+
 // What's stored for an interview, for claims to compare with. One that hasn't begun has no answers.
 pub spec fn State.answers_at(self, key: TestimonyKey) -> [Answer] {
   answers_in(@testimony.row(key))
@@ -108,6 +119,13 @@ pub State is saved_state.Stored {
     kept_astronomer_adds_tables =
       tx.keeps_rule("only an astronomer adds a table, and nobody edits one", astronomer_adds_tables)
     proved require kept_astronomer_adds_tables
+
+    tables_in_order = skies.all_changes(
+      before.skies,
+      ((date, site, revision), _, _) => revision > before.latest_revision(date, site),
+    )
+    kept_tables_in_order = tx.keeps_rule("a new table is the latest revision", tables_in_order)
+    proved require kept_tables_in_order
 
     own_testimony = testimony.all_changes(
       before.testimony,

@@ -64,6 +64,19 @@ test "only an astronomer adds a table, and nobody edits one" {
   expect not is_allowed("x", role, state => state.skies.remove((sample_date, "hill", 1)))
 }
 
+test "a new table is the latest revision" {
+  revision = each(-1, 0, 2, 10)
+  expect is_allowed("x", :astronomer, state => put_sky(edit state, revision, "x")) == (revision > 1)
+}
+
+test "the latest revision is that of the site and the date alone" {
+  var state = sample_state()
+  for revision in 2..=300 { put_sky(edit state, revision, "falak") }
+  expect state.latest_revision(sample_date, "hill") == 300
+  expect state.latest_revision(sample_date, each("hil", "hill-top", "bay")) == 0
+  expect state.latest_revision(Date { ..sample_date, day: 27 }, "hill") == 0
+}
+
 test "only a witness adds to their testimony" {
   (user_id, role) = (each("amina", "bilal"), each(Role.all))
   expect is_allowed(user_id, role, state => put_testimony(edit state, "amina", [

@@ -24,7 +24,7 @@ fn supply(caller: Staff<Text>, request: Request, date: Date, site: SiteId, sky: 
   database.write(request, caller, (state, tx) => {
     astronomer = access.astronomer_in(tx)
     _ = error.found(state.sites.get(site))
-    revision = access.revision_count(state, astronomer, date, site) + 1
+    revision = access.latest_revision(state, astronomer, date, site) + 1
     row = SkyRevision { sky, supplied_by: access.name_of_caller(tx), supplied_at: tx.now }
     state.skies.insert((date, site, revision), Private(staff_owner, row))
     http.json_of(if revision == 1 { 201 } else { 200 }, Supplied { revision })
@@ -43,7 +43,7 @@ fn show(
 ) -> SkyView {
   database.read(request, state => {
     official = access.official(caller)
-    revision = wanted.revision else access.revision_count(state, official, date, site)
+    revision = wanted.revision else access.latest_revision(state, official, date, site)
     SkyRevision { sky, supplied_by, supplied_at } =
       error.found(access.sky(state, official, date, site, revision))
     SkyView { revision, supplied_by, supplied_at, sky }
