@@ -41,6 +41,10 @@ pub fn of(given: Interview, table: Sky?) -> List<Flag> {
 
 // Every time in every answer counts, so that neither a correction nor a hedge takes the flag away.
 pub fn is_after_moonset(answer: Answer, table: Sky) -> Bool {
+  claim result == any estimate in answer.reading.estimates {
+    minute_of(estimate, table) is some(minute) and minute > table.moonset.minute
+  }
+
   answer.reading.estimates.any(estimate => {
     time = comparison.anchored(estimate, table)
     time.scale == :clock and time.value > table.moonset.minute

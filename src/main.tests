@@ -317,6 +317,37 @@ test "a sighting after moonset is flagged once there's a table, and after it's c
   })
 }
 
+test "each account is set beside the latest table of its own site and date" with scenarios {
+  with_server(() => {
+    Officials { chair, astronomer } = prepare_evening()
+    expect astronomer.put("/sites/hill-top", `{"name":"Hill Top"}`).status() == 201
+    evenings = [
+      ("2027-03-01/hill-top", "18:41", "[]"),
+      ("2027-03-01/hill", "18:39", "[1]"),
+      ("2027-02-28/hill-top", "18:38", "[1]"),
+      ("2027-02-28/hill", "18:42", "[]"),
+    ]
+
+    amina = sign_up("amina")
+    for (evening, moonset, _) in evenings {
+      _ = amina.post("/interviews/{evening}/answers", `{"question":1,"words":"6:40"}`)
+      for revised in ["17:00", "20:00", moonset] {
+        _ = astronomer.put("/sky/{evening}", sample_table.replace("18:50", revised))
+      }
+    }
+
+    listed = chair.get("/testimony")
+    for at, (evening, moonset, late) in evenings {
+      report = chair.get("/testimony/{listed.text_at("testimony.{at}.id")}")
+      expect report.body == listed.json_at("testimony.{at}")
+      expect "{report.text_at("date")}/{report.text_at("site")}" == evening
+      expect report.text_at("moonset") == moonset
+        and report.json_at("answers_after_moonset") == late
+      expect report.int_at("agreement.other_witnesses") == 0
+    }
+  })
+}
+
 test "testimony comes in pages, and each account is compared within its own evening"
     with scenarios {
   with_server(() => {

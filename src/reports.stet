@@ -8,9 +8,10 @@ import ./access { Committee }
 import ./agreement { Agreement, Speaker }
 import ./comparison { Comparison }
 import ./flags { Flag }
+import ./interview { Interview }
 import ./roles { CommitteeMember }
 import ./sky { ClockTime, Sky }
-import ./state { database, State, Testimony, TestimonyId }
+import ./state { database, State, Testimony, TestimonyId, TestimonyKey }
 import ./verdicts { Basis, Ruling, Standing }
 import ./witnesses { AnswerView }
 
@@ -25,66 +26,115 @@ data Wanted is http.Query { date: Date?, from: Text = "", limit: PageSize = 20 }
 data Reports { testimony: List<Report>, next: Text? }
 Reports is Json { writes_null = true }
 
-// The latest evening comes first, and the accounts from one site are next to each other.
 fn list(caller: CommitteeMember, request: Request, wanted: Wanted) -> Reports {
-  database.read(request, state => {
-    committee = access.committee(caller.caller)
-    rows = if wanted.date is some(date) {
-      state.testimony.all().under(date)
-    } else {
-      state.testimony.all()
+  database.read(request, state => page_of_reports(state, access.committee(caller.caller), wanted))
+}
+
+// The latest evening comes first, and the accounts from one site are next to each other.
+fn page_of_reports(state: State, committee: Committee, wanted: Wanted) -> Reports {
+  claim every made in result.testimony { is_true_to(state, made) }
+
+  rows = if wanted.date is some(date) {
+    state.testimony.all().under(date)
+  } else {
+    state.testimony.all()
+  }
+
+  page = rows.reversed().page(
+    wanted.from,
+    wanted.limit,
+    (key, stored) => (key, access.read_testimony(committee, stored)),
+  )
+
+  prove every (key, given) in page.items { state.interview_at(key) == given.interview }
+  var testimony = List<Report>()
+  for group in page.items.chunks_by(((key, _)) => (key.0, key.1[..])) {
+    invariant every made in testimony { is_true_to(state, made) }
+
+    (date, site, _) = group[0].0
+    evening = evening_at(state, committee, date, site)
+    for (key, given) in group {
+      invariant every made in testimony { is_true_to(state, made) }
+
+      prove key.0 == date and key.1 == site
+      prove state.interview_at(key) == given.interview
+      testimony.push(report(state, committee, evening, key.2, given))
     }
+  }
 
-    page = rows.reversed().page(
-      wanted.from,
-      wanted.limit,
-      (key, stored) => (key, access.read_testimony(committee, stored)),
-    )
-
-    var testimony = List<Report>()
-    for group in page.items.chunks_by(((key, _)) => (key.0, key.1[..])) {
-      (date, site, _) = group[0].0
-      evening = evening_at(state, committee, date, site)
-      for (key, given) in group {
-        rulings = access.rulings(state, committee, date, site, key.2)
-        testimony.push(report(evening, key.2, given, rulings))
-      }
-    }
-
-    Reports { testimony, next: page.next }
-  })
+  Reports { testimony, next: page.next }
 }
 
 fn show(caller: CommitteeMember, request: Request, id: TestimonyId) -> Report {
+  database.read(request, state => report_on(state, access.committee(caller.caller), id))
+}
+
+fn report_on(state: State, committee: Committee, id: TestimonyId) -> Report {
+  claim succeeds == (state.interview_at((id.date, id.site, id.witness_id)) is not none)
+  claim if succeeds { result.id == id and is_true_to(state, result) }
+
   TestimonyId { date, site, witness_id } = id
-  database.read(request, state => {
-    committee = access.committee(caller.caller)
-    stored = error.found(state.testimony.get((date, site, witness_id)))
-    report(
-      evening_at(state, committee, date, site),
-      witness_id,
-      access.read_testimony(committee, stored),
-      access.rulings(state, committee, date, site, witness_id),
-    )
-  })
+  stored = error.found(state.testimony.get((date, site, witness_id)))
+  evening = evening_at(state, committee, date, site)
+  report(state, committee, evening, witness_id, access.read_testimony(committee, stored))
+}
+
+// Whether a report is made from the account that it names, and from the latest table of that
+// account's own site and date.
+spec fn is_true_to(state: State, made: Report) -> Bool {
+  given = state.interview_at((made.date, made.site, made.witness_id)) else return false
+  table = state.latest_table(made.date, made.site)
+  made.id.date == made.date
+    and made.id.site == made.site
+    and made.id.witness_id == made.witness_id
+    and witnesses.shows(made.answers, given.answers)
+    and made.basis.answers == given.answers.size
+    and made.basis.sky_revision == state.latest_revision(made.date, made.site)
+    and made.flags == flags.of(given, table)
+    and made.sunset == table?.sunset
+    and made.moonset == table?.moonset
+    and if table is some(tabled) {
+      made.answers_after_moonset == late_answers(given, tabled)
+        and made.as_first_given == comparison.compare(comparison.earliest(given, table), tabled)
+        and made.as_it_stands == comparison.compare(comparison.latest(given, table), tabled)
+    } else {
+      made.as_first_given is none and made.as_it_stands is none
+    }
+}
+
+spec fn is_current(state: State, evening: Evening) -> Bool {
+  evening.sky_revision == state.latest_revision(evening.date, evening.site)
+    and evening.table == state.latest_table(evening.date, evening.site)
 }
 
 // What all the reports from one site on one date have in common.
 data Evening { date: Date, site: Text, sky_revision: Int, table: Sky?, speakers: List<Speaker> }
 
 fn evening_at(state: State, committee: Committee, date: Date, site: Str) -> Evening {
+  claim result.date == date and result.site == site and is_current(state, result)
+
+  // A witness is compared with everyone at their site on their date, and with nobody else.
+  claim result.speakers.size == state.testimony.count_in(:under((date, site)))
+  claim every speaker in result.speakers {
+    state.interview_at((date, site, speaker.id)) is some(given)
+      and speaker.seen == comparison.latest(given, result.table)
+  }
+
   sky_revision = access.latest_revision(state, committee.official, date, site)
   table = access.sky(state, committee.official, date, site, sky_revision)?.sky
-  speakers = state.testimony.all().under((date, site)).map(row => {
-    given = access.read_testimony(committee, row.value())
-    Speaker {
-      id: row.key().2,
-      name: given.witness_name,
-      seen: comparison.latest(given.interview, table),
-    }
-  })
-
+  keys = state.testimony.all().under((date, site)).keys()
+  prove every key in keys { key.0 == date and key.1 == site }
+  speakers = keys.map(key => speaker_at(state, committee, key, table))
   Evening { date, site, sky_revision, table, speakers }
+}
+
+fn speaker_at(state: State, committee: Committee, key: TestimonyKey, table: Sky?) -> Speaker {
+  claim result.id == key.2
+  claim state.interview_at(key) is some(given) and result.seen == comparison.latest(given, table)
+
+  stored = state.testimony.get(key) else panic("the key came from this table")
+  given = access.read_testimony(committee, stored)
+  Speaker { id: key.2, name: given.witness_name, seen: comparison.latest(given.interview, table) }
 }
 
 data Report {
@@ -108,9 +158,25 @@ data Report {
 
 Report is Json { writes_null = true }
 
-fn report(evening: Evening, witness_id: Str, given: Testimony, rulings: List<Ruling>) -> Report {
+fn report(
+  state: State,
+  committee: Committee,
+  evening: Evening,
+  witness_id: Str,
+  given: Testimony,
+) -> Report {
+  proved require is_current(state, evening)
+  proved require state.interview_at((evening.date, evening.site, witness_id)) == given.interview
   claim result.flags == flags.of(given.interview, evening.table)
+  claim result.id == TestimonyId { date: evening.date, site: evening.site, witness_id }
+  claim is_true_to(state, result)
+  claim result.agreement == agreement.with_others(
+    witness_id,
+    comparison.latest(given.interview, evening.table),
+    evening.speakers,
+  )
 
+  rulings = access.rulings(state, committee, evening.date, evening.site, witness_id)
   (interview, table) = (given.interview, evening.table)
   (first, latest) = (comparison.earliest(interview, table), comparison.latest(interview, table))
   basis = Basis { answers: interview.answers.size, sky_revision: evening.sky_revision }
@@ -122,7 +188,7 @@ fn report(evening: Evening, witness_id: Str, given: Testimony, rulings: List<Rul
     witness: given.witness_name,
     flags: flags.of(interview, table),
     answers: witnesses.transcript(interview),
-    answers_after_moonset: if table is some(tabled) { late_answers(given, tabled) } else { [] },
+    answers_after_moonset: if table is some(tabled) { late_answers(interview, tabled) } else { [] },
     sunset: table?.sunset,
     moonset: table?.moonset,
     as_first_given: if table is some(tabled) { comparison.compare(first, tabled) } else { none },
@@ -135,9 +201,14 @@ fn report(evening: Evening, witness_id: Str, given: Testimony, rulings: List<Rul
 }
 
 // Returns their numbers, which start at 1.
-fn late_answers(given: Testimony, table: Sky) -> List<Int> {
+fn late_answers(given: Interview, table: Sky) -> List<Int> {
+  claim every number: Int {
+    result.has(number)
+      == (given.answers.get(number - 1) is some(answer) and flags.is_after_moonset(answer, table))
+  }
+
   var numbers = List<Int>()
-  for at, answer in given.interview.answers {
+  for at, answer in given.answers {
     if flags.is_after_moonset(answer, table) { numbers.push(at + 1) }
   }
 

@@ -82,15 +82,21 @@ pub fn State.latest_revision(self, date: Date, site: Str) -> Int {
   @skies.all().under((date, site)).reversed().first()?.key().2 else 0
 }
 
-// What's stored for an interview, for claims to compare with. One that hasn't begun has no answers.
-pub spec fn State.answers_at(self, key: TestimonyKey) -> [Answer] {
-  answers_in(@testimony.row(key))
+// These say what's stored, for claims to compare with. They don't go through access.stet, so that a
+// slip in one of its getters would fail the proofs.
+pub spec fn State.latest_table(self, date: Date, site: Str) -> Sky? {
+  stored = try @skies.row((date, site, @latest_revision(date, site)))
+  stored.read(private_rows.read_as(stored.owner))?.sky
 }
 
-spec fn answers_in(row: Private<Testimony>?) -> [Answer] {
-  stored = row else return []
-  given = stored.read(private_rows.read_as(stored.owner)) else return []
-  given.interview.answers
+pub spec fn State.interview_at(self, key: TestimonyKey) -> Interview? {
+  stored = try @testimony.row(key)
+  stored.read(private_rows.read_as(stored.owner))?.interview
+}
+
+// An interview that hasn't begun has no answers.
+pub spec fn State.answers_at(self, key: TestimonyKey) -> [Answer] {
+  if @interview_at(key) is some(given) { given.answers } else { [] }
 }
 
 pub State is store.Tables
