@@ -6,10 +6,10 @@ import time { Date }
 import server/http { Request, Response }
 import server/private_rows { Private }
 import server/verbs { Verbs }
-import ./access
+import ./access { Committee }
 import ./flags
 import ./roles { CommitteeMember }
-import ./state { database, staff_owner, TestimonyId }
+import ./state { database, staff_owner, State, TestimonyId }
 import ./verdicts { Basis, Decision, Outcome, Reason, Ruling, Verdict }
 
 pub fn add_routes(edit router: http.Router<Text>) {
@@ -23,31 +23,52 @@ data NewRuling is Json { verdict: Verdict, reason: Reason, basis: Basis }
 fn rule(caller: CommitteeMember, request: Request, id: TestimonyId, new: NewRuling) -> Response {
   TestimonyId { date, site, witness_id } = id
   database.write(request, caller.caller, (state, tx) => {
-    committee = access.committee_in(tx)
-    given =
-      access.read_testimony(committee, error.found(state.testimony.get((date, site, witness_id))))
-    sky_revision = access.latest_revision(state, committee.official, date, site)
-    if new.basis != (Basis { answers: given.interview.answers.size, sky_revision }) {
-      fail error.conflict(
-        "the account or the table has changed, so read it again",
-        code: "out_of_date",
-      )
-    }
-
-    table = access.sky(state, committee.official, date, site, sky_revision)?.sky
-    ruling = Ruling {
-      verdict: new.verdict,
-      reason: new.reason,
-      basis: new.basis,
-      flags: flags.of(given.interview, table),
-      recorded_by: access.name_of_caller(tx),
-      recorded_at: tx.now,
-    }
-
+    ruling = ruling_on(state, access.committee_in(tx), id, new, access.name_of_caller(tx), tx.now)
     number = state.rulings.count_under((date, site, witness_id)) + 1
     state.rulings.insert((date, site, witness_id, number), Private(staff_owner, ruling))
     http.json_of(201, ruling)
   })
+}
+
+fn ruling_on(
+  state: State,
+  committee: Committee,
+  id: TestimonyId,
+  new: NewRuling,
+  name: Str,
+  now: Moment,
+) -> Ruling {
+  // It's refused exactly when there's no such account, or the member read an older version of it.
+  spec stored = state.interview_at((id.date, id.site, id.witness_id))
+  claim succeeds
+    == (stored is some(whole)
+      and new.basis.answers == whole.answers.size
+      and new.basis.sky_revision == state.latest_revision(id.date, id.site))
+  claim if succeeds { result.verdict == new.verdict and result.basis == new.basis }
+  claim if succeeds and stored is some(whole) {
+    result.flags == flags.of(whole, state.latest_table(id.date, id.site))
+  }
+
+  TestimonyId { date, site, witness_id } = id
+  given =
+    access.read_testimony(committee, error.found(state.testimony.get((date, site, witness_id))))
+  sky_revision = access.latest_revision(state, committee.official, date, site)
+  if new.basis != (Basis { answers: given.interview.answers.size, sky_revision }) {
+    fail error.conflict(
+      "the account or the table has changed, so read it again",
+      code: "out_of_date",
+    )
+  }
+
+  table = access.sky(state, committee.official, date, site, sky_revision)?.sky
+  Ruling {
+    verdict: new.verdict,
+    reason: new.reason,
+    basis: new.basis,
+    flags: flags.of(given.interview, table),
+    recorded_by: name,
+    recorded_at: now,
+  }
 }
 
 data NewDecision is Json { outcome: Outcome, reason: Reason }
