@@ -64,10 +64,12 @@
 - Moonset is compared with when the witness says that they saw it, and not with when they sent it in.
 - The margin is 10 minutes for a time, 23° for a compass point (12° for one like WSW), 8° for a bearing,
   30° for an hour on the clock face, 45° for a side or a likeness, and 3° plus a quarter for a measured
-  angle. Moonset has no margin: its own minute is in time, and the next is late.
+  angle. "Where the sun set" has 10°, "on the horizon" 3°, "just above" it 4°, "halfway up" 15° and
+  "overhead" 20°. Moonset has no margin: its own minute is in time, and the next is late.
 - Two witnesses agree on a topic if their latest answers are within the wider of their margins. Only
   those at the same site and date are compared, and the ten closest are named.
 - A planet counts as up from 1° below the horizon. One whose rows don't reach the time has a null `fit`.
+  `possible_planet` looks at the account as first given and as it stands, and at no version in between.
 - A table has at most 12 planets, and 1,440 rows for each body. Reports use its latest revision, so a
   corrected table can add or remove a flag. A ruling keeps the flags that it was made with.
 

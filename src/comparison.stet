@@ -18,12 +18,38 @@ pub fn Description.about(self, topic: Topic) -> Estimate? {
 
 // The witness's last word on each topic. If that isn't clear, it withdraws what they said before.
 pub fn latest(given: Interview, table: Sky?) -> Description {
+  claim every topic: Topic {
+    is_anchored(result.about(topic), last_word(given, topic), topic, table)
+  }
+
   describe(table, topic => given.about(topic).last()?.reading.best())
 }
 
 // The first clear answer on each topic.
 pub fn earliest(given: Interview, table: Sky?) -> Description {
-  describe(table, topic => interview.clear_estimates(given.about(topic)).first())
+  claim every topic: Topic {
+    is_anchored(result.about(topic), first_clear(given, topic), topic, table)
+  }
+
+  describe(table, topic => {
+    first =
+      try given.answers.first_where(said => said.topic == topic and said.reading.best() is not none)
+    first.reading.best()
+  })
+}
+
+spec fn last_word(given: Interview, topic: Topic) -> Estimate? {
+  given.answers.last_where(answer => answer.topic == topic)?.reading.best()
+}
+
+spec fn first_clear(given: Interview, topic: Topic) -> Estimate? {
+  at = try given.answers.find_where(said => said.topic == topic and said.reading.clarity == :clear)
+  given.answers[at].reading.best()
+}
+
+spec fn is_anchored(described: Estimate?, said: Estimate?, topic: Topic, table: Sky?) -> Bool {
+  estimate = said else return described is none
+  described == if topic is :time | :direction { anchored(estimate, table) } else { estimate }
 }
 
 fn describe(table: Sky?, pick: fn(Topic) -> Estimate?) -> Description {
@@ -73,6 +99,19 @@ pub Comparison is Json { writes_null = true }
 
 // Returns none unless the description has a time on that evening.
 pub fn compare(seen: Description, table: Sky) -> Comparison? {
+  claim (result is not none) == (seen.time is some(said) and 0 <= said.value < 36 * 60)
+  claim if result is some(found) {
+    seen.time?.value == found.time.minute
+      and found.moon?.position == sky.position_at(table.moon, found.time.minute)
+      and (if found.moon is some(moon) { is_measured(moon, seen) })
+  }
+
+  claim if result is some(found) {
+    found.planets.size == table.planets.size and every at, planet in table.planets {
+      is_fit_of(found.planets[at], planet, seen, found.time.minute)
+    }
+  }
+
   time = try seen.time
   minute = try Minute.of(time.value)
   moon = fit(seen, table.moon, minute)
@@ -84,6 +123,9 @@ pub fn compare(seen: Description, table: Sky) -> Comparison? {
 }
 
 fn fit(seen: Description, track: sky.Track, minute: Minute) -> Fit? {
+  claim result?.position == sky.position_at(track, minute)
+  claim if result is some(found) { is_measured(found, seen) }
+
   position = try sky.position_at(track, minute)
   Fit {
     position,
@@ -115,6 +157,16 @@ const lowest_visible: Degrees = -1
 // A planet that's up is a possible confusion unless the direction or the height rules it out. A
 // reported shape doesn't, since people who expect a crescent can see one in a smudge of light.
 fn planet_fit(seen: Description, planet: Planet, minute: Minute, moon: Fit?) -> PlanetFit {
+  claim is_fit_of(result, planet, seen, minute)
+
+  // The harm would be to clear a planet that was up just where the witness pointed.
+  claim if sky.position_at(planet.positions, minute) is some(position)
+      and position.altitude >= 0
+      and is_at(seen.direction, position.azimuth)
+      and is_at(seen.height, position.altitude) {
+    result.is_possible_confusion
+  }
+
   found = fit(seen, planet.positions, minute) else return PlanetFit {
     name: planet.name,
     fit: none,
@@ -122,15 +174,63 @@ fn planet_fit(seen: Description, planet: Planet, minute: Minute, moon: Fit?) -> 
     is_closer_than_moon: false,
   }
 
-  is_ruled_out =
+  is_elsewhere =
     found.direction?.is_within_margin == false or found.height?.is_within_margin == false
   PlanetFit {
     name: planet.name,
     fit: found,
-    is_possible_confusion: found.position.altitude >= lowest_visible and not is_ruled_out,
+    is_possible_confusion: found.position.altitude >= lowest_visible and not is_elsewhere,
     is_closer_than_moon: moon is some(other) and found.distance() < other.distance(),
   }
 }
 
 // Leaves out an angle that the witness didn't give, as it does for every other body.
 fn Fit.distance(self) -> Degrees { (@direction?.off_by else 0) + (@height?.off_by else 0) }
+
+spec fn is_fit_of(found: PlanetFit, planet: Planet, seen: Description, minute: Int) -> Bool {
+  found.name == planet.name
+    and found.fit?.position == sky.position_at(planet.positions, minute)
+    and (if found.fit is some(measured) { is_measured(measured, seen) })
+    and found.is_possible_confusion == could_be(planet, seen, minute)
+}
+
+// Whether the planet was up, from 1° below the horizon, and neither angle rules it out.
+pub spec fn could_be(planet: Planet, seen: Description, minute: Int) -> Bool {
+  sky.position_at(planet.positions, minute) is some(position)
+    and position.altitude.units >= -100
+    and not is_ruled_out(position.azimuth, seen.direction)
+    and not is_ruled_out(position.altitude, seen.height)
+}
+
+// Each angle that the witness gave is set beside the tabled one of the same kind.
+spec fn is_measured(found: Fit, seen: Description) -> Bool {
+  is_difference(found.direction, seen.direction, found.position.azimuth)
+    and is_difference(found.height, seen.height, found.position.altitude)
+    and if found.position.tilt is some(tilt) {
+      is_difference(found.tilt, seen.tilt, tilt)
+    } else {
+      found.tilt is none
+    }
+}
+
+spec fn is_difference(found: Difference?, reported: Estimate?, expected: Degrees) -> Bool {
+  said = reported else return found is none
+  shown = found else return said.scale == :point_of_light
+  said.scale != :point_of_light
+    and (shown.reported, shown.expected, shown.margin) == (said.value, expected, said.margin)
+    and shown.is_within_margin == not is_ruled_out(expected, reported)
+}
+
+// Whether an angle is beyond the witness's margin, whichever way round it's measured.
+spec fn is_ruled_out(expected: Degrees, reported: Estimate?) -> Bool {
+  said = reported else return false
+  gap = max(100 * said.value - expected.units, expected.units - 100 * said.value)
+  said.scale != :point_of_light and 100 * said.margin < gap < 36_000 - 100 * said.margin
+}
+
+// Whether the witness gave this angle to the nearest degree, or didn't say.
+spec fn is_at(reported: Estimate?, angle: Degrees) -> Bool {
+  if reported is some(said) {
+    said.margin > 0 and -50 <= 100 * said.value - angle.units <= 50
+  }
+}

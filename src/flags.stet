@@ -27,6 +27,9 @@ pub fn of(given: Interview, table: Sky?) -> List<Flag> {
     or result.has(:no_table)
     or (table is some(tabled) and is_known_to_be_in_time(given, tabled))
 
+  claim result.has(:no_table) == (table is none)
+  claim result.has(:possible_planet) == (table is some(tabled) and may_be_a_planet(given, tabled))
+
   others = other_flags(given, table)
   var flags = List<Flag>()
   if table is some(tabled) {
@@ -63,7 +66,8 @@ fn is_clear_time(answer: Answer) -> Bool {
 }
 
 fn other_flags(given: Interview, table: Sky?) -> List<Flag> {
-  claim not result.has(:after_moonset)
+  claim not result.has(:after_moonset) and not result.has(:no_table)
+  claim result.has(:possible_planet) == (table is some(tabled) and may_be_a_planet(given, tabled))
 
   (first, last) = (comparison.earliest(given, table), comparison.latest(given, table))
   var flags = List<Flag>()
@@ -89,6 +93,8 @@ fn is_outside_table(seen: Description, table: Sky) -> Bool {
 }
 
 fn fits_a_planet(seen: Description, table: Sky) -> Bool {
+  claim result == could_be_a_planet(seen, table)
+
   comparison.compare(seen, table) is some(found)
     and found.planets.any(planet => planet.is_possible_confusion)
 }
@@ -117,6 +123,17 @@ spec fn is_known_to_be_in_time(given: Interview, table: Sky) -> Bool {
       }
     }
   }
+}
+
+// The account as first given counts too, so that moving it onto the moon doesn't clear it.
+spec fn may_be_a_planet(given: Interview, table: Sky) -> Bool {
+  could_be_a_planet(comparison.earliest(given, table), table)
+    or could_be_a_planet(comparison.latest(given, table), table)
+}
+
+spec fn could_be_a_planet(seen: Description, table: Sky) -> Bool {
+  seen.time is some(time)
+    and any planet in table.planets { comparison.could_be(planet, seen, time.value) }
 }
 
 spec fn minute_of(estimate: Estimate, table: Sky) -> Int? {

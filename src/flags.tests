@@ -65,6 +65,15 @@ test "an account that first fitted a planet stays flagged once it's moved onto t
   expect of(given, sample_sky()) == [:possible_planet, :point_of_light, :changed_answer]
 }
 
+test "a planet is flagged if it fits the first account or the latest, and not one in between" {
+  (on_venus, on_moon) = ("three fists", "3 fingers")
+  heights =
+    each([on_venus, on_moon, on_moon], [on_moon, on_venus, on_moon], [on_moon, on_moon, on_venus])
+  var given = interview_of(["6:20", "southwest", heights[0]])
+  for height in heights[1..] { given.correct(:height, height, Moment.epoch()) }
+  expect of(given, sample_sky()).has(:possible_planet) == (heights[1] == on_moon)
+}
+
 test "a change that only the table shows is flagged, and isn't asked about" {
   var given = seen_at("6:45")
   given.correct(:time, "10 minutes after sunset", Moment.epoch())
