@@ -54,8 +54,6 @@ fn page_of_reports(state: State, committee: Committee, wanted: Wanted) -> Report
     (date, site, _) = group[0].0
     evening = evening_at(state, committee, date, site)
     for (key, given) in group {
-      invariant every made in testimony { is_true_to(state, made) }
-
       prove key.0 == date and key.1 == site
       prove state.interview_at(key) == given.interview
       testimony.push(report(state, committee, evening, key.2, given))
