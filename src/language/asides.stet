@@ -19,10 +19,13 @@ internal fn left_out(words: [Text], harmless: Wordings) -> List<Text> {
 
 // Returns how many harmless words stand between the first word and one that carries it on.
 fn size_of_aside(previous: Str, words: [Text], harmless: Wordings) -> Int? {
-  if counts.leading(words)?.ending is not none { return none }
   var end = 1
   while end < words.size and end <= max_aside_words + 1 {
-    if carries_on(previous, words[0], words[1..end], words[end..]) { return end - 1 }
+    if carries_on(previous, words[0], words[1..end], words[end..]) {
+      // A range, such as "10 or maybe 15 minutes", needs the words between its ends.
+      return if end == 1 or counts.leading(words)?.ending is not none { 0 } else { end - 1 }
+    }
+
     end += try phrases.harmless_size(words[end..], harmless)
   }
 

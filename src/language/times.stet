@@ -20,7 +20,9 @@ pub fn read(answer: Str) -> Reading {
   claim if result.clarity == :clear { has_only_time_words(phrases.words_of(answer)) }
 
   as_said = phrases.read(answer, harmless, words => phrase_at(words))
-  whole = asides.left_out(phrases.words_of(answer), harmless)
+  said = phrases.words_of(answer)
+  whole = asides.left_out(said, harmless)
+  if whole.size == said.size { return as_said }
   mended = phrases.read_words(whole, harmless, words => phrase_at(words))
   if mended.estimates == as_said.estimates { as_said } else { mended.doubted() }
 }
