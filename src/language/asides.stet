@@ -38,6 +38,9 @@ fn carries_on(previous: Str, word: Str, aside: [Text], rest: [Text]) -> Bool {
     "a" | "an" => next is "hour" | "half"
     "half" | "quarter" | "quarters" | "of" =>
       next is "of" | "a" | "an" | "hour" | "hours" | "past" | "to" | "after" | "before"
+
+    // "19 hrs, just after sunset" is a clock time.
+    "hours" | "hrs" if whole_number(previous) is some(4..=23) => false
     "minutes" | "hour" | "hours" | "hr" | "hrs" =>
       next is "after" | "before" | "past" or (is_joiner(next) and is_amount(word_at(rest, 1)))
     "to" | "or" | "and" => is_amount(next) and joins_counts(previous, word, aside, next)

@@ -412,3 +412,8 @@ test "a range that ends past twelve is never a clock time, even with no unit" {
     expect reading.estimates.map(found => (found.scale, found.value)) == [(:after_sunset, first)]
   }
 }
+
+test "an hour that's given in hrs is a clock time, and isn't counted from the sunset after it" {
+  expect understood(each("19 hrs", "19 hrs, just after sunset", "7 hrs I think, after sunset"))
+    == "7:00 pm"
+}
