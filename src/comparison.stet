@@ -63,6 +63,20 @@ fn describe(table: Sky?, pick: fn(Topic) -> Estimate?) -> Description {
 
 // Turns what's measured from the sunset into a clock time or a bearing, if there's a table.
 pub fn anchored(estimate: Estimate, table: Sky?) -> Estimate {
+  claim result.margin == estimate.margin
+  claim match (estimate.scale, table) {
+    (:after_sunset, some(known)) =>
+      result.scale == :clock and result.value - known.sunset.minute == estimate.value
+
+    // That's the sunset's bearing, to the nearest degree, turned by what the witness said.
+    (:right_of_sunset, some(known)) => result.scale == :compass
+      and 0 <= result.value < 360
+      and (100 * (result.value - estimate.value) - known.sunset_azimuth.units + 49).floor_mod(
+        36_000
+      ) < 100
+    else => result == estimate
+  }
+
   tabled = table else return estimate
   match estimate.scale {
     :after_sunset => Estimate {

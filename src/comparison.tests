@@ -113,7 +113,7 @@ fn planet_beside(answers: [Str], azimuth: Int, altitude: Int) -> PlanetFit {
   found.planets[0]
 }
 
-test "a planet is a possible confusion up to the edge of both margins, and from 1° below the horizon" {
+test "a planet is a possible confusion up to the edge of each margin, and from 1° below" {
   (azimuth, is_in_direction) = each((33_699, false), (33_700, true), (2_300, true), (2_301, false))
   (altitude, is_at_height) = each((-101, false), (-100, true), (300, true), (301, false))
   expect planet_beside(["6:20", "north", "on the horizon"], azimuth, altitude).is_possible_confusion

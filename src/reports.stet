@@ -96,13 +96,26 @@ spec fn is_true_to(state: State, made: Report) -> Bool {
         and made.as_first_given == comparison.compare(comparison.earliest(given, table), tabled)
         and made.as_it_stands == comparison.compare(comparison.latest(given, table), tabled)
     } else {
-      made.as_first_given is none and made.as_it_stands is none
+      made.answers_after_moonset.is_empty()
+        and made.as_first_given is none
+        and made.as_it_stands is none
     }
 }
 
+// Whether it has the latest table, and everyone at that site on that date, and nobody else.
 spec fn is_current(state: State, evening: Evening) -> Bool {
-  evening.sky_revision == state.latest_revision(evening.date, evening.site)
-    and evening.table == state.latest_table(evening.date, evening.site)
+  (date, site) = (evening.date, evening.site)
+  evening.sky_revision == state.latest_revision(date, site)
+    and evening.table == state.latest_table(date, site)
+    and evening.speakers.size == state.testimony.count_in(:under((date, site)))
+    and (every id: Text {
+      state.testimony.row((date, site, id)) is none
+        or evening.speakers.any(speaker => speaker.id == id)
+    })
+    and every speaker in evening.speakers {
+      state.interview_at((date, site, speaker.id)) is some(given)
+        and speaker.seen == comparison.latest(given, evening.table)
+    }
 }
 
 // What all the reports from one site on one date have in common.
@@ -110,13 +123,6 @@ data Evening { date: Date, site: Text, sky_revision: Int, table: Sky?, speakers:
 
 fn evening_at(state: State, committee: Committee, date: Date, site: Str) -> Evening {
   claim result.date == date and result.site == site and is_current(state, result)
-
-  // A witness is compared with everyone at their site on their date, and with nobody else.
-  claim result.speakers.size == state.testimony.count_in(:under((date, site)))
-  claim every speaker in result.speakers {
-    state.interview_at((date, site, speaker.id)) is some(given)
-      and speaker.seen == comparison.latest(given, result.table)
-  }
 
   sky_revision = access.latest_revision(state, committee.official, date, site)
   table = access.sky(state, committee.official, date, site, sky_revision)?.sky

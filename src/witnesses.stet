@@ -86,6 +86,10 @@ pub fn record(
     is_added((old state).answers_at(key), state.answers_at(key), words_in(said))
   }
 
+  claim if succeeds and said is :correction(new) {
+    state.answers_at(key).last()?.topic == new.topic
+  }
+
   claim if succeeds { shows(result.answers, state.answers_at(key)) }
   claim state.testimony.differs_only_at(old state.testimony, key)
 
