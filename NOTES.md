@@ -1,10 +1,15 @@
 # Notes
 
 ## Open questions
+- **Should a time in an answer on another topic be flagged?** Only answers about the time are searched
+  for one. "West, and it was really 7:15", given as a direction, is vague and followed up, but raises
+  neither `after_moonset` nor `unchecked_time`.
 - **Is a number with no unit an hour, or a count of minutes?** The words don't always say. Alone, as in
   "about 20", it's an hour. Before a count, with only a pause between them, it's an hour too ("at 7, 20
   minutes after sunset"), unless it's a multiple of five that the count exceeds by 5, 10 or 15 ("10,
-  maybe 15 minutes after sunset"). That answer is vague, and raises `unchecked_time`.
+  maybe 15 minutes after sunset"). That answer is vague, and raises `unchecked_time`. A harmless word
+  after it also makes it an hour, even in "20 at most after sunset". With any other word straight after
+  it, as in "7 outside the mosque", it isn't one, so that raises only `unchecked_time`.
 - **May an answer with a date in it be clear?** It's taken as vague, so it's followed up and raises
   `unchecked_time`. The date isn't compared with the interview's, and "6:20 pm" on the next day is late.
 - **Are four digits a year or a time?** Beside an English month they're its year, except after a pause
@@ -16,10 +21,11 @@
 2. Nothing that I'm asked or shown as a witness gives away what another witness said.
 3. My first answers are kept word for word, beside any corrections, and nobody can edit them.
 4. A sighting after the tabled moonset is always flagged, even if the time is corrected later. A count
-   of minutes or a date is never mistaken for the hour.
+   of minutes or a date is never mistaken for the hour, and no harmless word before or after a time
+   hides it.
 5. Only the committee can accept or reject testimony. The service never does.
-6. The sky that's shown beside an account comes from the astronomer's table, and is never a guess
-   beyond its ends.
+6. The sky that's shown beside an account comes from the astronomer's latest table for its site and
+   date, and is never a guess beyond its ends.
 7. An answer with a word that the service can't account for is never presented as clear.
 8. Whether I'm asked a follow-up depends on my own words alone.
 

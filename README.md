@@ -67,7 +67,7 @@ that the middle of the bright edge faces, clockwise from straight up.
 
 | Flag | Meaning |
 |-|-|
-| `after_moonset` | Some answer, even one that was corrected, gives a time after the tabled moonset |
+| `after_moonset` | Some answer about the time, even one that was corrected, gives one after the tabled moonset |
 | `unchecked_time` | Some answer about the time gave none, or wasn't fully understood. Read it yourself |
 | `no_table`, `outside_table` | There's no table, or the moon's rows don't reach the time |
 | `possible_planet` | A planet was up, and neither the direction nor the height rules it out |
@@ -81,27 +81,68 @@ The service knows a limited set of English phrases, and doesn't guess at the res
 only if every word in it is part of one of those, or is on a list of harmless words for its topic, such
 as "about", "I think it was" and "thin". The lists are in src/language. Any other word makes it `vague`,
 even if a person would find it plain, as with "6:20 pm, from the roof". It then has no `understood_as`
-and gets a follow-up, and a late time in it is still flagged. An answer that contradicts itself is
-`conflicting`, and "I don't know" is `unsure`.
+and gets a follow-up, and a late time that's found in it is still flagged. A time that's interrupted, as
+in "an hour or so after sunset", is found too, but is vague.
+An answer that contradicts itself is `conflicting`, and "I don't know" is `unsure`.
 
 ## What's proved, and what's tested
 
-Proved, trusting the server library's sign-in and store:
-- The questions and replies of a witness's interview are the same whatever the tables, the other
-  witnesses and the committee have said. That the fixed wording is neutral is a judgment, with a test
-  for leading words. That no other route tells a witness anything is only tested.
-- No route can edit or remove a stored answer, and only its witness can add one. An interview adds
-  exactly the words that it's handed. That they get there unchanged from the request is only tested.
-- An account is flagged `after_moonset` exactly when a time that was found in one of its answers is
-  after the table's moonset. If it has none of `after_moonset`, `unchecked_time` and `no_table`, then
-  every answer about the time was judged clear, and none is late. Finding the times in a witness's
-  words, judging them clear and fetching the right table are only tested.
-- Only the committee can add a ruling or a decision, only an astronomer a table, and no route can edit
-  or remove any of those. The rules on stored data are also checked at every change.
-- A tabled body has a position exactly from its first row to its last. That's a row itself, or has an
-  altitude and an azimuth between those of the rows on either side.
+The proofs trust the server library's sign-in and store, and say nothing of a call that panics. Those
+about a reply end at the value that's handed to the library. That each route sends that value, and the
+JSON on the way in and out, are only tested.
 
-Only tested: understanding everyday words, including that a stray word makes an answer vague and that a
-count of minutes or a date isn't taken for the hour. So are which follow-up is asked, the exact
-interpolated values, the comparisons, the other flags, the agreements, who may read what, and surviving
-crashes and races.
+**Not leading the witness.** The questions and replies of an interview are proved to be the same
+whatever the tables, the other witnesses and the committee have said. That the fixed wording is neutral
+is a judgment, with a test for leading words. That no other route tells a witness anything is only tested.
+
+**Keeping their words.** It's proved that:
+- No route can edit or remove a stored answer, and only its witness can add one.
+- An answer or a correction that's recorded adds exactly the words in the request, to the interview for
+  the date and site in its path, and changes no other interview.
+- Whichever route adds an answer, its stored reading is the one made from those words for its topic.
+- The witness and the committee are shown every stored answer, in order and word for word, with its
+  stored clarity. Only a clear one has an `understood_as`, whose wording is only tested.
+
+**Stray words.** It's proved that a clear answer has no sign but the listed ones, and that each of its
+words is a number, is listed for its topic's phrases, is in a harmless wording, or is "not sure". That
+starts from the answer as it's split into words. The splitting, which also rewrites synonyms, number
+words and dates, is only tested. So are which words count as a compass point or a hand measure, and that
+"not sure" passes only as a hedge.
+
+**Moonset.** It's proved that:
+- A report, alone or in a page, is made from the stored account that it names, and from the table that
+  was last stored for that account's own site and date. So are the flags that a ruling is made with.
+- An account is flagged `after_moonset` exactly when a time that was found in one of its answers is
+  after that table's moonset, and `answers_after_moonset` names just those answers.
+- If it has none of `after_moonset`, `unchecked_time` and `no_table`, then every answer about the time
+  was clear, and no time found in one is late.
+
+Finding the times in a witness's words is only tested. The tests put every harmless wording before and
+after each kind of time, and most of them inside it. They also draw ranges and dates, which mustn't be
+taken for the hour. NOTES.md has the cases that the words leave open.
+
+**The sky.** It's proved that each position in a report is the table's at the time shown, and that a body
+has one exactly from its first row to its last. That's a row itself, or its altitude, azimuth and tilt
+are in proportion to the time between the rows on either side, to within 0.01°, the short way round. It
+then has a tilt only if both rows do. That a table is stored as the astronomer sent it is only tested.
+
+**Comparing.** It's proved that:
+- `as_first_given` uses the first clear answer on each topic, and `as_it_stands` the last answer. What's
+  measured from the sunset is turned into the right time or bearing.
+- `is_within_margin` is true exactly when the tabled angle is within the answer's margin.
+- `possible_planet` is raised exactly when, in either of those, a planet was up and neither the direction
+  nor the height rules it out.
+- A witness is compared only with the others at their site on their date. The counts of who agrees and
+  who differs are exact, and so are the topics beside each name.
+
+The value and the margin that a phrase is given are only tested, each margin at its edge. So are
+`off_by`, `is_closer_than_moon`, and which ten are closest.
+
+**Rulings.** It's proved that only the committee can add a ruling or a decision, only an astronomer a
+table, and that no route can edit or remove any of those. A ruling is refused if its `basis` is out of date.
+
+**Checked at run time.** The limit of 1,000 interviews is checked at every change, and isn't proved. The
+proved rules on who may add, edit or remove a stored row are checked there too.
+
+**Also only tested:** which follow-up is asked, `outside_table`, `point_of_light`, `changed_answer` and
+`incomplete`, which accounts are on a page, who may read what, and surviving crashes and races.

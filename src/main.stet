@@ -13,6 +13,8 @@
 //   src/language claims that a clear answer has only listed words.
 // - A count of minutes or a date is taken for the hour. counts.stet and dates.stet find those words
 //   before any clock time is read, and times.tests draws both.
+// - A harmless word hides a late time. asides.stet finds those that interrupt one, and times.tests
+//   tries every listed wording.
 
 import cores
 import settings
