@@ -127,3 +127,8 @@ test "a date is never flagged as a time, and a late time beside one is" {
   )
   expect of(interview_of([words]), sample_sky()).has(:after_moonset) == is_late
 }
+
+test "a late time is flagged though it's given with the direction" {
+  given = interview_of(["6:20", "west, and it was really 7:15"])
+  expect of(given, sample_sky()).has(:after_moonset)
+}
