@@ -132,3 +132,51 @@ test "a late time is flagged though it's given with the direction" {
   given = interview_of(["6:20", "west, and it was really 7:15"])
   expect of(given, sample_sky()).has(:after_moonset)
 }
+
+// A plain answer on each topic.
+const on_topic: List<Str> = ["6:20", "west", "3 fingers", "5 o'clock"]
+
+fn is_flagged_late(topic: Topic, words: Str) -> Bool {
+  of(interview_of(on_topic[..Int(topic)] + [words]), sample_sky()).has(:after_moonset)
+}
+
+type Evening = Int where 17 * 60 <= it < 23 * 60
+
+test "a time is flagged exactly if it's late, whichever question it answers" (time: Evening) {
+  (hour, minute) = (time / 60, time % 60)
+  clock = "{hour - 12}:{minute.zero_pad(2)}"
+  since_sunset = "{(time - 18 * 60).abs()} minutes{each("", " or so", ", I think,")} {if hour < 18 { "before" } else { "after" }} maghrib"
+  for topic in Topic.all {
+    var ways: List<Text> = [
+      "{clock} pm",
+      "{clock} in the evening",
+      sky.clock_text(time),
+      "{minute} minutes past {hour - 12} pm",
+      "{60 - minute} minutes to {hour - 11}",
+      since_sunset,
+    ]
+
+    if minute == 0 { ways[4] = "{hour - 12}pm" }
+
+    // A bright edge can be at 7:30.
+    if topic != :tilt or minute % 30 != 0 { ways.push(clock) }
+    for said in ways {
+      for words in [said, "{on_topic[Int(topic)]}, and it was really {said}"] {
+        expect (words, is_flagged_late(topic, words)) == (words, time > 18 * 60 + 50)
+      }
+    }
+  }
+}
+
+test "an angle is never flagged as a time" {
+  (number, other) = (each(1..=23), each(7, 10, 15, 20, 30))
+  for measure in ["{number}", "{number}.{other}", "{number}-{other}", "{number} to {other}"] {
+    for unit in ["", " degrees", " fingers", " o'clock"] {
+      for topic in Topic.all[1..] { expect not is_flagged_late(topic, "about {measure}{unit}") }
+    }
+  }
+
+  for position in ["7:00", "7:30", "half past eleven"] {
+    expect not is_flagged_late(:tilt, "bright side at {position}")
+  }
+}
