@@ -1,9 +1,9 @@
 # Notes
 
 ## Open questions
-- **Should a time in an answer on another topic be flagged?** Only answers about the time are searched
-  for one. "West, and it was really 7:15", given as a direction, is vague and followed up, but raises
-  neither `after_moonset` nor `unchecked_time`.
+- **On another topic, should a number that may be an angle be flagged as a time too?** "West, and it was
+  really 7:15" is flagged. "At 7", "7 o'clock", "seven fifteen" and "five to seven" aren't, nor is "7:30"
+  about the tilt. Flagging them would also flag truthful angles, for good.
 - **Is a number with no unit an hour, or a count of minutes?** The words don't always say. Alone, as in
   "about 20", it's an hour. Before a count, with only a pause between them, it's an hour too ("at 7, 20
   minutes after sunset"), unless it's a multiple of five that the count exceeds by 5, 10 or 15 ("10,
@@ -20,9 +20,9 @@
 1. Nothing that I'm asked or shown as a witness gives away where the moon should have been.
 2. Nothing that I'm asked or shown as a witness gives away what another witness said.
 3. My first answers are kept word for word, beside any corrections, and nobody can edit them.
-4. A sighting after the tabled moonset is always flagged, even if the time is corrected later. A count
-   of minutes or a date is never mistaken for the hour, and no harmless word before or after a time
-   hides it.
+4. A sighting after the tabled moonset is always flagged, even if the time is corrected later, or
+   comes with another topic. A count of minutes or a date is never mistaken for the hour, and no
+   harmless word before or after a time hides it.
 5. Only the committee can accept or reject testimony. The service never does.
 6. The sky that's shown beside an account comes from the astronomer's latest table for its site and
    date, and is never a guess beyond its ends.
@@ -59,6 +59,8 @@
   its two ends and no other time. As with two clock times, it's clear and stands for the first if they're
   at most ten minutes apart, and is otherwise conflicting. "10 or 15 past six" is read the same way.
   With no unit, "15 to 22 after sunset" is vague and names no hour, but "5 to 7 after sunset" is 6:55.
+- An answer on another topic names a time only with a colon, am or pm, "past", "quarter" or "minutes", or
+  from the sunset. That time can be flagged, but never replaces the answer about the time.
 - A date, written with an English month's name or in numbers as 20/03/2026, names no time.
 - A finger is 2°, a fist or a hand 10°, and a span or a hand span 20°. A height is from the horizon.
 - A sign such as "<", "+", "¼" or an emoji counts as a word that can't be accounted for. "Not sure" is

@@ -67,7 +67,7 @@ that the middle of the bright edge faces, clockwise from straight up.
 
 | Flag | Meaning |
 |-|-|
-| `after_moonset` | Some answer about the time, even one that was corrected, gives one after the tabled moonset |
+| `after_moonset` | Some answer, even one that was corrected or is on another topic, gives a time after the tabled moonset |
 | `unchecked_time` | Some answer about the time gave none, or wasn't fully understood. Read it yourself |
 | `no_table`, `outside_table` | There's no table, or the moon's rows don't reach the time |
 | `possible_planet` | A planet was up, and neither the direction nor the height rules it out |

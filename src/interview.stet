@@ -107,13 +107,15 @@ pub spec fn is_added(before: [Answer], after: [Answer], words: Str) -> Bool {
     and has_own_reading(after[before.size])
 }
 
-// Whether the reading is what the reader for the answer's topic makes of the answer's words.
+// Whether the reading is what the reader for the answer's topic makes of the answer's words, with
+// any time that they name.
 pub spec fn has_own_reading(answer: Answer) -> Bool {
+  words = answer.words
   match answer.topic {
-    :time => answer.reading == times.read(answer.words)
-    :direction => answer.reading == places.read_direction(answer.words)
-    :height => answer.reading == places.read_height(answer.words)
-    :tilt => answer.reading == shapes.read_tilt(answer.words)
+    :time => answer.reading == times.read(words)
+    :direction => answer.reading == times.added_to(places.read_direction(words), :direction, words)
+    :height => answer.reading == times.added_to(places.read_height(words), :height, words)
+    :tilt => answer.reading == times.added_to(shapes.read_tilt(words), :tilt, words)
   }
 }
 
@@ -122,9 +124,9 @@ fn heard(topic: Topic, asked: Asked?, words: Words, now: Moment) -> Answer {
 
   reading = match topic {
     :time => times.read(words)
-    :direction => places.read_direction(words)
-    :height => places.read_height(words)
-    :tilt => shapes.read_tilt(words)
+    :direction => times.added_to(places.read_direction(words), topic, words)
+    :height => times.added_to(places.read_height(words), topic, words)
+    :tilt => times.added_to(shapes.read_tilt(words), topic, words)
   }
 
   Answer { topic, asked, words, reading, given_at: now }

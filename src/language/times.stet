@@ -1,5 +1,5 @@
 // Reads when a witness saw it, as in "twenty to seven" or "half an hour after maghrib".
-import ../estimates { Estimate, Reading }
+import ../estimates { Estimate, Reading, Topic }
 import ./asides
 import ./counts
 import ./phrases { Phrase, Wordings, whole_number, word_at }
@@ -25,6 +25,30 @@ pub fn read(answer: Str) -> Reading {
   if whole.size == said.size { return as_said }
   mended = phrases.read_words(whole, harmless, words => phrase_at(words))
   if mended.estimates == as_said.estimates { as_said } else { mended.doubted() }
+}
+
+// Adds the times in an answer on another topic to its reading, so that a late one is flagged.
+pub fn added_to(reading: Reading, topic: Topic, answer: Str) -> Reading {
+  claim if result.clarity == :clear { result == reading }
+
+  whole = asides.left_out(phrases.words_of(answer), harmless)
+  found = phrases.read_words(whole, harmless, words => unmistakable_at(words, topic)).estimates
+  if found.is_empty() { return reading }
+  Reading { ..reading.doubted(), estimates: reading.estimates + found }
+}
+
+// On another topic, "7", "5 to 7" and "7.15" are more likely angles than times.
+fn unmistakable_at(words: [Text], topic: Topic) -> Phrase? {
+  found = try phrase_at(words)
+  (time, said) = (try found.estimate, words[..found.size])
+  if time.scale == :after_sunset or said.any(word => word is "am" | "pm" | "minutes") {
+    return found
+  }
+
+  // A bright edge can be at "7:30", but not at "19:30".
+  is_on_face = time.value % 30 == 0 and whole_number(said[0].cut(':').0) is not some(0 | 13..=23)
+  if topic == :tilt and is_on_face { return none }
+  if said.any(word => word.has(':') or word is "past" | "quarter") { found } else { none }
 }
 
 spec fn has_only_time_words(words: [Text]) -> Bool {
