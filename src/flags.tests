@@ -180,3 +180,14 @@ test "an angle is never flagged as a time" {
     expect not is_flagged_late(:tilt, "bright side at {position}")
   }
 }
+
+test "the minutes of a clock time are never flagged as an hour, or lost" {
+  (words, is_late) =
+    each(("six oh eight", false), ("6:15 or 20", false), ("6: 20", false), ("6:45-55", true))
+  expect of(interview_of([words]), sample_sky()).has(:after_moonset) == is_late
+}
+
+test "seven oh seven is after a moonset at five past" {
+  table = json.decode<Sky>(sample_table.replace("18:50", "19:05"))
+  expect of(interview_of(["seven oh seven"]), table).has(:after_moonset)
+}
