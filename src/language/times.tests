@@ -417,3 +417,58 @@ test "an hour that's given in hrs is a clock time, and isn't counted from the su
   expect understood(each("19 hrs", "19 hrs, just after sunset", "7 hrs I think, after sunset"))
     == "7:00 pm"
 }
+
+fn clock_times_in(answer: Str) -> List<Int> { read(answer).estimates.map(found => found.value) }
+
+test "a clock time is read whole, however its minutes are set apart from its hour" {
+  (hour, minute) = (each(4..=11), each(1..60))
+  expected: List<Int> = [(hour + 12) * 60 + minute]
+  for said in [hour, hour + 12] {
+    if minute < 10 {
+      for zero in ["oh", "o", "zero"] {
+        reading = read("about {said} {zero} {minute}")
+        expect reading.clarity == :clear and reading.estimates.map(found => found.value) == expected
+      }
+    }
+
+    // "7, 10" and "18, 19" may be two hours.
+    if minute is 10..=12 or minute == said + 1 and said > 12 { continue }
+    for gap in [": ", " : ", ",", ", ", ". ", ";", ", um, ", " hrs ", "h", " o'clock "] {
+      answer = "about {said}{gap}{minute.zero_pad(2)}"
+      expect (answer, clock_times_in(answer)) == (answer, expected)
+    }
+  }
+}
+
+type Hour = Int where 4 <= it <= 11
+type Past = Int where 10 <= it < 60
+
+test "a range that gives its hour once names its two ends" (hour: Hour, first: Past, last: Past) {
+  for said in [hour, hour + 12] {
+    // "9:45 or 10" ends on the hour.
+    if last is 10..=23 and last - said is 0 | 1 { continue }
+    var expected: List<Int> = [(hour + 12) * 60 + first]
+    _ = expected.push_unique((hour + 12) * 60 + last)
+    for start in ["{said}:{first}", "{said}.{first}", "{said} {first}", "{said}:{first} pm"] {
+      for link in ["-", " to ", " or ", "/", ", maybe ", " or about "] {
+        answer = "{start}{link}{last}, I think"
+        expect (answer, clock_times_in(answer)) == (answer, expected)
+      }
+    }
+  }
+}
+
+test "what follows a clock time is still a time of its own, if it says so" {
+  (first, second) = each(
+    ("9:45", "10"),
+    ("18:45", "19"),
+    ("6:45", "7"),
+    ("6:45", "10 pm"),
+    ("6:45", "19 hrs"),
+    ("6:45", "19 10"),
+    ("6:45", "10 to 7"),
+    ("6:45", "20 past 7"),
+    ("6:45", "50 or 55 minutes after sunset"),
+  )
+  expect times_in("{first}{each(" or ", ", ")}{second}") == times_in(first) + times_in(second)
+}
