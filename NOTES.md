@@ -59,6 +59,10 @@
   its two ends and no other time. As with two clock times, it's clear and stands for the first if they're
   at most ten minutes apart, and is otherwise conflicting. "10 or 15 past six" is read the same way.
   With no unit, "15 to 22 after sunset" is vague and names no hour, but "5 to 7 after sunset" is 6:55.
+- "Six oh five" is 6:05. Two digits after a clock time are minutes of the same hour, as in "6:15 or 20",
+  unless they're that hour or the next, as in "9:45 or 10". Two digits after an hour and a pause are its
+  minutes, as in "6: 20", unless they could be a second hour, as in "6, 10" or "18, 19". Those two kinds
+  can be flagged, but aren't clear.
 - An answer on another topic names a time only with a colon, am or pm, "past", "quarter" or "minutes", or
   from the sunset. That time can be flagged, but never replaces the answer about the time.
 - A date, written with an English month's name or in numbers as 20/03/2026, names no time.

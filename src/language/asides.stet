@@ -47,12 +47,12 @@ fn carries_on(previous: Str, word: Str, aside: [Text], rest: [Text]) -> Bool {
     "after" | "before" | "past" => next == "sunset" or is_amount(next)
     "at" | "around" => next == "sunset"
     else => (next is "am" | "pm" and (word == "oclock" or is_amount(word)))
-      or (whole_number(word) is some(number) and carries_number_on(number, aside, rest))
+      or (whole_number(word) is some(number) and carries_number_on(previous, number, aside, rest))
   }
 }
 
 // A number that could be an hour stays one, unless what follows is more likely to count with it.
-fn carries_number_on(number: Int, aside: [Text], rest: [Text]) -> Bool {
+fn carries_number_on(previous: Str, number: Int, aside: [Text], rest: [Text]) -> Bool {
   may_be_hour = number < 24
 
   // As in "at 7, just minutes after sunset".
@@ -70,7 +70,8 @@ fn carries_number_on(number: Int, aside: [Text], rest: [Text]) -> Bool {
     [word, ..] if whole_number(word) is some(second) => if counts.starts_with_count(rest) {
       counts.steps_up(number, second)  // as in "10, I think 15 minutes"
     } else {
-      number < 12 and 24 <= second < 60  // as in "six, um, fifty-five"
+      // As in "six, um, fifty-five", but not in "six ten, maybe twenty-five".
+      number < 12 and 24 <= second < 60 and whole_number(previous) is none
     }
     else => false
   }

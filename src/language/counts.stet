@@ -9,7 +9,7 @@ internal data Count { minutes: Int, size: Int, ending: Int? }
 const joiners: List<Str> = "to or -".words().list()
 const hedges: List<Str> = "about around roughly approximately maybe perhaps even ish".words().list()
 const links: List<Str> = joiners + hedges
-const links_and_pauses: List<Str> = links + ",".words().list()
+internal const links_and_pauses: List<Str> = links + ",".words().list()
 
 internal spec fn is_count_word(word: Str) -> Bool {
   phrases.is_amount_word(word)

@@ -156,6 +156,7 @@ const synonyms: List<List<Str>> = [
   ["am", "a , m", "in the morning"],
   ["2", "a couple of"],
   ["minutes", "minute", "mins", "min", "or so minutes", "minutes or so", "ish minutes"],
+  ["hrs", "h"],
   ["span", "hand span", "hands span"],
   ["spans", "hand spans", "hands spans"],
   [

@@ -2,6 +2,7 @@
 import ../estimates { Estimate, Reading, Topic }
 import ./asides
 import ./counts
+import ./lone_minutes { minute_of_hour }
 import ./phrases { Phrase, Wordings, whole_number, word_at }
 
 const margin_minutes = 10
@@ -13,16 +14,16 @@ const harmless: Wordings = phrases.wordings("""
   on the clock, my watch said, my phone said, somewhere, sometime, shortly, soon
   """)
 
-// If harmless words interrupt a time, it's read without them, so that it can be flagged. They may
-// have been the end of a thought, so the witness is still asked again.
+// If a time is interrupted or cut short, it's read as if it were whole, so that it can be flagged.
+// The witness may have meant something else, so they're still asked again.
 pub fn read(answer: Str) -> Reading {
   claim if result.clarity == :clear { phrases.has_no_stray_sign(answer) }
   claim if result.clarity == :clear { has_only_time_words(phrases.words_of(answer)) }
 
   as_said = phrases.read(answer, harmless, words => phrase_at(words))
   said = phrases.words_of(answer)
-  whole = asides.left_out(said, harmless)
-  if whole.size == said.size { return as_said }
+  whole = made_whole(said)
+  if whole == said { return as_said }
   mended = phrases.read_words(whole, harmless, words => phrase_at(words))
   if mended.estimates == as_said.estimates { as_said } else { mended.doubted() }
 }
@@ -31,7 +32,7 @@ pub fn read(answer: Str) -> Reading {
 pub fn added_to(reading: Reading, topic: Topic, answer: Str) -> Reading {
   claim if result.clarity == :clear { result == reading }
 
-  whole = asides.left_out(phrases.words_of(answer), harmless)
+  whole = made_whole(phrases.words_of(answer))
   found = phrases.read_words(whole, harmless, words => unmistakable_at(words, topic)).estimates
   if found.is_empty() { return reading }
   Reading { ..reading.doubted(), estimates: reading.estimates + found }
@@ -51,6 +52,24 @@ fn unmistakable_at(words: [Text], topic: Topic) -> Phrase? {
   if said.any(word => word.has(':') or word is "past" | "quarter") { found } else { none }
 }
 
+fn made_whole(said: [Text]) -> List<Text> {
+  words = asides.left_out(said, harmless)
+  var whole = List<Text>()
+  for at, word in words {
+    if is_lone_number(words[at..]) { lone_minutes.add(edit whole, word) } else { whole.push(word) }
+  }
+
+  whole
+}
+
+// Whether the words start with a number, and nothing after it shows what it is.
+fn is_lone_number(words: [Text]) -> Bool {
+  number = whole_number(words[0]) else return false
+  next = word_at(words, 1)
+  is_hour = next is "hrs" | "oclock" or (number <= 12 and next is "am" | "pm")
+  not is_hour and not is_counting(words) and counts.leading(words) is none
+}
+
 spec fn has_only_time_words(words: [Text]) -> Bool {
   every at, word in words {
     is_time_word(word) or phrases.is_harmless_at(words, at, harmless)
@@ -61,6 +80,7 @@ spec fn has_only_time_words(words: [Text]) -> Bool {
 spec fn is_time_word(word: Str) -> Bool {
   counts.is_count_word(word)
     or word is "at" | "around" | "sunset" | "after" | "before" | "past" | "oclock" | "am" | "pm"
+    or word is "oh" | "o"
 }
 
 spec fn takes_only_time_words(phrase: Phrase?, words: [Text]) -> Bool {
@@ -131,6 +151,12 @@ fn on_the_clock(words: [Text]) -> Phrase? {
     return on_the_hour(words, 0, first[..2], try minute_of_hour(first[2..]))
   }
 
+  if words is [_, "oh" | "o" | "0", last, ..]
+      and whole_number(last) is some(minutes)
+      and minutes < 10 {
+    return on_the_hour(words, 2, first, minutes)
+  }
+
   next = phrases.skip(words, 1, ["-"])
   second = word_at(words, next)
   if minute_of_hour(second) is some(minutes) { return on_the_hour(words, next, first, minutes) }
@@ -150,11 +176,6 @@ fn is_counting(words: [Text]) -> Bool {
     ["and", ..] => counts.starts_with_count(words[2..])
     else => not phrases.starts_harmless(words[1..], harmless)
   }
-}
-
-fn minute_of_hour(digits: Str) -> Int? {
-  minutes = try whole_number(digits)
-  if digits.size == 2 and minutes < 60 { minutes } else { none }
 }
 
 // Finishes a phrase whose numbers end with the word at `last`, and which may go on with am or pm.

@@ -432,7 +432,7 @@ test "a clock time is read whole, however its minutes are set apart from its hou
     }
 
     // "7, 10" and "18, 19" may be two hours.
-    if minute is 10..=12 or minute == said + 1 and said > 12 { continue }
+    if minute is 10..=12 or (minute is 13..=23 and minute == said + 1) { continue }
     for gap in [": ", " : ", ",", ", ", ". ", ";", ", um, ", " hrs ", "h", " o'clock "] {
       answer = "about {said}{gap}{minute.zero_pad(2)}"
       expect (answer, clock_times_in(answer)) == (answer, expected)
@@ -451,6 +451,8 @@ test "a range that gives its hour once names its two ends" (hour: Hour, first: P
     _ = expected.push_unique((hour + 12) * 60 + last)
     for start in ["{said}:{first}", "{said}.{first}", "{said} {first}", "{said}:{first} pm"] {
       for link in ["-", " to ", " or ", "/", ", maybe ", " or about "] {
+        // In "6 10/12", the last two numbers are a date.
+        if start == "{said} {first}" and link == "/" and first <= 31 and last <= 12 { continue }
         answer = "{start}{link}{last}, I think"
         expect (answer, clock_times_in(answer)) == (answer, expected)
       }
