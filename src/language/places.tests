@@ -120,3 +120,7 @@ test "only a compass point that's spelled out takes an ending" {
   made_up = "{each(compass_points)}{ending}"
   expect read_direction(each(made_up, "{made_up} west")).clarity == :vague
 }
+
+test "a height that's said twice isn't added up" {
+  expect read_height(each("3 fingers (5°)", "3 fingers - 5 degrees")).best()?.value is some(5 | 6)
+}
