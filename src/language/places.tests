@@ -124,3 +124,17 @@ test "only a compass point that's spelled out takes an ending" {
 test "a height that's said twice isn't added up" {
   expect read_height(each("3 fingers (5°)", "3 fingers - 5 degrees")).best()?.value is some(5 | 6)
 }
+
+test "two measures with a sign between them are never added up" {
+  (first, size) = each(("a span", 20), ("two fists", 20), ("a hand", 10), ("3 fingers", 6))
+  (second, other) = each(("5 degrees", 5), ("5°", 5), ("a finger", 2), ("two fingers", 4))
+  for sign in ",.;:!?/…،()-‐‑–—−~≈@".chars {
+    for between in [" {sign} ", "{sign} ", "{sign}"] {
+      answer = "{first}{between}{second}"
+      expect (answer, read_height(answer).estimates.map(found => found.value))
+        == (answer, List.filled_by(2, at => [size, other][at]))
+      expect read_direction("{answer} left of the sunset").estimates
+        .all(found => found.value.abs() == size or found.value.abs() == other)
+    }
+  }
+}

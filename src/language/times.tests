@@ -474,3 +474,11 @@ test "what follows a clock time is still a time of its own, if it says so" {
   )
   expect times_in("{first}{each(" or ", ", ")}{second}") == times_in(first) + times_in(second)
 }
+
+test "a sign between two times never runs them into a third" {
+  (sign, end) = each((" (", ")"), ("… ", ""), ("، ", ""), (" ≈ ", ""), (" ~", ""))
+  expect times_in("at 7{sign}20 minutes after sunset{end}")
+    == ["7:00 pm", "20 minutes after sunset"]
+  expect read("an hour{each(sign, " - ", "–")}45 minutes{end} after sunset").estimates
+    .all(found => found.value is 45 | 60)
+}
