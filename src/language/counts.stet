@@ -108,10 +108,12 @@ internal fn last_count(words: [Text]) -> Amount? {
   if found.value < 4 * 60 or words[found.end - 1] == "minutes" { found } else { none }
 }
 
-internal fn duration(words: [Text]) -> Amount? {
-  phrases.amount(words, unit => match unit {
+internal fn duration(words: [Text]) -> Amount? { phrases.amount(words, unit => minutes_per(unit)) }
+
+internal fn minutes_per(unit: Str) -> Int? {
+  match unit {
     "minutes" => 1
     "hour" | "hours" | "hr" | "hrs" => 60
     else => none
-  })
+  }
 }

@@ -1,7 +1,9 @@
 // Splits an answer into words, and finds the phrases in it that give an estimate.
 import unicode
 import ../estimates { Clarity, Estimate, Reading }
+import ./counts
 import ./dates
+import ./places
 
 // A phrase of `size` words. One with no estimate is understood, but adds nothing.
 internal data Phrase { estimate: Estimate?, size: Int }
@@ -106,7 +108,7 @@ internal const always_harmless: Wordings = wordings("""
   think, believe, guess, reckon, suppose, would say, id say, sure, pretty sure, certain, definitely,
   as far as i remember, as i recall, saw, seen, spotted, sighted, noticed, appeared, seemed, to be,
   yes, ok, okay, well, oh, um, er, hmm, sorry, actually, mean, meant, crescent, moon, new moon,
-  hilal, sliver, thin, faint, in the sky
+  hilal, sliver, thin, faint, in the sky, -
   """)
 
 // Returns how many words at the start are harmless.
@@ -166,7 +168,7 @@ const synonyms: List<List<Str>> = [
 ]
 
 // Returns lower-case words, with numbers in ASCII digits, "," for any pause and "-" for a dash
-// between two numbers. None is empty.
+// between two amounts. None is empty.
 internal fn words_of(answer: Str) -> List<Text> {
   chars = unicode.lower(answer).char_list()
   var spaced = " "
@@ -189,7 +191,10 @@ internal fn words_of(answer: Str) -> List<Text> {
         '-' | '−' | '‐' | '‑' | '–' | '—' => " - "
         '°' => " degrees "
         '½' => " half "
-        ',' | '.' | ';' | ':' | '!' | '?' | '\n' => " , "
+        '~' | '≈' => " about "
+        '@' => " at "
+        '&' => " and "
+        ',' | '.' | ';' | ':' | '!' | '?' | '\n' | '…' | '،' | '(' | ')' => " , "
         '/' => " / "
         else => " "
       })
@@ -226,7 +231,7 @@ const small_numbers: List<Str> = """
 
 const tens: List<Str> = "twenty thirty forty fifty sixty seventy eighty ninety".words().list()
 
-// Turns "six forty-five" into "6" and "45", and drops any dash that isn't between two numbers.
+// Turns "six forty-five" into "6" and "45", and drops any dash that isn't between two amounts.
 fn with_digits(text: Str) -> List<Text> {
   var words = List<Text>(), open_tens: Int? = none, is_after_dash = false
   for word in text.words() {
@@ -249,7 +254,7 @@ fn with_digits(text: Str) -> List<Text> {
       next = "{number}"
     }
 
-    if has_dash and next[0].is_digit() and words.last() is some(last) and last[0].is_digit() {
+    if has_dash and words.last() is some(last) and is_between_amounts(last, next) {
       words.push("-")
     }
 
@@ -257,6 +262,16 @@ fn with_digits(text: Str) -> List<Text> {
   }
 
   words
+}
+
+// As in "15-20", and in "a fist - 4 fingers", which would be a sum without its dash.
+fn is_between_amounts(before: Str, after: Str) -> Bool {
+  is_unit = counts.minutes_per(before) is not none or places.degrees_in(before) is not none
+  if is_unit {
+    after[0].is_digit() or after is "a" | "an" | "half"
+  } else {
+    before[0].is_digit() and after[0].is_digit()
+  }
 }
 
 // Past the end there's a pause, so that a phrase can look ahead without counting.

@@ -174,7 +174,7 @@ fn length(words: [Text], largest: Int) -> Amount? {
 }
 
 // The usual rules of thumb, for a hand at arm's length.
-fn degrees_in(unit: Str) -> Int? {
+internal fn degrees_in(unit: Str) -> Int? {
   match unit.trim_suffix("s") {
     "degree" | "deg" => 1
     "finger" | "thumb" => 2

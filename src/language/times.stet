@@ -8,7 +8,7 @@ import ./phrases { Phrase, Wordings, whole_number, word_at }
 const margin_minutes = 10
 
 const harmless: Wordings = phrases.wordings("""
-  at, right, from, to, between, and, -, near, nearer, close to, closer to, first, when, time,
+  at, right, from, to, between, and, near, nearer, close to, closer to, first, when, time,
   local time, pm, oclock, hrs, sharp, on the dot, today, tonight, this evening, that evening,
   at night, last night, by my watch, by my phone, by the clock, on my watch, on my phone,
   on the clock, my watch said, my phone said, somewhere, sometime, shortly, soon

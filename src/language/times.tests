@@ -254,7 +254,7 @@ expect times_in("2015 March 20 2026") == ["8:15 pm"]
 expect times_in("20 March, first seen at 6:20") == ["6:20 pm"]
 
 // These come from the lists themselves, so a wording that's added later is tried too. A dash is
-// left out, since it's only a word between two numbers.
+// left out, since it's only a word between two amounts.
 fn harmless_wordings() -> List<Text> {
   (harmless + phrases.always_harmless).map(run => run.join(" ")).filter(wording => wording != "-")
 }
