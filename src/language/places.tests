@@ -138,3 +138,5 @@ test "two measures with a sign between them are never added up" {
     }
   }
 }
+
+expect read_direction("about 10 degrees above where the sun set").clarity == :vague
