@@ -140,3 +140,28 @@ test "two measures with a sign between them are never added up" {
 }
 
 expect read_direction("about 10 degrees above where the sun set").clarity == :vague
+
+type Distance = Int where 1 <= it <= 180
+
+test "a number that may be a distance from the sunset is never a clear bearing" (number: Distance) {
+  for unit in ["", "°", " degrees"] {
+    for place in [
+      "above the sunset",
+      "over where the sun went down",
+      "towards the sunset",
+      "25 degrees left of the sunset",
+      "three fists right of the sun",
+    ] {
+      for link in [" ", ", ", " or ", " to ", ", maybe "] {
+        for answer in ["{number}{unit}{link}{place}", "{place}{link}{number}{unit}"] {
+          expect (answer, read_direction(answer).best()?.scale) != (answer, some(Scale.compass))
+        }
+      }
+    }
+  }
+}
+
+test "a bearing that's too large for a distance is clear beside the sunset" {
+  bearing = each(181..360)
+  expect direction("{bearing}°, where the sun set") == "bearing {bearing}°"
+}
