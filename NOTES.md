@@ -68,6 +68,7 @@
 - A date, written with an English month's name or in numbers as 20/03/2026, names no time.
 - A finger is 2°, a fist or a hand 10°, and a span or a hand span 20°. A height is from the horizon.
   Two measures are added up only with "and" or nothing between them, so "3 fingers (5°)" isn't a sum.
+- Beside a place that's given from the sunset, a number up to 180 may be a distance, so it's vague.
 - A sign such as "<", "+", "¼" or an emoji counts as a word that can't be accounted for. "Not sure" is
   harmless as a hedge, as in "not sure, maybe west", but not in "I'm not sure it was west".
 - An answer that mentions a crescent, a sliver, a curve, the hilal or the moon is never a point of light.

@@ -13,7 +13,22 @@ pub fn read_direction(answer: Str) -> Reading {
   claim if result.clarity == :clear { phrases.has_no_stray_sign(answer) }
   claim if result.clarity == :clear { has_only_direction_words(phrases.words_of(answer)) }
 
-  phrases.read(answer, harmless_in_direction, words => direction_at(words))
+  reading = phrases.read(answer, harmless_in_direction, words => direction_at(words))
+
+  // In "10 degrees above the sunset" or "2, maybe 3 fists left of it", the number isn't a bearing.
+  if reading.estimates.any(found => found.scale == :right_of_sunset)
+      and reading.estimates.any(found => may_be_distance(found)) {
+    return reading.doubted()
+  }
+
+  reading
+}
+
+const bearing_margin = 8
+const max_distance = 180
+
+fn may_be_distance(found: Estimate) -> Bool {
+  found.scale == :compass and found.margin == bearing_margin and found.value <= max_distance
 }
 
 spec fn has_only_direction_words(words: [Text]) -> Bool {
@@ -48,7 +63,7 @@ fn from_sunset(words: [Text]) -> Phrase? {
     return phrase(:right_of_sunset, 0, 10, 3)
   }
 
-  distance = try length(words, 180)
+  distance = try length(words, max_distance)
   side = phrases.skip(words, distance.end, ["to", "the", "width", "widths"])
   value = match word_at(words, side) {
     "left" => -distance.value
@@ -64,11 +79,7 @@ fn from_sunset(words: [Text]) -> Phrase? {
 fn bearing(words: [Text]) -> Phrase? {
   degrees = try whole_number(word_at(words, 0))
   if degrees > 360 or word_at(words, 1) is not ("degrees" | "deg" | ",") { return none }
-
-  // In "2, maybe 3 fists left of the sunset", the 2 counts fists too.
-  rest = words[phrases.skip(words, 1, [",", "or", "maybe", "perhaps"])..]
-  if from_sunset(rest)?.estimate is some(offset) and offset.value.abs() > degrees { return none }
-  phrase(:compass, degrees % 360, 8, min(2, words.size))
+  phrase(:compass, degrees % 360, bearing_margin, min(2, words.size))
 }
 
 const compass_points: List<Str> =
