@@ -165,3 +165,8 @@ test "a bearing that's too large for a distance is clear beside the sunset" {
   bearing = each(181..360)
   expect direction("{bearing}°, where the sun set") == "bearing {bearing}°"
 }
+
+test "a letter of another word isn't a compass point" {
+  expect read_direction(each("n/a", "N.A.")).clarity == :vague
+  expect direction("it‘s west") == "bearing 270°"
+}
