@@ -170,3 +170,21 @@ test "a letter of another word isn't a compass point" {
   expect read_direction(each("n/a", "N.A.")).clarity == :vague
   expect direction("it‘s west") == "bearing 270°"
 }
+
+test "an abbreviation is a direction only if all its letters spell one" {
+  (first, second) = (Char(u8(each(97..=122))), Char(u8(each(97..=122))))
+  for answer in [
+    "{first}/{second}",
+    "{first} / {second}",
+    "{first}.{second}.",
+    "{first}. {second}.",
+  ] {
+    expect (answer, read_direction(answer).best())
+      == (answer, read_direction("{first}{second}").best())
+  }
+}
+
+test "no apostrophe leaves a letter by itself" {
+  (start, end) = each(("it", "s"), ("I", "d"), ("I", "m"))
+  expect direction("{start}{each("'", "’", "‘")}{end} west") == "bearing 270°"
+}
