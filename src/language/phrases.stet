@@ -183,7 +183,7 @@ internal fn words_of(answer: Str) -> List<Text> {
       if is_before_digit { spaced.push(' ') }
     } else {
       spaced.add(match c {
-        '\'' | '’' => ""
+        '\'' | '’' | '‘' => ""
         ':' if is_after_digit and is_before_digit => ":"
         '.' if is_after_digit and is_before_digit => "."
         '.' if is_before_digit and starts_fraction(chars[..at]) => " 0."
@@ -194,15 +194,16 @@ internal fn words_of(answer: Str) -> List<Text> {
         '~' | '≈' => " about "
         '@' => " at "
         '&' => " and "
-        ',' | '.' | ';' | ':' | '!' | '?' | '\n' | '…' | '،' | '(' | ')' => " , "
-        '/' => " / "
+        ',' | ';' | ':' | '!' | '?' | '\n' | '…' | '،' | '(' | ')' => " , "
+        '.' | '/' => " {c} "
         else => " "
       })
     }
   }
 
-  // Outside a date, a slash is a pause.
-  var text = " {dates.joined(with_digits(spaced)).join(" ")} ".replace(" /", " ,")
+  // Outside an abbreviation or a date, a slash is a pause.
+  words = dates.joined(with_abbreviations(with_digits(spaced)))
+  var text = " {words.join(" ")} ".replace(" /", " ,")
   for group in synonyms {
     for other in group[1..] { text = text.replace(" {other} ", " {group[0]} ") }
   }
@@ -273,6 +274,34 @@ fn is_between_amounts(before: Str, after: Str) -> Bool {
     before[0].is_digit() and after[0].is_digit()
   }
 }
+
+// Makes one word of "n/a" or "W.S.W.", so that no letter of it is a compass point. Any other full
+// stop becomes a pause.
+fn with_abbreviations(words: [Text]) -> List<Text> {
+  var kept = List<Text>(), at = 0
+  while at < words.size {
+    var word = copy words[at]
+    while is_initial(words[at]) and carries_abbreviation_on(words[at + 1..]) {
+      at += 2
+      word.add(words[at])
+    }
+
+    kept.push(if word == "." { "," } else { word })
+    at += 1
+  }
+
+  kept
+}
+
+fn carries_abbreviation_on(rest: [Text]) -> Bool {
+  match rest {
+    [".", "a" | "i", ..] => word_at(rest, 2) is "." | ","  // not in "W. I think"
+    ["." | "/", letter, ..] => is_initial(letter)
+    else => false
+  }
+}
+
+fn is_initial(word: Str) -> Bool { word.size == 1 and word[0].is_letter() }
 
 // Past the end there's a pause, so that a phrase can look ahead without counting.
 internal fn word_at(words: [Text], at: Int) -> Str {

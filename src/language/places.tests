@@ -5,8 +5,9 @@ fn direction(answer: Str) -> Text {
 test "a direction is understood from the compass" {
   expect direction(each("west", "Due W.", "in the western sky", "270", "about 270°"))
     == "bearing 270°"
-  expect direction(each("west-south-west", "WSW", "west southwest", "a bit south of west"))
-    == "bearing 248°"
+  expect direction(
+    each("west-south-west", "WSW", "W.S.W. I think", "west southwest", "a bit south of west")
+  ) == "bearing 248°"
   expect direction(each("north east", "northeast")) == "bearing 45°"
   expect direction("west of north") == "bearing 338°"
   expect direction("west, 262 degrees by my phone") == "bearing 262°"
