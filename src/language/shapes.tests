@@ -50,3 +50,8 @@ test "words that are harmless together don't make a tilt apart" {
   expect read_tilt(each("I looked up", "a crescent pointing up", "I didn't notice a dot")).clarity
     == :vague
 }
+
+test "words about how it looked aren't a tilt" {
+  expect read_tilt(each("a crescent, a very thin one", "a thin crescent up in the sky")).clarity
+    == :vague
+}
