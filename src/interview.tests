@@ -184,3 +184,15 @@ test "no question holds an answer that could be repeated back" {
   expect wording.contains("left") == wording.contains("right of")
   expect wording.contains("after") == wording.contains("before")
 }
+
+test "a description with no angle in it is never clear, on any topic" {
+  start = each("", "it was ", "it looked like ", "a crescent, ")
+  described =
+    each("a", "the", "that", "a very thin", "faint", "a bright", "a small white", "a curved")
+  thing = each("one", "7", "sliver")
+  end = each("", ", I think", " or so", " up in the sky")
+  for topic in Topic.all[1..] {
+    words = "{start}{described} {thing}{end}"
+    expect (words, clarity_of(topic, words)) == (words, estimates.Clarity.vague)
+  }
+}
