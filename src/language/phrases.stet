@@ -108,7 +108,7 @@ internal const always_harmless: Wordings = wordings("""
   think, believe, guess, reckon, suppose, would say, id say, sure, pretty sure, certain, definitely,
   as far as i remember, as i recall, saw, seen, spotted, sighted, noticed, appeared, seemed, to be,
   yes, ok, okay, well, oh, um, er, hmm, sorry, actually, mean, meant, crescent, moon, new moon,
-  hilal, sliver, thin, faint, in the sky, -
+  hilal, sliver, thin, faint, in the sky, up in the sky, -
   """)
 
 // Returns how many words at the start are harmless.
@@ -127,6 +127,21 @@ internal fn harmless_size(words: [Text], harmless: Wordings) -> Int? {
 // Whether the words start with something harmless. Their end counts, since it's a pause.
 internal fn starts_harmless(words: [Text], harmless: Wordings) -> Bool {
   words.is_empty() or harmless_size(words, harmless) is not none
+}
+
+const describing_words: List<Str> = """
+  a an the that my thin faint bright brightest lit light white small tiny slim narrow fine curved
+  shaped letter
+  """.words()
+  .list()
+
+// In "a very thin one" or "shaped like a 7", the number stands for a thing, and isn't an angle.
+internal fn has_number_for_thing(words: [Text]) -> Bool {
+  any at in 1..words.size {
+    describing_words.has(words[at - 1])
+      and whole_number(words[at]) is not none
+      and word_at(words, at + 1) is "," | "or" | "ish"
+  }
 }
 
 fn longest_match(words: [Text], listed: Wordings) -> Int {

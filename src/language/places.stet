@@ -21,7 +21,7 @@ pub fn read_direction(answer: Str) -> Reading {
     return reading.doubted()
   }
 
-  reading
+  if phrases.has_number_for_thing(phrases.words_of(answer)) { reading.doubted() } else { reading }
 }
 
 const bearing_margin = 8

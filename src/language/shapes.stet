@@ -26,14 +26,14 @@ pub fn read_tilt(answer: Str) -> Reading {
   claim if result.clarity == :clear { has_only_tilt_words(phrases.words_of(answer)) }
 
   reading = phrases.read(answer, harmless, words => phrase_at(words))
+  said = phrases.words_of(answer)
 
   // In "a crescent and a star", the point of light is something else that was in the sky.
-  if reading.best()?.scale == :point_of_light
-      and phrases.words_of(answer).any(word => crescent_names.has(word)) {
+  if reading.best()?.scale == :point_of_light and said.any(word => crescent_names.has(word)) {
     return reading.doubted()
   }
 
-  reading
+  if phrases.has_number_for_thing(said) { reading.doubted() } else { reading }
 }
 
 spec fn has_only_tilt_words(words: [Text]) -> Bool {
@@ -93,9 +93,9 @@ fn facing(words: [Text], at: Int) -> Phrase? {
     return if is_hour { edge(hour % 12 * 30, 30, at + 1) } else { none }
   }
 
-  angle = try side(first)
+  angle = try side_at(words, at)
   next = phrases.skip(words, at + 1, ["and", "to", "the", "slightly"])
-  match (angle, side(word_at(words, next))) {
+  match (angle, side_at(words, next)) {
     (0, some(90)) | (90, some(0)) => edge(45, 45, next + 1)
     (180, some(90)) | (90, some(180)) => edge(135, 45, next + 1)
     (180, some(270)) | (270, some(180)) => edge(225, 45, next + 1)
@@ -104,8 +104,9 @@ fn facing(words: [Text], at: Int) -> Phrase? {
   }
 }
 
-fn side(word: Str) -> Int? {
-  match word {
+fn side_at(words: [Text], at: Int) -> Int? {
+  match word_at(words, at) {
+    "up" if word_at(words, at + 1) == "in" => none  // as in "up in the sky"
     "top" | "up" | "upper" | "upward" | "upwards" => 0
     "right" => 90
     "bottom" | "down" | "lower" | "downward" | "downwards" | "underneath" => 180
