@@ -55,3 +55,10 @@ test "words about how it looked aren't a tilt" {
   expect read_tilt(each("a crescent, a very thin one", "a thin crescent up in the sky")).clarity
     == :vague
 }
+
+test "where the two horns were isn't where the bright edge faced" {
+  answer = each("horns at 2 o'clock and 8 o'clock", "tips at the top and bottom")
+  expect read_tilt(answer).clarity != :clear
+}
+
+expect read_tilt("like a U on its side").clarity == :vague
