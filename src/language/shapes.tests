@@ -62,3 +62,37 @@ test "where the two horns were isn't where the bright edge faced" {
 }
 
 expect read_tilt("like a U on its side").clarity == :vague
+
+test "two places for the hollow side are never a clear tilt" {
+  (first, second) = (each(1..=12), each(1..=12))
+  pairs = [("{first} o'clock", "{second} o'clock"), ("the top", "the bottom"), ("left", "right")]
+  for part in hollow_side {
+    for (one, other) in pairs {
+      for link in [" and ", " or ", " to ", ", ", " and maybe at ", ", or I think "] {
+        answer = "{part} at {one}{link}{other}"
+        expect (answer, read_tilt(answer).best()) == (answer, none)
+      }
+    }
+  }
+}
+
+test "a likeness that has been turned is never clear" {
+  shape = each("smile", "boat", "bowl", "cup", "U", "frown", "arch", "C", "backwards C")
+  turn = each("on its side", "to the side", "on one side", "on edge", "facing left", "facing down")
+  for answer in ["a {shape} {turn}", "a bright {shape}, it was {turn}", "{turn}, like a {shape}"] {
+    expect (answer, read_tilt(answer).best()) == (answer, none)
+  }
+}
+
+test "the bright side may be named beside the hollow one, or beside a likeness" {
+  expect read_tilt(
+    each(
+      "horns up, bright side down",
+      "dark at the top, lit at the bottom",
+      "horns pointing up, like a smile",
+      "a smile, the bright edge was facing down",
+      "a U with the tips facing up",
+      "a boat, lit on the lower side",
+    )
+  ).best()?.value == 180
+}
