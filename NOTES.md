@@ -71,6 +71,8 @@
 - Beside a place that's given from the sunset, a number up to 180 may be a distance, so it's vague.
 - A sign such as "<", "+", "¼" or an emoji counts as a word that can't be accounted for. "Not sure" is
   harmless as a hedge, as in "not sure, maybe west", but not in "I'm not sure it was west".
+- A tilt isn't clear if it gives two places for the horns ("at 2 o'clock and 8 o'clock") or turns a
+  likeness ("a U on its side"). In "a thin one" or "like a 7", the number is no tilt or bearing.
 - An answer that mentions a crescent, a sliver, a curve, the hilal or the moon is never a point of light.
 - An answer is understood once, when it's given. A later version of the service doesn't read it again.
 

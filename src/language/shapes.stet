@@ -5,6 +5,8 @@ import ./phrases { Phrase, Wordings, whole_number, word_at }
 // These face away from the bright edge.
 const hollow_side: List<Str> = "horns tips points ends opening open hollow dark".words().list()
 
+const bright_side: List<Str> = "bright brightest lit light white curve curved arc".words().list()
+
 // "Tilted left" doesn't say from what, and "pointing left" doesn't say which part was.
 const harmless: Wordings = phrases.wordings("""
   bright, brightest, lit, light, of light, white, small, tiny, slim, narrow, fine, curve, curved,
@@ -29,11 +31,51 @@ pub fn read_tilt(answer: Str) -> Reading {
   said = phrases.words_of(answer)
 
   // In "a crescent and a star", the point of light is something else that was in the sky.
-  if reading.best()?.scale == :point_of_light and said.any(word => crescent_names.has(word)) {
+  is_other_light =
+    reading.best()?.scale == :point_of_light and said.any(word => crescent_names.has(word))
+  if is_other_light
+      or phrases.has_number_for_thing(said)
+      or has_two_hollow_places(said)
+      or has_turned_likeness(said) {
     return reading.doubted()
   }
 
-  if phrases.has_number_for_thing(said) { reading.doubted() } else { reading }
+  reading
+}
+
+// In "horns at 2 o'clock and 8 o'clock", the second place isn't the bright edge's.
+fn has_two_hollow_places(words: [Text]) -> Bool {
+  var is_about_hollow = false, at = 0
+  while at < words.size {
+    if from_hollow_side(words[at..]) is some(phrase) {
+      is_about_hollow = true
+      at += phrase.size
+      continue
+    }
+
+    if is_about_hollow and facing(words, at) is not none { return true }
+    if bright_side.has(words[at]) { is_about_hollow = false }
+    at += 1
+  }
+
+  false
+}
+
+// "A U on its side" and "a cup facing down" aren't the way up that a U or a cup usually is.
+fn has_turned_likeness(words: [Text]) -> Bool {
+  (any at in 0..words.size { likeness(words[at..])?.estimate?.scale == :bright_edge })
+    and any at, word in words {
+      word is "side" | "edge" | "facing" | "faced" and not ends_with_part(words[..at])
+    }
+}
+
+// As in "the bright", "the lower" or "the horns were".
+fn ends_with_part(words: [Text]) -> Bool {
+  at = words.find_last_where(word => word is not ("was" | "were")) else return false
+  bright_side.has(words[at])
+    or hollow_side.has(words[at])
+    or words[at] is "side" | "edge" | "part"
+    or side_at(words, at) is not none
 }
 
 spec fn has_only_tilt_words(words: [Text]) -> Bool {
