@@ -482,3 +482,19 @@ test "a sign between two times never runs them into a third" {
   expect read("an hour{each(sign, " - ", "–")}45 minutes{end} after sunset").estimates
     .all(found => found.value is 45 | 60)
 }
+
+test "brackets or an ellipsis within one time don't change it" {
+  time = each(
+    "8 or 9 minutes after sunset",
+    "between 15 and 20 minutes after sunset",
+    "an hour and ten minutes after sunset",
+    "20 after sunset",
+    "10 or 15 past seven",
+  )
+  words = time.words().list()
+  start = each(0..words.size)
+  end = each(start + 1..=words.size)
+  (before, within, after) =
+    (words[..start].join(" "), words[start..end].join(" "), words[end..].join(" "))
+  expect read(each("{before} ({within}) {after}", "{before}… {within} {after}")) == read(time)
+}
