@@ -209,7 +209,8 @@ internal fn words_of(answer: Str) -> List<Text> {
         '~' | '≈' => " about "
         '@' => " at "
         '&' => " and "
-        ',' | ';' | ':' | '!' | '?' | '\n' | '…' | '،' | '(' | ')' => " , "
+        ',' | ';' | ':' | '!' | '?' | '\n' | '،' => " , "
+        '(' | ')' | '…' => " ( "
         '.' | '/' => " {c} "
         else => " "
       })
@@ -247,16 +248,17 @@ const small_numbers: List<Str> = """
 
 const tens: List<Str> = "twenty thirty forty fifty sixty seventy eighty ninety".words().list()
 
-// Turns "six forty-five" into "6" and "45", and drops any dash that isn't between two amounts.
+// Turns "six forty-five" into "6" and "45", and drops any dash or bracket that isn't between two
+// amounts. A bracket that is becomes a pause.
 fn with_digits(text: Str) -> List<Text> {
-  var words = List<Text>(), open_tens: Int? = none, is_after_dash = false
+  var words = List<Text>(), open_tens: Int? = none, open_sign: Str? = none
   for word in text.words() {
-    if word == "-" {
-      is_after_dash = true
+    if word is "-" | "(" {
+      open_sign = if word == "-" { "-" } else { open_sign else "," }
       continue
     }
 
-    (previous_tens, has_dash) = (open_tens.take(), replace(edit is_after_dash, false))
+    (previous_tens, sign) = (open_tens.take(), open_sign.take())
     var next = copy word
     if tens.find(word) is some(index) {
       open_tens = (index + 2) * 10
@@ -270,8 +272,8 @@ fn with_digits(text: Str) -> List<Text> {
       next = "{number}"
     }
 
-    if has_dash and words.last() is some(last) and is_between_amounts(last, next) {
-      words.push("-")
+    if sign is some(kept) and words.last() is some(last) and is_between_amounts(last, next) {
+      words.push(kept)
     }
 
     words.push(next)
