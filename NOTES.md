@@ -4,12 +4,26 @@
 - **On another topic, should a number that may be an angle be flagged as a time too?** "West, and it was
   really 7:15" is flagged. "At 7", "7 o'clock", "seven fifteen" and "five to seven" aren't, nor is "7:30"
   about the tilt. Flagging them would also flag truthful angles, for good.
+- **Is `unchecked_time` enough for a late time in words that aren't known?** "An hour and a quarter
+  after sunset", "1½ hours after sunset", "715pm", "19:15:30", "07:15" and "midnight" are followed up and
+  raise that, but not `after_moonset`. Each would have to be taught, since the service doesn't guess.
+- **Should an answer be flagged if only the table shows that it contradicts itself?** "6:45, 10 minutes
+  after sunset" and "east, where the sun set" are clear, and only one part is set beside the sky, though
+  either time can be flagged as late. A follow-up would give the table away, but a new flag wouldn't.
+- **Should "not sure" with a vague answer be followed up?** "Not sure, quite low" is `unsure`, and isn't.
+  Asking again would also press a witness who says "not sure, I had no watch".
+- **Should a planet whose rows don't reach the time raise a flag?** Its `fit` is null, and an account
+  that points straight at it may have no flag. `outside_table` looks only at the moon's rows.
+- **Should stored answers be read again when the service learns to read better?** They aren't, so an
+  answer keeps any misreading, and lacks any flag, that it had on the day. Reading again could change a
+  report that has been ruled on.
 - **Is a number with no unit an hour, or a count of minutes?** The words don't always say. Alone, as in
   "about 20", it's an hour. Before a count, with only a pause between them, it's an hour too ("at 7, 20
   minutes after sunset"), unless it's a multiple of five that the count exceeds by 5, 10 or 15 ("10,
   maybe 15 minutes after sunset"). That answer is vague, and raises `unchecked_time`. A harmless word
   after it also makes it an hour, even in "20 at most after sunset". With any other word straight after
-  it, as in "7 outside the mosque", it isn't one, so that raises only `unchecked_time`.
+  it, as in "7 outside the mosque", it isn't one, so that raises only `unchecked_time`. "6: 10" and
+  "at ten to" both name 10 pm.
 - **May an answer with a date in it be clear?** It's taken as vague, so it's followed up and raises
   `unchecked_time`. The date isn't compared with the interview's, and "6:20 pm" on the next day is late.
 - **Are four digits a year or a time?** Beside an English month they're its year, except after a pause

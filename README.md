@@ -106,8 +106,9 @@ is a judgment, with a test for leading words. That no other route tells a witnes
 **Stray words.** It's proved that a clear answer has no sign but the listed ones, and that each of its
 words is a number, is listed for its topic's phrases, is in a harmless wording, or is "not sure". That
 starts from the answer as it's split into words. The splitting, which also rewrites synonyms, number
-words and dates, is only tested. So are which words count as a compass point or a hand measure, and that
-"not sure" passes only as a hedge.
+words, abbreviations and dates, is only tested. So are which words count as a compass point or a hand
+measure, and that "not sure" passes only as a hedge. Nothing proves that listed words are taken as the
+witness meant them, so read the words beside any `understood_as` that a ruling turns on.
 
 **Moonset.** It's proved that:
 - A report, alone or in a page, is made from the stored account that it names, and from the table that
@@ -118,8 +119,9 @@ words and dates, is only tested. So are which words count as a compass point or 
   was clear, and no time found in one is late.
 
 Finding the times in a witness's words is only tested. The tests put every harmless wording before and
-after each kind of time, and most of them inside it. They also draw ranges and dates, which mustn't be
-taken for the hour. NOTES.md has the cases that the words leave open.
+after each kind of time, and most of them inside it. They also draw times that come with another topic,
+and ranges, dates and a clock time's minutes, which mustn't be taken for the hour. NOTES.md has the cases
+that the words leave open.
 
 **The sky.** It's proved that each position in a report is the table's at the time shown, and that a body
 has one exactly from its first row to its last. That's a row itself, or its altitude, azimuth and tilt
