@@ -295,7 +295,11 @@ fn harmless_run(picks: Picks) -> Text {
 }
 
 test "no run of harmless words hides a time, whatever follows it" (before: Picks, after: Picks) {
+  // Together these two words are an hour, as in "an hrs 55 minutes after maghrib".
+  opening = " {harmless_run(before)}"
+  has_an_hour = opening.contains(" a hrs") or opening.contains(" an hrs")
   for time in plain_times {
+    if has_an_hour and time.contains("minutes") { continue }
     answer = "{harmless_run(before)} {time} {harmless_run(after)}"
     expect times_in(answer) == times_in(time)
     expect times_in("{answer} sharp, from the roof") == times_in(time)
