@@ -11,6 +11,7 @@ pub type Flag =
   | no_table
   | outside_table
   | possible_planet
+  | unchecked_planet
   | point_of_light
   | changed_answer
   | incomplete

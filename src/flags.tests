@@ -1,5 +1,6 @@
 import json
 import ./samples { interview_of, sample_sky, sample_table }
+import ./sky { ClockTime, Degrees, Planet, Position }
 
 fn seen_at(time: Str) -> Interview { interview_of([time, "west", "3 fingers", "5 o'clock"]) }
 
@@ -190,4 +191,35 @@ test "the minutes of a clock time are never flagged as an hour, or lost" {
 test "seven oh seven is after a moonset at five past" {
   table = json.decode<Sky>(sample_table.replace("18:50", "19:05"))
   expect of(interview_of(["seven oh seven"]), table).has(:after_moonset)
+}
+
+fn row(time: Str, azimuth: Degrees, altitude: Degrees) -> Position {
+  Position { time: ClockTime.read(time) else panic("it's a time"), azimuth, altitude }
+}
+
+test "a planet whose rows end too soon doesn't look ruled out" {
+  venus = Planet { name: "Venus", positions: [row("18:00", 225, 34), row("18:15", 227, 31)] }
+  table = Sky { ..sample_sky(), planets: [venus] }
+  at_venus = ["southwest", "three fists", "like a smile"]
+  given = interview_of(["6:20 pm"] + at_venus)
+  expect of(given, table) == [:unchecked_planet]
+  expect comparison.compare(comparison.latest(given, table), table) is some(found)
+    and found.planets[0].fit is none
+  expect of(interview_of(["6:15 pm"] + at_venus), table) == [:possible_planet]
+  expect of(given, sample_sky()) == [:possible_planet]
+}
+
+fn with_mercury(last_altitude: Degrees) -> Sky {
+  positions: sky.Track = [row("17:30", 265, 4), row("18:10", 270, last_altitude)]
+  var table = sample_sky()
+  table.planets.push(Planet { name: "Mercury", positions })
+  table
+}
+
+test "a planet is excused only if its nearest row is more than 1° below the horizon" {
+  var given = seen_at("6:20 pm")
+  expect of(given, with_mercury(-1.01)) == []
+  expect of(given, with_mercury(-1)) == [:unchecked_planet]
+  given.correct(:time, "6:10 pm", Moment.epoch())
+  expect of(given, with_mercury(-1)) == [:unchecked_planet]
 }
