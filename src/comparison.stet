@@ -216,6 +216,19 @@ pub spec fn could_be(planet: Planet, seen: Description, minute: Int) -> Bool {
     and not is_ruled_out(position.altitude, seen.height)
 }
 
+// Whether the planet has a position then, or its nearest row is more than 1° below the horizon.
+pub spec fn is_checked_or_excused(planet: Planet, minute: Int) -> Bool {
+  sky.position_at(planet.positions, minute) is not none or any row in planet.positions {
+    row.altitude.units < -100 and every other in planet.positions {
+      minutes_from(row, minute) <= minutes_from(other, minute)
+    }
+  }
+}
+
+spec fn minutes_from(row: Position, minute: Int) -> Int {
+  max(row.time.minute - minute, minute - row.time.minute)
+}
+
 // Each angle that the witness gave is set beside the tabled one of the same kind.
 spec fn is_measured(found: Fit, seen: Description) -> Bool {
   is_difference(found.direction, seen.direction, found.position.azimuth)

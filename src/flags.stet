@@ -30,6 +30,7 @@ pub fn of(given: Interview, table: Sky?) -> List<Flag> {
 
   claim result.has(:no_table) == (table is none)
   claim result.has(:possible_planet) == (table is some(tabled) and may_be_a_planet(given, tabled))
+  claim result.has(:unchecked_planet) == (table is some(tabled) and skips_a_planet(given, tabled))
 
   others = other_flags(given, table)
   var flags = List<Flag>()
@@ -135,6 +136,17 @@ spec fn may_be_a_planet(given: Interview, table: Sky) -> Bool {
 spec fn could_be_a_planet(seen: Description, table: Sky) -> Bool {
   seen.time is some(time)
     and any planet in table.planets { comparison.could_be(planet, seen, time.value) }
+}
+
+spec fn skips_a_planet(given: Interview, table: Sky) -> Bool {
+  not covers_every_planet(comparison.earliest(given, table), table)
+    or not covers_every_planet(comparison.latest(given, table), table)
+}
+
+spec fn covers_every_planet(seen: Description, table: Sky) -> Bool {
+  if seen.time is some(time) {
+    every planet in table.planets { comparison.is_checked_or_excused(planet, time.value) }
+  }
 }
 
 spec fn minute_of(estimate: Estimate, table: Sky) -> Int? {
