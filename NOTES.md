@@ -12,8 +12,6 @@
   either time can be flagged as late. A follow-up would give the table away, but a new flag wouldn't.
 - **Should "not sure" with a vague answer be followed up?** "Not sure, quite low" is `unsure`, and isn't.
   Asking again would also press a witness who says "not sure, I had no watch".
-- **Should a planet whose rows don't reach the time raise a flag?** Its `fit` is null, and an account
-  that points straight at it may have no flag. `outside_table` looks only at the moon's rows.
 - **Should stored answers be read again when the service learns to read better?** They aren't, so an
   answer keeps any misreading, and lacks any flag, that it had on the day. Reading again could change a
   report that has been ruled on.
@@ -42,6 +40,8 @@
    date, and is never a guess beyond its ends.
 7. An answer with a word that the service can't account for is never presented as clear.
 8. Whether I'm asked a follow-up depends on my own words alone.
+9. An account with a time and a table has `unchecked_planet` unless every planet was checked at that
+   time, or is excused because its nearest row is more than 1° below the horizon.
 
 ## Other rules
 **People**
@@ -98,8 +98,9 @@
   "overhead" 20°. Moonset has no margin: its own minute is in time, and the next is late.
 - Two witnesses agree on a topic if their latest answers are within the wider of their margins. Only
   those at the same site and date are compared, and the ten closest are named.
-- A planet counts as up from 1° below the horizon. One whose rows don't reach the time has a null `fit`.
-  `possible_planet` looks at the account as first given and as it stands, and at no version in between.
+- A planet counts as up from 1° below the horizon. One whose rows don't reach the time has a null `fit`,
+  even if it's excused. `possible_planet` and `unchecked_planet` look at the account as first given and
+  as it stands, and at no version in between.
 - A table has at most 12 planets, and 1,440 rows for each body. Reports use its latest revision, so a
   corrected table can add or remove a flag. A ruling keeps the flags that it was made with.
 

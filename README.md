@@ -71,6 +71,7 @@ that the middle of the bright edge faces, clockwise from straight up.
 | `unchecked_time` | Some answer about the time gave none, or wasn't fully understood. Read it yourself |
 | `no_table`, `outside_table` | There's no table, or the moon's rows don't reach the time |
 | `possible_planet` | A planet was up, and neither the direction nor the height rules it out |
+| `unchecked_planet` | A planet's rows don't reach the time, and the nearest one doesn't put it more than 1° below the horizon |
 | `point_of_light` | The witness described something with no shape |
 | `changed_answer` | Two clear answers on one topic contradict each other |
 | `incomplete` | A question is still open |
@@ -134,6 +135,8 @@ then has a tilt only if both rows do. That a table is stored as the astronomer s
 - `is_within_margin` is true exactly when the tabled angle is within the answer's margin.
 - `possible_planet` is raised exactly when, in either of those, a planet was up and neither the direction
   nor the height rules it out.
+- `unchecked_planet` is raised exactly when either of those has a time at which some planet has no
+  position, unless that planet's nearest row is more than 1° below the horizon.
 - A witness is compared only with the others at their site on their date. The counts of who agrees and
   who differs are exact, and so are the topics beside each name.
 

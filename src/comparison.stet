@@ -198,6 +198,17 @@ fn planet_fit(seen: Description, planet: Planet, minute: Minute, moon: Fit?) -> 
   }
 }
 
+// Whether the planet's rows don't reach that minute, though it may have been up. If the nearest one
+// has it out of view, it had set or not risen.
+pub fn is_unchecked(planet: Planet, minute: Int) -> Bool {
+  claim result == not is_checked_or_excused(planet, minute)
+
+  rows = planet.positions
+  if sky.position_at(rows, minute) is not none { return false }
+  nearest = if minute < rows[0].time.minute { rows[0] } else { rows[rows.size - 1] }
+  nearest.altitude >= lowest_visible
+}
+
 // Leaves out an angle that the witness didn't give, as it does for every other body.
 fn Fit.distance(self) -> Degrees { (@direction?.off_by else 0) + (@height?.off_by else 0) }
 

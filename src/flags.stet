@@ -70,6 +70,7 @@ fn is_clear_time(answer: Answer) -> Bool {
 fn other_flags(given: Interview, table: Sky?) -> List<Flag> {
   claim not result.has(:after_moonset) and not result.has(:no_table)
   claim result.has(:possible_planet) == (table is some(tabled) and may_be_a_planet(given, tabled))
+  claim result.has(:unchecked_planet) == (table is some(tabled) and skips_a_planet(given, tabled))
 
   (first, last) = (comparison.earliest(given, table), comparison.latest(given, table))
   var flags = List<Flag>()
@@ -79,6 +80,9 @@ fn other_flags(given: Interview, table: Sky?) -> List<Flag> {
     }
 
     if fits_a_planet(first, tabled) or fits_a_planet(last, tabled) { flags.push(:possible_planet) }
+    if has_unchecked_planet(first, tabled) or has_unchecked_planet(last, tabled) {
+      flags.push(:unchecked_planet)
+    }
   }
 
   if given.answers.any(answer => answer.reading.best()?.scale == :point_of_light) {
@@ -99,6 +103,13 @@ fn fits_a_planet(seen: Description, table: Sky) -> Bool {
 
   comparison.compare(seen, table) is some(found)
     and found.planets.any(planet => planet.is_possible_confusion)
+}
+
+fn has_unchecked_planet(seen: Description, table: Sky) -> Bool {
+  claim result == not covers_every_planet(seen, table)
+
+  seen.time is some(time)
+    and table.planets.any(planet => comparison.is_unchecked(planet, time.value))
 }
 
 // With the table, this also finds what the interview couldn't: a clock time that contradicts a time

@@ -223,3 +223,19 @@ test "a planet is excused only if its nearest row is more than 1° below the hor
   given.correct(:time, "6:10 pm", Moment.epoch())
   expect of(given, with_mercury(-1)) == [:unchecked_planet]
 }
+
+test "a time before a planet's rows is judged by the first, however early it is" {
+  (altitude, is_unchecked) = each((Degrees.units(-101), false), (Degrees.units(-100), true))
+  mars = Planet { name: "Mars", positions: [row("18:30", 90, altitude), row("19:30", 95, 11)] }
+  given = seen_at(each("6:29 pm", "999 hours before sunset"))
+  expect of(given, Sky { ..sample_sky(), planets: [mars] }).has(:unchecked_planet) == is_unchecked
+}
+
+test "a correction can move an account beyond a planet's rows" {
+  var given = interview_of(["6:10 pm", "west", "three fists", "like a smile"])
+  expect of(given, with_mercury(0)) == []
+  given.correct(:time, "6:11 pm", Moment.epoch())
+  expect of(given, with_mercury(0)) == [:unchecked_planet]
+}
+
+expect of(seen_at("I don't know"), with_mercury(0)) == [:unchecked_time]

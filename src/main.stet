@@ -7,6 +7,7 @@
 //   whose readings are made from their words. `witnesses.record` claims to store what it was sent.
 // - A sighting after moonset passes unflagged. See the claims on `flags.of`, and `is_true_to` in
 //   reports.stet for the table that it's given. `times.added_to` finds a time on any other topic.
+// - A planet that wasn't checked looks ruled out. `flags.of` claims when it's `unchecked_planet`.
 // - Someone other than the committee rules on testimony. `State.rules` refuses that.
 // - The sky is guessed at beyond a table's ends. See the claims on `sky.position_at`.
 // - An answer is called clear despite a word that wasn't understood. Each topic's reader in

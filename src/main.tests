@@ -413,6 +413,26 @@ test "a ruling is refused if the table has changed since it was read" with scena
   })
 }
 
+test "a fuller table takes unchecked_planet from the report, and not from a ruling" with scenarios {
+  with_server(() => {
+    Officials { chair, astronomer } = prepare_evening()
+    cut_short = sample_table.replace(
+      `"21:00", "azimuth": 243, "altitude": -2`,
+      `"18:15", "azimuth": 227, "altitude": 31`,
+    )
+    expect astronomer.put(sky_path, cut_short).status() == 200
+    _ = testified("amina", ["6:20 pm", "southwest", "three fists", "like a smile"])
+    path = testimony_path(chair, "amina")
+    expect chair.get(path).json_at("as_it_stands.planets.0.fit") == "null"
+    expect rule(chair, path, "rejected", 4, sky_revision: 2).status() == 201
+
+    expect astronomer.put(sky_path, sample_table).status() == 200
+    report = chair.get(path)
+    expect report.json_at("flags") == `["possible_planet"]`
+    expect report.json_at("rulings.0.flags") == `["unchecked_planet"]`
+  })
+}
+
 test "a correction that crosses with a ruling is never passed off as ruled on" with scenarios {
   with_server(() => {
     chair = prepare_evening().chair
