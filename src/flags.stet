@@ -14,6 +14,7 @@ pub type Flag =
   | unchecked_planet
   | point_of_light
   | changed_answer
+  | inconsistent_answer
   | incomplete
 
 pub Flag is Json

@@ -239,3 +239,31 @@ test "a correction can move an account beyond a planet's rows" {
 }
 
 expect of(seen_at("I don't know"), with_mercury(0)) == [:unchecked_time]
+
+test "a clock time that's over ten minutes from the same answer's time after sunset is flagged" {
+  (clock, is_flagged) = each(("6:45", true), ("6:21", true), ("6:20", false))
+  words = "{clock}, 10 minutes after sunset"
+  expect interview_of([words]).next_question()?.topic == :direction
+  given = seen_at(words)
+  expect given.answers[0].reading.clarity == :clear
+  expect of(given, sample_sky()) == if is_flagged { [:inconsistent_answer] } else { [] }
+  expect of(given, none) == [:no_table]
+}
+
+test "a corrected table can clear an inconsistent answer, and a corrected answer can't" {
+  var given = seen_at("6:45, 10 minutes after sunset")
+  given.correct(:time, "6:45 pm", Moment.epoch())
+  expect of(given, sample_sky()) == [:inconsistent_answer]
+  expect of(given, Sky { ..sample_sky(), sunset: ClockTime { minute: 18 * 60 + 35 } }) == []
+}
+
+fn facing(direction: [Str]) -> Interview {
+  interview_of(["6:20 pm"] + direction + ["three fingers", "like a smile"])
+}
+
+test "a compass point that isn't where the sun set is flagged, and isn't followed up" {
+  east = facing(["east, where the sun set"])
+  expect east.answers[1].reading.clarity == :clear and east.answers[2].topic == :height
+  expect of(east, sample_sky()) == [:inconsistent_answer]
+  expect of(facing(["west, where the sun set"]), sample_sky()) == []
+}
