@@ -110,7 +110,7 @@ spec fn agree(mine: Estimate?, theirs: Estimate?) -> Bool {
 }
 
 // A point of light differs from any shape. Other scales can't be compared with each other.
-spec fn differ(mine: Estimate?, theirs: Estimate?) -> Bool {
+pub spec fn differ(mine: Estimate?, theirs: Estimate?) -> Bool {
   (some(a), some(b)) = (mine, theirs) else return false
   not agree(mine, theirs)
     and (a.scale == b.scale or a.scale == :point_of_light or b.scale == :point_of_light)

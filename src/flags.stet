@@ -1,5 +1,6 @@
 // What the committee should notice about an account. A flag never accepts or rejects it.
 import json { Json }
+import ./agreement
 import ./comparison { Comparison, Description }
 import ./estimates { Estimate, Topic }
 import ./interview { Answer, Interview }
@@ -32,6 +33,8 @@ pub fn of(given: Interview, table: Sky?) -> List<Flag> {
   claim result.has(:no_table) == (table is none)
   claim result.has(:possible_planet) == (table is some(tabled) and may_be_a_planet(given, tabled))
   claim result.has(:unchecked_planet) == (table is some(tabled) and skips_a_planet(given, tabled))
+  claim result.has(:inconsistent_answer)
+    == (table is some(tabled) and has_parts_that_differ(given, tabled))
 
   others = other_flags(given, table)
   var flags = List<Flag>()
@@ -158,6 +161,17 @@ spec fn skips_a_planet(given: Interview, table: Sky) -> Bool {
 spec fn covers_every_planet(seen: Description, table: Sky) -> Bool {
   if seen.time is some(time) {
     every planet in table.planets { comparison.is_checked_or_excused(planet, time.value) }
+  }
+}
+
+// Two parts of one answer differ just as two witnesses would.
+spec fn has_parts_that_differ(given: Interview, table: Sky) -> Bool {
+  any answer in given.answers {
+    answer.reading.clarity == :clear and any a in answer.reading.estimates {
+      any b in answer.reading.estimates {
+        agreement.differ(comparison.anchored(a, table), comparison.anchored(b, table))
+      }
+    }
   }
 }
 

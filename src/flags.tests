@@ -267,3 +267,17 @@ test "a compass point that isn't where the sun set is flagged, and isn't followe
   expect of(east, sample_sky()) == [:inconsistent_answer]
   expect of(facing(["west, where the sun set"]), sample_sky()) == []
 }
+
+type Heading = Int where 0 <= it < 360
+
+test "a compass point is inconsistent beyond its margin, wherever the sun set" (sunset: Heading) {
+  table = Sky { ..sample_sky(), sunset_azimuth: Degrees.units(sunset * 100) }
+  for (point, bearing) in [("north", 0), ("east", 90), ("west", 270), ("northwest", 315)] {
+    for (place, turn) in [("where the sun set", 0), ("two fists left of the sunset", -20)] {
+      is_near = any off in -23..=23 { (bearing + off - sunset - turn) % 360 == 0 }
+      for words in ["{point}, {place}", "{place}, {point}"] {
+        expect (words, of(facing([words]), table).has(:inconsistent_answer)) == (words, not is_near)
+      }
+    }
+  }
+}
