@@ -7,9 +7,6 @@
 - **Is `unchecked_time` enough for a late time in words that aren't known?** "An hour and a quarter
   after sunset", "1½ hours after sunset", "715pm", "19:15:30", "07:15" and "midnight" are followed up and
   raise that, but not `after_moonset`. Each would have to be taught, since the service doesn't guess.
-- **Should an answer be flagged if only the table shows that it contradicts itself?** "6:45, 10 minutes
-  after sunset" and "east, where the sun set" are clear, and only one part is set beside the sky, though
-  either time can be flagged as late. A follow-up would give the table away, but a new flag wouldn't.
 - **Should "not sure" with a vague answer be followed up?** "Not sure, quite low" is `unsure`, and isn't.
   Asking again would also press a witness who says "not sure, I had no watch".
 - **Should stored answers be read again when the service learns to read better?** They aren't, so an
@@ -98,6 +95,8 @@
   "overhead" 20°. Moonset has no margin: its own minute is in time, and the next is late.
 - Two witnesses agree on a topic if their latest answers are within the wider of their margins. Only
   those at the same site and date are compared, and the ten closest are named.
+- Of a clear answer with several parts, the one with the narrowest margin is set beside the sky, or the
+  first if they tie. To compare the parts, the sunset's bearing is taken to the nearest degree.
 - A planet counts as up from 1° below the horizon. One whose rows don't reach the time has a null `fit`,
   even if it's excused. `possible_planet` and `unchecked_planet` look at the account as first given and
   as it stands, and at no version in between.

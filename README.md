@@ -74,6 +74,7 @@ that the middle of the bright edge faces, clockwise from straight up.
 | `unchecked_planet` | A planet's rows don't reach the time, and the nearest one doesn't put it more than 1° below the horizon |
 | `point_of_light` | The witness described something with no shape |
 | `changed_answer` | Two clear answers on one topic contradict each other |
+| `inconsistent_answer` | By the table, two parts of one clear answer are further apart than the wider of their margins, as in "east, where the sun set". No correction removes it |
 | `incomplete` | A question is still open |
 
 ## What it understands
@@ -84,7 +85,9 @@ as "about", "I think it was" and "thin". The lists are in src/language. Any othe
 even if a person would find it plain, as with "6:20 pm, from the roof". It then has no `understood_as`
 and gets a follow-up, and a late time that's found in it is still flagged. A time that's interrupted, as
 in "an hour or so after sunset", is found too, but is vague.
-An answer that contradicts itself is `conflicting`, and "I don't know" is `unsure`.
+An answer that contradicts itself is `conflicting`. If only the table shows that, as in "6:45, 10 minutes
+after sunset", it stays clear, since a follow-up would give the table away, and only the committee sees
+`inconsistent_answer`. "I don't know" is `unsure`.
 
 ## What's proved, and what's tested
 
@@ -137,6 +140,8 @@ then has a tilt only if both rows do. That a table is stored as the astronomer s
   nor the height rules it out.
 - `unchecked_planet` is raised exactly when either of those has a time at which some planet has no
   position, unless that planet's nearest row is more than 1° below the horizon.
+- `inconsistent_answer` is raised exactly when there's a table, and by it two parts that were found in
+  one clear answer differ, as two witnesses' answers would.
 - A witness is compared only with the others at their site on their date. The counts of who agrees and
   who differs are exact, and so are the topics beside each name.
 

@@ -75,6 +75,8 @@ fn other_flags(given: Interview, table: Sky?) -> List<Flag> {
   claim not result.has(:after_moonset) and not result.has(:no_table)
   claim result.has(:possible_planet) == (table is some(tabled) and may_be_a_planet(given, tabled))
   claim result.has(:unchecked_planet) == (table is some(tabled) and skips_a_planet(given, tabled))
+  claim result.has(:inconsistent_answer)
+    == (table is some(tabled) and has_parts_that_differ(given, tabled))
 
   (first, last) = (comparison.earliest(given, table), comparison.latest(given, table))
   var flags = List<Flag>()
@@ -94,6 +96,10 @@ fn other_flags(given: Interview, table: Sky?) -> List<Flag> {
   }
 
   if Topic.all.any(topic => has_changed(given, topic, table)) { flags.push(:changed_answer) }
+  if table is some(tabled) and given.answers.any(answer => is_inconsistent(answer, tabled)) {
+    flags.push(:inconsistent_answer)
+  }
+
   if given.next_question() is not none { flags.push(:incomplete) }
   flags
 }
@@ -116,12 +122,22 @@ fn has_unchecked_planet(seen: Description, table: Sky) -> Bool {
     and table.planets.any(planet => comparison.is_unchecked(planet, time.value))
 }
 
-// With the table, this also finds what the interview couldn't: a clock time that contradicts a time
-// after sunset, say.
 fn has_changed(given: Interview, topic: Topic, table: Sky?) -> Bool {
-  said = interview.clear_estimates(given.about(topic))
-    .map(estimate => comparison.anchored(estimate, table))
-  said.any(a => said.any(b => a.contradicts(b)))
+  has_contradiction(interview.clear_estimates(given.about(topic)), table)
+}
+
+// Only one part of a clear answer is set beside the sky, so the others have to bear it out.
+fn is_inconsistent(answer: Answer, table: Sky) -> Bool {
+  answer.reading.clarity == :clear and has_contradiction(answer.reading.estimates, table)
+}
+
+// With the table, this finds what the interview couldn't: a clock time that contradicts a time
+// after sunset, say.
+fn has_contradiction(said: [Estimate], table: Sky?) -> Bool {
+  claim result == any_two_differ(said, table)
+
+  anchored = said.map(estimate => comparison.anchored(estimate, table))
+  anchored.any(a => anchored.any(b => a.contradicts(b)))
 }
 
 spec fn names_a_late_time(given: Interview, table: Sky) -> Bool {
@@ -164,13 +180,17 @@ spec fn covers_every_planet(seen: Description, table: Sky) -> Bool {
   }
 }
 
-// Two parts of one answer differ just as two witnesses would.
 spec fn has_parts_that_differ(given: Interview, table: Sky) -> Bool {
   any answer in given.answers {
-    answer.reading.clarity == :clear and any a in answer.reading.estimates {
-      any b in answer.reading.estimates {
-        agreement.differ(comparison.anchored(a, table), comparison.anchored(b, table))
-      }
+    answer.reading.clarity == :clear and any_two_differ(answer.reading.estimates, table)
+  }
+}
+
+// They differ just as two witnesses' answers would.
+spec fn any_two_differ(said: [Estimate], table: Sky?) -> Bool {
+  any a in said {
+    any b in said {
+      agreement.differ(comparison.anchored(a, table), comparison.anchored(b, table))
     }
   }
 }
