@@ -281,3 +281,28 @@ test "a compass point is inconsistent beyond its margin, wherever the sun set" (
     }
   }
 }
+
+test "a direction with what may be a late time in it stays unchecked after its follow-up" {
+  given = facing([each("west, at seven fifteen", "west, at 7 o'clock"), "west"])
+  expect of(given, sample_sky()) == [:unchecked_time]
+
+  // It's judged by the latest table.
+  expect of(given, Sky { ..sample_sky(), moonset: ClockTime { minute: 19 * 60 + 15 } }) == []
+  expect of(given, none) == [:no_table]
+}
+
+test "a late time on another topic isn't also unchecked, though another answer may be" {
+  late = "west, and it was really 7:15"
+  expect of(facing([late, "west"]), sample_sky()) == [:after_moonset]
+  expect of(facing([late, "west, at seven fifteen", "west"]), sample_sky())
+    == [:after_moonset, :unchecked_time]
+}
+
+test "an angle raises no flag if it's clear, or wouldn't be a late time" {
+  given = each(
+    facing(["west, at 6 o'clock", "west"]),
+    interview_of(["6:20 pm", "west", "two or three fingers", "three fingers", "like a smile"]),
+    interview_of(["6:20 pm", "west", "three fingers", "bright edge at 7 o'clock"]),
+  )
+  expect of(given, sample_sky()) == []
+}
