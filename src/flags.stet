@@ -4,6 +4,7 @@ import ./agreement
 import ./comparison { Comparison, Description }
 import ./estimates { Estimate, Topic }
 import ./interview { Answer, Interview }
+import ./language/times
 import ./sky { Sky }
 
 pub type Flag =
@@ -46,6 +47,15 @@ pub fn of(given: Interview, table: Sky?) -> List<Flag> {
 
   if has_unchecked_time(given) { flags.push(:unchecked_time) }
   flags + others
+}
+
+// The harm would be late words that pass in silence because of the question that they answered.
+// `State.rules` proves that every new answer has its own reading.
+pub proof fn no_question_hides_a_late_time(given: Interview, table: Sky, answer: Answer) {
+  require given.answers.has(answer), interview.has_own_reading(answer)
+  require answer.reading.clarity != :clear, has_late_time(times.read(answer.words).estimates, table)
+
+  claim of(given, table).has(:after_moonset) or of(given, table).has(:unchecked_time)
 }
 
 // Every time in every answer counts, so that neither a correction nor a hedge takes the flag away.
@@ -145,6 +155,12 @@ spec fn names_a_late_time(given: Interview, table: Sky) -> Bool {
     any estimate in answer.reading.estimates {
       minute_of(estimate, table) is some(minute) and minute > table.moonset.minute
     }
+  }
+}
+
+spec fn has_late_time(estimates: [Estimate], table: Sky) -> Bool {
+  any estimate in estimates {
+    minute_of(estimate, table) is some(minute) and minute > table.moonset.minute
   }
 }
 

@@ -306,3 +306,25 @@ test "an angle raises no flag if it's clear, or wouldn't be a late time" {
   )
   expect of(given, sample_sky()) == []
 }
+
+const times_or_angles: List<Str> = """
+  west, fingers, a smile, at, not, not sure, 6, 7, seven, fifteen, 7.15, 7:30, 1915, o'clock, pm, to,
+  past, or, 55 minutes, after sunset, degrees, ;
+  """.split(',')
+  .list()
+
+type Picks = List<u8> where 1 <= it.size <= 6
+
+test "an answer on another topic is unchecked exactly if it's unclear, and late only as the time" (
+  picks: Picks,
+) {
+  words = picks.map(pick => times_or_angles[Int(pick) % times_or_angles.size]).join(" ")
+  for topic in Topic.all[1..] {
+    var given = interview_of(on_topic[..Int(topic)] + [words[..]])
+    is_unchecked = given.answers[Int(topic)].reading.clarity != :clear
+      and is_flagged_late(:time, words)
+      and not is_flagged_late(topic, words)
+    given.correct(topic, on_topic[Int(topic)], Moment.epoch())
+    expect (words, of(given, sample_sky()).has(:unchecked_time)) == (words, is_unchecked)
+  }
+}
