@@ -1,9 +1,6 @@
 # Notes
 
 ## Open questions
-- **On another topic, should a number that may be an angle be flagged as a time too?** "West, and it was
-  really 7:15" is flagged. "At 7", "7 o'clock", "seven fifteen" and "five to seven" aren't, nor is "7:30"
-  about the tilt. Flagging them would also flag truthful angles, for good.
 - **Is `unchecked_time` enough for a late time in words that aren't known?** "An hour and a quarter
   after sunset", "1½ hours after sunset", "715pm", "19:15:30", "07:15" and "midnight" are followed up and
   raise that, but not `after_moonset`. Each would have to be taught, since the service doesn't guess.
@@ -39,6 +36,8 @@
 8. Whether I'm asked a follow-up depends on my own words alone.
 9. An account with a time and a table has `unchecked_planet` unless every planet was checked at that
    time, or is excused because its nearest row is more than 1° below the horizon.
+10. A new answer that isn't clear, and would be late if it were given as the time, always raises
+    `after_moonset` or `unchecked_time`, whichever question it answers.
 
 ## Other rules
 **People**
@@ -75,7 +74,8 @@
   minutes, as in "6: 20", unless they could be a second hour, as in "6, 10" or "18, 19". Those two kinds
   can be flagged, but aren't clear.
 - An answer on another topic names a time only with a colon, am or pm, "past", "quarter" or "minutes", or
-  from the sunset. That time can be flagged, but never replaces the answer about the time.
+  from the sunset. That time can raise `after_moonset`, but never replaces the answer about the time.
+  "At 7", "7 o'clock", "five to seven", and "7:30" about the tilt, can raise only `unchecked_time`.
 - A date, written with an English month's name or in numbers as 20/03/2026, names no time.
 - A finger is 2°, a fist or a hand 10°, and a span or a hand span 20°. A height is from the horizon.
   Two measures are added up only with "and" or nothing between them, so "3 fingers (5°)" isn't a sum.

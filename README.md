@@ -68,7 +68,7 @@ that the middle of the bright edge faces, clockwise from straight up.
 | Flag | Meaning |
 |-|-|
 | `after_moonset` | Some answer, even one that was corrected or is on another topic, gives a time after the tabled moonset |
-| `unchecked_time` | Some answer about the time gave none, or wasn't fully understood. Read it yourself |
+| `unchecked_time` | Some answer about the time gave none, or wasn't fully understood. Or an unclear answer on another topic would be late if it were the time, and isn't `after_moonset` itself. Read it yourself |
 | `no_table`, `outside_table` | There's no table, or the moon's rows don't reach the time |
 | `possible_planet` | A planet was up, and neither the direction nor the height rules it out |
 | `unchecked_planet` | A planet's rows don't reach the time, and the nearest one doesn't put it more than 1° below the horizon |
@@ -88,6 +88,11 @@ in "an hour or so after sunset", is found too, but is vague.
 An answer that contradicts itself is `conflicting`. If only the table shows that, as in "6:45, 10 minutes
 after sunset", it stays clear, since a follow-up would give the table away, and only the committee sees
 `inconsistent_answer`. "I don't know" is `unsure`.
+
+On another topic, the words can't settle whether "west, at seven fifteen" gives a time or an angle. So an
+answer there that isn't clear raises `unchecked_time` if the same words, given as the time, would be after
+moonset, and no later answer removes that. This sometimes catches an honest angle, such as the height
+"about 7", from a witness who meant degrees. A clear one, such as "bright edge at 7 o'clock", never does.
 
 ## What's proved, and what's tested
 
@@ -121,6 +126,9 @@ witness meant them, so read the words beside any `understood_as` that a ruling t
   after that table's moonset, and `answers_after_moonset` names just those answers.
 - If it has none of `after_moonset`, `unchecked_time` and `no_table`, then every answer about the time
   was clear, and no time found in one is late.
+- A new answer that isn't clear, and whose words would be late if they were given as the time, raises
+  `after_moonset` or `unchecked_time`, whichever question it answers. That no other answer on another
+  topic raises `unchecked_time` is only tested.
 
 Finding the times in a witness's words is only tested. The tests put every harmless wording before and
 after each kind of time, and most of them inside it. They also draw times that come with another topic,

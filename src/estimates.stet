@@ -22,8 +22,13 @@ pub type Clarity = clear | vague | conflicting | unsure
 pub Clarity is Json
 
 // Even an answer that isn't clear keeps every estimate that was found in it.
-pub data Reading { clarity: Clarity, estimates: List<Estimate> }
-  where clarity != :clear or estimates.size > 0
+pub data Reading {
+  clarity: Clarity,
+  estimates: List<Estimate>,
+
+  // For an unclear answer on another topic, the times that its words would give as the time.
+  possible_times: List<Estimate> = [],
+} where clarity != :clear or estimates.size > 0
 
 // The most precise estimate of a clear answer.
 pub fn Reading.best(self) -> Estimate? {

@@ -31,6 +31,10 @@ pub fn of(given: Interview, table: Sky?) -> List<Flag> {
     or result.has(:no_table)
     or (table is some(tabled) and is_known_to_be_in_time(given, tabled))
 
+  claim if table is some(tabled) and may_name_a_late_time(given, tabled) {
+    result.has(:after_moonset) or result.has(:unchecked_time)
+  }
+
   claim result.has(:no_table) == (table is none)
   claim result.has(:possible_planet) == (table is some(tabled) and may_be_a_planet(given, tabled))
   claim result.has(:unchecked_planet) == (table is some(tabled) and skips_a_planet(given, tabled))
@@ -45,7 +49,7 @@ pub fn of(given: Interview, table: Sky?) -> List<Flag> {
     flags.push(:no_table)
   }
 
-  if has_unchecked_time(given) { flags.push(:unchecked_time) }
+  if has_unchecked_time(given, table) { flags.push(:unchecked_time) }
   flags + others
 }
 
@@ -60,20 +64,31 @@ pub proof fn no_question_hides_a_late_time(given: Interview, table: Sky, answer:
 
 // Every time in every answer counts, so that neither a correction nor a hedge takes the flag away.
 pub fn is_after_moonset(answer: Answer, table: Sky) -> Bool {
-  claim result == any estimate in answer.reading.estimates {
-    minute_of(estimate, table) is some(minute) and minute > table.moonset.minute
-  }
+  claim result == has_late_time(answer.reading.estimates, table)
 
-  answer.reading.estimates.any(estimate => {
+  is_any_late(answer.reading.estimates, table)
+}
+
+fn is_any_late(estimates: [Estimate], table: Sky) -> Bool {
+  claim result == has_late_time(estimates, table)
+
+  estimates.any(estimate => {
     time = comparison.anchored(estimate, table)
     time.scale == :clock and time.value > table.moonset.minute
   })
 }
 
 // An answer that wasn't fully understood may name a late time, even if a later one was clear.
-fn has_unchecked_time(given: Interview) -> Bool {
+fn has_unchecked_time(given: Interview, table: Sky?) -> Bool {
   not given.answers.any(answer => answer.topic == :time)
     or given.answers.any(answer => answer.topic == :time and not is_clear_time(answer))
+    or (table is some(tabled)
+      and given.answers.any(answer => is_late_only_as_a_time(answer, tabled)))
+}
+
+// The words can't settle whether "west, at seven fifteen" gives a time or an angle.
+fn is_late_only_as_a_time(answer: Answer, table: Sky) -> Bool {
+  is_any_late(answer.reading.possible_times, table) and not is_after_moonset(answer, table)
 }
 
 fn is_clear_time(answer: Answer) -> Bool {
@@ -151,11 +166,11 @@ fn has_contradiction(said: [Estimate], table: Sky?) -> Bool {
 }
 
 spec fn names_a_late_time(given: Interview, table: Sky) -> Bool {
-  any answer in given.answers {
-    any estimate in answer.reading.estimates {
-      minute_of(estimate, table) is some(minute) and minute > table.moonset.minute
-    }
-  }
+  any answer in given.answers { has_late_time(answer.reading.estimates, table) }
+}
+
+spec fn may_name_a_late_time(given: Interview, table: Sky) -> Bool {
+  any answer in given.answers { has_late_time(answer.reading.possible_times, table) }
 }
 
 spec fn has_late_time(estimates: [Estimate], table: Sky) -> Bool {

@@ -111,11 +111,17 @@ pub spec fn is_added(before: [Answer], after: [Answer], words: Str) -> Bool {
 // any time that they name.
 pub spec fn has_own_reading(answer: Answer) -> Bool {
   words = answer.words
-  match answer.topic {
+  keeps_possible_times(answer) and match answer.topic {
     :time => answer.reading == times.read(words)
     :direction => answer.reading == times.added_to(places.read_direction(words), :direction, words)
     :height => answer.reading == times.added_to(places.read_height(words), :height, words)
     :tilt => answer.reading == times.added_to(shapes.read_tilt(words), :tilt, words)
+  }
+}
+
+spec fn keeps_possible_times(answer: Answer) -> Bool {
+  if answer.topic != :time and answer.reading.clarity != :clear {
+    answer.reading.possible_times == times.read(answer.words).estimates
   }
 }
 

@@ -6,7 +6,8 @@
 // - An answer is edited or lost. `State.rules` lets an interview only grow, and only by answers
 //   whose readings are made from their words. `witnesses.record` claims to store what it was sent.
 // - A sighting after moonset passes unflagged. See the claims on `flags.of`, and `is_true_to` in
-//   reports.stet for the table that it's given. `times.added_to` finds a time on any other topic.
+//   reports.stet for the table that it's given. `times.added_to` finds a time on any other topic,
+//   and `flags.no_question_hides_a_late_time` covers one that may be an angle.
 // - A planet that wasn't checked looks ruled out. `flags.of` claims when it's `unchecked_planet`.
 // - Someone other than the committee rules on testimony. `State.rules` refuses that.
 // - The sky is guessed at beyond a table's ends. See the claims on `sky.position_at`.

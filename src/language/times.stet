@@ -31,11 +31,16 @@ pub fn read(answer: Str) -> Reading {
 // Adds the times in an answer on another topic to its reading, so that a late one is flagged.
 pub fn added_to(reading: Reading, topic: Topic, answer: Str) -> Reading {
   claim if result.clarity == :clear { result == reading }
+  claim if result.clarity != :clear { result.possible_times == read(answer).estimates }
 
   whole = made_whole(phrases.words_of(answer))
   found = phrases.read_words(whole, harmless, words => unmistakable_at(words, topic)).estimates
-  if found.is_empty() { return reading }
-  Reading { ..reading.doubted(), estimates: reading.estimates + found }
+  if found.is_empty() and reading.clarity == :clear { return reading }
+  Reading {
+    ..reading.doubted(),
+    estimates: reading.estimates + found,
+    possible_times: read(answer).estimates,
+  }
 }
 
 // On another topic, "7", "5 to 7" and "7.15" are more likely angles than times.
