@@ -328,3 +328,12 @@ test "an answer on another topic is unchecked exactly if it's unclear, and late 
     expect (words, of(given, sample_sky()).has(:unchecked_time)) == (words, is_unchecked)
   }
 }
+
+test "a hesitant time gets the sky beside it, once its follow-up is answered" {
+  hesitant = "I don't know exactly, just after maghrib"
+  given =
+    interview_of([hesitant, "20 minutes after sunset", "west", "three fingers", "like a smile"])
+  seen = comparison.latest(given, sample_sky())
+  expect comparison.compare(seen, sample_sky())?.time.minute == 18 * 60 + 20
+  expect of(given, sample_sky()) == [:unchecked_time]
+}

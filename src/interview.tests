@@ -135,6 +135,19 @@ test "a witness who doesn't know isn't pressed" {
   expect is_asking(interview_of(["I don't know"]), :direction, :opening)
 }
 
+test "a hesitant answer stays unsure, and is followed up once" {
+  hesitant = "I don't know exactly, just after maghrib"
+  expect clarity_of(:time, hesitant) == :unsure
+  expect is_asking(interview_of([hesitant]), :time, :vague)
+  expect is_asking(interview_of([hesitant, "not sure, I had no watch"]), :direction, :opening)
+}
+
+test "a hesitant height is followed up, and a plain one isn't" {
+  expect is_asking(interview_of(["6:20 pm", "west", "not sure, quite low"]), :height, :vague)
+  plain = each("I don't know", "sorry, I'm not sure", "I really don't know")
+  expect is_asking(interview_of(["6:20 pm", "west", plain]), :tilt, :opening)
+}
+
 test "a correction that contradicts the earlier answer is asked about once" {
   var interview = interview_of(["6:20", "west"])
   interview.correct(:time, "6:25", now)
