@@ -148,6 +148,60 @@ test "a hesitant height is followed up, and a plain one isn't" {
   expect is_asking(interview_of(["6:20 pm", "west", plain]), :tilt, :opening)
 }
 
+const ways_not_to_know: List<Str> = [
+  "I don't know",
+  "Not sure",
+  "no idea",
+  "Sorry, I really can't remember",
+  "I don't know, really",
+]
+
+// Each says something, though not enough for an estimate.
+table hints(topic: Topic) -> List<Str> {
+  :time      => ["just after maghrib", "before sunset", "before, around sunset", "at dusk"]
+  :direction => ["over the sea", "to the left", "near the sunset", "it was at sunset"]
+  :height    => ["quite low", "high up", "above the horizon", "a few fingers"]
+  :tilt      => ["tilted", "on its back", "like a banana", "it had horns"]
+}
+
+// Tries the words as a first answer, as a correction, and as the answer to each kind of follow-up.
+fn expect_unsure(topic: Topic, words: Words, follow_up: Cause?) {
+  expect (words, clarity_of(topic, words)) == (words, estimates.Clarity.unsure)
+  earlier = ["6:20", "west", "a fist"][..Int(topic)]
+  expect (words, cause_to_ask(interview_of(earlier + [words[..]]).about(topic)))
+    == (words, follow_up)
+
+  (plain, contrary) =
+    [("6:20", "9pm"), ("west", "east"), ("a fist", "overhead"), ("5", "11")][Int(topic)]
+  var interview = interview_of(earlier + [plain])
+  interview.correct(topic, words, now)
+  expect (words, cause_to_ask(interview.about(topic))) == (words, follow_up)
+
+  for correction in ["hmm", "{plain}, {contrary}", contrary] {
+    interview.correct(topic, correction, now)
+    expect interview.next_question()?.topic == topic
+    interview.answer(interview.question_number(), words, now)
+    expect (words, cause_to_ask(interview.about(topic))) == (words, none)
+  }
+}
+
+test "an unsure answer that says any more is followed up, unless it answers a follow-up" {
+  (topic, unsure) = (each(Topic.all), each(ways_not_to_know))
+  for more in hints(topic) + ["I had no watch", "نہیں", "¼"] {
+    for words in ["{unsure}, {more}", "{unsure} {more}", "{more}, but {unsure}"] {
+      expect_unsure(topic, words, :vague)
+    }
+  }
+}
+
+test "an unsure answer with only harmless words is never followed up" {
+  (topic, unsure) = (each(Topic.all), each(ways_not_to_know))
+  subject = ["the time", "the direction", "the height", "the shape"][Int(topic)]
+  for more in ["", "exactly", "really", "sorry!", "to be sure", subject] {
+    expect_unsure(topic, "{unsure} {more}", none)
+  }
+}
+
 test "a correction that contradicts the earlier answer is asked about once" {
   var interview = interview_of(["6:20", "west"])
   interview.correct(:time, "6:25", now)
