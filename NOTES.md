@@ -4,8 +4,10 @@
 - **Is `unchecked_time` enough for a late time in words that aren't known?** "An hour and a quarter
   after sunset", "1½ hours after sunset", "715pm", "19:15:30", "07:15" and "midnight" are followed up and
   raise that, but not `after_moonset`. Each would have to be taught, since the service doesn't guess.
-- **Should "not sure" with a vague answer be followed up?** "Not sure, quite low" is `unsure`, and isn't.
-  Asking again would also press a witness who says "not sure, I had no watch".
+- **Which words are harmless beside "not sure"?** The ticket has "not sure, quite low" followed up, but
+  "low" is on the height's list of harmless words. So here "low" and "high" aren't harmless, and the rest
+  of each topic's list is. "I don't know the time" and "not sure, a thin crescent" end their topics.
+  "I have no idea" and "no, I can't remember" are followed up once, as "have" and "no" aren't listed.
 - **Should stored answers be read again when the service learns to read better?** They aren't, so an
   answer keeps any misreading, and lacks any flag, that it had on the day. Reading again could change a
   report that has been ruled on.
@@ -56,8 +58,9 @@
   kept, and shown to the committee.
 - An answer has at most 1,000 bytes. Each topic can be corrected ten times, even after a ruling.
 - An answer is followed up if it's vague, contradicts itself, or contradicts the last clear one on its
-  topic. It's never followed up for being unlikely. There are at most two follow-ups in a row, and
-  none after "I don't know".
+  topic. It's never followed up for being unlikely. There are at most two follow-ups in a row.
+- An `unsure` answer is followed up if it has a word or a sign that isn't harmless, even as a correction,
+  but never if it answers a follow-up of any kind.
 - An hour from 4 to 11 means pm. "06:40", and 12 to 3, need am or pm. Any morning hour is the morning
   after the date, and "maghrib" is the tabled sunset.
 - A number with no unit is an hour if a pause or a harmless word follows it, as in "7 I think" or "at 7

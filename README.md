@@ -87,7 +87,11 @@ and gets a follow-up, and a late time that's found in it is still flagged. A tim
 in "an hour or so after sunset", is found too, but is vague.
 An answer that contradicts itself is `conflicting`. If only the table shows that, as in "6:45, 10 minutes
 after sunset", it stays clear, since a follow-up would give the table away, and only the committee sees
-`inconsistent_answer`. "I don't know" is `unsure`.
+`inconsistent_answer`.
+
+"I don't know" is `unsure`, and is never followed up. With any word that isn't harmless, as in "I don't
+know exactly, just after maghrib" or "not sure, quite low", it's still `unsure`, but gets the follow-up
+that a vague answer gets, unless it was itself the answer to a follow-up.
 
 On another topic, the words can't settle whether "west, at seven fifteen" gives a time or an angle. So an
 answer there that isn't clear raises `unchecked_time` if the same words, given as the time, would be after

@@ -17,7 +17,7 @@ pub type Scale =
 // The margin is how far off a truthful witness who speaks in these terms may be.
 pub data Estimate { scale: Scale, value: Int, margin: Int }
 
-// `unsure` means that the witness says that they don't know, which is a full answer.
+// `unsure` means that the witness says that they don't know. Alone, that's a full answer.
 pub type Clarity = clear | vague | conflicting | unsure
 pub Clarity is Json
 
@@ -28,6 +28,9 @@ pub data Reading {
 
   // For an unclear answer on another topic, the times that its words would give as the time.
   possible_times: List<Estimate> = [],
+
+  // Whether an unsure answer says more than "I don't know", and so is worth a follow-up.
+  is_hesitant: Bool = false,
 } where clarity != :clear or estimates.size > 0
 
 // The most precise estimate of a clear answer.
@@ -38,6 +41,11 @@ pub fn Reading.best(self) -> Estimate? {
 // Keeps what was found, but never as a clear answer.
 pub fn Reading.doubted(take self) -> Reading {
   if @clarity == :clear { Reading { ..self, clarity: :vague } } else { self }
+}
+
+// For an answer with more in it than harmless words, which makes an unsure one hesitant.
+pub fn Reading.saying_more(take self) -> Reading {
+  Reading { ..self, is_hesitant: @clarity == :unsure }
 }
 
 pub fn Estimate.is_near(self, other: Estimate) -> Bool {

@@ -50,7 +50,7 @@ fn cause_to_ask(answers: [Answer]) -> Cause? {
   match last.reading.clarity {
     :vague => :vague
     :conflicting => :conflicting
-    :unsure => none
+    :unsure => if last.reading.is_hesitant and not last.is_to_follow_up() { :vague } else { none }
     :clear => {
       was_just_asked = last.asked?.cause == :changed
       if not was_just_asked and ends_with_change(clear_estimates(answers)) {

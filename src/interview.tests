@@ -202,6 +202,13 @@ test "an unsure answer with only harmless words is never followed up" {
   }
 }
 
+test "an interview that ended before hesitant answers were followed up stays ended" {
+  var interview = interview_of(["6:20 pm", "west", "I don't know", "like a smile"])
+  interview.answers[2].words = "not sure, quite low"
+  interview.answers[2].reading = Reading { clarity: :unsure, estimates: [] }
+  expect interview.next_question() is none
+}
+
 test "a correction that contradicts the earlier answer is asked about once" {
   var interview = interview_of(["6:20", "west"])
   interview.correct(:time, "6:25", now)

@@ -17,7 +17,7 @@ internal fn read(answer: Str, harmless: Wordings, phrase_at: fn([Text]) -> Phras
   claim if result.clarity == :clear { is_accounted_for(words_of(answer), harmless, phrase_at) }
 
   reading = read_words(words_of(answer), harmless, phrase_at)
-  if answer.chars.all(c => is_plain(c)) { reading } else { reading.doubted() }
+  if answer.chars.all(c => is_plain(c)) { reading } else { reading.doubted().saying_more() }
 }
 
 internal fn read_words(
@@ -55,7 +55,21 @@ internal fn read_words(
     :clear
   }
 
-  Reading { clarity, estimates }
+  Reading { clarity, estimates, is_hesitant: clarity == :unsure and says_more(words, harmless) }
+}
+
+// Whether any word but "not sure" isn't harmless. A phrase counts, even one with no estimate.
+fn says_more(words: [Text], harmless: Wordings) -> Bool {
+  var at = 0
+  while at < words.size {
+    at += if words[at] == "unsure" {
+      1
+    } else {
+      harmless_size(words[at..], harmless) else return true
+    }
+  }
+
+  false
 }
 
 internal spec fn has_no_stray_sign(answer: Str) -> Bool {

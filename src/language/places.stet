@@ -130,7 +130,11 @@ pub fn read_height(answer: Str) -> Reading {
   claim if result.clarity == :clear { phrases.has_no_stray_sign(answer) }
   claim if result.clarity == :clear { has_only_height_words(phrases.words_of(answer)) }
 
-  phrases.read(answer, harmless_in_height, words => height_at(words))
+  reading = phrases.read(answer, harmless_in_height, words => height_at(words))
+
+  // These are harmless beside a measure, but in "not sure, quite low" they stand in for one.
+  has_hint = phrases.words_of(answer).any(word => word is "low" | "high")
+  if has_hint { reading.saying_more() } else { reading }
 }
 
 spec fn has_only_height_words(words: [Text]) -> Bool {
