@@ -1,36 +1,22 @@
 # Notes
 
 ## Open questions
-- **Is `unchecked_time` enough for a late time in words that aren't known?** "An hour and a quarter
-  after sunset", "1½ hours after sunset", "715pm", "19:15:30", "07:15" and "midnight" are followed up and
-  raise that, but not `after_moonset`. Each would have to be taught, since the service doesn't guess.
 - **Which words are harmless beside "not sure"?** The ticket has "not sure, quite low" followed up, but
   "low" is on the height's list of harmless words. So here "low" and "high" aren't harmless, and the rest
   of each topic's list is. "I don't know the time" and "not sure, a thin crescent" end their topics.
   "I have no idea" and "no, I can't remember" are followed up once, as "have" and "no" aren't listed.
-- **Should stored answers be read again when the service learns to read better?** They aren't, so an
-  answer keeps any misreading, and lacks any flag, that it had on the day. Reading again could change a
-  report that has been ruled on.
-- **Is a number with no unit an hour, or a count of minutes?** The words don't always say. Alone, as in
-  "about 20", it's an hour. Before a count, with only a pause between them, it's an hour too ("at 7, 20
-  minutes after sunset"), unless it's a multiple of five that the count exceeds by 5, 10 or 15 ("10,
-  maybe 15 minutes after sunset"). That answer is vague, and raises `unchecked_time`. A harmless word
-  after it also makes it an hour, even in "20 at most after sunset". With any other word straight after
-  it, as in "7 outside the mosque", it isn't one, so that raises only `unchecked_time`. "6: 10" and
-  "at ten to" both name 10 pm.
-- **May an answer with a date in it be clear?** It's taken as vague, so it's followed up and raises
-  `unchecked_time`. The date isn't compared with the interview's, and "6:20 pm" on the next day is late.
-- **Are four digits a year or a time?** Beside an English month they're its year, except after a pause
-  if they don't begin with 20 ("20 March, 1920"), or before "hrs". Anywhere else they're a time, even in
-  "29 Ramadan 2026".
+- **Should "before sunset" or "after sunset" with no amount count as a part of an answer?** It has no value
+  or margin, so it isn't compared. "6:20 pm, before sunset" is clear, and has no flag if the sun set at six.
 
 ## Rules that must always hold
 1. Nothing that I'm asked or shown as a witness gives away where the moon should have been.
 2. Nothing that I'm asked or shown as a witness gives away what another witness said.
 3. My first answers are kept word for word, beside any corrections, and nobody can edit them.
-4. A sighting after the tabled moonset is always flagged, even if the time is corrected later, or
-   comes with another topic. A count of minutes or a date is never mistaken for the hour, and no
-   harmless word before or after a time hides it.
+4. A time after the tabled moonset, in words that the service knows, always raises `after_moonset`, even
+   if it's corrected later, and no harmless word before or after it hides it. An answer about the time
+   in unknown words raises `unchecked_time`. On another topic, a time that may be an angle falls under
+   rule 10, and one in unknown words raises nothing. A count of minutes or a date is never mistaken for
+   the hour, except as the rules below on a number with no unit and on four digits allow.
 5. Only the committee can accept or reject testimony. The service never does.
 6. The sky that's shown beside an account comes from the astronomer's latest table for its site and
    date, and is never a guess beyond its ends.
@@ -65,6 +51,12 @@
   after the date, and "maghrib" is the tabled sunset.
 - A number with no unit is an hour if a pause or a harmless word follows it, as in "7 I think" or "at 7
   from the roof". Before any other word it may be counting something, as in "with 5 friends", and isn't.
+  So "20 at most after sunset" names 8 pm, and "6: 10" and "at ten to" both name 10 pm.
+- Before a count, with only a pause between them, such a number is an hour too ("at 7, 20 minutes after
+  sunset"), unless it's a multiple of five that the count exceeds by 5, 10 or 15 ("10, maybe 15 minutes
+  after sunset"). That answer is vague.
+- A late time in words that aren't known, such as "1½ hours after sunset", "19:15:30" or "07:15", is
+  followed up and raises `unchecked_time`, but not `after_moonset`.
 - A time that up to twelve harmless words interrupt, as in "an hour or so after sunset", is read without
   them and can be flagged, but is vague. A number that could be an hour stays one if a new thought may
   follow it, as in "7, just minutes after sunset", "20, after sunset" or "seven, um, ten".
@@ -79,7 +71,10 @@
 - An answer on another topic names a time only with a colon, am or pm, "past", "quarter" or "minutes", or
   from the sunset. That time can raise `after_moonset`, but never replaces the answer about the time.
   "At 7", "7 o'clock", "five to seven", and "7:30" about the tilt, can raise only `unchecked_time`.
-- A date, written with an English month's name or in numbers as 20/03/2026, names no time.
+- A date, written with an English month's name or in numbers as 20/03/2026, names no time, and makes
+  its answer vague. It isn't compared with the interview's, and "6:20 pm" on the next day is late.
+- Four digits beside an English month are its year, except after a pause if they don't begin with 20
+  ("20 March, 1920"), or before "hrs". Anywhere else they're a time, even in "29 Ramadan 2026".
 - A finger is 2°, a fist or a hand 10°, and a span or a hand span 20°. A height is from the horizon.
   Two measures are added up only with "and" or nothing between them, so "3 fingers (5°)" isn't a sum.
 - Beside a place that's given from the sunset, a number up to 180 may be a distance, so it's vague.
@@ -88,7 +83,8 @@
 - A tilt isn't clear if it gives two places for the horns ("at 2 o'clock and 8 o'clock") or turns a
   likeness ("a U on its side"). In "a thin one" or "like a 7", the number is no tilt or bearing.
 - An answer that mentions a crescent, a sliver, a curve, the hilal or the moon is never a point of light.
-- An answer is understood once, when it's given. A later version of the service doesn't read it again.
+- An answer is understood once, when it's given. A later version of the service doesn't read it again, so
+  it keeps any misreading, and gains no follow-up or flag that would need its words read anew.
 
 **Comparing**
 - Moonset is compared with when the witness says that they saw it, and not with when they sent it in.

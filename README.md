@@ -67,7 +67,7 @@ that the middle of the bright edge faces, clockwise from straight up.
 
 | Flag | Meaning |
 |-|-|
-| `after_moonset` | Some answer, even one that was corrected or is on another topic, gives a time after the tabled moonset |
+| `after_moonset` | Some answer, even one that was corrected or is on another topic, gives a time after the tabled moonset. See "Limits" below |
 | `unchecked_time` | Some answer about the time gave none, or wasn't fully understood. Or an unclear answer on another topic would be late if it were the time, and isn't `after_moonset` itself. Read it yourself |
 | `no_table`, `outside_table` | There's no table, or the moon's rows don't reach the time |
 | `possible_planet` | A planet was up, and neither the direction nor the height rules it out |
@@ -97,6 +97,25 @@ On another topic, the words can't settle whether "west, at seven fifteen" gives 
 answer there that isn't clear raises `unchecked_time` if the same words, given as the time, would be after
 moonset, and no later answer removes that. This sometimes catches an honest angle, such as the height
 "about 7", from a witness who meant degrees. A clear one, such as "bright edge at 7 o'clock", never does.
+
+### Limits
+These examples use the table above.
+- **A late time in words that aren't known,** such as "an hour and a quarter after sunset", "715pm" or
+  "midnight", raises `unchecked_time`, but not `after_moonset`. On another topic, as in "west, at
+  midnight", it raises neither.
+- **A number with no unit** is an hour if it's alone, or a pause or a harmless word follows it. So "about
+  20", "20 at most after sunset" and "6: 10" are flagged as late, whatever was meant. Before any other
+  word it isn't, so "7 outside the mosque" raises only `unchecked_time`. So does "10, maybe 15 minutes
+  after sunset", where it's taken for a first try at the count.
+- **Four digits** are a time, unless they're the year of an English month. So "6:20 pm on 29 Ramadan
+  2026" is flagged as late, for 20:26, and so is "20 March, 1920".
+- **An answer with a date in it is vague.** "6:20 pm on 20 March 2026" is followed up, and raises
+  `unchecked_time`. The date isn't compared with the interview's.
+- **"Before sunset" or "after sunset" with no amount isn't compared,** so "6:20 pm, before sunset" doesn't
+  raise `inconsistent_answer`.
+- **A stored answer isn't read again.** If an earlier version took "west, at seven fifteen" with no flag,
+  or "not sure, quite low" with no follow-up, that stands. A report's flags are worked out afresh from the
+  stored readings, so an old account can gain `unchecked_planet` or `inconsistent_answer`.
 
 ## What's proved, and what's tested
 
@@ -136,8 +155,8 @@ witness meant them, so read the words beside any `understood_as` that a ruling t
 
 Finding the times in a witness's words is only tested. The tests put every harmless wording before and
 after each kind of time, and most of them inside it. They also draw times that come with another topic,
-and ranges, dates and a clock time's minutes, which mustn't be taken for the hour. NOTES.md has the cases
-that the words leave open.
+and ranges, dates and a clock time's minutes, which mustn't be taken for the hour. "Limits", above, has
+the cases that the words leave open.
 
 **The sky.** It's proved that each position in a report is the table's at the time shown, and that a body
 has one exactly from its first row to its last. That's a row itself, or its altitude, azimuth and tilt

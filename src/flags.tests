@@ -337,3 +337,32 @@ test "a hesitant time gets the sky beside it, once its follow-up is answered" {
   expect comparison.compare(seen, sample_sky())?.time.minute == 18 * 60 + 20
   expect of(given, sample_sky()) == [:unchecked_time]
 }
+
+// README.md gives the examples in the next two tests as limits.
+test "an answer about the time that can't be read for certain is unchecked, and may be late too" {
+  (words, is_late) = each(
+    ("an hour and a quarter after sunset", false),
+    ("715pm", false),
+    ("midnight", false),
+    ("7 outside the mosque", false),
+    ("10, maybe 15 minutes after sunset", false),
+    ("20 at most after sunset", true),
+    ("6: 10", true),
+    ("6:20 pm on 20 March 2026", false),
+    ("6:20 pm on 29 Ramadan 2026", true),
+    ("20 March, 1920", true),
+  )
+  given = interview_of([words])
+  expect given.next_question()?.topic == :time
+  expect of(given, sample_sky()).has(:unchecked_time)
+  expect of(given, sample_sky()).has(:after_moonset) == is_late
+}
+
+test "the words alone decide what's flagged, whatever the witness meant" {
+  expect of(seen_at("about 20"), sample_sky()).has(:after_moonset)
+  expect of(facing(["west, at midnight", "west"]), sample_sky()) == []
+  expect of(seen_at("6:20 pm, before sunset"), sample_sky()) == []
+
+  in_degrees = interview_of(["6:20 pm", "west", "about 7", "7 degrees", "like a smile"])
+  expect of(in_degrees, sample_sky()) == [:unchecked_time]
+}

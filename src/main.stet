@@ -15,7 +15,7 @@
 //   src/language claims that a clear answer has only listed words.
 // - A count of minutes or a date is taken for the hour. counts.stet and dates.stet find those words
 //   before any clock time is read, as lone_minutes.stet does for a clock time's own minutes, and
-//   times.tests draws each kind.
+//   times.tests draws each kind. README.md has the limits.
 // - A harmless word hides a late time. asides.stet finds those that interrupt one, and times.tests
 //   tries every listed wording.
 
