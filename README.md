@@ -115,7 +115,8 @@ These examples use the table above.
   raise `inconsistent_answer`.
 - **A stored answer isn't read again.** If an earlier version took "west, at seven fifteen" with no flag,
   or "not sure, quite low" with no follow-up, that stands. A report's flags are worked out afresh from the
-  stored readings, so an old account can gain `unchecked_planet` or `inconsistent_answer`.
+  stored readings, so an old account can gain `unchecked_planet` or `inconsistent_answer`. That alone
+  doesn't set `standing.has_changed_since`, and a ruling keeps the flags that it was made with.
 
 ## What's proved, and what's tested
 
