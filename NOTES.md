@@ -1,12 +1,7 @@
 # Notes
 
 ## Open questions
-- **Which words are harmless beside "not sure"?** The ticket has "not sure, quite low" followed up, but
-  "low" is on the height's list of harmless words. So here "low" and "high" aren't harmless, and the rest
-  of each topic's list is. "I don't know the time" and "not sure, a thin crescent" end their topics.
-  "I have no idea" and "no, I can't remember" are followed up once, as "have" and "no" aren't listed.
-- **Should "before sunset" or "after sunset" with no amount count as a part of an answer?** It has no value
-  or margin, so it isn't compared. "6:20 pm, before sunset" is clear, and has no flag if the sun set at six.
+None.
 
 ## Rules that must always hold
 1. Nothing that I'm asked or shown as a witness gives away where the moon should have been.
@@ -14,9 +9,10 @@
 3. My first answers are kept word for word, beside any corrections, and nobody can edit them.
 4. A time after the tabled moonset, in words that the service knows, always raises `after_moonset`, even
    if it's corrected later, and no harmless word before or after it hides it. An answer about the time
-   in unknown words raises `unchecked_time`. On another topic, a time that may be an angle falls under
-   rule 10, and one in unknown words raises nothing. A count of minutes or a date is never mistaken for
-   the hour, except as the rules below on a number with no unit and on four digits allow.
+   in unknown words raises `unchecked_time` until that answer is interpreted. On another topic, a time
+   that may be an angle falls under rule 10, and one in unknown words raises nothing. A count of minutes
+   or a date is never mistaken for the hour, except as the rules below on a number with no unit and on
+   four digits allow.
 5. Only the committee can accept or reject testimony. The service never does.
 6. The sky that's shown beside an account comes from the astronomer's latest table for its site and
    date, and is never a guess beyond its ends.
@@ -25,7 +21,11 @@
 9. An account with a time and a table has `unchecked_planet` unless every planet was checked at that
    time, or is excused because its nearest row is more than 1° below the horizon.
 10. A new answer that isn't clear, and would be late if it were given as the time, always raises
-    `after_moonset` or `unchecked_time`, whichever question it answers.
+    `after_moonset` or `unchecked_time`, whichever question it answers, until that answer is interpreted.
+11. An interpretation hides nothing. The witness's words and the flags from them stay in the report, and
+    `after_moonset` from their own words is never removed.
+12. Only the committee can interpret, and every interpretation is kept under its author's name.
+13. Nothing that I'm asked or shown as a witness depends on an interpretation.
 
 ## Other rules
 **People**
@@ -46,7 +46,9 @@
 - An answer is followed up if it's vague, contradicts itself, or contradicts the last clear one on its
   topic. It's never followed up for being unlikely. There are at most two follow-ups in a row.
 - An `unsure` answer is followed up if it has a word or a sign that isn't harmless, even as a correction,
-  but never if it answers a follow-up of any kind.
+  but never if it answers a follow-up of any kind. There "low" and "high" aren't harmless, and the rest of
+  each topic's list is. So "I don't know the time" and "not sure, a thin crescent" end their topics, and
+  "I have no idea" and "no, I can't remember" are followed up once, as "have" and "no" aren't listed.
 - An hour from 4 to 11 means pm. "06:40", and 12 to 3, need am or pm. Any morning hour is the morning
   after the date, and "maghrib" is the tabled sunset.
 - A number with no unit is an hour if a pause or a harmless word follows it, as in "7 I think" or "at 7
@@ -56,7 +58,7 @@
   sunset"), unless it's a multiple of five that the count exceeds by 5, 10 or 15 ("10, maybe 15 minutes
   after sunset"). That answer is vague.
 - A late time in words that aren't known, such as "1½ hours after sunset", "19:15:30" or "07:15", is
-  followed up and raises `unchecked_time`, but not `after_moonset`.
+  followed up and raises `unchecked_time` until it's interpreted. Its words don't raise `after_moonset`.
 - A time that up to twelve harmless words interrupt, as in "an hour or so after sunset", is read without
   them and can be flagged, but is vague. A number that could be an hour stays one if a new thought may
   follow it, as in "7, just minutes after sunset", "20, after sunset" or "seven, um, ten".
@@ -96,18 +98,34 @@
   those at the same site and date are compared, and the ten closest are named.
 - Of a clear answer with several parts, the one with the narrowest margin is set beside the sky, or the
   first if they tie. To compare the parts, the sunset's bearing is taken to the nearest degree.
+  "Before sunset" or "after sunset" with no amount isn't a part, and isn't compared.
 - A planet counts as up from 1° below the horizon. One whose rows don't reach the time has a null `fit`,
   even if it's excused. `possible_planet` and `unchecked_planet` look at the account as first given and
   as it stands, and at no version in between.
 - A table has at most 12 planets, and 1,440 rows for each body. Reports use its latest revision, so a
   corrected table can add or remove a flag. A ruling keeps the flags that it was made with.
 
+**Interpretations**
+- A member may record what any answer or correction meant, unless it's clear or was taken for a plain
+  "I don't know". That goes by its stored reading, even one that an earlier version made.
+- A meaning is read once, as a witness's words on that answer's topic would be, so it has at most 1,000
+  bytes. It has to be clear. A new one replaces the one that stands, and a null one withdraws it.
+- An answer can be given ten meanings. Withdrawals don't count, and don't make room for more.
+- A request is recorded whole or not at all. One with several faults is refused for the first of these:
+  a fault in the list or a missing meaning (400), an answer that speaks for itself (409) or an unclear
+  meaning (400) in the order sent, an old `basis` (409), and a withdrawal or meaning too many (409).
+- The sky, the planets, the flags and everyone's agreement are worked out as though the witness had given
+  each standing meaning in place of its answer. Replaced and withdrawn meanings count for nothing. But an
+  answer whose own words are late stays late, and `incomplete` goes by the witness's own words.
+- Wherever these notes say that an answer raises `unchecked_time`, it does so while no meaning stands for it.
+
 **Rulings**
 - Any one member records a ruling or a decision for the committee, under their own name. No quorum is
   counted.
 - Witnesses aren't told any outcome, since it hints at the expected answer and they can still correct
   theirs. The committee announces the month itself.
-- A ruling has to send the report's `basis`, and gets 409 if the account or the table has changed since.
-  A later change leaves the verdict standing, and sets `standing.has_changed_since`.
+- A ruling or an interpretation has to send the report's `basis`, and gets 409 if the account, its
+  interpretations or the table have changed since. A `basis` with no `interpretations` means 0. A later
+  change leaves the verdict and its flags standing, and sets `standing.has_changed_since`.
 - The committee may accept a flagged account, and decide on an evening whatever its rulings are. The
   last ruling or decision stands, and the earlier ones are kept.
