@@ -128,12 +128,14 @@ spec fn keeps_possible_times(answer: Answer) -> Bool {
 fn heard(topic: Topic, asked: Asked?, words: Words, now: Moment) -> Answer {
   claim result.topic == topic and result.words == words and has_own_reading(result)
 
-  reading = match topic {
+  Answer { topic, asked, words, reading: reading_of(topic, words), given_at: now }
+}
+
+pub fn reading_of(topic: Topic, words: Words) -> Reading {
+  match topic {
     :time => times.read(words)
     :direction => times.added_to(places.read_direction(words), topic, words)
     :height => times.added_to(places.read_height(words), topic, words)
     :tilt => times.added_to(shapes.read_tilt(words), topic, words)
   }
-
-  Answer { topic, asked, words, reading, given_at: now }
 }

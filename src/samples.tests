@@ -3,6 +3,7 @@
 import json
 import time { Date }
 import ./interview { Interview }
+import ./meanings { History, Offer }
 import ./sky { Sky }
 
 pub const sample_date = Date { year: 2027, month: 2, day: 28 }
@@ -31,4 +32,15 @@ pub fn interview_of(answers: [Str]) -> Interview {
   }
 
   interview
+}
+
+// The same words three times on each topic, as answers 1 to 12.
+pub const urdu_account: List<Str> = [
+  "maghrib ke bees minute baad", "maghrib ki taraf", "teen ungli", "kashti ki tarah",
+].flat_map(words => List.filled(3, words))
+
+// Records one meaning for an answer, or with none withdraws it.
+pub fn interpret(edit history: History, given: Interview, answer: Int, meaning: Text?) {
+  offer = Offer { answer, meaning: some(meaning) }
+  history.record(meanings.proposals(given, [offer]), "qadi", Moment.epoch())
 }
