@@ -5,6 +5,7 @@ import ./comparison { Comparison, Description }
 import ./estimates { Estimate, Topic }
 import ./interview { Answer, Interview }
 import ./language/times
+import ./meanings { History }
 import ./sky { Sky }
 
 pub type Flag =
@@ -18,9 +19,53 @@ pub type Flag =
   | changed_answer
   | inconsistent_answer
   | incomplete
+  | interpreted
 
 pub Flag is Json
 
+// The flags that a report and a ruling have.
+pub fn with_meanings(given: Interview, history: History, table: Sky?) -> List<Flag> {
+  spec meant = history.applied_to(given)
+  claim if not history.interprets(given) { result == of(given, table) }
+  claim if history.interprets(given) {
+    every flag: Flag {
+      result.has(flag) == match flag {
+        :after_moonset => of(given, table).has(flag) or of(meant, table).has(flag)
+        :incomplete => of(given, table).has(flag)
+        :interpreted => true
+        else => of(meant, table).has(flag)
+      }
+    }
+  }
+
+  // The harm would be a meaning that explains a late sighting away, that vouches for some other
+  // answer, or that passes for the witness's own words.
+  claim if table is some(tabled) and names_a_late_time(given, tabled) { result.has(:after_moonset) }
+  claim result.has(:after_moonset)
+    or result.has(:unchecked_time)
+    or result.has(:no_table)
+    or (table is some(tabled) and is_known_to_be_in_time(meant, tabled))
+  claim every at, answer in given.answers {
+    if table is some(tabled)
+        and history.standing(at + 1) is none
+        and has_late_time(answer.reading.possible_times, tabled) {
+      result.has(:after_moonset) or result.has(:unchecked_time)
+    }
+  }
+
+  claim result.has(:interpreted) == history.interprets(given)
+
+  own = of(given, table)
+  if not history.interprets(given) { return own }
+
+  var flags = of(history.applied_to(given), table).filter(flag => flag != :incomplete)
+  if own.has(:after_moonset) and not flags.has(:after_moonset) { flags.insert(0, :after_moonset) }
+  if own.has(:incomplete) { flags.push(:incomplete) }
+  flags.push(:interpreted)
+  flags
+}
+
+// The flags that these answers raise by themselves.
 pub fn of(given: Interview, table: Sky?) -> List<Flag> {
   claim result.has(:after_moonset) == (table is some(tabled) and names_a_late_time(given, tabled))
 
@@ -36,6 +81,7 @@ pub fn of(given: Interview, table: Sky?) -> List<Flag> {
   }
 
   claim result.has(:no_table) == (table is none)
+  claim not result.has(:interpreted)
   claim result.has(:possible_planet) == (table is some(tabled) and may_be_a_planet(given, tabled))
   claim result.has(:unchecked_planet) == (table is some(tabled) and skips_a_planet(given, tabled))
   claim result.has(:inconsistent_answer)
@@ -98,6 +144,7 @@ fn is_clear_time(answer: Answer) -> Bool {
 
 fn other_flags(given: Interview, table: Sky?) -> List<Flag> {
   claim not result.has(:after_moonset) and not result.has(:no_table)
+  claim not result.has(:interpreted)
   claim result.has(:possible_planet) == (table is some(tabled) and may_be_a_planet(given, tabled))
   claim result.has(:unchecked_planet) == (table is some(tabled) and skips_a_planet(given, tabled))
   claim result.has(:inconsistent_answer)

@@ -1,5 +1,5 @@
 import json
-import ./samples { interview_of, sample_sky, sample_table }
+import ./samples { interpret, interview_of, sample_sky, sample_table, urdu_account }
 import ./sky { ClockTime, Degrees, Planet, Position }
 
 fn seen_at(time: Str) -> Interview { interview_of([time, "west", "3 fingers", "5 o'clock"]) }
@@ -365,4 +365,54 @@ test "the words alone decide what's flagged, whatever the witness meant" {
 
   in_degrees = interview_of(["6:20 pm", "west", "about 7", "7 degrees", "like a smile"])
   expect of(in_degrees, sample_sky()) == [:unchecked_time]
+}
+
+fn interpreted_as(given: Interview, meant: [(Int, Str)]) -> List<Flag> {
+  var history = History {}
+  for (number, words) in meant { interpret(edit history, given, number, copy words) }
+  with_meanings(given, history, sample_sky())
+}
+
+test "the time stays unchecked until every answer behind that has a meaning" {
+  given = interview_of(urdu_account[..3] + ["west, at seven fifteen"] + on_topic[1..])
+  meant: List<(Int, Str)> = [(1, "6:20"), (2, "6:20"), (3, "6:20"), (4, "west")]
+  expect interpreted_as(given, meant) == [:interpreted]
+  left_out = each(1..=4)
+  expect interpreted_as(given, meant.filter(pair => pair.0 != left_out))
+    == [:unchecked_time, :interpreted]
+}
+
+test "a meaning raises what the same words would as that answer" {
+  (number, words, flag) = each(
+    (1, "6:51", Flag.after_moonset),
+    (1, "5:50 pm", Flag.outside_table),
+    (1, "6:45, 10 minutes after sunset", Flag.inconsistent_answer),
+    (3, "east", Flag.changed_answer),
+    (6, "a dot", Flag.point_of_light),
+  )
+  given = interview_of(["dusk", "6:45", "there", "west", "3 fingers", "nice", "5 o'clock"])
+  expect not of(given, sample_sky()).has(flag)
+  expect interpreted_as(given, [(number, words)]).has(flag)
+}
+
+test "no meaning takes away the moonset flag of the witness's own words, on any topic" {
+  on_the_roof = interview_of(["7:10 pm, from the roof"] + on_topic)
+  expect interpreted_as(on_the_roof, [(1, "6:20 pm")]) == [:after_moonset, :interpreted]
+  expect interpreted_as(facing(["west, and it was really 7:15", "west"]), [(2, "west")])
+    == [:after_moonset, :interpreted]
+}
+
+test "a meaning neither opens a question nor closes one" {
+  given = interview_of(["dusk"] + on_topic)
+  expect interpreted_as(given, [(1, "6:45")]) == [:changed_answer, :interpreted]
+  expect interpreted_as(interview_of(on_topic[..3] + ["nice"]), [(4, "a smile")])
+    == [:incomplete, :interpreted]
+}
+
+test "once every meaning is withdrawn, the flags are those of the witness's own words" {
+  (given, table) = (interview_of(urdu_account[..5]), each(some(sample_sky()), none))
+  var history = History {}
+  interpret(edit history, given, 1, "7:15 pm")
+  interpret(edit history, given, 1, none)
+  expect with_meanings(given, history, table) == of(given, table)
 }

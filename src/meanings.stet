@@ -142,3 +142,28 @@ pub fn History.standing(self, answer: Int) -> Meaning? {
 
   @entries.last_where(entry => entry.answer == answer)?.meaning
 }
+
+pub fn History.interprets(self, given: Interview) -> Bool {
+  any at in 0..given.answers.size { @standing(at + 1) is not none }
+}
+
+// The account as though the witness had given each standing meaning in place of its answer. That's
+// only for setting beside the sky, and is never stored or shown as their words.
+pub fn History.applied_to(self, given: Interview) -> Interview {
+  claim result.answers.size == given.answers.size and every at, answer in given.answers {
+    result.answers[at] == if @standing(at + 1) is some(meaning) {
+      Answer { ..answer, words: meaning.words, reading: meaning.reading }
+    } else {
+      answer
+    }
+  }
+
+  Interview {
+    answers: List.filled_by(given.answers.size, at => @as_meant(at + 1, given.answers[at])),
+  }
+}
+
+fn History.as_meant(self, number: Int, answer: Answer) -> Answer {
+  meaning = @standing(number) else return answer
+  Answer { ..answer, words: meaning.words, reading: meaning.reading }
+}
