@@ -4,6 +4,7 @@ import server/private_rows { Private }
 import server/saved_state { Tx }
 import server/store
 import ./interview { Answer, Interview }
+import ./meanings { History }
 import ./roles { Role }
 import ./sky { Sky }
 import ./verdicts { Decision, Ruling }
@@ -60,6 +61,9 @@ pub type State {
   pub testimony: store.Table<TestimonyKey, Private<Testimony>, store.InMemory, TestimonyIndexes> =
     store.Table(),
 
+  // An account has no row here until its first interpretation.
+  pub interpretations: store.Table<TestimonyKey, Private<History>> = store.Table(),
+
   // By the testimony's key, and then in order.
   pub rulings: store.Table<(Date, Text, Text, Int), Private<Ruling>> = store.Table(),
 
@@ -99,6 +103,11 @@ pub spec fn State.answers_at(self, key: TestimonyKey) -> [Answer] {
   if @interview_at(key) is some(given) { given.answers } else { [] }
 }
 
+pub spec fn State.history_at(self, key: TestimonyKey) -> History {
+  stored = @interpretations.row(key) else return History {}
+  stored.read(private_rows.read_as(stored.owner)) else History {}
+}
+
 pub State is store.Tables
 
 pub const database = saved_state.Database<State>.new()
@@ -108,7 +117,7 @@ pub State is saved_state.Stored {
 
   fn rules(before: State, after: State, edit tx: Tx) {
     // A new table won't compile until it's listed here.
-    State { sites, skies, testimony, rulings, decisions } = after
+    State { sites, skies, testimony, interpretations, rulings, decisions } = after
 
     staff_keep_sites = sites.all_changes(
       before.sites,
@@ -159,6 +168,20 @@ pub State is saved_state.Stored {
     }
 
     is_committee = tx.role >= Role.committee.rank
+    committee_interprets =
+      interpretations.all_changes(before.interpretations, (_, _, _) => is_committee)
+    kept_committee_interprets = tx.keeps_rule("only the committee interprets", committee_interprets)
+    proved require kept_committee_interprets
+
+    interpretations_stay = interpretations.all_changes(
+      before.interpretations,
+      (_, earlier, later) => later is some(grown)
+        and only_adds_by(earlier, grown, tx.members.get(tx.user_id)?.name),
+    )
+    kept_interpretations_stay =
+      tx.keeps_rule("every interpretation is kept under its author's name", interpretations_stay)
+    proved require kept_interpretations_stay
+
     committee_rules =
       rulings.all_changes(before.rulings, (_, earlier, _) => earlier is none and is_committee)
     kept_committee_rules =
@@ -186,6 +209,15 @@ fn keeps_answers(earlier: Private<Testimony>, later: Private<Testimony>) -> Bool
   second = later.read(private_rows.read_as(later.owner)) else return false
   kept = first.interview.answers
   kept.size <= second.interview.answers.size and second.interview.answers[..kept.size] == kept
+}
+
+fn only_adds_by(earlier: Private<History>?, later: Private<History>, author: Text?) -> Bool {
+  entries = later.read(private_rows.read_as(later.owner))?.entries else return false
+  stored = earlier else return entries.all(entry => entry.recorded_by == author)
+  kept = stored.read(private_rows.read_as(stored.owner))?.entries else return false
+  kept.size <= entries.size
+    and entries[..kept.size] == kept
+    and entries[kept.size..].all(entry => entry.recorded_by == author)
 }
 
 // An older answer keeps the reading that it was given, whatever this version would make of it.

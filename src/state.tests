@@ -1,5 +1,7 @@
 // These tests break each rule in `State.rules` on purpose. The routes never do, so nothing else
 // would notice if a rule were weakened or removed.
+import server/members
+import ./meanings { Interpretation }
 import ./samples { interview_of, sample_date, sample_sky }
 
 fn sample_state() -> State {
@@ -7,6 +9,7 @@ fn sample_state() -> State {
   state.sites.put("hill", Site { name: "Signal Hill" })
   put_sky(edit state, 1, "falak")
   put_testimony(edit state, "amina", ["6:20", "west"])
+  put_history(edit state, "amina", ["qadi"])
   put_ruling(edit state, 1, "qadi")
   put_decision(edit state, 1, "qadi")
   state
@@ -34,6 +37,18 @@ fn put_decision(edit state: State, number: Int, recorded_by: Str) {
 fn put_testimony(edit state: State, witness_id: Str, answers: [Str], site: Str = "hill") {
   row = Testimony { witness_name: witness_id, interview: interview_of(answers) }
   state.testimony.put((sample_date, site, witness_id), Private(witness_id, row))
+}
+
+fn put_history(edit state: State, witness_id: Str, authors: [Str]) {
+  entries = authors.map(recorded_by => Interpretation {
+    answer: 1,
+    meaning: none,
+    recorded_by,
+    recorded_at: Moment.epoch(),
+  })
+
+  row = Private(staff_owner, History { entries })
+  state.interpretations.put((sample_date, "hill", witness_id), row)
 }
 
 fn put_sky(edit state: State, revision: Int, supplied_by: Str) {
@@ -114,4 +129,32 @@ test "only the committee adds a ruling or a decision, and nobody edits one" {
   expect not is_allowed("x", role, state => put_decision(edit state, 1, "x"))
   expect not is_allowed("x", role, state => state.rulings.clear())
   expect not is_allowed("x", role, state => state.decisions.clear())
+}
+
+// The same for a member called "mufti", since the rules look their name up.
+fn may_mufti(role: Role, make_edit: fn(edit State)) -> Bool {
+  before = sample_state()
+  var after = copy before, joining = saved_state.fake_tx("", Moment.epoch())
+  id = members.add_account(edit joining, "mufti", members.no_password(), database).to_member().id
+  var tx = saved_state.fake_tx(id, Moment.epoch(), role.rank)
+  tx.members = joining.members
+  make_edit(edit after)
+  saved_state.run_rules(before, after, edit tx)
+  tx.broken_rule is none
+}
+
+test "only the committee interprets" {
+  role = each(Role.all)
+  is_committee = role is :committee | :chair
+  expect may_mufti(role, state => put_history(edit state, "bilal", ["mufti"])) == is_committee
+  expect may_mufti(role, state => put_history(edit state, "amina", ["qadi", "mufti"]))
+    == is_committee
+}
+
+test "every interpretation is kept under its author's name" {
+  expect not may_mufti(:chair, state => put_history(edit state, "bilal", ["qadi"]))
+  expect not may_mufti(:chair, state => put_history(edit state, "amina", ["qadi", "qadi"]))
+  expect not may_mufti(:chair, state => put_history(edit state, "amina", ["mufti", "mufti"]))
+  expect not may_mufti(:chair, state => put_history(edit state, "amina", []))
+  expect not may_mufti(:chair, state => state.interpretations.clear())
 }
