@@ -9,6 +9,6 @@ limits src/main.stet
 
   // A witness's routes can't reach a table or another account.
   only src/tables may use src/access.official, src/access.astronomer_in
-  only src/reports, src/rulings may use src/access.committee, src/access.committee_in
+  only src/interpretations, src/reports, src/rulings may use src/access.committee, src/access.committee_in
   only src/witnesses may use src/access.witness, src/access.witness_in
   nobody may use saved_state.Tx.skip_proof

@@ -5,6 +5,7 @@ import time { Date }
 import server/http
 import server/private_rows { Private }
 import server/saved_state { Tx }
+import ./meanings { History }
 import ./roles { Role }
 import ./state { SkyRevision, State, Testimony }
 import ./verdicts { Decision, Ruling }
@@ -82,6 +83,10 @@ pub fn committee_in(tx: Tx) -> Committee {
 }
 
 pub fn read_testimony(_: Committee, stored: Private<Testimony>) -> Testimony { open(stored) }
+
+pub fn history(state: State, _: Committee, date: Date, site: Str, witness_id: Str) -> History {
+  open(state.interpretations.get((date, site, witness_id)) else return History {})
+}
 
 // The oldest comes first.
 pub fn rulings(state: State, _: Committee, date: Date, site: Str, witness_id: Str) -> List<Ruling> {

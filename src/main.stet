@@ -30,6 +30,7 @@ import server/private_rows
 import server/saved_state
 import ./access
 import ./accounts
+import ./interpretations
 import ./reports
 import ./roles { Role }
 import ./rulings
@@ -44,6 +45,7 @@ import ./witnesses
 claim never uses private_rows.read_as except [
   access.own_testimony,
   access.read_testimony,
+  access.history,
   access.rulings,
   access.decisions,
   access.sky,
@@ -57,6 +59,7 @@ fn add_routes(edit router: http.Router<Text>) {
   tables.add_routes(edit router)
   witnesses.add_routes(edit router)
   reports.add_routes(edit router)
+  interpretations.add_routes(edit router)
   rulings.add_routes(edit router)
   router.health("/healthz", () => true)
 }

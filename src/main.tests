@@ -6,7 +6,7 @@ import server/request_search
 import server/scenarios { Reply, TestClient, anonymous, as_user, kill, start }
 import server/two_worlds
 import ./interview { Words }
-import ./samples { sample_table }
+import ./samples { sample_table, urdu_account }
 
 const chair_settings: List<Text> = ["CHAIR_NAME=chair", "CHAIR_PASSWORD=chair password"]
 
@@ -367,8 +367,16 @@ test "testimony comes in pages, and each account is compared within its own even
   })
 }
 
-fn rule(member: TestClient, path: Str, verdict: Str, answers: Int, sky_revision: Int = 1) -> Reply {
-  basis = json.object().put("answers", answers).put("sky_revision", sky_revision)
+fn rule(
+  member: TestClient,
+  path: Str,
+  verdict: Str,
+  answers: Int,
+  sky_revision: Int = 1,
+  interpretations: Int? = none,
+) -> Reply {
+  var basis = json.object().put("answers", answers).put("sky_revision", sky_revision)
+  if interpretations is some(count) { basis = basis.put("interpretations", count) }
   member.post(
     "{path}/rulings",
     json.object()
@@ -466,6 +474,128 @@ test "only the committee decides on an evening, and its earlier decisions are ke
   })
 }
 
+fn send_meanings(member: TestClient, path: Str, basis: Str, entries: Str) -> Reply {
+  member.post("{path}/interpretations", "\{\"basis\":{basis},\"interpretations\":{entries}}")
+}
+
+// A meaning for one answer, or with none a withdrawal.
+fn entry(answer: Int, meaning: Str?) -> Text {
+  quoted: Text = if meaning is some(words) { json.quote(words) } else { "null" }
+  "\{\"answer\":{answer},\"meaning\":{quoted}}"
+}
+
+// Sends it with the basis that the report has now.
+fn interpret(member: TestClient, path: Str, answer: Int, meaning: Str?) -> Reply {
+  send_meanings(member, path, member.get(path).json_at("basis"), "[{entry(answer, meaning)}]")
+}
+
+test "a request to interpret is recorded whole or not at all, and only from the committee"
+    with scenarios {
+  with_server(() => {
+    Officials { chair, astronomer } = prepare_evening()
+    qadi = appointed(chair, "qadi", :committee)
+    amina = testified("amina", [
+      "6:20 pm",
+      "I don't know",
+      "not sure, quite low",
+      "I don't know",
+      "like a smile",
+    ])
+    path = testimony_path(chair, "amina")
+    (before, sound) = (qadi.get(path), entry(3, "two fingers"))
+    basis = before.json_at("basis")
+    for (entries, status, code) in [
+      (entry(1, "6:20 pm"), 409, "speaks_for_itself"),
+      (entry(2, "west"), 409, "speaks_for_itself"),
+      (entry(4, "two fingers"), 409, "speaks_for_itself"),
+      (entry(3, "quite low"), 400, "unclear_meaning"),
+      (entry(3, "west"), 400, "unclear_meaning"),
+      (entry(3, "I don't know"), 400, "unclear_meaning"),
+      (entry(3, none), 409, "nothing_to_withdraw"),
+      ("{sound},{entry(99, "two fingers")}", 400, "no_such_answer"),
+      ("{sound},{entry(4, "two fingers")}", 409, "speaks_for_itself"),
+      ("{sound},{sound}", 400, "repeated_answer"),
+      (`{"answer":3}`, 400, "missing_meaning"),
+      ("", 400, "no_interpretations"),
+    ] {
+      reply = send_meanings(qadi, path, basis, "[{entries}]")
+      expect (entries, reply.status(), reply.text_at("error")) == (entries, status, code)
+    }
+
+    expect interpret(qadi, path, 3, " ").status() == 400
+    expect send_meanings(qadi, "/testimony/2027-02-28.hill.nobody", basis, "[{sound}]").status()
+      == 404
+    for client in [amina, astronomer] {
+      expect send_meanings(client, path, basis, "[{sound}]").status() == 403
+    }
+
+    expect qadi.get(path).body == before.body
+    reply = send_meanings(qadi, path, basis, "[{sound}]")
+    expect reply.status() == 201 and reply.body == chair.get(path).body
+    expect ["meaning", "understood_as", "recorded_by"].map(
+      field => reply.text_at("interpretations.0.{field}")
+    ) == ["two fingers", "4° above the horizon", "qadi"]
+  })
+}
+
+test "an interpretation is refused if the account or the table has changed since it was read"
+    with scenarios {
+  with_server(() => {
+    Officials { chair, astronomer } = prepare_evening()
+    amina = testified("amina", urdu_account[..2])
+    path = testimony_path(chair, "amina")
+    basis = chair.get(path).json_at("basis")
+    _ = match each(0..3) {
+      0 => answer(amina, 3, "6:20")
+      1 => astronomer.put(sky_path, sample_table)
+      else => interpret(chair, path, 2, "6:20")
+    }
+
+    expect send_meanings(chair, path, basis, "[{entry(1, "6:20")}]").text_at("error")
+      == "out_of_date"
+    expect interpret(chair, path, 1, "6:20").status() == 201
+  })
+}
+
+test "of two interpretations at once only one is taken, and a ruling never passes for newer"
+    with scenarios {
+  with_server(() => {
+    chair = prepare_evening().chair
+    members = [chair, appointed(chair, "qadi", :committee)]
+    _ = testified("amina", urdu_account[..1])
+    path = testimony_path(chair, "amina")
+    basis = chair.get(path).json_at("basis")
+    statuses = simulate(only: [], () => tasks.map_index(3, i => {
+      if i == 2 { return rule(chair, path, "accepted", 1).status() }
+      send_meanings(members[i], path, basis, "[{entry(1, "6:2{i}")}]").status()
+    }))
+
+    report = chair.get(path)
+    expect statuses[..2].sorted() == [201, 409] and report.int_at("interpretations.size") == 1
+    expect ["meaning", "recorded_by"].map(field => report.text_at("interpretations.0.{field}"))
+      == if statuses[0] == 201 { ["6:20", "chair"] } else { ["6:21", "qadi"] }
+    standing = report.json_at("standing")
+    expect (statuses[2] == 409 and standing == `{"verdict":null,"has_changed_since":false}`)
+      or (statuses[2] == 201 and standing == `{"verdict":"accepted","has_changed_since":true}`)
+  })
+}
+
+test "whatever fails, an interpretation is kept whole or not at all, and a retry adds it once"
+    with scenarios {
+  with_server(() => {
+    chair = prepare_evening().chair
+    _ = testified("amina", urdu_account[..2])
+    path = testimony_path(chair, "amina")
+    (basis, both) = (chair.get(path).json_at("basis"), "[{entry(1, "6:20")},{entry(2, "6:20")}]")
+    client = chair.with_header("idempotency-key", "key")
+    reply = simulate(() => send_meanings(client, path, basis, both))
+    kept = chair.get(path).int_at("interpretations.size")
+    expect kept == 2 or (kept == 0 and reply.end is not :status(201))
+    expect send_meanings(client, path, basis, both).status() == 201
+    expect chair.get(path).int_at("interpretations.size") == 2
+  })
+}
+
 // `two_worlds` runs each of these twice, and fails if a witness is sent anything different.
 test "a witness can't tell what the table says" with scenarios {
   set_time_limit(10m)
@@ -505,6 +635,27 @@ test "a witness can't tell how the committee has ruled" with scenarios {
     path = testimony_path(chair, "amina")
     _ = worlds.secretly(owner: chair, outsiders: [amina], () => rule(chair, path, "rejected", 1))
     _ = correct(amina, "time", "6:20")
+    _ = send_meanings(amina, path, `{"answers":2,"sky_revision":1}`, "[{entry(1, "6:20")}]")
+  })
+}
+
+test "a witness can't tell that an answer was interpreted" with scenarios {
+  set_time_limit(10m)
+  two_worlds.run(with_server, worlds => {
+    Officials { chair, astronomer } = prepare_evening()
+    amina = testified("amina", urdu_account[..1])
+    path = testimony_path(chair, "amina")
+    _ = worlds.secretly(
+      owner: chair,
+      outsiders: [amina, astronomer],
+      () => interpret(chair, path, 1, "7:15 pm"),
+    )
+
+    _ = answer(amina, 2, "6:20")
+    for outsider in [amina, astronomer] {
+      _ = send_meanings(outsider, path, `{"answers":2,"sky_revision":1}`, "[{entry(1, none)}]")
+      _ = rule(outsider, path, "accepted", 2)
+    }
   })
 }
 
@@ -525,7 +676,9 @@ fn set_up_witness(name: Str) -> Customer {
     .post("/password", password.finish())
   (witness, spare) = (log_in(name), log_in(name))
   _ = correct(witness, "time", "6:25, says {name}")
-  _ = rule(chair, testimony_path(chair, name), "accepted", 6)
+  _ = rule(chair, testimony_path(chair, name), "rejected", 6)
+  _ = interpret(chair, testimony_path(chair, name), 1, "6:20")
+  _ = rule(chair, testimony_path(chair, name), "accepted", 6, interpretations: 1)
   _ = chair.post("/decisions/2027-02-28", `{"outcome":"sighted","reason":"Two witnesses"}`)
   Customer {
     people: [witness],

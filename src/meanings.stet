@@ -106,7 +106,7 @@ fn History.count_for(self, answer: Int) -> Int {
   @entries.count(entry => entry.answer == answer and entry.meaning is not none)
 }
 
-spec fn has_room_for(entries: [Interpretation], new: Proposal) -> Bool {
+pub spec fn has_room_for(entries: [Interpretation], new: Proposal) -> Bool {
   if new.meaning is none {
     entries.last_where(entry => entry.answer == new.answer)?.meaning is not none
   } else {
@@ -151,11 +151,12 @@ pub fn History.interprets(self, given: Interview) -> Bool {
 // only for setting beside the sky, and is never stored or shown as their words.
 pub fn History.applied_to(self, given: Interview) -> Interview {
   claim result.answers.size == given.answers.size and every at, answer in given.answers {
-    result.answers[at] == if @standing(at + 1) is some(meaning) {
-      Answer { ..answer, words: meaning.words, reading: meaning.reading }
-    } else {
-      answer
-    }
+    result.answers[at]
+      == if @standing(at + 1) is some(meaning) {
+        Answer { ..answer, words: meaning.words, reading: meaning.reading }
+      } else {
+        answer
+      }
   }
 
   Interview {

@@ -9,6 +9,7 @@ import ./agreement { Agreement, Speaker }
 import ./comparison { Comparison }
 import ./flags { Flag }
 import ./interview { Interview }
+import ./meanings { History, Interpretation }
 import ./roles { CommitteeMember }
 import ./sky { ClockTime, Sky }
 import ./state { database, State, Testimony, TestimonyId, TestimonyKey }
@@ -67,7 +68,7 @@ fn show(caller: CommitteeMember, request: Request, id: TestimonyId) -> Report {
   database.read(request, state => report_on(state, access.committee(caller.caller), id))
 }
 
-fn report_on(state: State, committee: Committee, id: TestimonyId) -> Report {
+pub fn report_on(state: State, committee: Committee, id: TestimonyId) -> Report {
   claim succeeds == (state.interview_at((id.date, id.site, id.witness_id)) is not none)
   claim if succeeds { result.id == id and is_true_to(state, result) }
 
@@ -80,14 +81,15 @@ fn report_on(state: State, committee: Committee, id: TestimonyId) -> Report {
 // Whether a report is made from the account that it names, and from the latest table of that
 // account's own site and date.
 spec fn is_true_to(state: State, made: Report) -> Bool {
-  given = state.interview_at((made.date, made.site, made.witness_id)) else return false
-  table = state.latest_table(made.date, made.site)
+  key = (made.date, made.site, made.witness_id)
+  given = state.interview_at(key) else return false
+  (history, table) = (state.history_at(key), state.latest_table(made.date, made.site))
   made.id.date == made.date
     and made.id.site == made.site
     and made.id.witness_id == made.witness_id
     and witnesses.shows(made.answers, given.answers)
-    and made.basis.answers == given.answers.size
-    and made.basis.sky_revision == state.latest_revision(made.date, made.site)
+    and shows(made.interpretations, history.entries)
+    and state.is_basis_of(key, made.basis)
     and made.flags == flags.of(given, table)
     and made.sunset == table?.sunset
     and made.moonset == table?.moonset
@@ -141,7 +143,7 @@ fn speaker_at(state: State, committee: Committee, key: TestimonyKey, table: Sky?
   Speaker { id: key.2, name: given.witness_name, seen: comparison.latest(given.interview, table) }
 }
 
-data Report {
+pub data Report {
   id: TestimonyId,
   date: Date,
   site: Text,
@@ -149,6 +151,7 @@ data Report {
   witness: Text,
   flags: List<Flag>,
   answers: List<AnswerView>,
+  interpretations: List<InterpretationView>,
   answers_after_moonset: List<Int>,
   sunset: ClockTime?,
   moonset: ClockTime?,
@@ -160,7 +163,7 @@ data Report {
   rulings: List<Ruling>,
 }
 
-Report is Json { writes_null = true }
+pub Report is Json { writes_null = true }
 
 fn report(
   state: State,
@@ -181,9 +184,10 @@ fn report(
   )
 
   rulings = access.rulings(state, committee, evening.date, evening.site, witness_id)
+  history = access.history(state, committee, evening.date, evening.site, witness_id)
   (interview, table) = (given.interview, evening.table)
   (first, latest) = (comparison.earliest(interview, table), comparison.latest(interview, table))
-  basis = Basis { answers: interview.answers.size, sky_revision: evening.sky_revision }
+  basis = verdicts.basis_of(interview, history, evening.sky_revision)
   Report {
     id: TestimonyId { date: evening.date, site: evening.site, witness_id },
     date: evening.date,
@@ -192,6 +196,7 @@ fn report(
     witness: given.witness_name,
     flags: flags.of(interview, table),
     answers: witnesses.transcript(interview),
+    interpretations: listed(history),
     answers_after_moonset: if table is some(tabled) { late_answers(interview, tabled) } else { [] },
     sunset: table?.sunset,
     moonset: table?.moonset,
@@ -217,4 +222,36 @@ fn late_answers(given: Interview, table: Sky) -> List<Int> {
   }
 
   numbers
+}
+
+pub data InterpretationView {
+  answer: Int,
+  meaning: Text?,
+  understood_as: Text?,
+  recorded_by: Text,
+  recorded_at: Moment,
+}
+
+pub InterpretationView is Json { writes_null = true }
+
+fn listed(history: History) -> List<InterpretationView> {
+  claim shows(result, history.entries)
+
+  history.entries.map(entry => InterpretationView {
+    answer: entry.answer,
+    meaning: entry.meaning?.words,
+    understood_as: entry.meaning?.reading.best()?.in_words(),
+    recorded_by: entry.recorded_by,
+    recorded_at: entry.recorded_at,
+  })
+}
+
+// Each meaning and withdrawal is there, in order, word for word and under its author's name.
+spec fn shows(views: [InterpretationView], entries: [Interpretation]) -> Bool {
+  views.size == entries.size and every at, entry in entries {
+    views[at].answer == entry.answer
+      and views[at].meaning == entry.meaning?.words
+      and views[at].recorded_by == entry.recorded_by
+      and views[at].recorded_at == entry.recorded_at
+  }
 }

@@ -39,13 +39,10 @@ fn ruling_on(
   now: Moment,
 ) -> Ruling {
   // It's refused exactly when there's no such account, or the member read an older version of it.
-  spec stored = state.interview_at((id.date, id.site, id.witness_id))
-  claim succeeds
-    == (stored is some(whole)
-      and new.basis.answers == whole.answers.size
-      and new.basis.sky_revision == state.latest_revision(id.date, id.site))
+  spec key = (id.date, id.site, id.witness_id)
+  claim succeeds == state.is_basis_of(key, new.basis)
   claim if succeeds { result.verdict == new.verdict and result.basis == new.basis }
-  claim if succeeds and stored is some(whole) {
+  claim if succeeds and state.interview_at(key) is some(whole) {
     result.flags == flags.of(whole, state.latest_table(id.date, id.site))
   }
 
@@ -53,12 +50,8 @@ fn ruling_on(
   given =
     access.read_testimony(committee, error.found(state.testimony.get((date, site, witness_id))))
   sky_revision = access.latest_revision(state, committee.official, date, site)
-  if new.basis != (Basis { answers: given.interview.answers.size, sky_revision }) {
-    fail error.conflict(
-      "the account or the table has changed, so read it again",
-      code: "out_of_date",
-    )
-  }
+  history = access.history(state, committee, date, site, witness_id)
+  verdicts.check_basis(new.basis, verdicts.basis_of(given.interview, history, sky_revision))
 
   table = access.sky(state, committee.official, date, site, sky_revision)?.sky
   Ruling {

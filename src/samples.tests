@@ -36,7 +36,10 @@ pub fn interview_of(answers: [Str]) -> Interview {
 
 // The same words three times on each topic, as answers 1 to 12.
 pub const urdu_account: List<Str> = [
-  "maghrib ke bees minute baad", "maghrib ki taraf", "teen ungli", "kashti ki tarah",
+  "maghrib ke bees minute baad",
+  "maghrib ki taraf",
+  "teen ungli",
+  "kashti ki tarah",
 ].flat_map(words => List.filled(3, words))
 
 // Records one meaning for an answer, or with none withdraws it.

@@ -7,7 +7,7 @@ import ./interview { Answer, Interview }
 import ./meanings { History }
 import ./roles { Role }
 import ./sky { Sky }
-import ./verdicts { Decision, Ruling }
+import ./verdicts { Basis, Decision, Ruling }
 
 const site_id_characters = ascii_set("abcdefghijklmnopqrstuvwxyz0123456789-")
 
@@ -106,6 +106,14 @@ pub spec fn State.answers_at(self, key: TestimonyKey) -> [Answer] {
 pub spec fn State.history_at(self, key: TestimonyKey) -> History {
   stored = @interpretations.row(key) else return History {}
   stored.read(private_rows.read_as(stored.owner)) else History {}
+}
+
+// Whether there's such an account, and this is what a report on it would now be made from.
+pub spec fn State.is_basis_of(self, key: TestimonyKey, basis: Basis) -> Bool {
+  @interview_at(key) is some(given)
+    and basis.answers == given.answers.size
+    and basis.sky_revision == @latest_revision(key.0, key.1)
+    and basis.interpretations == @history_at(key).entries.size
 }
 
 pub State is store.Tables

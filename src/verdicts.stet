@@ -1,6 +1,9 @@
 // What the committee records: a ruling on each account, and a decision on each evening.
+import error
 import json { Json }
 import ./flags { Flag }
+import ./interview { Interview }
+import ./meanings { History }
 
 pub type Verdict = accepted | rejected
 pub type Outcome = sighted | not_sighted
@@ -10,8 +13,21 @@ pub Outcome is Json
 pub type Reason = Text where 1 <= it.size <= 4_000
 
 // What a report was made from. The revision is 0 if there was no table.
-pub data Basis { answers: Int, sky_revision: Int }
+pub data Basis { answers: Int, sky_revision: Int, interpretations: Int = 0 }
 pub Basis is Json
+
+pub fn basis_of(given: Interview, history: History, sky_revision: Int) -> Basis {
+  Basis { answers: given.answers.size, sky_revision, interpretations: history.entries.size }
+}
+
+pub fn check_basis(sent: Basis, current: Basis) {
+  if sent != current {
+    fail error.conflict(
+      "the account or the table has changed, so read it again",
+      code: "out_of_date",
+    )
+  }
+}
 
 // The flags are those that the account had when it was ruled on.
 pub data Ruling {
@@ -32,7 +48,7 @@ pub Decision is Json
 pub data Standing { verdict: Verdict?, has_changed_since: Bool }
 pub Standing is Json { writes_null = true }
 
-// A later correction or table doesn't undo a verdict, since only the committee may do that.
+// A later correction, table or interpretation doesn't undo a verdict. Only another ruling does.
 pub fn standing(rulings: [Ruling], current: Basis) -> Standing {
   claim result.verdict == rulings.last()?.verdict
   claim result.has_changed_since
