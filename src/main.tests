@@ -538,6 +538,170 @@ test "a request to interpret is recorded whole or not at all, and only from the 
   })
 }
 
+const plain_account: List<Str> = ["6:20 pm", "west", "three fingers", "like a smile"]
+
+test "an account in Urdu is set beside the sky and the others, once it's interpreted"
+    with scenarios {
+  with_server(() => {
+    chair = prepare_evening().chair
+    (amina, _) = (testified("amina", urdu_account), testified("bilal", plain_account))
+    (path, other) = (testimony_path(chair, "amina"), testimony_path(chair, "bilal"))
+    (before, own_view) = (chair.get(path), amina.get(interview_path).body)
+    meant = ["20 minutes after sunset", "west", "three fingers", "like a smile"]
+    entries = List.filled_by(12, at => entry(at + 1, meant[at / 3])).join(",")
+    reply = send_meanings(chair, path, before.json_at("basis"), "[{entries}]")
+    expect reply.json_at("flags") == `["interpreted"]`
+    expect reply.json_at("flags_from_own_words") == `["unchecked_time"]`
+    expect reply.int_at("basis.interpretations") == 12
+    for version in ["as_first_given", "as_it_stands"] {
+      expect reply.text_at("{version}.time") == "18:20"
+      expect reply.json_at("{version}.moon.position.altitude") == "6.00"
+    }
+
+    expect reply.json_at("answers") == before.json_at("answers")
+    for at in 0..12 {
+      expect reply.text_at("answers.{at}.clarity") == "vague"
+      expect reply.json_at("answers.{at}.understood_as") == "null"
+    }
+
+    for _ in 0..2 {
+      expect chair.get(path).body == reply.body and amina.get(interview_path).body == own_view
+      expect chair.get("/testimony").body.contains(reply.body)
+      expect chair.get(other).json_at("flags") == "[]"
+      for report in [reply, chair.get(other)] {
+        expect [0, 1, 2, 3].all(at => report.int_at("agreement.topics.{at}.agree") == 1)
+      }
+
+      kill()
+      start([])
+    }
+  })
+}
+
+test "a meaning covers one answer, and is set against the latest table" with scenarios {
+  with_server(() => {
+    Officials { chair, astronomer } = prepare_evening()
+    _ = testified("amina", urdu_account)
+    path = testimony_path(chair, "amina")
+    report = interpret(chair, path, 1, "20 minutes after sunset")
+    expect report.text_at("as_first_given.time") == "18:20"
+    expect report.json_at("as_it_stands") == "null"
+    expect report.json_at("flags") == `["unchecked_time","possible_planet","interpreted"]`
+
+    later_sunset = sample_table.replace(`"sunset": "18:00"`, `"sunset": "18:35"`)
+    expect astronomer.put(sky_path, later_sunset).status() == 200
+    late = chair.get(path)
+    expect late.text_at("flags.0") == "after_moonset"
+    expect late.json_at("answers_after_moonset") == "[1]"
+    expect late.json_at("flags_from_own_words") == `["unchecked_time"]`
+  })
+}
+
+test "a replaced or withdrawn meaning stays in the list, and counts for nothing" with scenarios {
+  with_server(() => {
+    chair = prepare_evening().chair
+    amina = testified("amina", ["an hour and a quarter after sunset"] + plain_account)
+    path = testimony_path(chair, "amina")
+    late = interpret(chair, path, 1, "75 minutes after sunset")
+    expect late.json_at("flags")
+      == `["after_moonset","outside_table","changed_answer","interpreted"]`
+    expect late.json_at("answers_after_moonset") == "[1]"
+    expect amina.get(interview_path).json_at("next_question") == "null"
+
+    replaced = interpret(chair, path, 1, "20 minutes after sunset")
+    expect replaced.json_at("flags") == `["interpreted"]`
+    expect replaced.json_at("answers_after_moonset") == "[]"
+
+    withdrawn = interpret(chair, path, 1, none)
+    expect withdrawn.json_at("flags") == `["unchecked_time"]`
+    expect withdrawn.int_at("interpretations.size") == 3
+    expect withdrawn.json_at("interpretations.0") == late.json_at("interpretations.0")
+    expect withdrawn.json_at("interpretations.2.meaning") == "null"
+    expect withdrawn.json_at("interpretations.2.understood_as") == "null"
+    expect interpret(chair, path, 1, none).status() == 409
+  })
+}
+
+test "an answer whose own words are late stays late through all ten of its meanings"
+    with scenarios {
+  with_server(() => {
+    chair = prepare_evening().chair
+    _ = testified("amina", ["7:10 pm, from the roof"] + plain_account)
+    path = testimony_path(chair, "amina")
+    for _ in 0..10 {
+      report = interpret(chair, path, 1, "6:20 pm")
+      expect report.json_at("flags") == `["after_moonset","interpreted"]`
+      expect report.json_at("answers_after_moonset") == "[1]"
+    }
+
+    eleventh = interpret(chair, path, 1, "6:20 pm")
+    expect eleventh.status() == 409 and eleventh.text_at("error") == "too_many_meanings"
+    expect interpret(chair, path, 1, none).status() == 201
+  })
+}
+
+test "a meaning can take a flag away, and doesn't cover a later correction" with scenarios {
+  with_server(() => {
+    chair = prepare_evening().chair
+    amina = testified("amina", plain_account[..1] + urdu_account[3..9] + plain_account[3..])
+    path = testimony_path(chair, "amina")
+    expect chair.get(path).json_at("flags") == `["possible_planet"]`
+    _ = interpret(chair, path, 4, "west")
+    report = interpret(chair, path, 7, "three fingers")
+    expect report.json_at("flags") == `["interpreted"]`
+    expect report.json_at("flags_from_own_words") == `["possible_planet"]`
+
+    expect correct(amina, "direction", "maghrib ki taraf").status() == 201
+    corrected = chair.get(path)
+    expect corrected.json_at("as_it_stands.moon.direction") == "null"
+    expect corrected.int_at("as_first_given.moon.direction.reported") == 270
+
+    _ = testified("bilal", ["6:20 pm", "west, at seven fifteen"] + plain_account[1..])
+    expect interpret(chair, testimony_path(chair, "bilal"), 2, "west").json_at("flags")
+      == `["interpreted"]`
+  })
+}
+
+test "an interpretation changes neither a verdict nor the flags that it was given with"
+    with scenarios {
+  with_server(() => {
+    chair = prepare_evening().chair
+    _ = testified("amina", urdu_account)
+    path = testimony_path(chair, "amina")
+    expect rule(chair, path, "accepted", 12).status() == 201
+    before = chair.get(path)
+    expect before.json_at("standing") == `{"verdict":"accepted","has_changed_since":false}`
+    expect before.json_at("interpretations") == "[]"
+
+    report = interpret(chair, path, 1, "20 minutes after sunset")
+    expect report.json_at("standing") == `{"verdict":"accepted","has_changed_since":true}`
+    expect report.json_at("rulings.0.flags") == `["unchecked_time"]`
+
+    expect rule(chair, path, "accepted", 12).status() == 409
+    expect send_meanings(chair, path, before.json_at("basis"), "[{entry(2, "6:20")}]").status()
+      == 409
+    ruling = rule(chair, path, "accepted", 12, interpretations: 1)
+    expect ruling.json_at("flags") == report.json_at("flags") and ruling.contains("interpreted")
+    expect chair.get(path).json_at("standing.has_changed_since") == "false"
+  })
+}
+
+test "a witness's questions go on from their own words" with scenarios {
+  with_server(() => {
+    chair = prepare_evening().chair
+    amina = testified("amina", urdu_account[..1])
+    path = testimony_path(chair, "amina")
+    expect interpret(chair, path, 1, "20 minutes after sunset").json_at("flags")
+      == `["possible_planet","incomplete","interpreted"]`
+
+    next = amina.get(interview_path)
+    expect ["number", "topic", "cause"].map(field => next.json_at("next_question.{field}"))
+      == ["2", `"time"`, `"vague"`]
+    expect answer(amina, 2, urdu_account[0]).status() == 201
+    expect chair.get(path).text_at("flags.0") == "unchecked_time"
+  })
+}
+
 test "an interpretation is refused if the account or the table has changed since it was read"
     with scenarios {
   with_server(() => {

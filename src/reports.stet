@@ -6,7 +6,7 @@ import server/http { Request }
 import server/verbs { Verbs }
 import ./access { Committee }
 import ./agreement { Agreement, Speaker }
-import ./comparison { Comparison }
+import ./comparison { Comparison, Description }
 import ./flags { Flag }
 import ./interview { Interview }
 import ./meanings { History, Interpretation }
@@ -78,25 +78,27 @@ pub fn report_on(state: State, committee: Committee, id: TestimonyId) -> Report 
   report(state, committee, evening, witness_id, access.read_testimony(committee, stored))
 }
 
-// Whether a report is made from the account that it names, and from the latest table of that
-// account's own site and date.
+// Whether a report is made from the account that it names and its interpretations, and from the
+// latest table of that account's own site and date.
 spec fn is_true_to(state: State, made: Report) -> Bool {
   key = (made.date, made.site, made.witness_id)
   given = state.interview_at(key) else return false
   (history, table) = (state.history_at(key), state.latest_table(made.date, made.site))
+  meant = history.applied_to(given)
   made.id.date == made.date
     and made.id.site == made.site
     and made.id.witness_id == made.witness_id
     and witnesses.shows(made.answers, given.answers)
     and shows(made.interpretations, history.entries)
     and state.is_basis_of(key, made.basis)
-    and made.flags == flags.of(given, table)
+    and made.flags == flags.with_meanings(given, history, table)
+    and made.flags_from_own_words == flags.of(given, table)
     and made.sunset == table?.sunset
     and made.moonset == table?.moonset
     and if table is some(tabled) {
-      made.answers_after_moonset == late_answers(given, tabled)
-        and made.as_first_given == comparison.compare(comparison.earliest(given, table), tabled)
-        and made.as_it_stands == comparison.compare(comparison.latest(given, table), tabled)
+      made.answers_after_moonset == late_answers(given, meant, tabled)
+        and made.as_first_given == comparison.compare(comparison.earliest(meant, table), tabled)
+        and made.as_it_stands == comparison.compare(comparison.latest(meant, table), tabled)
     } else {
       made.answers_after_moonset.is_empty()
         and made.as_first_given is none
@@ -115,9 +117,13 @@ spec fn is_current(state: State, evening: Evening) -> Bool {
         or evening.speakers.any(speaker => speaker.id == id)
     })
     and every speaker in evening.speakers {
-      state.interview_at((date, site, speaker.id)) is some(given)
-        and speaker.seen == comparison.latest(given, evening.table)
+      speaker.seen == latest_at(state, (date, site, speaker.id), evening.table)
     }
+}
+
+// The account as it stands, with its meanings. It's none if there's no such account.
+spec fn latest_at(state: State, key: TestimonyKey, table: Sky?) -> Description? {
+  comparison.latest(state.history_at(key).applied_to(try state.interview_at(key)), table)
 }
 
 // What all the reports from one site on one date have in common.
@@ -136,11 +142,12 @@ fn evening_at(state: State, committee: Committee, date: Date, site: Str) -> Even
 
 fn speaker_at(state: State, committee: Committee, key: TestimonyKey, table: Sky?) -> Speaker {
   claim result.id == key.2
-  claim state.interview_at(key) is some(given) and result.seen == comparison.latest(given, table)
+  claim result.seen == latest_at(state, key, table)
 
   stored = state.testimony.get(key) else panic("the key came from this table")
   given = access.read_testimony(committee, stored)
-  Speaker { id: key.2, name: given.witness_name, seen: comparison.latest(given.interview, table) }
+  meant = access.history(state, committee, key.0, key.1, key.2).applied_to(given.interview)
+  Speaker { id: key.2, name: given.witness_name, seen: comparison.latest(meant, table) }
 }
 
 pub data Report {
@@ -150,6 +157,7 @@ pub data Report {
   witness_id: Text,
   witness: Text,
   flags: List<Flag>,
+  flags_from_own_words: List<Flag>,
   answers: List<AnswerView>,
   interpretations: List<InterpretationView>,
   answers_after_moonset: List<Int>,
@@ -172,21 +180,23 @@ fn report(
   witness_id: Str,
   given: Testimony,
 ) -> Report {
+  spec stored = state.history_at((evening.date, evening.site, witness_id))
   proved require is_current(state, evening)
   proved require state.interview_at((evening.date, evening.site, witness_id)) == given.interview
-  claim result.flags == flags.of(given.interview, evening.table)
+  claim result.flags == flags.with_meanings(given.interview, stored, evening.table)
   claim result.id == TestimonyId { date: evening.date, site: evening.site, witness_id }
   claim is_true_to(state, result)
   claim result.agreement == agreement.with_others(
     witness_id,
-    comparison.latest(given.interview, evening.table),
+    comparison.latest(stored.applied_to(given.interview), evening.table),
     evening.speakers,
   )
 
   rulings = access.rulings(state, committee, evening.date, evening.site, witness_id)
   history = access.history(state, committee, evening.date, evening.site, witness_id)
   (interview, table) = (given.interview, evening.table)
-  (first, latest) = (comparison.earliest(interview, table), comparison.latest(interview, table))
+  meant = history.applied_to(interview)
+  (first, latest) = (comparison.earliest(meant, table), comparison.latest(meant, table))
   basis = verdicts.basis_of(interview, history, evening.sky_revision)
   Report {
     id: TestimonyId { date: evening.date, site: evening.site, witness_id },
@@ -194,10 +204,15 @@ fn report(
     site: evening.site,
     witness_id,
     witness: given.witness_name,
-    flags: flags.of(interview, table),
+    flags: flags.with_meanings(interview, history, table),
+    flags_from_own_words: flags.of(interview, table),
     answers: witnesses.transcript(interview),
     interpretations: listed(history),
-    answers_after_moonset: if table is some(tabled) { late_answers(interview, tabled) } else { [] },
+    answers_after_moonset: if table is some(tabled) {
+      late_answers(interview, meant, tabled)
+    } else {
+      []
+    },
     sunset: table?.sunset,
     moonset: table?.moonset,
     as_first_given: if table is some(tabled) { comparison.compare(first, tabled) } else { none },
@@ -209,16 +224,21 @@ fn report(
   }
 }
 
-// Returns their numbers, which start at 1.
-fn late_answers(given: Interview, table: Sky) -> List<Int> {
+// Those that are late in their own words or as they were meant, by their numbers, which start at 1.
+fn late_answers(given: Interview, meant: Interview, table: Sky) -> List<Int> {
+  require meant.answers.size == given.answers.size
   claim every number: Int {
     result.has(number)
-      == (given.answers.get(number - 1) is some(answer) and flags.is_after_moonset(answer, table))
+      == (given.answers.get(number - 1) is some(answer)
+        and (flags.is_after_moonset(answer, table)
+          or flags.is_after_moonset(meant.answers[number - 1], table)))
   }
 
   var numbers = List<Int>()
   for at, answer in given.answers {
-    if flags.is_after_moonset(answer, table) { numbers.push(at + 1) }
+    if flags.is_after_moonset(answer, table) or flags.is_after_moonset(meant.answers[at], table) {
+      numbers.push(at + 1)
+    }
   }
 
   numbers

@@ -43,7 +43,8 @@ fn ruling_on(
   claim succeeds == state.is_basis_of(key, new.basis)
   claim if succeeds { result.verdict == new.verdict and result.basis == new.basis }
   claim if succeeds and state.interview_at(key) is some(whole) {
-    result.flags == flags.of(whole, state.latest_table(id.date, id.site))
+    result.flags
+      == flags.with_meanings(whole, state.history_at(key), state.latest_table(id.date, id.site))
   }
 
   TestimonyId { date, site, witness_id } = id
@@ -58,7 +59,7 @@ fn ruling_on(
     verdict: new.verdict,
     reason: new.reason,
     basis: new.basis,
-    flags: flags.of(given.interview, table),
+    flags: flags.with_meanings(given.interview, history, table),
     recorded_by: name,
     recorded_at: now,
   }
