@@ -13,7 +13,10 @@ import ./state { database, staff_owner, State, TestimonyId }
 import ./verdicts { Basis }
 
 pub fn add_routes(edit router: http.Router<Text>) {
-  router.write("POST /testimony/:id/interpretations", interpret)
+  // The largest request has 1,000 bytes for each of 132 answers, and JSON may escape every byte.
+  router.with(http.Options { max_body: 1 << 20, cpu: 2s }, group => {
+    group.write("POST /testimony/:id/interpretations", interpret)
+  })
 }
 
 data NewInterpretations is Json { basis: Basis, interpretations: List<Offer> }
@@ -24,8 +27,8 @@ fn interpret(
   id: TestimonyId,
   new: NewInterpretations,
 ) -> Response {
-  // Reading the most meanings takes over a second, which is too long to hold up other writes. It
-  // can come first, since a stored answer never changes.
+  // The longest meanings take a third of a second to read, which is too long to hold up other
+  // writes. That can come first, since a stored answer never changes.
   proposed = database.read(request, state => {
     given = interview_of(state, access.committee(caller.caller), id)
     meanings.proposals(given, new.interpretations) catch Refusal(refusal) {

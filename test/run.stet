@@ -1,19 +1,24 @@
 // Runs the built server on the largest table and the longest interview that it allows, kills it,
-// and has the committee read the result.
+// and has the committee read the result. Every answer is then interpreted as often as it can be.
 import exec
 import json { Json }
 import settings
 import unix
 import web
 import /src/sky { ClockTime, Planet, Position, Sky }
+import /src/verdicts { Basis }
 
 data Login is Json { name: Text, password: Text }
 data Session is Json { token: Text }
 data Question is Json { number: Int }
 data Progress is Json { next_question: Question? }
 data Answer is Json { words: Text }
-data Report is Json { flags: List<Text>, answers: List<Answer> }
+data Report is Json { id: Text, flags: List<Text>, answers: List<Answer>, basis: Basis }
 data Reports is Json { testimony: List<Report> }
+data Offer is Json { answer: Int, meaning: Text?? }
+data Offers is Json { basis: Basis, interpretations: List<Offer> }
+
+const topics: List<Str> = ["time", "direction", "height", "tilt"]
 
 // Starts the server, and waits until it says that it's ready.
 fn start() -> exec.Child {
@@ -72,6 +77,34 @@ fn answer_all(witness: web.Client, words: Str) {
   }
 }
 
+// Sends one meaning for every answer, or with none withdraws them all.
+fn interpret_all(member: web.Client, report: Report, meaning: fn(Str) -> Text?) -> Report {
+  interpretations = List.filled_by(report.answers.size, at => Offer {
+    answer: at + 1,
+    meaning: some(meaning(topic_of(at))),
+  })
+
+  body = json.encode(Offers { basis: report.basis, interpretations })
+  member.post_json<Report>("/testimony/{report.id}/interpretations", body)
+}
+
+// Each topic's first three answers come first, and then the thirty from its corrections.
+fn topic_of(at: Int) -> Str {
+  topics[if at < 12 { at / 3 } else { (at - 12) / 30 }]
+}
+
+// It's padded with tabs, which JSON has to escape.
+fn longest_meaning(topic: Str) -> Text {
+  words = match topic {
+    "time" => "6:20 pm"
+    "direction" => "west"
+    "height" => "three fingers"
+    else => "like a smile"
+  }
+
+  words.pad_start(1_000, '\t')
+}
+
 fn main() {
   var server = start()
   (chair, astronomer) = (signed_in("/login", "chair"), signed_in("/join", "falak"))
@@ -82,7 +115,7 @@ fn main() {
   // These 1,000 bytes are never clear, so each correction gets both of its follow-ups.
   (witness, words) = (signed_in("/join", "amina"), "not " + "7,".repeat(498))
   answer_all(witness, words)
-  for topic in ["time", "direction", "height", "tilt"] {
+  for topic in topics {
     for _ in 0..10 {
       body = json.object().put("topic", topic).put("words", words).finish()
       _ = witness.post_json<Progress>("/interviews/2024-03-10/hill/corrections", body)
@@ -95,6 +128,20 @@ fn main() {
   [report] = chair.get_json<Reports>("/testimony").testimony else panic("the testimony is lost")
   if report.answers != List.filled(132, Answer { words }) { panic("the answers have changed") }
   if report.flags != ["after_moonset", "unchecked_time"] { panic("the flags are {report.flags}") }
+
+  var latest = copy report
+  for _ in 0..10 {
+    latest = interpret_all(chair, latest, topic => longest_meaning(topic))
+    if latest.flags != ["after_moonset", "interpreted"] { panic("the flags are {latest.flags}") }
+    latest = interpret_all(chair, latest, _ => none)
+  }
+
+  _ = exec.stop(server, :kill, 0s)
+  server = start()
+  expected = Report { ..report, basis: Basis { ..report.basis, interpretations: 132 * 20 } }
+  if chair.get_json<Reports>("/testimony").testimony != [expected] {
+    panic("the interpretations are lost, or the withdrawn ones still count")
+  }
 
   // On Windows, :term is a kill.
   stopped = exec.stop(server, :term, 10s)
