@@ -53,7 +53,8 @@ pub fn with_meanings(given: Interview, history: History, table: Sky?) -> List<Fl
     }
   }
 
-  claim result.has(:interpreted) == history.interprets(given)
+  claim result.has(:interpreted)
+    == any number in 1..=given.answers.size { history.standing(number) is not none }
 
   own = of(given, table)
   if not history.interprets(given) { return own }

@@ -44,10 +44,14 @@ pub fn proposals(given: Interview, offers: [Offer]) -> List<Proposal> {
     if offer.meaning is none { fail Refusal.missing_meaning }
   }
 
-  offers.map(offer => proposal(given.answers[offer.answer - 1], offer))
+  offers.map(offer => proposal(given, offer))
 }
 
-fn proposal(answer: Answer, offer: Offer) -> Proposal {
+fn proposal(given: Interview, offer: Offer) -> Proposal {
+  require 1 <= offer.answer <= given.answers.size, offer.meaning is not none
+  claim if succeeds { is_read_from(result, offer, given) }
+
+  answer = given.answers[offer.answer - 1]
   if speaks_for_itself(answer.reading) { fail Refusal.speaks_for_itself }
   some(some(words)) = offer.meaning else return Proposal { answer: offer.answer, meaning: none }
   reading = interview.reading_of(answer.topic, words)
