@@ -37,9 +37,13 @@ call $amina POST $interview/answers '{"question": 4, "words": "two fists and a h
 call $amina POST $interview/answers '{"question": 5, "words": "just a bright dot"}'
 call $amina POST $interview/corrections '{"topic": "time", "words": "nearer 6:45"}'
 
-# The committee reads her account, rules on it, and decides on the evening.
+# The committee reads her account, and records what her first answer meant. The reply is the new report.
 report=$(call $chair GET '/testimony?date=2026-03-20' | jq '.testimony[0]')
-echo "$report" | jq .flags
+report=$(call $chair POST /testimony/$(echo "$report" | jq -r .id)/interpretations \
+  "$(echo "$report" | jq '{basis, interpretations: [{answer: 1, meaning: "50 minutes after sunset"}]}')")
+echo "$report" | jq '{flags, flags_from_own_words, interpretations}'
+
+# It rules on the account, and decides on the evening.
 call $chair POST /testimony/$(echo "$report" | jq -r .id)/rulings \
   "$(echo "$report" | jq '{verdict: "rejected", reason: "It was Venus", basis}')"
 call $chair POST /decisions/2026-03-20 '{"outcome": "not_sighted", "reason": "No sound report"}'
@@ -54,7 +58,7 @@ call $chair POST /decisions/2026-03-20 '{"outcome": "not_sighted", "reason": "No
 | A witness | `GET /interviews/:date/:site`, and `POST` to its `/answers` and `/corrections` |
 | The astronomer | `PUT /sky/:date/:site` |
 | The astronomer or the committee | `PUT /sites/:site`, `GET /sky/:date/:site?revision=` |
-| The committee | `GET /testimony?date=&from=&limit=`, `GET /testimony/:id`, `POST /testimony/:id/rulings`, `GET` and `POST /decisions/:date` |
+| The committee | `GET /testimony?date=&from=&limit=`, `GET /testimony/:id`, `POST` to its `/interpretations` and `/rulings`, `GET` and `POST /decisions/:date` |
 | Its chair | `GET /staff`, `PUT /staff/:name` (`astronomer`, `committee` or `chair`), `DELETE /staff/:name` |
 
 **A table's** times are the site's own clock times, and go on past midnight, as in `24:40`. Angles are
@@ -65,10 +69,20 @@ that the middle of the bright edge faces, clockwise from straight up.
 `as_it_stands`), the `agreement` with other witnesses at that site, and the `rulings`. A verdict is
 `accepted` or `rejected`, and an evening is `sighted` or `not_sighted`. Pass a page's `next` as `from`.
 
+**An interpretation** says what an unclear answer meant, such as one in Urdu. Send the report's `basis`,
+and for each `answer`, by its number, a `meaning` in words that are clear on that answer's topic. A new
+meaning replaces the one that stands, up to ten in all, and a null one withdraws it. An answer that's
+clear, or a plain "I don't know", can't be interpreted. A request is recorded whole or not at all.
+
+The sky, the flags and everyone's `agreement` are then worked out as though the witness had given each
+standing meaning in place of that answer. But an answer whose own words are late stays late, and
+`incomplete` goes by their own words. `answers` is unchanged, `flags_from_own_words` has the flags with no
+interpretation, and `interpretations` lists every meaning and withdrawal. The witness sees none of this.
+
 | Flag | Meaning |
 |-|-|
-| `after_moonset` | Some answer, even one that was corrected or is on another topic, gives a time after the tabled moonset. See "Limits" below |
-| `unchecked_time` | Some answer about the time gave none, or wasn't fully understood. Or an unclear answer on another topic would be late if it were the time, and isn't `after_moonset` itself. Read it yourself |
+| `after_moonset` | Some answer, even one that was corrected or is on another topic, or its standing meaning, gives a time after the tabled moonset. See "Limits" below |
+| `unchecked_time` | Some answer about the time gave none, or wasn't fully understood. Or an unclear answer on another topic would be late if it were the time, and isn't `after_moonset` itself. Read it yourself. It goes once every answer behind it has a meaning |
 | `no_table`, `outside_table` | There's no table, or the moon's rows don't reach the time |
 | `possible_planet` | A planet was up, and neither the direction nor the height rules it out |
 | `unchecked_planet` | A planet's rows don't reach the time, and the nearest one doesn't put it more than 1° below the horizon |
@@ -76,6 +90,7 @@ that the middle of the bright edge faces, clockwise from straight up.
 | `changed_answer` | Two clear answers on one topic contradict each other |
 | `inconsistent_answer` | By the table, two parts of one clear answer are further apart than the wider of their margins, as in "east, where the sun set". No correction removes it |
 | `incomplete` | A question is still open |
+| `interpreted` | A meaning stands for some answer |
 
 ## What it understands
 
@@ -95,11 +110,15 @@ that a vague answer gets, unless it was itself the answer to a follow-up.
 
 On another topic, the words can't settle whether "west, at seven fifteen" gives a time or an angle. So an
 answer there that isn't clear raises `unchecked_time` if the same words, given as the time, would be after
-moonset, and no later answer removes that. This sometimes catches an honest angle, such as the height
-"about 7", from a witness who meant degrees. A clear one, such as "bright edge at 7 o'clock", never does.
+moonset, until that answer is interpreted. No later answer removes the flag. This sometimes catches an
+honest angle, such as the height "about 7", from a witness who meant degrees. A clear one, such as "bright
+edge at 7 o'clock", never does.
 
 ### Limits
-These examples use the table above.
+These examples use the table above. Where one raises `unchecked_time`, that's until it's interpreted.
+- **A meaning covers only its answer's topic,** so a late time inside another topic's answer has to go in
+  the ruling's reason. "West, at seven fifteen" can be interpreted as "west", which takes `unchecked_time`
+  out of `flags`, but not as "west, at 7:15 pm".
 - **A late time in words that aren't known,** such as "an hour and a quarter after sunset", "715pm" or
   "midnight", raises `unchecked_time`, but not `after_moonset`. On another topic, as in "west, at
   midnight", it raises neither.
@@ -114,9 +133,10 @@ These examples use the table above.
 - **"Before sunset" or "after sunset" with no amount isn't compared,** so "6:20 pm, before sunset" doesn't
   raise `inconsistent_answer`.
 - **A stored answer isn't read again.** If an earlier version took "west, at seven fifteen" with no flag,
-  or "not sure, quite low" with no follow-up, that stands. A report's flags are worked out afresh from the
-  stored readings, so an old account can gain `unchecked_planet` or `inconsistent_answer`. That alone
-  doesn't set `standing.has_changed_since`, and a ruling keeps the flags that it was made with.
+  or "not sure, quite low" for a plain "I don't know", that stands, and the second can't be interpreted.
+  A report's flags are worked out afresh from the stored readings, so an old account can gain
+  `unchecked_planet` or `inconsistent_answer`. That alone doesn't set `standing.has_changed_since`, and a
+  ruling keeps the flags that it was made with.
 
 ## What's proved, and what's tested
 
@@ -125,8 +145,9 @@ about a reply end at the value that's handed to the library. That each route sen
 JSON on the way in and out, are only tested.
 
 **Not leading the witness.** The questions and replies of an interview are proved to be the same
-whatever the tables, the other witnesses and the committee have said. That the fixed wording is neutral
-is a judgment, with a test for leading words. That no other route tells a witness anything is only tested.
+whatever the tables, the other witnesses and the committee have said, interpretations included. That the
+fixed wording is neutral is a judgment, with a test for leading words. That no other route tells a witness
+anything is only tested.
 
 **Keeping their words.** It's proved that:
 - No route can edit or remove a stored answer, and only its witness can add one.
@@ -144,15 +165,15 @@ measure, and that "not sure" passes only as a hedge. Nothing proves that listed 
 witness meant them, so read the words beside any `understood_as` that a ruling turns on.
 
 **Moonset.** It's proved that:
-- A report, alone or in a page, is made from the stored account that it names, and from the table that
-  was last stored for that account's own site and date. So are the flags that a ruling is made with.
-- An account is flagged `after_moonset` exactly when a time that was found in one of its answers is
-  after that table's moonset, and `answers_after_moonset` names just those answers.
+- A report, alone or in a page, is made from the stored account that it names, its interpretations, and
+  the table that was last stored for its own site and date. So are the flags that a ruling is made with.
+- An account is flagged `after_moonset` exactly when a time that was found in one of its answers or
+  standing meanings is after that table's moonset, and `answers_after_moonset` names just those answers.
 - If it has none of `after_moonset`, `unchecked_time` and `no_table`, then every answer about the time
-  was clear, and no time found in one is late.
+  was clear or has a standing meaning, and no time found in one is late.
 - A new answer that isn't clear, and whose words would be late if they were given as the time, raises
-  `after_moonset` or `unchecked_time`, whichever question it answers. That no other answer on another
-  topic raises `unchecked_time` is only tested.
+  `after_moonset` or `unchecked_time`, whichever question it answers, until it's interpreted. That no
+  other answer on another topic raises `unchecked_time` is only tested.
 
 Finding the times in a witness's words is only tested. The tests put every harmless wording before and
 after each kind of time, and most of them inside it. They also draw times that come with another topic,
@@ -164,7 +185,7 @@ has one exactly from its first row to its last. That's a row itself, or its alti
 are in proportion to the time between the rows on either side, to within 0.01°, the short way round. It
 then has a tilt only if both rows do. That a table is stored as the astronomer sent it is only tested.
 
-**Comparing.** It's proved that:
+**Comparing.** With each standing meaning in place of its answer, it's proved that:
 - `as_first_given` uses the first clear answer on each topic, and `as_it_stands` the last answer. What's
   measured from the sunset is turned into the right time or bearing.
 - `is_within_margin` is true exactly when the tabled angle is within the answer's margin.
@@ -179,6 +200,21 @@ then has a tilt only if both rows do. That a table is stored as the astronomer s
 
 The value and the margin that a phrase is given are only tested, each margin at its edge. So are
 `off_by`, `is_closer_than_moon`, and which ten are closest.
+
+**Interpretations.** It's proved that:
+- Whichever route adds one, it's the committee's and is under the caller's own name. No route can edit or
+  remove one, and a report lists them all, in order and word for word.
+- A meaning passes the check only if it's clear, for an answer that's neither clear nor a plain "I don't
+  know". Its reading is the one that its words would have had as that answer.
+- Meanings that have passed are then recorded exactly when the `basis` is current, each withdrawal has a
+  meaning to withdraw, and none is an answer's eleventh. All of them are added, to that account alone.
+- Only an answer's last meaning counts, and none does after a withdrawal. The flags are those of the
+  account with its meanings in place, but for `incomplete` and `after_moonset` from the witness's own
+  words. `interpreted` is raised exactly when a meaning stands.
+- `flags_from_own_words` doesn't depend on any interpretation, and is the same as `flags` if none stands.
+
+It's only tested that every sound list passes the check, that one naming an answer twice doesn't, that the
+route records what passed, and which status each refusal has.
 
 **Rulings.** It's proved that only the committee can add a ruling or a decision, only an astronomer a
 table, and that no route can edit or remove any of those. A ruling is refused if its `basis` is out of date.

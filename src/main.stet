@@ -8,6 +8,12 @@
 // - A sighting after moonset passes unflagged. See the claims on `flags.of`, and `is_true_to` in
 //   reports.stet for the table that it's given. `times.added_to` finds a time on any other topic,
 //   and `flags.no_question_hides_a_late_time` covers one that may be an angle.
+// - An interpretation hides what the witness said. It's stored apart from their answers, and
+//   `flags.with_meanings` claims to keep their `after_moonset`. `is_true_to` keeps their other
+//   flags.
+// - An interpretation reaches the witness. secrecy.stet covers that too.
+// - Someone other than the committee interprets, or an interpretation is edited, lost or put under
+//   another's name. `State.rules` refuses those.
 // - A planet that wasn't checked looks ruled out. `flags.of` claims when it's `unchecked_planet`.
 // - Someone other than the committee rules on testimony. `State.rules` refuses that.
 // - The sky is guessed at beyond a table's ends. See the claims on `sky.position_at`.

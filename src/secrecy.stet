@@ -1,8 +1,8 @@
 // Proves that a witness isn't led by anything that's stored. Nothing calls these functions.
 //
 // Each takes two States that agree only on the witness's own interview and on whether the site
-// exists. Their tables, other witnesses, rulings and decisions may differ in any way at all, and
-// the witness still gets the same reply or the same refusal from both.
+// exists. Their tables, other witnesses, interpretations, rulings and decisions may differ in any
+// way at all, and the witness still gets the same reply or the same refusal from both.
 import error
 import time { Date }
 import ./access { Witness }
