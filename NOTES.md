@@ -1,7 +1,10 @@
 # Notes
 
 ## Open questions
-None.
+- Should a slip still bring `after_moonset` and `unchecked_time`? The ticket on slips says that a slip no
+  longer brings flags, but names neither of these, and SPEC.md and rules 4 and 10 say that they're always
+  raised. They're kept, or anyone could retype a late sighting away. So "7:20 pm", retyped as "6:20 pm",
+  is still `after_moonset`, and "6:2p pm" is `unchecked_time` until the committee interprets it.
 
 ## Rules that must always hold
 1. Nothing that I'm asked or shown as a witness gives away where the moon should have been.
@@ -26,6 +29,9 @@ None.
     `after_moonset` from their own words is never removed.
 12. Only the committee can interpret, and every interpretation is kept under its author's name.
 13. Nothing that I'm asked or shown as a witness depends on an interpretation.
+14. Only I can call my own answer a slip, and the committee is always shown that I did. Rules 3, 4 and 10
+    hold for a slip as for any other answer.
+15. An account with no slip gets the questions, sky and flags that it would if there were no slips at all.
 
 ## Other rules
 **People**
@@ -87,6 +93,17 @@ None.
 - An answer that mentions a crescent, a sliver, a curve, the hilal or the moon is never a point of light.
 - An answer is understood once, when it's given. A later version of the service doesn't read it again, so
   it keeps any misreading, and gains no follow-up or flag that would need its words read anew.
+
+**Slips**
+- A correction with `"slip": true` retypes the interview's latest answer or correction, which has to be on
+  its topic. Each topic can have one slip, even after a ruling. Retyping is one of the topic's ten
+  corrections, so the tenth can't be retyped.
+- The next question is chosen as though the new words had been given in the slip's place, so they answer
+  whichever question or follow-up the slip did.
+- A slip and its meaning are passed over in `as_first_given`, and bring no flag but `has_slip`,
+  `interpreted`, `after_moonset` and `unchecked_time`. A late one is in `answers_after_moonset`.
+- A slip about the time that only says "I don't know" doesn't raise `unchecked_time`. Any other that isn't
+  clear does, since even a conflicting one may have unknown words in it.
 
 **Comparing**
 - Moonset is compared with when the witness says that they saw it, and not with when they sent it in.
