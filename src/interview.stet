@@ -18,12 +18,28 @@ pub type Words = Text
 // The wording is stored, so that the record stays true if a question is reworded.
 pub data Asked { cause: Cause, wording: Text }
 
-// `asked` is none for a correction, which the witness volunteers.
-pub data Answer { topic: Topic, asked: Asked?, words: Words, reading: Reading, given_at: Moment }
+pub data Answer {
+  topic: Topic,
+
+  // This is none for a correction, which the witness volunteers.
+  asked: Asked?,
+  words: Words,
+  reading: Reading,
+  given_at: Moment,
+
+  // Whether the witness says that the answer before this one was a slip of the finger. That isn't
+  // stored on the slip, since an answer is never edited.
+  mends_slip: Bool = false,
+}
 
 pub data Interview { answers: List<Answer> = [] }
 
-pub type Refusal = not_the_open_question | nothing_to_correct | too_many_corrections
+pub type Refusal =
+  | not_the_open_question
+  | nothing_to_correct
+  | too_many_corrections
+  | not_the_latest_answer
+  | second_slip
 
 // Any answer or correction may change what's asked next, so each gives the question a new number.
 pub fn Interview.question_number(self) -> Int { @answers.size + 1 }
@@ -31,7 +47,7 @@ pub fn Interview.question_number(self) -> Int { @answers.size + 1 }
 // Returns none once the interview is complete.
 pub fn Interview.next_question(self) -> Question? {
   for topic in Topic.all {
-    if cause_to_ask(@about(topic)) is some(cause) { return Question { topic, cause } }
+    if cause_to_ask(@as_retyped(topic)) is some(cause) { return Question { topic, cause } }
   }
 
   none
@@ -39,6 +55,21 @@ pub fn Interview.next_question(self) -> Question? {
 
 pub fn Interview.about(self, topic: Topic) -> List<Answer> {
   @answers.filter(answer => answer.topic == topic)
+}
+
+// The answers about a topic, as though any retyped words had been given in the slip's place.
+pub fn Interview.as_retyped(self, topic: Topic) -> List<Answer> {
+  var kept = List<Answer>()
+  for answer in @answers {
+    if answer.topic != topic { continue }
+    if answer.mends_slip and kept.pop() is some(slip) {
+      kept.push(Answer { ..answer, asked: slip.asked })
+    } else {
+      kept.push(answer)
+    }
+  }
+
+  kept
 }
 
 // `answers` are those about one topic.
@@ -97,6 +128,27 @@ pub fn Interview.correct(edit self, topic: Topic, words: Words, now: Moment) {
   }
 
   @answers.push(heard(topic, none, words, now))
+}
+
+// Records a correction which says that the latest answer was mistyped.
+pub fn Interview.retype(edit self, topic: Topic, words: Words, now: Moment) {
+  spec corrections = (old @answers).count(answer => answer.topic == topic and answer.asked is none)
+  claim succeeds
+    == ((old @answers).last()?.topic == topic
+      and not (old @answers).any(answer => answer.topic == topic and answer.mends_slip)
+      and corrections < 10)
+  claim if succeeds { is_added(old @answers, @answers, words) } else { @answers == old @answers }
+  claim if succeeds {
+    @answers.last()?.topic == topic and @answers.last()?.asked is none
+  }
+
+  if @answers.last()?.topic != topic { fail Refusal.not_the_latest_answer }
+  if @answers.any(answer => answer.topic == topic and answer.mends_slip) {
+    fail Refusal.second_slip
+  }
+
+  @correct(topic, words, now)
+  @answers[@answers.size - 1].mends_slip = true
 }
 
 // Every earlier answer is as it was, and is followed by exactly these words and their reading.

@@ -233,6 +233,60 @@ test "each topic can be corrected ten times" {
   interview.correct(:direction, "west", now)
 }
 
+test "retyping adds a correction after the slip, and isn't asked about as a change" {
+  before = interview_of(["6:02 pm"])
+  var interview = copy before
+  interview.retype(:time, "6:20 pm", now)
+  expect interview.answers is [slip, new] and slip == before.answers[0] and new.asked is none
+  expect is_asking(interview, :direction, :opening) and interview.question_number() == 3
+}
+
+test "retyped words answer the question that the slip did" {
+  urdu = "maghrib ki taraf"
+  (said, retyped, topic, cause) = each(
+    ("west", "wets", Topic.direction, Cause.vague),
+    ("west", "west or east", Topic.direction, Cause.conflicting),
+    ("wset", "west", Topic.height, Cause.opening),
+    ("{urdu};wset", "wets", Topic.direction, Cause.vague),
+    ("{urdu};{urdu};wset", "wets", Topic.height, Cause.opening),
+    ("west", "not sure, over the sea", Topic.direction, Cause.vague),
+    ("{urdu};wset", "not sure, over the sea", Topic.height, Cause.opening),
+  )
+  var interview = interview_of(["6:20 pm"] + said.split(';').list())
+  interview.retype(:direction, retyped, now)
+  expect is_asking(interview, topic, cause)
+}
+
+test "a retyped correction is compared with the answer before the slip" {
+  (slip, retyped, cause) = each(("east", "west", none), ("west", "east", some(Cause.changed)))
+  var interview = interview_of(["6:20", "west", "a fist", "5"])
+  interview.correct(:direction, slip, now)
+  interview.retype(:direction, retyped, now)
+  expect interview.next_question()?.cause == cause
+}
+
+test "only the latest answer can be a slip, and each topic has one" {
+  var empty = Interview {}, interview = interview_of(["6:20 pm", "east"])
+  expect empty.retype(:time, "6:20 pm", now) fails :not_the_latest_answer
+  expect interview.retype(each(:time, :height), "6", now) fails :not_the_latest_answer
+  interview.retype(:direction, "west", now)
+  expect interview.retype(:direction, "west", now) fails :second_slip
+  interview.correct(:direction, "west", now)
+  expect interview.retype(:direction, "west", now) fails :second_slip
+  interview.correct(:time, "6:02 pm", now)
+  expect interview.retype(:time, "6:20 pm", now) succeeds
+}
+
+test "retyping is one of a topic's ten corrections, and so is a correction that was a slip" {
+  var interview = interview_of(["6:20"])
+  for _ in 0..9 { interview.correct(:time, "6:20", now) }
+  var full = copy interview
+  full.correct(:time, "6:02", now)
+  expect full.retype(:time, "6:20", now) fails :too_many_corrections
+  interview.retype(:time, "6:20", now)
+  expect interview.correct(:time, "6:20", now) fails :too_many_corrections
+}
+
 test "whatever is said, the interview covers each topic and ends within twelve questions" (
   said: List<Words>,
 ) {

@@ -134,6 +134,9 @@ fn explained(refusal: Refusal) -> error.Error {
       error.conflict("you haven't been asked about that yet", code: "nothing_to_correct")
     :too_many_corrections =>
       error.conflict("you've corrected that too many times", code: "too_many_corrections")
+    :not_the_latest_answer =>
+      error.conflict("only your latest answer can be a slip", code: "not_the_latest_answer")
+    :second_slip => error.conflict("that topic has already had a slip", code: "second_slip")
   }
 }
 
