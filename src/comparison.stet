@@ -25,16 +25,20 @@ pub fn latest(given: Interview, table: Sky?) -> Description {
   describe(table, topic => given.about(topic).last()?.reading.best())
 }
 
-// The first clear answer on each topic.
+// The first clear answer on each topic that wasn't a slip.
 pub fn earliest(given: Interview, table: Sky?) -> Description {
   claim every topic: Topic {
     is_anchored(result.about(topic), first_clear(given, topic), topic, table)
   }
 
   describe(table, topic => {
-    first =
-      try given.answers.first_where(said => said.topic == topic and said.reading.best() is not none)
-    first.reading.best()
+    for at, said in given.answers {
+      if said.topic == topic and not given.is_slip(at) and said.reading.best() is some(best) {
+        return best
+      }
+    }
+
+    none
   })
 }
 
@@ -43,8 +47,13 @@ spec fn last_word(given: Interview, topic: Topic) -> Estimate? {
 }
 
 spec fn first_clear(given: Interview, topic: Topic) -> Estimate? {
-  at = try given.answers.find_where(said => said.topic == topic and said.reading.clarity == :clear)
-  given.answers[at].reading.best()
+  answers = given.answers
+  first = try range_list(0, answers.size).find_where(
+    at => answers[at].topic == topic
+      and answers[at].reading.clarity == :clear
+      and not given.is_slip(at)
+  )
+  answers[first].reading.best()
 }
 
 spec fn is_anchored(described: Estimate?, said: Estimate?, topic: Topic, table: Sky?) -> Bool {

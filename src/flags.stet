@@ -20,6 +20,7 @@ pub type Flag =
   | inconsistent_answer
   | incomplete
   | interpreted
+  | has_slip
 
 pub Flag is Json
 
@@ -55,14 +56,17 @@ pub fn with_meanings(given: Interview, history: History, table: Sky?) -> List<Fl
 
   claim result.has(:interpreted)
     == any number in 1..=given.answers.size { history.standing(number) is not none }
+  claim result.has(:has_slip) == any answer in given.answers { answer.mends_slip }
 
   own = of(given, table)
   if not history.interprets(given) { return own }
 
-  var flags = of(history.applied_to(given), table).filter(flag => flag != :incomplete)
+  var flags =
+    of(history.applied_to(given), table).filter(flag => flag is not :incomplete | :has_slip)
   if own.has(:after_moonset) and not flags.has(:after_moonset) { flags.insert(0, :after_moonset) }
   if own.has(:incomplete) { flags.push(:incomplete) }
   flags.push(:interpreted)
+  if own.has(:has_slip) { flags.push(:has_slip) }
   flags
 }
 
@@ -82,6 +86,7 @@ pub fn of(given: Interview, table: Sky?) -> List<Flag> {
   }
 
   claim result.has(:no_table) == (table is none)
+  claim result.has(:has_slip) == any answer in given.answers { answer.mends_slip }
   claim not result.has(:interpreted)
   claim result.has(:possible_planet) == (table is some(tabled) and may_be_a_planet(given, tabled))
   claim result.has(:unchecked_planet) == (table is some(tabled) and skips_a_planet(given, tabled))
@@ -109,7 +114,7 @@ pub proof fn no_question_hides_a_late_time(given: Interview, table: Sky, answer:
   claim of(given, table).has(:after_moonset) or of(given, table).has(:unchecked_time)
 }
 
-// Every time in every answer counts, so that neither a correction nor a hedge takes the flag away.
+// Every time in every answer counts, so that no correction, hedge or slip takes the flag away.
 pub fn is_after_moonset(answer: Answer, table: Sky) -> Bool {
   claim result == has_late_time(answer.reading.estimates, table)
 
@@ -125,10 +130,15 @@ fn is_any_late(estimates: [Estimate], table: Sky) -> Bool {
   })
 }
 
-// An answer that wasn't fully understood may name a late time, even if a later one was clear.
+// An answer that wasn't fully understood may name a late time, even if a later one was clear. So
+// may a slip, unless it only says "I don't know".
 fn has_unchecked_time(given: Interview, table: Sky?) -> Bool {
-  not given.answers.any(answer => answer.topic == :time)
-    or given.answers.any(answer => answer.topic == :time and not is_clear_time(answer))
+  not given.answers.any(answer => answer.topic == :time and is_clear_time(answer))
+    or (any at, answer in given.answers {
+      answer.topic == :time
+        and not is_clear_time(answer)
+        and not (given.is_slip(at) and only_says_unsure(answer))
+    })
     or (table is some(tabled)
       and given.answers.any(answer => is_late_only_as_a_time(answer, tabled)))
 }
@@ -138,6 +148,14 @@ fn is_late_only_as_a_time(answer: Answer, table: Sky) -> Bool {
   is_any_late(answer.reading.possible_times, table) and not is_after_moonset(answer, table)
 }
 
+// An earlier version took "not sure, midnight" for a plain "I don't know", so the stored reading
+// alone would let that pass.
+fn only_says_unsure(answer: Answer) -> Bool {
+  answer.reading.clarity == :unsure
+    and not answer.reading.is_hesitant
+    and answer.reading == times.read(answer.words)
+}
+
 fn is_clear_time(answer: Answer) -> Bool {
   answer.reading.clarity == :clear
     and answer.reading.estimates.all(estimate => estimate.scale is :clock | :after_sunset)
@@ -145,6 +163,7 @@ fn is_clear_time(answer: Answer) -> Bool {
 
 fn other_flags(given: Interview, table: Sky?) -> List<Flag> {
   claim not result.has(:after_moonset) and not result.has(:no_table)
+  claim result.has(:has_slip) == any answer in given.answers { answer.mends_slip }
   claim not result.has(:interpreted)
   claim result.has(:possible_planet) == (table is some(tabled) and may_be_a_planet(given, tabled))
   claim result.has(:unchecked_planet) == (table is some(tabled) and skips_a_planet(given, tabled))
@@ -164,17 +183,22 @@ fn other_flags(given: Interview, table: Sky?) -> List<Flag> {
     }
   }
 
-  if given.answers.any(answer => answer.reading.best()?.scale == :point_of_light) {
+  if any_but_slips(given, answer => answer.reading.best()?.scale == :point_of_light) {
     flags.push(:point_of_light)
   }
 
   if Topic.all.any(topic => has_changed(given, topic, table)) { flags.push(:changed_answer) }
-  if table is some(tabled) and given.answers.any(answer => is_inconsistent(answer, tabled)) {
+  if table is some(tabled) and any_but_slips(given, answer => is_inconsistent(answer, tabled)) {
     flags.push(:inconsistent_answer)
   }
 
   if given.next_question() is not none { flags.push(:incomplete) }
+  if given.answers.any(answer => answer.mends_slip) { flags.push(:has_slip) }
   flags
+}
+
+fn any_but_slips(given: Interview, passes: fn(Answer) -> Bool) -> Bool {
+  any at, answer in given.answers { not given.is_slip(at) and passes(answer) }
 }
 
 fn is_outside_table(seen: Description, table: Sky) -> Bool {
@@ -196,7 +220,7 @@ fn has_unchecked_planet(seen: Description, table: Sky) -> Bool {
 }
 
 fn has_changed(given: Interview, topic: Topic, table: Sky?) -> Bool {
-  has_contradiction(interview.clear_estimates(given.about(topic)), table)
+  has_contradiction(interview.clear_estimates(given.as_retyped(topic)), table)
 }
 
 // Only one part of a clear answer is set beside the sky, so the others have to bear it out.
@@ -228,12 +252,20 @@ spec fn has_late_time(estimates: [Estimate], table: Sky) -> Bool {
 }
 
 spec fn is_known_to_be_in_time(given: Interview, table: Sky) -> Bool {
-  (any answer in given.answers { answer.topic == :time }) and every answer in given.answers {
-    if answer.topic == :time {
-      answer.reading.clarity == :clear and every estimate in answer.reading.estimates {
-        minute_of(estimate, table) is some(minute) and minute <= table.moonset.minute
+  (any answer in given.answers { answer.topic == :time and is_in_time(answer, table) })
+    and every at, answer in given.answers {
+      if answer.topic == :time {
+        is_in_time(answer, table)
+          or (given.is_slip(at)
+            and answer.reading.clarity == :unsure
+            and not answer.reading.is_hesitant)
       }
     }
+}
+
+spec fn is_in_time(answer: Answer, table: Sky) -> Bool {
+  answer.reading.clarity == :clear and every estimate in answer.reading.estimates {
+    minute_of(estimate, table) is some(minute) and minute <= table.moonset.minute
   }
 }
 
@@ -260,8 +292,10 @@ spec fn covers_every_planet(seen: Description, table: Sky) -> Bool {
 }
 
 spec fn has_parts_that_differ(given: Interview, table: Sky) -> Bool {
-  any answer in given.answers {
-    answer.reading.clarity == :clear and any_two_differ(answer.reading.estimates, table)
+  any at, answer in given.answers {
+    not given.is_slip(at)
+      and answer.reading.clarity == :clear
+      and any_two_differ(answer.reading.estimates, table)
   }
 }
 

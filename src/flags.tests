@@ -416,3 +416,115 @@ test "once every meaning is withdrawn, the flags are those of the witness's own 
   interpret(edit history, given, 1, none)
   expect with_meanings(given, history, table) == of(given, table)
 }
+
+// A plain account, but for a slip on one topic that's retyped with the plain answer.
+fn with_slip(topic: Topic, slip: Str) -> Interview {
+  var given = interview_of(on_topic[..Int(topic)] + [slip])
+  given.retype(topic, on_topic[Int(topic)], Moment.epoch())
+  for words in on_topic[Int(topic) + 1..] {
+    given.answer(given.question_number(), words, Moment.epoch())
+  }
+
+  given
+}
+
+test "a slip brings none of the flags that its words would as an ordinary first answer" {
+  (topic, slip, flag) = each(
+    (Topic.time, "6:02 pm", Flag.changed_answer),
+    (Topic.time, "5:20 pm", Flag.outside_table),
+    (Topic.time, "5:20 pm", Flag.unchecked_planet),
+    (Topic.time, "6:45, 10 minutes after sunset", Flag.inconsistent_answer),
+    (Topic.time, "I don't know", Flag.unchecked_time),
+    (Topic.tilt, "just a dot", Flag.point_of_light),
+  )
+  var given = with_slip(topic, slip)
+  expect of(given, sample_sky()) == [:has_slip] and of(given, none) == [:no_table, :has_slip]
+  given.answers[Int(topic) + 1].mends_slip = false
+  expect of(given, sample_sky()).has(flag)
+}
+
+test "a late slip stays late, on any topic and whatever it's taken to mean" {
+  expect of(with_slip(each(Topic.all), "7:20 pm"), sample_sky()) == [:after_moonset, :has_slip]
+  expect interpreted_as(with_slip(:time, "7:10 pm, from the roof"), [(1, "6:20")])
+    == [:after_moonset, :interpreted, :has_slip]
+}
+
+test "a slip that may hide a late time is unchecked until it's interpreted" {
+  (topic, slip) = each(
+    (Topic.time, "715pm"),
+    (Topic.time, "6:2p pm"),
+    (Topic.time, "not sure, midnight"),
+    (Topic.time, "6:10 or 6:40 or midnight"),
+    (Topic.direction, "west, at seven fifteen"),
+  )
+  given = with_slip(topic, slip)
+  expect of(given, sample_sky()) == [:unchecked_time, :has_slip]
+  expect interpreted_as(given, [(Int(topic) + 1, on_topic[Int(topic)])])
+    == [:interpreted, :has_slip]
+}
+
+test "unknown words that an earlier version took for I don't know stay unchecked as a slip" {
+  var given = with_slip(:time, "I don't know")
+  given.answers[0].words = "not sure, midnight"
+  expect of(given, sample_sky()) == [:unchecked_time, :has_slip]
+}
+
+test "a slip's meaning is passed over, unless it's late" {
+  (topic, meaning) = each(
+    (Topic.time, "5:20 pm"),
+    (Topic.direction, "east, where the sun set"),
+    (Topic.tilt, "a dot"),
+  )
+  expect interpreted_as(with_slip(topic, "wset"), [(Int(topic) + 1, meaning)])
+    == [:interpreted, :has_slip]
+  expect interpreted_as(with_slip(:time, "715pm"), [(1, "7:15 pm")])
+    == [:after_moonset, :interpreted, :has_slip]
+}
+
+// None of these is late, or is a time in unknown words.
+table sayings(topic: Topic) -> List<Str> {
+  :time      => ["6:20", "6:02", "5:20 pm", "6:45, 10 minutes after sunset", "I don't know"]
+  :direction => ["west", "southwest", "wset", "east, where the sun set", "west or east"]
+  :height    => ["3 fingers", "three fists", "low", "not sure, quite low", "I don't know"]
+  :tilt      => ["5 o'clock", "a dot", "a smile", "nice", "not sure, tilted"]
+}
+
+// It answers the open question if it has no topic to correct.
+data Step { corrects: Topic?, pick: u8, slip_pick: u8? }
+type Steps = List<Step> where it.size <= 16
+
+fn say(edit given: Interview, step: Step, topic: Topic, pick: u8) {
+  words = sayings(topic)[pick % 5]
+  if step.corrects is none {
+    given.answer(given.question_number(), words, Moment.epoch())
+  } else {
+    given.correct(topic, words, Moment.epoch())
+  }
+}
+
+test "an account with slips is asked, compared and flagged like one that was typed right" (
+  steps: Steps,
+) {
+  var slipped = Interview {}, right = Interview {}, used = Set<Topic>()
+  table = sample_sky()
+  for step in steps {
+    topic = step.corrects else right.next_question()?.topic else continue
+    earlier = slipped.about(topic)
+    has_room = not earlier.is_empty() and earlier.count(answer => answer.asked is none) <= 8
+    if step.corrects is not none and not has_room { continue }
+
+    say(edit right, step, topic, step.pick)
+    if step.slip_pick is some(pick) and not used.has(topic) {
+      say(edit slipped, step, topic, pick)
+      slipped.retype(topic, sayings(topic)[step.pick % 5], Moment.epoch())
+      used.add(topic)
+    } else {
+      say(edit slipped, step, topic, step.pick)
+    }
+
+    expect slipped.next_question() == right.next_question()
+    expect comparison.earliest(slipped, table) == comparison.earliest(right, table)
+    expect comparison.latest(slipped, table) == comparison.latest(right, table)
+    expect of(slipped, table) == of(right, table) + List.filled(min(used.size, 1), Flag.has_slip)
+  }
+}

@@ -57,6 +57,9 @@ pub fn Interview.about(self, topic: Topic) -> List<Answer> {
   @answers.filter(answer => answer.topic == topic)
 }
 
+// `at` is a position in `answers`, which is one less than the answer's number.
+pub fn Interview.is_slip(self, at: Size) -> Bool { @answers.get(at + 1)?.mends_slip == true }
+
 // The answers about a topic, as though any retyped words had been given in the slip's place.
 pub fn Interview.as_retyped(self, topic: Topic) -> List<Answer> {
   var kept = List<Answer>()
