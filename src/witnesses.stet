@@ -22,7 +22,7 @@ fn show(caller: SignedIn<Text>, request: Request, date: Date, site: SiteId) -> I
 }
 
 pub data NewAnswer is Json { question: Int, words: Words }
-pub data Correction is Json { topic: Topic, words: Words }
+pub data Correction is Json { topic: Topic, words: Words, slip: Bool = false }
 pub type Said = answer(NewAnswer) | correction(Correction)
 
 fn answer(
@@ -90,6 +90,10 @@ pub fn record(
     state.answers_at(key).last()?.topic == new.topic
   }
 
+  claim if succeeds {
+    state.answers_at(key).last()?.mends_slip == (said is :correction(new) and new.slip)
+  }
+
   claim if succeeds { shows(result.answers, state.answers_at(key)) }
   claim state.testimony.differs_only_at(old state.testimony, key)
 
@@ -100,6 +104,7 @@ pub fn record(
 
   match said {
     :answer(new) => interview.answer(new.question, new.words, now)
+    :correction(new) if new.slip => interview.retype(new.topic, new.words, now)
     :correction(new) => interview.correct(new.topic, new.words, now)
   } catch Refusal(refusal) {
     fail explained(refusal)
@@ -147,6 +152,7 @@ pub data AnswerView {
   topic: Topic,
   question: Text?,
   is_correction: Bool,
+  is_slip: Bool,
   words: Text,
   clarity: Clarity,
   understood_as: Text?,
@@ -172,26 +178,30 @@ fn view(interview: Interview) -> InterviewView {
 pub fn transcript(interview: Interview) -> List<AnswerView> {
   claim shows(result, interview.answers)
 
-  List.filled_by(interview.answers.size, at => answer_view(at + 1, interview.answers[at]))
+  List.filled_by(interview.answers.size, at => answer_view(interview, at))
 }
 
-// Each answer is there, in order and word for word, and only a clear one is shown as understood.
+// Each answer is there, in order and word for word. Only a clear one is shown as understood, and
+// just those that were retyped as slips.
 pub spec fn shows(views: [AnswerView], answers: [Answer]) -> Bool {
   views.size == answers.size and every at, answer in answers {
     views[at].words == answer.words
       and views[at].topic == answer.topic
       and views[at].is_correction == (answer.asked is none)
+      and views[at].is_slip == (at + 1 < answers.size and answers[at + 1].mends_slip)
       and views[at].clarity == answer.reading.clarity
       and (views[at].understood_as is not none) == (answer.reading.clarity == :clear)
   }
 }
 
-fn answer_view(number: Int, given: Answer) -> AnswerView {
+fn answer_view(interview: Interview, at: Size) -> AnswerView {
+  given = interview.answers[at]
   AnswerView {
-    number,
+    number: at + 1,
     topic: given.topic,
     question: given.asked?.wording,
     is_correction: given.asked is none,
+    is_slip: interview.is_slip(at),
     words: given.words,
     clarity: given.reading.clarity,
     understood_as: given.reading.best()?.in_words(),
