@@ -31,15 +31,21 @@ pub fn earliest(given: Interview, table: Sky?) -> Description {
     is_anchored(result.about(topic), first_clear(given, topic), topic, table)
   }
 
-  describe(table, topic => {
-    for at, said in given.answers {
-      if said.topic == topic and not given.is_slip(at) and said.reading.best() is some(best) {
-        return best
-      }
-    }
+  describe(table, topic => first_estimate(given, topic))
+}
 
-    none
-  })
+fn first_estimate(given: Interview, topic: Topic) -> Estimate? {
+  claim result == first_clear(given, topic)
+
+  for at, said in given.answers {
+    invariant every earlier in 0..at { not is_clear_and_kept(given, earlier, topic) }
+
+    if said.topic == topic and not given.is_slip(at) and said.reading.best() is some(best) {
+      return best
+    }
+  }
+
+  none
 }
 
 spec fn last_word(given: Interview, topic: Topic) -> Estimate? {
@@ -47,13 +53,16 @@ spec fn last_word(given: Interview, topic: Topic) -> Estimate? {
 }
 
 spec fn first_clear(given: Interview, topic: Topic) -> Estimate? {
-  answers = given.answers
-  first = try range_list(0, answers.size).find_where(
-    at => answers[at].topic == topic
-      and answers[at].reading.clarity == :clear
-      and not given.is_slip(at)
-  )
-  answers[first].reading.best()
+  first =
+    try range_list(0, given.answers.size).find_where(at => is_clear_and_kept(given, at, topic))
+  given.answers[first].reading.best()
+}
+
+spec fn is_clear_and_kept(given: Interview, at: Int, topic: Topic) -> Bool {
+  given.answers.get(at) is some(said)
+    and said.topic == topic
+    and said.reading.clarity == :clear
+    and not given.is_slip(at)
 }
 
 spec fn is_anchored(described: Estimate?, said: Estimate?, topic: Topic, table: Sky?) -> Bool {

@@ -111,7 +111,11 @@ pub proof fn no_question_hides_a_late_time(given: Interview, table: Sky, answer:
   require given.answers.has(answer), interview.has_own_reading(answer)
   require answer.reading.clarity != :clear, has_late_time(times.read(answer.words).estimates, table)
 
-  claim of(given, table).has(:after_moonset) or of(given, table).has(:unchecked_time)
+  claim if of(given, table) returns flags {
+    flags.has(:after_moonset) or flags.has(:unchecked_time)
+  }
+
+  prove names_a_late_time(given, table) or may_name_a_late_time(given, table)
 }
 
 // Every time in every answer counts, so that no correction, hedge or slip takes the flag away.
@@ -133,6 +137,10 @@ fn is_any_late(estimates: [Estimate], table: Sky) -> Bool {
 // An answer that wasn't fully understood may name a late time, even if a later one was clear. So
 // may a slip, unless it only says "I don't know".
 fn has_unchecked_time(given: Interview, table: Sky?) -> Bool {
+  claim if table is some(tabled) and not result and not names_a_late_time(given, tabled) {
+    is_known_to_be_in_time(given, tabled) and not may_name_a_late_time(given, tabled)
+  }
+
   not given.answers.any(answer => answer.topic == :time and is_clear_time(answer))
     or (any at, answer in given.answers {
       answer.topic == :time
@@ -151,6 +159,10 @@ fn is_late_only_as_a_time(answer: Answer, table: Sky) -> Bool {
 // An earlier version took "not sure, midnight" for a plain "I don't know", so the stored reading
 // alone would let that pass.
 fn only_says_unsure(answer: Answer) -> Bool {
+  claim if result {
+    answer.reading.clarity == :unsure and not answer.reading.is_hesitant
+  }
+
   answer.reading.clarity == :unsure
     and not answer.reading.is_hesitant
     and answer.reading == times.read(answer.words)
@@ -183,22 +195,15 @@ fn other_flags(given: Interview, table: Sky?) -> List<Flag> {
     }
   }
 
-  if any_but_slips(given, answer => answer.reading.best()?.scale == :point_of_light) {
-    flags.push(:point_of_light)
-  }
-
+  if has_point_of_light(given) { flags.push(:point_of_light) }
   if Topic.all.any(topic => has_changed(given, topic, table)) { flags.push(:changed_answer) }
-  if table is some(tabled) and any_but_slips(given, answer => is_inconsistent(answer, tabled)) {
+  if table is some(tabled) and has_inconsistent_answer(given, tabled) {
     flags.push(:inconsistent_answer)
   }
 
   if given.next_question() is not none { flags.push(:incomplete) }
   if given.answers.any(answer => answer.mends_slip) { flags.push(:has_slip) }
   flags
-}
-
-fn any_but_slips(given: Interview, passes: fn(Answer) -> Bool) -> Bool {
-  any at, answer in given.answers { not given.is_slip(at) and passes(answer) }
 }
 
 fn is_outside_table(seen: Description, table: Sky) -> Bool {
@@ -219,8 +224,20 @@ fn has_unchecked_planet(seen: Description, table: Sky) -> Bool {
     and table.planets.any(planet => comparison.is_unchecked(planet, time.value))
 }
 
+fn has_point_of_light(given: Interview) -> Bool {
+  any at, answer in given.answers {
+    not given.is_slip(at) and answer.reading.best()?.scale == :point_of_light
+  }
+}
+
 fn has_changed(given: Interview, topic: Topic, table: Sky?) -> Bool {
   has_contradiction(interview.clear_estimates(given.as_retyped(topic)), table)
+}
+
+fn has_inconsistent_answer(given: Interview, table: Sky) -> Bool {
+  claim result == has_parts_that_differ(given, table)
+
+  any at, answer in given.answers { not given.is_slip(at) and is_inconsistent(answer, table) }
 }
 
 // Only one part of a clear answer is set beside the sky, so the others have to bear it out.

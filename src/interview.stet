@@ -62,6 +62,8 @@ pub fn Interview.is_slip(self, at: Size) -> Bool { @answers.get(at + 1)?.mends_s
 
 // The answers about a topic, as though any retyped words had been given in the slip's place.
 pub fn Interview.as_retyped(self, topic: Topic) -> List<Answer> {
+  claim if not @answers.any(answer => answer.mends_slip) { result == @about(topic) }
+
   var kept = List<Answer>()
   for answer in @answers {
     if answer.topic != topic { continue }
@@ -111,6 +113,7 @@ pub fn Interview.answer(edit self, number: Int, words: Words, now: Moment) {
   claim succeeds == ((old self).next_question() is not none and number == old @answers.size + 1)
   claim if succeeds { is_added(old @answers, @answers, words) } else { @answers == old @answers }
   claim if succeeds { @answers.last()?.topic == (old self).next_question()?.topic }
+  claim if succeeds { @answers.last()?.mends_slip == false }
 
   question = @next_question() else fail Refusal.not_the_open_question
   if number != @question_number() { fail Refusal.not_the_open_question }
@@ -123,6 +126,9 @@ pub fn Interview.correct(edit self, topic: Topic, words: Words, now: Moment) {
   claim succeeds == ((old @answers).any(answer => answer.topic == topic) and corrections < 10)
   claim if succeeds { is_added(old @answers, @answers, words) } else { @answers == old @answers }
   claim if succeeds { @answers.last()?.topic == topic }
+  claim if succeeds {
+    @answers.last() is some(new) and new.asked is none and not new.mends_slip
+  }
 
   earlier = @about(topic)
   if earlier.is_empty() { fail Refusal.nothing_to_correct }
@@ -141,8 +147,9 @@ pub fn Interview.retype(edit self, topic: Topic, words: Words, now: Moment) {
       and not (old @answers).any(answer => answer.topic == topic and answer.mends_slip)
       and corrections < 10)
   claim if succeeds { is_added(old @answers, @answers, words) } else { @answers == old @answers }
+  claim if succeeds { @answers.last()?.topic == topic }
   claim if succeeds {
-    @answers.last()?.topic == topic and @answers.last()?.asked is none
+    @answers.last() is some(new) and new.asked is none and new.mends_slip
   }
 
   if @answers.last()?.topic != topic { fail Refusal.not_the_latest_answer }
@@ -182,6 +189,7 @@ spec fn keeps_possible_times(answer: Answer) -> Bool {
 
 fn heard(topic: Topic, asked: Asked?, words: Words, now: Moment) -> Answer {
   claim result.topic == topic and result.words == words and has_own_reading(result)
+  claim result.asked == asked and not result.mends_slip
 
   Answer { topic, asked, words, reading: reading_of(topic, words), given_at: now }
 }
