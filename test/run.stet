@@ -1,5 +1,6 @@
 // Runs the built server on the largest table and the longest interview that it allows, kills it,
 // and has the committee read the result. Every answer is then interpreted as often as it can be.
+// Last comes the longest interview that has a slip on every topic.
 import exec
 import json { Json }
 import settings
@@ -77,6 +78,19 @@ fn answer_all(witness: web.Client, words: Str) {
   }
 }
 
+// Corrects each topic ten times, and answers every follow-up.
+fn give_longest(witness: web.Client, words: Str, ends_with_slips: Bool) {
+  answer_all(witness, words)
+  for topic in topics {
+    for count in 1..=10 {
+      slip = ends_with_slips and count == 10
+      body = json.object().put("topic", topic).put("words", words).put("slip", slip).finish()
+      _ = witness.post_json<Progress>("/interviews/2024-03-10/hill/corrections", body)
+      answer_all(witness, words)
+    }
+  }
+}
+
 // Sends one meaning for every answer, or with none withdraws them all.
 fn interpret_all(member: web.Client, report: Report, meaning: fn(Str) -> Text?) -> Report {
   interpretations = List.filled_by(report.answers.size, at => Offer {
@@ -114,14 +128,7 @@ fn main() {
 
   // These 1,000 bytes are never clear, so each correction gets both of its follow-ups.
   (witness, words) = (signed_in("/join", "amina"), "not " + "7,".repeat(498))
-  answer_all(witness, words)
-  for topic in topics {
-    for _ in 0..10 {
-      body = json.object().put("topic", topic).put("words", words).finish()
-      _ = witness.post_json<Progress>("/interviews/2024-03-10/hill/corrections", body)
-      answer_all(witness, words)
-    }
-  }
+  give_longest(witness, words, ends_with_slips: false)
 
   _ = exec.stop(server, :kill, 0s)
   server = start()
@@ -141,6 +148,15 @@ fn main() {
   expected = Report { ..report, basis: Basis { ..report.basis, interpretations: 132 * 20 } }
   if chair.get_json<Reports>("/testimony").testimony != [expected] {
     panic("the interpretations are lost, or the withdrawn ones still count")
+  }
+
+  // Each slip answers a second follow-up, so its retyping gets none.
+  give_longest(signed_in("/join", "bilal"), words, ends_with_slips: true)
+  slipped =
+    chair.get_json<Reports>("/testimony").testimony.filter(other => other.id != report.id)[0]
+  if slipped.answers != List.filled(124, Answer { words }) { panic("a slip is lost") }
+  if slipped.flags != ["after_moonset", "unchecked_time", "has_slip"] {
+    panic("the flags are {slipped.flags}")
   }
 
   // On Windows, :term is a kill.
