@@ -31,7 +31,7 @@
 13. Nothing that I'm asked or shown as a witness depends on an interpretation.
 14. Only I can call my own answer a slip, and the committee is always shown that I did. Rules 3, 4 and 10
     hold for a slip as for any other answer.
-15. An account with no slip gets the questions, sky and flags that it would if there were no slips at all.
+15. An account with no slip gets the same questions, sky and flags as it did before slips were allowed.
 
 ## Other rules
 **People**
@@ -103,7 +103,8 @@
 - A slip and its meaning are passed over in `as_first_given`, and bring no flag but `has_slip`,
   `interpreted`, `after_moonset` and `unchecked_time`. A late one is in `answers_after_moonset`.
 - A slip about the time that only says "I don't know" doesn't raise `unchecked_time`. Any other that isn't
-  clear does, since even a conflicting one may have unknown words in it.
+  clear does, since even a conflicting one may have unknown words in it. So does one in unknown words that
+  an earlier version took for "I don't know". That's the only time that a stored answer is read again.
 
 **Comparing**
 - Moonset is compared with when the witness says that they saw it, and not with when they sent it in.

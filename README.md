@@ -32,9 +32,12 @@ interview=/interviews/2026-03-20/hill
 call $amina GET $interview
 call $amina POST $interview/answers '{"question": 1, "words": "a while after maghrib"}'
 call $amina POST $interview/answers '{"question": 2, "words": "five to seven"}'
-call $amina POST $interview/answers '{"question": 3, "words": "southwest"}'
-call $amina POST $interview/answers '{"question": 4, "words": "two fists and a half"}'
-call $amina POST $interview/answers '{"question": 5, "words": "just a bright dot"}'
+call $amina POST $interview/answers '{"question": 3, "words": "southeast"}'
+
+# That was a slip of the finger, so she retypes it. Later she makes an ordinary correction.
+call $amina POST $interview/corrections '{"topic": "direction", "words": "southwest", "slip": true}'
+call $amina POST $interview/answers '{"question": 5, "words": "two fists and a half"}'
+call $amina POST $interview/answers '{"question": 6, "words": "just a bright dot"}'
 call $amina POST $interview/corrections '{"topic": "time", "words": "nearer 6:45"}'
 
 # The committee reads her account, and records what her first answer meant. The reply is the new report.
@@ -69,6 +72,17 @@ that the middle of the bright edge faces, clockwise from straight up.
 `as_it_stands`), the `agreement` with other witnesses at that site, and the `rulings`. A verdict is
 `accepted` or `rejected`, and an evening is `sighted` or `not_sighted`. Pass a page's `next` as `from`.
 
+**A slip** is an answer or a correction that was mistyped. The witness says so by sending a correction on
+its topic with `"slip": true`, before they send anything else. Each topic can have one. Otherwise the
+reply is 409. The new words are one of the topic's ten corrections, and the next question is chosen as
+though they'd been given in the slip's place. **The service takes the witness's word that it was a slip.**
+It can't tell one from a change of mind, even after a ruling, so the slip stays in `answers` with
+`is_slip` true, and the account has `has_slip`.
+
+A slip, and any meaning that it's given, is passed over in `as_first_given` and in the flags, except that
+it still raises `after_moonset` and `unchecked_time`. So "6:02 pm", retyped as "6:20 pm", leaves just
+`has_slip`, but "7:20 pm" is still late, and "6:2p pm" is unchecked until it's interpreted.
+
 **An interpretation** says what an unclear answer meant, such as one in Urdu. Send the report's `basis`,
 and for each `answer`, by its number, a `meaning` in words that are clear on that answer's topic. A new
 meaning replaces the one that stands, up to ten in all, and a null one withdraws it. An answer that's
@@ -81,16 +95,17 @@ interpretation, and `interpretations` lists every meaning and withdrawal. The wi
 
 | Flag | Meaning |
 |-|-|
-| `after_moonset` | Some answer, even one that was corrected or is on another topic, or its standing meaning, gives a time after the tabled moonset. See "Limits" below |
-| `unchecked_time` | Some answer about the time gave none, or wasn't fully understood. Or an unclear answer on another topic would be late if it were the time, and isn't `after_moonset` itself. Read it yourself. It goes once every answer behind it has a meaning |
+| `after_moonset` | Some answer, even one that was corrected, is a slip or is on another topic, or its standing meaning, gives a time after the tabled moonset. See "Limits" below |
+| `unchecked_time` | Some answer about the time gave none, or wasn't fully understood. Or an unclear answer on another topic would be late if it were the time, and isn't `after_moonset` itself. Read it yourself. It goes once every answer behind it has a meaning. A slip counts, unless it only says "I don't know" |
 | `no_table`, `outside_table` | There's no table, or the moon's rows don't reach the time |
 | `possible_planet` | A planet was up, and neither the direction nor the height rules it out |
 | `unchecked_planet` | A planet's rows don't reach the time, and the nearest one doesn't put it more than 1° below the horizon |
 | `point_of_light` | The witness described something with no shape |
 | `changed_answer` | Two clear answers on one topic contradict each other |
-| `inconsistent_answer` | By the table, two parts of one clear answer are further apart than the wider of their margins, as in "east, where the sun set". No correction removes it |
+| `inconsistent_answer` | By the table, two parts of one clear answer are further apart than the wider of their margins, as in "east, where the sun set". No correction removes it, unless it retypes that answer as a slip |
 | `incomplete` | A question is still open |
 | `interpreted` | A meaning stands for some answer |
+| `has_slip` | The witness called one of their answers a slip |
 
 ## What it understands
 
@@ -136,7 +151,8 @@ These examples use the table above. Where one raises `unchecked_time`, that's un
   or "not sure, quite low" for a plain "I don't know", that stands, and the second can't be interpreted.
   A report's flags are worked out afresh from the stored readings, so an old account can gain
   `unchecked_planet` or `inconsistent_answer`. That alone doesn't set `standing.has_changed_since`, and a
-  ruling keeps the flags that it was made with.
+  ruling keeps the flags that it was made with. The one exception is a slip about the time that was taken
+  for a plain "I don't know". It stops raising `unchecked_time` only if this version reads it that way too.
 
 ## What's proved, and what's tested
 
@@ -169,8 +185,9 @@ witness meant them, so read the words beside any `understood_as` that a ruling t
   the table that was last stored for its own site and date. So are the flags that a ruling is made with.
 - An account is flagged `after_moonset` exactly when a time that was found in one of its answers or
   standing meanings is after that table's moonset, and `answers_after_moonset` names just those answers.
-- If it has none of `after_moonset`, `unchecked_time` and `no_table`, then every answer about the time
-  was clear or has a standing meaning, and no time found in one is late.
+- If it has none of `after_moonset`, `unchecked_time` and `no_table`, then some answer about the time
+  was clear or has a standing meaning, and that's true of every other, but for a slip that was taken for a plain
+  "I don't know". No time found in one is late.
 - A new answer that isn't clear, and whose words would be late if they were given as the time, raises
   `after_moonset` or `unchecked_time`, whichever question it answers, until it's interpreted. That no
   other answer on another topic raises `unchecked_time` is only tested.
@@ -186,20 +203,33 @@ are in proportion to the time between the rows on either side, to within 0.01°,
 then has a tilt only if both rows do. That a table is stored as the astronomer sent it is only tested.
 
 **Comparing.** With each standing meaning in place of its answer, it's proved that:
-- `as_first_given` uses the first clear answer on each topic, and `as_it_stands` the last answer. What's
-  measured from the sunset is turned into the right time or bearing.
+- `as_first_given` uses the first clear answer on each topic that isn't a slip, and `as_it_stands` the
+  last answer. What's measured from the sunset is turned into the right time or bearing.
 - `is_within_margin` is true exactly when the tabled angle is within the answer's margin.
 - `possible_planet` is raised exactly when, in either of those, a planet was up and neither the direction
   nor the height rules it out.
 - `unchecked_planet` is raised exactly when either of those has a time at which some planet has no
   position, unless that planet's nearest row is more than 1° below the horizon.
 - `inconsistent_answer` is raised exactly when there's a table, and by it two parts that were found in
-  one clear answer differ, as two witnesses' answers would.
+  one clear answer, other than a slip, differ, as two witnesses' answers would.
 - A witness is compared only with the others at their site on their date. The counts of who agrees and
   who differs are exact, and so are the topics beside each name.
 
 The value and the margin that a phrase is given are only tested, each margin at its edge. So are
 `off_by`, `is_closer_than_moon`, and which ten are closest.
+
+**Slips.** It's proved that:
+- An answer becomes a slip exactly when its witness's next recorded request is a correction with `slip`
+  true. No route can take that back, and the claims under "Keeping their words" and "Moonset" cover slips.
+- The interview takes a retyping exactly when its latest answer is on that topic, and the topic has had no
+  slip and fewer than ten corrections.
+- The witness and the committee are shown `is_slip` on just those answers, and both lists of flags have
+  `has_slip` exactly when the account has one, whatever is interpreted.
+- With no slip, the questions and `changed_answer` are worked out from all of a topic's answers, as given.
+
+It's only tested that the next question, `changed_answer`, `point_of_light` and `outside_table` are as
+though the new words had been given in the slip's place. That test draws interviews with slips, and
+compares each with the same one typed right. The status of each refusal is only tested too.
 
 **Interpretations.** It's proved that:
 - Whichever route adds one, it's the committee's and is under the caller's own name. No route can edit or

@@ -8,6 +8,11 @@
 // - A sighting after moonset passes unflagged. See the claims on `flags.of`, and `is_true_to` in
 //   reports.stet for the table that it's given. `times.added_to` finds a time on any other topic,
 //   and `flags.no_question_hides_a_late_time` covers one that may be an angle.
+// - A slip is hidden from the committee, or is declared by someone else. It's marked on the answer
+//   that mends it, which `State.rules` keeps like any other. See the claims on `witnesses.record`,
+//   `witnesses.transcript` and `flags.with_meanings`.
+// - A slip hides a late time, or slips change an account that has none. The moonset claims on
+//   `flags.of` cover slips too, and `Interview.as_retyped` claims to leave such an account alone.
 // - An interpretation hides what the witness said. It's stored apart from their answers, and
 //   `flags.with_meanings` claims to keep their `after_moonset`. `is_true_to` keeps their other
 //   flags.
