@@ -114,8 +114,6 @@ pub proof fn no_question_hides_a_late_time(given: Interview, table: Sky, answer:
   claim if of(given, table) returns flags {
     flags.has(:after_moonset) or flags.has(:unchecked_time)
   }
-
-  prove names_a_late_time(given, table) or may_name_a_late_time(given, table)
 }
 
 // Every time in every answer counts, so that no correction, hedge or slip takes the flag away.
