@@ -219,13 +219,13 @@ The value and the margin that a phrase is given are only tested, each margin at 
 `off_by`, `is_closer_than_moon`, and which ten are closest.
 
 **Slips.** It's proved that:
-- An answer becomes a slip exactly when its witness's next recorded request is a correction with `slip`
-  true. No route can take that back, and the claims under "Keeping their words" and "Moonset" cover slips.
+- A request that's recorded makes the answer before it a slip exactly when it's a correction with `slip`
+  true. Only that witness can do so, and no route can undo it. What's said under "Moonset" covers slips.
 - The interview takes a retyping exactly when its latest answer is on that topic, and the topic has had no
   slip and fewer than ten corrections.
 - The witness and the committee are shown `is_slip` on just those answers, and both lists of flags have
   `has_slip` exactly when the account has one, whatever is interpreted.
-- With no slip, the questions and `changed_answer` are worked out from all of a topic's answers, as given.
+- Putting retyped words in a slip's place changes nothing in an account that has no slip.
 
 It's only tested that the next question, `changed_answer`, `point_of_light` and `outside_table` are as
 though the new words had been given in the slip's place. That test draws interviews with slips, and
