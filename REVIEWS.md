@@ -1,0 +1,79 @@
+# Reviews
+
+## 2027-01-07, after the ticket on slips
+
+All of this was seen over HTTP, in the built program. The table is the one in README.md: sunset is at
+18:00 and moonset at 18:50. Topics that aren't named were answered with "6:20 pm", "west", "three fingers"
+and "like a smile".
+
+**What was tried:** about 550 everyday answers across the four topics, and 20,000 drawn ones (no panic);
+slips of clear, late, garbled and unsure answers; twelve routes as a stranger, a witness, the astronomer
+and the chair; twelve callers at once on an answer, a slip, a correction and an interpretation; a kill and
+a restart; paging; dates from the year 0 to 9999; and the largest table, and the longest interview with
+ten meanings for each answer. All of the bugs are in how words are read.
+
+### Bugs, worst first
+
+1. **"The bright side points down" is read as the opposite, and called clear.**
+   - Input: the tilt "the bright edge points to 5 o'clock". Also "bright side points down", "the bright
+     side points to the right" and "the curve points down".
+   - Right: a bright edge at 150°, which fits the moon's 152°, or else a follow-up. It's a direct answer to
+     "which way did that face?", and "bright side pointing down" and "pointed down" are read correctly.
+   - Seen: `clear`, at 330°, with `off_by` 178 and `is_within_margin` false. The others are 180° out too.
+     So a truthful witness is shown as contradicting the sky. There's no follow-up or flag, and the
+     committee can't interpret the answer (409 `speaks_for_itself`). A member's meaning in these words is
+     reversed in the same way.
+
+2. **Half an hour after sunset, written "1/2 hour", is flagged as after moonset for good.**
+   - Input: the time "1/2 hour after sunset", and then "half an hour after sunset" for the follow-up. Also
+     "1/4 hour after sunset", "3/4 hour after sunset" and "1/2 an hour after maghrib".
+   - Right: no `after_moonset`, since these are 18:15 to 18:45. Words that aren't known should raise just
+     `unchecked_time`. "½ hour after sunset" is read as 30 minutes, and no listed limit covers fractions.
+   - Seen: `after_moonset`, with answer 1 in `answers_after_moonset`. It stays after the committee
+     interprets that answer as "half an hour after sunset".
+   - "Quarter to 7:00", "20 minutes before 7:00 pm" and "half an hour before 7" are flagged as late too.
+
+3. **A range with a hyphen is read as one clock time, and called clear.**
+   - Input: the time "between 18-19 hrs".
+   - Right: a follow-up and `after_moonset`, as "between 18 and 19" gets, since 19:00 is late (rule 4).
+   - Seen: `clear`, "6:19 pm", with no follow-up and no flag. It can't be interpreted.
+   - Input: the time "10-12 after sunset", "8-10 after sunset" or "15-22 after sunset".
+   - Right: vague, and no hour. NOTES.md says that a range of minutes may be joined by a hyphen, and that
+     with no unit "15 to 22 after sunset" is vague and names no hour.
+   - Seen: `clear`, as 10:12 pm, 8:10 pm and 3:22 pm. The first two raise `after_moonset`.
+
+4. **A full stop or a comma after the hour hides a late time.**
+   - Input: the time "1 hr. 10 mins. after sunset" or "an hour, ten minutes after sunset". Or the direction
+     "west, 1 hr. 10 mins. after sunset", and then "west" for the follow-up.
+   - Right: `after_moonset`, for 19:10. Every word is known (rule 4), a time that's interrupted is to be read
+     whole, and "1 hr 10 min after sunset" is flagged.
+   - Seen: as the time, only `unchecked_time`. In the direction, the finished account has no flag at all.
+
+5. **"I'm not sure I saw …" is taken as a clear statement.**
+   - Input: the direction "I'm not sure I was facing west", the time "I'm not sure I saw it at 6:20", or the
+     tilt "I'm not sure I saw a dot".
+   - Right: not clear, and followed up. NOTES.md says that "not sure" is harmless as a hedge, but not in
+     "I'm not sure it was west", which is indeed vague.
+   - Seen: each is `clear`, with no follow-up, and the last raises `point_of_light`.
+
+### For the owner to decide
+
+These follow README.md or NOTES.md, or aren't covered by them, but could hurt someone.
+
+- **A mistyped time still marks an honest witness.** "7:20 pm", retyped as "6:20 pm", keeps `after_moonset`
+  for good, and "6:2p pm" keeps `unchecked_time` until it's interpreted. This is NOTES.md's open question.
+- **A late time on another topic can pass with no flag.** The direction "west, at midnight" raises nothing.
+  The tilt "a smile, I saw it at 7 o'clock" is a clear bright edge at 210°, and the direction "I saw it at
+  7" is a clear bearing of 7°. Interpreting "west, at seven fifteen" as "west" leaves just `interpreted`.
+- **A false `after_moonset` can never be lifted,** even by the committee. Besides bug 2 and the README's
+  limits, a short date raises one: "6:20 pm on 20/3".
+- **A clear answer that was misread can't be interpreted,** so only the ruling's reason can put bugs 1, 3
+  and 5 right. Answers that are already stored will keep those readings after a fix.
+- **A planet in a middle version isn't flagged.** An account corrected to "southwest" and "three fists",
+  which is Venus, and then to "three fingers", has just `changed_answer`.
+- **A point of light in an unclear answer isn't flagged.** The tilt "a dot or a star near it", followed by
+  "like a smile", leaves no flag.
+- **A moonset isn't checked against the moon's rows.** A table with the moonset "30:50" is taken, though its
+  moon is down by 19:00. "7:20 pm" then has `outside_table`, but not `after_moonset`.
+- **Names that look alike can sign up.** "аmina", with a Cyrillic first letter, joined beside "amina". The
+  committee can tell the two apart only by `witness_id`.
