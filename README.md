@@ -158,7 +158,8 @@ These examples use the table above. Where one raises `unchecked_time`, that's un
 
 The proofs trust the server library's sign-in and store, and say nothing of a call that panics. Those
 about a reply end at the value that's handed to the library. That each route sends that value, and the
-JSON on the way in and out, are only tested.
+JSON on the way in and out, are only tested. So is who gets a role: the proofs say what the committee or
+an astronomer may do, and not that only a chair appoints them.
 
 **Not leading the witness.** The questions and replies of an interview are proved to be the same
 whatever the tables, the other witnesses and the committee have said, interpretations included. That the
@@ -173,21 +174,23 @@ anything is only tested.
 - The witness and the committee are shown every stored answer, in order and word for word, with its
   stored clarity. Only a clear one has an `understood_as`, whose wording is only tested.
 
-**Stray words.** It's proved that a clear answer has no sign but the listed ones, and that each of its
-words is a number, is listed for its topic's phrases, is in a harmless wording, or is "not sure". That
-starts from the answer as it's split into words. The splitting, which also rewrites synonyms, number
-words, abbreviations and dates, is only tested. So are which words count as a compass point or a hand
-measure, and that "not sure" passes only as a hedge. Nothing proves that listed words are taken as the
-witness meant them, so read the words beside any `understood_as` that a ruling turns on.
+**Stray words.** It's proved that a clear answer has only signs and words that the service knows: numbers,
+the words of its topic's phrases, harmless wordings and "not sure". Splitting an answer into those words,
+which also rewrites synonyms, number words, abbreviations and dates, is only tested. So are which words
+count as a compass point or a hand measure, and that "not sure" passes only as a hedge.
+
+**Nothing proves that known words are taken as the witness meant them,** and the proofs below start from
+what the service took them to mean. So read the witness's own words before a ruling turns on a flag or an
+`understood_as`. REVIEWS.md lists the misreadings that have been found.
 
 **Moonset.** It's proved that:
 - A report, alone or in a page, is made from the stored account that it names, its interpretations, and
   the table that was last stored for its own site and date. So are the flags that a ruling is made with.
 - An account is flagged `after_moonset` exactly when a time that was found in one of its answers or
   standing meanings is after that table's moonset, and `answers_after_moonset` names just those answers.
-- If it has none of `after_moonset`, `unchecked_time` and `no_table`, then some answer about the time
-  was clear or has a standing meaning, and that's true of every other, but for a slip that was taken for a plain
-  "I don't know". No time found in one is late.
+- An account with none of `after_moonset`, `unchecked_time` and `no_table` gives a time, and no time that
+  was found in it is late. Each of its answers about the time is clear, has a standing meaning, or is a
+  slip that was taken for a plain "I don't know".
 - A new answer that isn't clear, and whose words would be late if they were given as the time, raises
   `after_moonset` or `unchecked_time`, whichever question it answers, until it's interpreted. That no
   other answer on another topic raises `unchecked_time` is only tested.
@@ -215,8 +218,8 @@ then has a tilt only if both rows do. That a table is stored as the astronomer s
 - A witness is compared only with the others at their site on their date. The counts of who agrees and
   who differs are exact, and so are the topics beside each name.
 
-The value and the margin that a phrase is given are only tested, each margin at its edge. So are
-`off_by`, `is_closer_than_moon`, and which ten are closest.
+The value and the margin that a phrase is given are only tested, each margin at its edge. So are which
+part is used when an answer has several, `off_by`, `is_closer_than_moon`, and which ten are closest.
 
 **Slips.** It's proved that:
 - A request that's recorded makes the answer before it a slip exactly when it's a correction with `slip`
@@ -225,32 +228,35 @@ The value and the margin that a phrase is given are only tested, each margin at 
   slip and fewer than ten corrections.
 - The witness and the committee are shown `is_slip` on just those answers, and both lists of flags have
   `has_slip` exactly when the account has one, whatever is interpreted.
-- Putting retyped words in a slip's place changes nothing in an account that has no slip.
+- In an account with no slip, no answer is passed over or replaced when the next question is chosen.
 
 It's only tested that the next question, `changed_answer`, `point_of_light` and `outside_table` are as
 though the new words had been given in the slip's place. That test draws interviews with slips, and
-compares each with the same one typed right. The status of each refusal is only tested too.
+compares each with the same one typed right. That an account with no slip gets the same questions, sky
+and flags as it did before slips were allowed is only tested too, as is the status of each refusal.
 
 **Interpretations.** It's proved that:
 - Whichever route adds one, it's the committee's and is under the caller's own name. No route can edit or
   remove one, and a report lists them all, in order and word for word.
-- A meaning passes the check only if it's clear, for an answer that's neither clear nor a plain "I don't
-  know". Its reading is the one that its words would have had as that answer.
-- Meanings that have passed are then recorded exactly when the `basis` is current, each withdrawal has a
+- A meaning is allowed only if it's clear, and its answer is neither clear nor a plain "I don't know". It's
+  read just as the witness's own words would have been.
+- Allowed meanings are then recorded exactly when the `basis` is current, each withdrawal has a
   meaning to withdraw, and none is an answer's eleventh. All of them are added, to that account alone.
 - Only an answer's last meaning counts, and none does after a withdrawal. The flags are those of the
   account with its meanings in place, but for `incomplete` and `after_moonset` from the witness's own
   words. `interpreted` is raised exactly when a meaning stands.
 - `flags_from_own_words` doesn't depend on any interpretation, and is the same as `flags` if none stands.
 
-It's only tested that every sound list passes the check, that one naming an answer twice doesn't, that the
-route records what passed, and which status each refusal has.
+It's only tested that every sound list of meanings is allowed, that one naming an answer twice isn't, that
+the route records the ones that were allowed, and which status each refusal has.
 
 **Rulings.** It's proved that only the committee can add a ruling or a decision, only an astronomer a
 table, and that no route can edit or remove any of those. A ruling is refused if its `basis` is out of date.
+That a ruling or a decision is stored as it was sent, and is shown afterwards, is only tested.
 
 **Checked at run time.** The limit of 1,000 interviews is checked at every change, and isn't proved. The
 proved rules on who may add, edit or remove a stored row are checked there too.
 
 **Also only tested:** which follow-up is asked, `outside_table`, `point_of_light`, `changed_answer` and
-`incomplete`, which accounts are on a page, who may read what, and surviving crashes and races.
+`incomplete`, which accounts are on a page, that each is shown under its witness's name, who may read
+what, and surviving crashes and races.
