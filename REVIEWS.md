@@ -77,3 +77,82 @@ These follow README.md or NOTES.md, or aren't covered by them, but could hurt so
   moon is down by 19:00. "7:20 pm" then has `outside_table`, but not `after_moonset`.
 - **Names that look alike can sign up.** "аmina", with a Cyrillic first letter, joined beside "amina". The
   committee can tell the two apart only by `witness_id`.
+
+## 2027-01-07, a second review of the same code
+
+This looked where the review above didn't, and repeats none of its findings. It was done in the same way,
+with the same table and the same answers for topics that aren't named.
+
+**What was tried, with nothing wrong:** data written by three earlier versions and opened by this one, and
+going back (refused, with a reason); a data file that's cut short, overwritten or removed, and a second
+server on the same data (each refused); 5,000 witnesses at one site, paged through; 100 of the largest
+tables and 100 of the longest interviews (no page took over 0.1 s); the 1,001st interview; an appointment
+racing a first answer, a table racing a ruling, and two chairs dismissing each other; old tokens after a
+dismissal or a new password; repeats with an idempotency key; control characters in answers; and malformed
+tables. About 500 more answers were tried, some at sites with sunset at 15:00 or 23:30. The bugs are again
+all in how words are read.
+
+### Bugs, worst first
+
+1. **Two times in words are run together, which hides a late one.**
+   - Input: the time "six thirty - seven", "between six thirty - seven", "six thirty… seven" (with the one
+     character "…") or "six thirty (seven maybe)".
+   - Right: a follow-up and `after_moonset`, since 19:00 is late (rule 4). "6:30 - 7", "six thirty to
+     seven" and "six thirty... seven" all get both.
+   - Seen: `clear`, as "6:37 pm", which the witness never said. There's no follow-up and no flag at all, and
+     the committee can't interpret it (409 `speaks_for_itself`).
+
+2. **A tilt that describes both sides is read as neither, and called clear.**
+   - Input: the tilt "horns up and the right side was lit", or "dark on the left and the bottom was bright".
+   - Right: a bright edge between the right and the bottom, which fits the moon's 152°, or else a follow-up,
+     as the first gets with a comma before "and".
+   - Seen: `clear`, at 225° and 45°, with `off_by` 73 and 107 and `is_within_margin` false. So a truthful
+     witness is shown as contradicting the sky, with no follow-up or flag.
+
+3. **Words that aren't about the bright edge are taken for the way that it faced.**
+   - Input: the tilt "Right, a thin crescent", "a thin crescent right up in the sky", "a thin crescent on my
+     left" or "the moon was up".
+   - Right: vague, and followed up, as "a thin crescent" is. None of them says which way the edge faced.
+   - Seen: `clear`, at 90°, 90°, 270° and 0°, each outside its margin, with no follow-up.
+   - "A crescent curved upwards", which is how people describe a smile, is a clear 0°, with `off_by` 152.
+
+4. **Minutes are taken for the hour, so a sighting in good time is `after_moonset` for good.**
+   - Input: with sunset at 15:00 and moonset at 16:10, the time "three twenty", and then "3:20 pm" for the
+     follow-up. Also "3 20", "three ten" and "three oh five", and with the usual table "06 20".
+   - Right: a follow-up and just `unchecked_time`, as "3:20", "three fifteen" and "06:20" get. README.md
+     says that a clock time's minutes mustn't be taken for the hour.
+   - Seen: `after_moonset` as well. It stays after the committee interprets "three twenty" as "3:20 pm".
+
+5. **Two more ways of giving 18:20 are flagged as late.**
+   - Input: the time "00:20 after sunset" or "00:20 hrs after sunset", or "6:20, am sure".
+   - Right: 18:20 or a follow-up, and no `after_moonset`. "0:20 after sunset" raises just `unchecked_time`,
+     and "6:20, I am sure" is clear.
+   - Seen: the first two are `clear`, as "12:20 am", with `after_moonset` and `outside_table`, and can't be
+     interpreted. The last is vague, with an `after_moonset` that stays after it's interpreted as "6:20 pm".
+
+6. **"Between 5 to 6 pm" is a clear 5:55 pm.**
+   - Input: the time "between 5 to 6 pm", "from 5 to 6 pm" or "between 5 to 7 pm".
+   - Right: a follow-up, as "between 5 and 6 pm" gets. After "between" or "from", it can only be a range.
+   - Seen: `clear`, as 5:55 pm, 5:55 pm and 6:55 pm, with no follow-up.
+
+7. **No time from 12:00 pm to 12:59 pm is understood.**
+   - Input: the time "12:20 pm", "12 pm" or "12:20 in the afternoon", for a sighting by day.
+   - Right: clear. NOTES.md says that 12 to 3 need am or pm, and "1:20 pm" and "12:20 am" are clear.
+   - Seen: vague. A witness who keeps to "12:20 pm" is twice asked for the time "with am or pm", and the
+     account has `unchecked_time`. As a member's meaning, "12:20 pm" gets 400 `unclear_meaning`.
+
+### For the owner to decide
+
+- **A comma can turn a height that misses the moon into one that fits.** "1 fist 3 fingers" is 16°, but
+  "1 fist, 3 fingers" is a clear 6°, with `off_by` 0. NOTES.md says that those aren't added up.
+- **"Left of the sun" is measured from where the sun set,** even for a sighting at 1 pm, when the sun was
+  far from there. The follow-up on the direction offers both wordings, and a table has no rows for the sun.
+- **An account that's nowhere near the moon has no flag.** "East", "overhead" and "like a rainbow" leave
+  `flags` empty, so a member who goes by the flags has to look at `is_within_margin` too.
+- **A rejected witness still backs the others up.** They're counted and named in `agreement`, with no sign
+  there that they were rejected.
+- **One member can reverse another's ruling without having seen it.** `basis` doesn't count rulings, so
+  "rejected" and then "accepted" on the same `basis` both get 201, and the second stands. A reason may be
+  a single space, and an evening in 2062 can already be decided.
+- **A late time that's counted from a clock time isn't found.** "15 minutes after 6:40 pm" and "an hour
+  after 6 pm" raise only `unchecked_time`, and "west, 15 minutes after 6:40 pm" raises nothing.
