@@ -1,10 +1,7 @@
 # Notes
 
 ## Open questions
-- Should a slip still bring `after_moonset` and `unchecked_time`? The ticket on slips says that a slip no
-  longer brings flags, but names neither of these, and SPEC.md and rules 4 and 10 say that they're always
-  raised. They're kept, or anyone could retype a late sighting away. So "7:20 pm", retyped as "6:20 pm",
-  is still `after_moonset`, and "6:2p pm" is `unchecked_time` until the committee interprets it.
+None.
 
 ## Rules that must always hold
 1. Nothing that I'm asked or shown as a witness gives away where the moon should have been.
@@ -30,7 +27,8 @@
 12. Only the committee can interpret, and every interpretation is kept under its author's name.
 13. Nothing that I'm asked or shown as a witness depends on an interpretation.
 14. Only I can call my own answer a slip, and the committee is always shown that I did. Rules 3, 4 and 10
-    hold for a slip as for any other answer.
+    hold for a slip as for any other answer. So it still raises `after_moonset` and `unchecked_time`, or
+    anyone could retype a late sighting away.
 15. An account with no slip gets the same questions, sky and flags as it did before slips were allowed.
 
 ## Other rules
