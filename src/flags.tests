@@ -528,3 +528,33 @@ test "an account with slips is asked, compared and flagged like one that was typ
     expect of(slipped, table) == of(right, table) + List.filled(min(used.size, 1), Flag.has_slip)
   }
 }
+
+// The words, as the time, have to be followed up, and to raise `after_moonset` just if they're
+// late.
+fn expect_unclear_time(words: Str, is_late: Bool) {
+  given = interview_of([words])
+  expect given.answers[0].reading.best() is none and given.next_question()?.topic == :time
+  expect of(given, sample_sky()).has(:unchecked_time)
+  expect of(given, sample_sky()).has(:after_moonset) == is_late
+}
+
+test "two times in words are followed up, and flagged if the second is late" {
+  words = each(
+    "six thirty - seven",
+    "between six thirty - seven",
+    "six thirty — seven",
+    "six thirty… seven",
+    "six thirty (seven maybe)",
+  )
+  expect_unclear_time(words, is_late: true)
+}
+
+test "one time in words is clear, with a space or a hyphen in it" {
+  (words, time) = each(
+    ("six thirty-seven", "6:37 pm"),
+    ("six thirty seven", "6:37 pm"),
+    ("six-thirty", "6:30 pm"),
+  )
+  given = seen_at(words)
+  expect given.answers[0].reading.best()?.in_words() == time and of(given, sample_sky()) == []
+}
