@@ -502,3 +502,64 @@ test "brackets or an ellipsis within one time don't change it" {
     (words[..start].join(" "), words[start..end].join(" "), words[end..].join(" "))
   expect read(each("{before} ({within}) {after}", "{before}… {within} {after}")) == read(time)
 }
+
+const first_numbers: List<Str> = """
+  one two three four five six seven eight nine ten eleven twelve thirteen fourteen fifteen sixteen
+  seventeen eighteen nineteen
+  """.words()
+  .list()
+
+fn spelled(number: Int) -> Text {
+  if number < 20 { return first_numbers[number - 1] }
+  tens = ["twenty", "thirty", "forty", "fifty"][number / 10 - 2]
+  if number % 10 == 0 { tens } else { "{tens}-{spelled(number % 10)}" }
+}
+
+// Each of these is more than spaces, or a hyphen alone.
+fn breaks() -> List<Text> {
+  [
+    "–", "—", "−", "--", "…", "...", ",", ".", ";", ":", "/", "(", ")", "\"", "“", "*", "+", "→",
+  ].flat_map(sign => ["{sign}", " {sign}", "{sign} ", " {sign} "])
+    + [" -", "- ", " - ", " ‐ ", " '", "’ ", "\n"]
+}
+
+test "a later time in words is never run into the one before it" {
+  (hour, minute) = (each(4..=8), each(10, 20, 30, 40, 45, 50))
+  first = "{hour}:{minute} pm"
+  for later in hour + 1..=9 {
+    for (end, second) in [("", "{later}:00 pm"), (" fifteen", "{later}:15 pm")] {
+      for sign in breaks() {
+        answer = "{spelled(hour)} {spelled(minute)}{sign}{spelled(later)}{end}"
+        expect (answer, times_in(answer)) == (answer, [first, second])
+      }
+    }
+  }
+}
+
+test "a time in words is clear, with spaces or a hyphen between them" {
+  (hour, minute) = (each(4..=11), each(10..60))
+  for joiner in [" ", "  ", "\t", "\u{a0}", "-", "‐", "‑"] {
+    answer = "{spelled(hour)} {spelled(minute).replace("-", joiner)}"
+    expect (answer, understood(answer)) == (answer, "{hour}:{minute} pm")
+  }
+}
+
+test "a number word that breaks off is never clear as one, but still counts if that's later" {
+  (tens, unit) = (each(20, 30, 40, 50), each(1..=9))
+  for sign in breaks() {
+    number = "{spelled(tens)}{sign}{spelled(unit)}"
+    expect (number, understood("six {number}")) != (number, "6:{tens + unit} pm")
+    expect (number, clock_times_in("six {number}").max())
+      == (number, if unit > 6 { (unit + 12) * 60 } else { 18 * 60 + tens + unit })
+
+    count = "{number} minutes after sunset"
+    whole = "{tens + unit} minutes after sunset"
+    expect (count, understood(count)) != (count, whole)
+    if tens > 20 { expect (count, times_in(count)) == (count, [whole]) }
+  }
+}
+
+test "twenty that breaks off before the rest of a count isn't the hour" {
+  count = "twenty{each(" - ", "—", "… ", " (")}five minutes after sunset"
+  expect read(count).estimates.all(found => found.scale != :clock)
+}
