@@ -30,6 +30,7 @@ None.
     hold for a slip as for any other answer. So it still raises `after_moonset` and `unchecked_time`, or
     anyone could retype a late sighting away.
 15. An account with no slip gets the same questions, sky and flags as it did before slips were allowed.
+16. Two times that I give are never run together into a clear third.
 
 ## Other rules
 **People**
@@ -74,6 +75,9 @@ None.
   unless they're that hour or the next, as in "9:45 or 10". Two digits after an hour and a pause are its
   minutes, as in "6: 20", unless they could be a second hour, as in "6, 10" or "18, 19". Those two kinds
   can be flagged, but aren't clear.
+- Two number words make one number only with just spaces, or just a hyphen with no spaces, between them.
+  So "six thirty - seven" is two times. A last digit that can't be a later hour may only have come apart,
+  so "six fifty… five" and "fifty… five minutes after sunset" are flagged as 55 minutes, but aren't clear.
 - An answer on another topic names a time only with a colon, am or pm, "past", "quarter" or "minutes", or
   from the sunset. That time can raise `after_moonset`, but never replaces the answer about the time.
   "At 7", "7 o'clock", "five to seven", and "7:30" about the tilt, can raise only `unchecked_time`.

@@ -1,7 +1,7 @@
 // Finds the hour of minutes that have come apart from it, as in "6: 20" and "6:15 or 20". Alone,
 // that 20 would be 8 pm.
 import ./counts
-import ./phrases { whole_number }
+import ./phrases { Wordings, whole_number }
 
 const gaps: List<Str> = ", um er hrs oclock".words().list()
 const links: List<Str> = counts.links_and_pauses + "and pm".words().list()
@@ -24,6 +24,43 @@ internal fn add(edit words: List<Text>, digits: Str) {
   }
 
   words.push(digits)
+}
+
+// Gives minutes the last digit that has come apart from them, as in "six fifty… five".
+internal fn with_last_digits(words: [Text], harmless: Wordings) -> List<Text> {
+  var kept = List<Text>()
+  for at, word in words {
+    end = start_of_run(kept, [",", "-", "um", "er"])
+    if 0 < end < kept.size
+        and whole_number(kept[end - 1]) is some(tens)
+        and tens is 20 | 30 | 40 | 50
+        and whole_number(word) is some(digit)
+        and 1 <= digit <= 9
+        and is_last_digit(kept[..end - 1], kept[end - 1..], words[at..], harmless) {
+      kept.truncate(end - 1)
+      kept.push("{tens + digit}")
+    } else {
+      kept.push(word)
+    }
+  }
+
+  kept
+}
+
+// `broken` is the tens and the pause after them, and `rest` starts with the digit.
+fn is_last_digit(before: [Text], broken: [Text], rest: [Text], harmless: Wordings) -> Bool {
+  hour_end = start_of_run(before, ["-"])
+  if hour_end > 0 and whole_number(before[hour_end - 1]) is some(hour) {
+    // A later hour, as in "six thirty - seven", is a time of its own.
+    return whole_number(rest[0]) is some(digit)
+      and digit <= hour % 12
+      and phrases.starts_harmless(rest[1..], harmless)
+      and rest is not [_, "to" | "-" | "oclock", ..]
+      and not counts.starts_with_count(rest)
+  }
+
+  // "20, 5 minutes" starts with an hour, and "50-5 minutes" is a range.
+  broken[0] != "20" and not broken.has("-") and rest is [_, "minutes", "after" | "past", ..]
 }
 
 // Returns where the words end, apart from any of `listed`.

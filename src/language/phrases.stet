@@ -212,11 +212,12 @@ internal fn words_of(answer: Str) -> List<Text> {
       if is_before_digit { spaced.push(' ') }
     } else {
       spaced.add(match c {
-        '\'' | '’' | '‘' => ""
+        '\'' | '’' | '‘' if is_inside_word(chars, at) => ""
         ':' if is_after_digit and is_before_digit => ":"
         '.' if is_after_digit and is_before_digit => "."
         '.' if is_before_digit and starts_fraction(chars[..at]) => " 0."
         '-' | '−' if is_before_digit and is_sign(chars[..at]) => " minus "
+        '-' | '‐' | '‑' if is_inside_word(chars, at) => " = "
         '-' | '−' | '‐' | '‑' | '–' | '—' => " - "
         '°' => " degrees "
         '½' => " half "
@@ -226,7 +227,8 @@ internal fn words_of(answer: Str) -> List<Text> {
         ',' | ';' | ':' | '!' | '?' | '\n' | '،' => " , "
         '(' | ')' | '…' => " ( "
         '.' | '/' => " {c} "
-        else => " "
+        _ if c.is_space() or unicode.is_default_ignorable(c) => " "
+        else => " * "
       })
     }
   }
@@ -239,6 +241,11 @@ internal fn words_of(answer: Str) -> List<Text> {
   }
 
   text.words().map(word => copy word)
+}
+
+// Whether the sign at `at` has no space on either side.
+fn is_inside_word(chars: [Char], at: Int) -> Bool {
+  0 < at < chars.size - 1 and not chars[at - 1].is_space() and not chars[at + 1].is_space()
 }
 
 // Whether a point that follows these begins a number, as in ".5". It doesn't in "um...7" or "ok.7".
@@ -262,38 +269,44 @@ const small_numbers: List<Str> = """
 
 const tens: List<Str> = "twenty thirty forty fifty sixty seventy eighty ninety".words().list()
 
-// Turns "six forty-five" into "6" and "45", and drops any dash or bracket that isn't between two
-// amounts. A bracket that is becomes a pause.
+// Turns "six forty-five" into "6" and "45", and drops any sign that isn't between two amounts. In
+// the text, "=" is a hyphen with no spaces, "-" any other dash, "(" a bracket and "*" another sign.
 fn with_digits(text: Str) -> List<Text> {
-  var words = List<Text>(), open_tens: Int? = none, open_sign: Str? = none
+  var words = List<Text>(), last_spelled: Int? = none, open_signs = ""
   for word in text.words() {
-    if word is "-" | "(" {
-      open_sign = if word == "-" { "-" } else { open_sign else "," }
+    if word is "=" | "-" | "(" | "*" {
+      open_signs.add(word)
       continue
     }
 
-    (previous_tens, sign) = (open_tens.take(), open_sign.take())
-    var next = copy word
-    if tens.find(word) is some(index) {
-      open_tens = (index + 2) * 10
-      next = "{(index + 2) * 10}"
-    } else if small_numbers.find(word) is some(number) {
-      if previous_tens is some(base) and 1 <= number <= 9 {
-        words[words.size - 1] = "{base + number}"
+    spelled = spelled_number(word)
+    (previous, signs) = (replace(edit last_spelled, spelled), replace(edit open_signs, ""))
+    next: Text = if spelled is some(number) { "{number}" } else { word }
+    if previous is some(base) and base >= 20 and spelled is some(unit) and 1 <= unit <= 9 {
+      if signs is "" | "=" {
+        words[words.size - 1] = "{base + unit}"
         continue
       }
 
-      next = "{number}"
-    }
-
-    if sign is some(kept) and words.last() is some(last) and is_between_amounts(last, next) {
-      words.push(kept)
+      // Before a pause, twenty would be taken for the hour.
+      words.push(if base == 20 { "-" } else { "," })
+    } else if words.last() is some(last) and is_between_amounts(last, next) {
+      if signs.has('-') or signs.has('=') {
+        words.push("-")
+      } else if signs.has('(')
+          or (signs.has('*') and previous is not none and spelled is not none) {
+        words.push(",")
+      }
     }
 
     words.push(next)
   }
 
   words
+}
+
+fn spelled_number(word: Str) -> Int? {
+  small_numbers.find(word) else tens.find(word).map(index => (index + 2) * 10)
 }
 
 // As in "15-20", and in "a fist - 4 fingers", which would be a sum without its dash.

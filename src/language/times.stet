@@ -64,7 +64,7 @@ fn made_whole(said: [Text]) -> List<Text> {
     if is_lone_number(words[at..]) { lone_minutes.add(edit whole, word) } else { whole.push(word) }
   }
 
-  whole
+  lone_minutes.with_last_digits(whole, harmless)
 }
 
 // Whether the words start with a number, and nothing after it shows what it is.
