@@ -558,3 +558,25 @@ test "one time in words is clear, with a space or a hyphen in it" {
   given = seen_at(words)
   expect given.answers[0].reading.best()?.in_words() == time and of(given, sample_sky()) == []
 }
+
+test "a clock time in digits that's joined by a hyphen is followed up, and flagged if it's late" {
+  (words, is_late) = each(
+    ("between 18-19 hrs", true),
+    ("18-19", true),
+    ("7-20 pm", true),
+    ("between 18-20 hrs", false),
+    ("6-20 pm", false),
+  )
+  expect_unclear_time(words, is_late)
+}
+
+expect interpreted_as(interview_of(["6-20 pm"] + on_topic), [(1, "6:20 pm")]) == [:interpreted]
+
+test "two tries at a count of minutes aren't a late hour" {
+  words = each("10-12", "8-10", "15-22", "8, 9 minutes") + " after sunset"
+  expect times.read(words).clarity == :vague
+  expect_unclear_time(words, is_late: false)
+}
+
+expect times.read("10-12 minutes after sunset").best()?.in_words() == "10 minutes after sunset"
+expect of(seen_at("at 7, 20 minutes after sunset"), sample_sky()).has(:after_moonset)
