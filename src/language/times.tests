@@ -563,3 +563,61 @@ test "twenty that breaks off before the rest of a count isn't the hour" {
   count = "twenty{each(" - ", "—", "… ", " (")}five minutes after sunset"
   expect read(count).estimates.all(found => found.scale != :clock)
 }
+
+const dashes: List<Str> = ["-", " - ", " -", "- ", "–", " — ", "‑"]
+
+test "an hour and minutes with a dash between them are never clear, and the later reading counts" {
+  (hour, minute) = (each(4..=23), each(0..60))
+  if hour == 12 { return }
+  start = (hour % 12 + 12) * 60
+  may_be_next_hour = hour != 11 and minute == (hour + 1) % 24 and (minute >= 10 or hour == 23)
+  latest = start + (if may_be_next_hour { 60 } else { minute })
+  for dash in dashes {
+    range = "{hour}{dash}{minute.zero_pad(2)}"
+    for answer in [range, "between {range} hrs", "{range} pm, I think", "{range} outside"] {
+      expect (answer, read(answer).best()) == (answer, none)
+      expect (answer, clock_times_in(answer).max()) == (answer, latest)
+    }
+  }
+}
+
+test "in words, a hyphen with no spaces is a clear time, unless the next hour may follow it" {
+  (hour, minute) = (each([4, 6, 9, 10, 17, 18, 19]), each(10..60))
+  time = (hour % 12 + 12) * 60 + minute
+  for dash in dashes {
+    answer = "{spelled(hour)}{dash}{spelled(minute)}"
+    is_clear = dash is "-" | "‑" and minute != hour + 1
+    expect (answer, read(answer).best()?.value)
+      == (answer, if is_clear { some(time) } else { none })
+    expect clock_times_in(answer).any(found => found >= time)
+  }
+}
+
+test "two numbers with a dash between them are minutes, if they're counted from sunset" {
+  (first, last) = (each(1..=30), each(1..=30))
+  for dash in dashes {
+    for (side, sign) in [("after sunset", 1), ("before maghrib", -1), ("or so after sunset", 1)] {
+      answer = "{first}{dash}{last} {side}"
+      expect (answer, read(answer).clarity) == (answer, estimates.Clarity.vague)
+      expect (answer, read(answer).estimates.map(found => (found.scale, found.value)))
+        == (answer, [(:after_sunset, sign * first)])
+    }
+  }
+}
+
+expect times_in("ten-twelve after sunset") == ["10 minutes after sunset"]
+expect understood("seven-thirty after sunset") == "7:30 pm"
+
+test "a number before a count of minutes is the hour, unless it's a first try at the count" {
+  (first, count) = (each(4..=11), each(1..=30))
+  is_try = count == first + 1 or (first % 5 == 0 and count - first is 5 | 10 | 15)
+  for gap in [", ", ", maybe ", " (", "… ", ", I think "] {
+    answer = "{first}{gap}{count} minutes after sunset"
+    expect (answer, times_in(answer).has("{first}:00 pm")) == (answer, not is_try)
+    if is_try {
+      expect (answer, read(answer).clarity) == (answer, estimates.Clarity.vague)
+    }
+  }
+}
+
+expect times_in("8, 9, 10 minutes after sunset") == ["10 minutes after sunset"]
