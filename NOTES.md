@@ -60,8 +60,8 @@ None.
   from the roof". Before any other word it may be counting something, as in "with 5 friends", and isn't.
   So "20 at most after sunset" names 8 pm, and "6: 10" and "at ten to" both name 10 pm.
 - Before a count, with only a pause between them, such a number is an hour too ("at 7, 20 minutes after
-  sunset"), unless it's a multiple of five that the count exceeds by 5, 10 or 15 ("10, maybe 15 minutes
-  after sunset"). That answer is vague.
+  sunset"), unless the count exceeds it by one ("8, 9 minutes after sunset"), or it's a multiple of five
+  that the count exceeds by 5, 10 or 15 ("10, maybe 15 minutes after sunset"). Those answers are vague.
 - A late time in words that aren't known, such as "1½ hours after sunset", "19:15:30" or "07:15", is
   followed up and raises `unchecked_time` until it's interpreted. Its words don't raise `after_moonset`.
 - A time that up to twelve harmless words interrupt, as in "an hour or so after sunset", is read without
@@ -71,6 +71,11 @@ None.
   its two ends and no other time. As with two clock times, it's clear and stands for the first if they're
   at most ten minutes apart, and is otherwise conflicting. "10 or 15 past six" is read the same way.
   With no unit, "15 to 22 after sunset" is vague and names no hour, but "5 to 7 after sunset" is 6:55.
+- A clock time in digits joined by a hyphen or any dash, as in "6-20 pm", is never clear, but is flagged if
+  it's late. If the second number could be the next hour, as in "18-19", that hour counts too. Right before
+  "after sunset" or "before sunset" the two numbers are a range of minutes, which is vague, even in "5-7".
+- In words, "six - thirty" and "eighteen-nineteen" are read as those digits would be. So is "ten-twelve
+  after sunset", where the second number is at most five more. Otherwise "six-thirty" is a clock time.
 - "Six oh five" is 6:05. Two digits after a clock time are minutes of the same hour, as in "6:15 or 20",
   unless they're that hour or the next, as in "9:45 or 10". Two digits after an hour and a pause are its
   minutes, as in "6: 20", unless they could be a second hour, as in "6, 10" or "18, 19". Those two kinds

@@ -63,12 +63,14 @@ fn carries_number_on(previous: Str, number: Int, aside: [Text], rest: [Text]) ->
   match rest {
     ["minutes" | "hours" | "quarters", ..] | ["and", "a", "half", ..] => true
     ["hour", ..] => number == 1
-    ["after" | "before" | "past", "sunset", ..] => is_rough_count and is_unbroken
+    ["after" | "before" | "past", "sunset", ..] =>
+      (is_rough_count or previous == "-") and is_unbroken
     ["after" | "before" | "past" | "to", hour, ..] if is_amount(hour) => is_rough_count
     ["or" | "to", ..] => is_unbroken and counts.starts_with_count(rest[1..])
     _ if aside.any(word => is_joiner(word)) => false
     [word, ..] if whole_number(word) is some(second) => if counts.starts_with_count(rest) {
-      counts.steps_up(number, second)  // as in "10, I think 15 minutes"
+      // As in "10, I think 15 minutes" or "8, I think 9 minutes".
+      counts.steps_up(number, second) or counts.is_first_try(number, rest)
     } else {
       // As in "six, um, fifty-five", but not in "six ten, maybe twenty-five".
       number < 12 and 24 <= second < 60 and whole_number(previous) is none
@@ -86,7 +88,7 @@ fn joins_counts(first: Str, joiner: Str, aside: [Text], second: Str) -> Bool {
   aside is not ["so", ..] and (other - number is 1..=5 or counts.steps_up(number, other))
 }
 
-fn is_joiner(word: Str) -> Bool { word is "to" | "or" | "and" | "-" }
+fn is_joiner(word: Str) -> Bool { word is "to" | "or" | "and" | "-" | "=" }
 
 fn is_amount(word: Str) -> Bool {
   word[0].is_digit() or word is "a" | "an" | "half" | "quarter"

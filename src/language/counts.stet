@@ -6,7 +6,7 @@ import ./phrases { Amount, whole_number, word_at }
 // sunset" or "past 6", starts at `ending`, and is none if the words are too loosely joined to tell.
 internal data Count { minutes: Int, size: Int, ending: Int? }
 
-const joiners: List<Str> = "to or -".words().list()
+const joiners: List<Str> = "to or - =".words().list()
 const hedges: List<Str> = "about around roughly approximately maybe perhaps even ish".words().list()
 const links: List<Str> = joiners + hedges
 internal const links_and_pauses: List<Str> = links + ",".words().list()
@@ -14,7 +14,7 @@ internal const links_and_pauses: List<Str> = links + ",".words().list()
 internal spec fn is_count_word(word: Str) -> Bool {
   phrases.is_amount_word(word)
     or hedges.has(word)
-    or word is "between" | "to" | "-" | "minutes" | "hour" | "hours" | "hr" | "hrs"
+    or word is "between" | "to" | "-" | "=" | "minutes" | "hour" | "hours" | "hr" | "hrs"
 }
 
 spec fn takes_only_count_words(count: Count?, words: [Text]) -> Bool {
@@ -57,7 +57,7 @@ fn after_between(words: [Text]) -> Count? {
 }
 
 // A number with no unit may be an hour, as in "at 7, 20 minutes after sunset" or "5 to 7". Unless
-// it's plainly joined to a count, it's taken for one only if it steps up as rough counts do.
+// it's plainly joined to a count, it's taken for one only if it's a first try at it.
 fn without_unit(words: [Text]) -> Count? {
   claim takes_only_count_words(result, words)
 
@@ -70,17 +70,21 @@ fn without_unit(words: [Text]) -> Count? {
   (link, rest) = (words[1..next], words[next..])
   is_joined = link.any(word => joiners.has(word)) and not link.has(",")
   ending: Int? = if last_count(rest) is some(last) {
-    is_range = is_joined and (rest[last.end - 1] == "minutes" or minutes % 5 == 0)
-    if not (is_range or steps_up(minutes, last.value)) { return none }
+    // "20-00 hrs" is a clock time.
+    is_rough = minutes % 5 == 0 and rest[0] is not "00" | "01" | "02" | "03"
+    is_range = is_joined and (rest[last.end - 1] == "minutes" or is_rough)
+    if not (is_range or is_first_try(minutes, rest)) { return none }
     last.end
   } else {
     second = try whole_number(word_at(rest, 0))
     (is_step, after) = (steps_up(minutes, second), word_at(rest, 1))
     if is_step and (after is "after" | "before" | "past" or (after == "to" and is_joined)) {
       1  // as in "10 or 15 past 6"
-    } else if is_joined and not link.has("-") and second > 12 and after is "after" | "before" {
-      1  // Nobody means 9:45 pm by "15 to 22 after sunset".
-    } else if is_step or (is_joined and link.has("or")) {
+    } else if is_joined and is_range_with_no_unit(minutes, link, second, rest[1..]) {
+      1
+    } else if is_step
+        or (is_joined and link.has("or"))
+        or (link.has(",") and second == minutes + 1) {
       (try leading(rest)).ending  // as in "10 or 15 or 20 minutes"
     } else {
       return none
@@ -88,6 +92,23 @@ fn without_unit(words: [Text]) -> Count? {
   }
 
   Count { minutes, size: 1, ending: if is_joined { ending.map(end => next + end) } else { none } }
+}
+
+fn is_range_with_no_unit(first: Int, link: [Text], second: Int, ending: [Text]) -> Bool {
+  is_from_sunset = ending is ["after" | "before" | "past", "sunset", ..]
+  if link.has("-") { return is_from_sunset }
+
+  // "Ten-twelve after sunset" is a range, but "seven-thirty after sunset" is a clock time.
+  if link.has("=") { return is_from_sunset and second - first is 1..=5 }
+
+  // Nobody means 9:45 pm by "15 to 22 after sunset".
+  second > 12 and word_at(ending, 0) is "after" | "before"
+}
+
+// Whether a number is a first try at the count that `rest` starts with, as in "8, 9 minutes".
+internal fn is_first_try(number: Int, rest: [Text]) -> Bool {
+  count = last_count(rest) else return false
+  count.value == number + 1 or steps_up(number, count.value)
 }
 
 internal fn steps_up(first: Int, second: Int) -> Bool {

@@ -92,7 +92,7 @@ fn end_of_day(words: [Text], at: Int) -> Int? {
   if ordinals.has(word_at(words, at)) { return at + 1 }
   day = try day_number(word_at(words, at))
   next = word_at(words, at + 1)
-  if next is "-" | "/" and day_number(word_at(words, at + 2)) == day + 1 { return at + 3 }
+  if next is "-" | "=" | "/" and day_number(word_at(words, at + 2)) == day + 1 { return at + 3 }
   if next is "st" | "nd" | "rd" | "th" or (day % 10 == 0 and ordinals.has(next)) {
     at + 2
   } else {

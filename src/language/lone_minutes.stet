@@ -49,13 +49,13 @@ internal fn with_last_digits(words: [Text], harmless: Wordings) -> List<Text> {
 
 // `broken` is the tens and the pause after them, and `rest` starts with the digit.
 fn is_last_digit(before: [Text], broken: [Text], rest: [Text], harmless: Wordings) -> Bool {
-  hour_end = start_of_run(before, ["-"])
+  hour_end = start_of_run(before, ["-", "="])
   if hour_end > 0 and whole_number(before[hour_end - 1]) is some(hour) {
     // A later hour, as in "six thirty - seven", is a time of its own.
     return whole_number(rest[0]) is some(digit)
       and digit <= hour % 12
       and phrases.starts_harmless(rest[1..], harmless)
-      and rest is not [_, "to" | "-" | "oclock", ..]
+      and rest is not [_, "to" | "-" | "=" | "oclock", ..]
       and not counts.starts_with_count(rest)
   }
 

@@ -5,8 +5,9 @@ import ./counts
 import ./dates
 import ./places
 
-// A phrase of `size` words. One with no estimate is understood, but adds nothing.
-internal data Phrase { estimate: Estimate?, size: Int }
+// A phrase of `size` words. One with no estimate is understood, but adds nothing. A doubtful one
+// may have been meant another way, so its answer isn't clear.
+internal data Phrase { estimate: Estimate?, size: Int, is_doubtful: Bool = false }
 
 // Reads an answer, where `phrase_at` recognizes a phrase at the start of the words that it's given.
 //
@@ -27,19 +28,20 @@ internal fn read_words(
 ) -> Reading {
   claim if result.clarity == :clear { is_accounted_for(words, harmless, phrase_at) }
 
-  var estimates = List<Estimate>(), has_stray = false, at = 0
+  var estimates = List<Estimate>(), has_doubt = false, at = 0
   while at < words.size {
-    invariant has_stray or every i in 0..min(at, words.size) {
+    invariant has_doubt or every i in 0..min(at, words.size) {
       is_in_phrase(words, i, phrase_at) or is_harmless_at(words, i, harmless)
     }
 
     if phrase_at(words[at..]) is some(phrase) {
       if phrase.estimate is some(estimate) { _ = estimates.push_unique(estimate) }
+      if phrase.is_doubtful { has_doubt = true }
       at += phrase.size
     } else if harmless_size(words[at..], harmless) is some(size) {
       at += size
     } else {
-      has_stray = true
+      has_doubt = true
       at += 1
     }
   }
@@ -49,7 +51,7 @@ internal fn read_words(
     if words.has("unsure") and not has_number { :unsure } else { :vague }
   } else if estimates.any(a => estimates.any(b => a.contradicts(b))) {
     :conflicting
-  } else if has_stray {
+  } else if has_doubt {
     :vague
   } else {
     :clear
@@ -122,7 +124,7 @@ internal const always_harmless: Wordings = wordings("""
   think, believe, guess, reckon, suppose, would say, id say, sure, pretty sure, certain, definitely,
   as far as i remember, as i recall, saw, seen, spotted, sighted, noticed, appeared, seemed, to be,
   yes, ok, okay, well, oh, um, er, hmm, sorry, actually, mean, meant, crescent, moon, new moon,
-  hilal, sliver, thin, faint, in the sky, up in the sky, -
+  hilal, sliver, thin, faint, in the sky, up in the sky, -, =
   """)
 
 // Returns how many words at the start are harmless.
@@ -197,7 +199,8 @@ const synonyms: List<List<Str>> = [
 ]
 
 // Returns lower-case words, with numbers in ASCII digits, "," for any pause and "-" for a dash
-// between two amounts. None is empty.
+// between two amounts. "=" is a hyphen that may bind two numbers into one time, as in "six-thirty".
+// None is empty.
 internal fn words_of(answer: Str) -> List<Text> {
   chars = unicode.lower(answer).char_list()
   var spaced = " "
@@ -291,7 +294,10 @@ fn with_digits(text: Str) -> List<Text> {
       // Before a pause, twenty would be taken for the hour.
       words.push(if base == 20 { "-" } else { "," })
     } else if words.last() is some(last) and is_between_amounts(last, next) {
-      if signs.has('-') or signs.has('=') {
+      is_in_words = previous is not none or spelled is not none
+      if signs == "=" and is_in_words and whole_number(last) is not none {
+        words.push("=")
+      } else if signs.has('-') or signs.has('=') {
         words.push("-")
       } else if signs.has('(')
           or (signs.has('*') and previous is not none and spelled is not none) {

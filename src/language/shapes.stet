@@ -110,7 +110,7 @@ fn phrase_at(words: [Text]) -> Phrase? {
 
 fn from_hollow_side(words: [Text]) -> Phrase? {
   if not hollow_side.has(word_at(words, 0)) { return none }
-  Phrase { estimate, size } = try facing(words, phrases.skip(words, 1, fillers))
+  Phrase { estimate, size, .. } = try facing(words, phrases.skip(words, 1, fillers))
   hollow = try estimate
   edge((hollow.value + 180) % 360, hollow.margin, size)
 }

@@ -162,12 +162,34 @@ fn on_the_clock(words: [Text]) -> Phrase? {
     return on_the_hour(words, 2, first, minutes)
   }
 
-  next = phrases.skip(words, 1, ["-"])
-  second = word_at(words, next)
-  if minute_of_hour(second) is some(minutes) { return on_the_hour(words, next, first, minutes) }
+  if words is [_, "-" | "=", digits, ..] and minute_of_hour(digits) is some(minutes) {
+    return across_a_dash(words, minutes)
+  }
+
+  if minute_of_hour(word_at(words, 1)) is some(minutes) {
+    return on_the_hour(words, 1, first, minutes)
+  }
 
   hour = try on_the_hour(words, 0, first, 0)
   if is_counting(words) { none } else { hour }
+}
+
+// "6-20" may be a range, so it's never clear, though "six-twenty" is. "18-19" and its like in words
+// may be two hours, and are as late as the later way to read them.
+fn across_a_dash(words: [Text], minutes: Int) -> Phrase? {
+  proved require words is [_, "-" | "=", _, ..] and whole_number(words[2]) is not none
+  claim takes_only_time_words(result, words)
+
+  (first, second) = (words[0], words[2])
+  var latest = try on_the_hour(words, 2, first, minutes)
+  may_be_next_hour = second == (((try whole_number(first)) + 1) % 24).zero_pad(first.size)
+  if may_be_next_hour
+      and on_the_hour(words, 2, second, 0) is some(next_hour)
+      and (try next_hour.estimate).value > (try latest.estimate).value {
+    latest = next_hour
+  }
+
+  Phrase { ..latest, is_doubtful: words[1] == "-" or may_be_next_hour }
 }
 
 // A number alone is an hour unless it may be counting something, as in "with 5 friends". A harmless
@@ -177,7 +199,7 @@ fn is_counting(words: [Text]) -> Bool {
   match words[1..] {
     ["am", ..] => false
     ["to" | "from", "sunset", ..] => true
-    ["to" | "-", next, ..] if next[0].is_digit() => true
+    ["to" | "-" | "=", next, ..] if next[0].is_digit() => true
     ["and", ..] => counts.starts_with_count(words[2..])
     else => not phrases.starts_harmless(words[1..], harmless)
   }

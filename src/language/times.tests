@@ -171,7 +171,7 @@ test "a clock time beside a count of minutes is still found" {
     "at {clock}, {count} minutes after sunset",
     "{count} minutes after sunset, at {clock}",
   ] {
-    expect times_in(answer).has(understood(clock))
+    expect times_in(clock) is [time] and times_in(answer).has(time)
   }
 }
 
@@ -256,7 +256,9 @@ expect times_in("20 March, first seen at 6:20") == ["6:20 pm"]
 // These come from the lists themselves, so a wording that's added later is tried too. A dash is
 // left out, since it's only a word between two amounts.
 fn harmless_wordings() -> List<Text> {
-  (harmless + phrases.always_harmless).map(run => run.join(" ")).filter(wording => wording != "-")
+  (harmless + phrases.always_harmless)
+    .map(run => run.join(" "))
+    .filter(wording => wording is not "-" | "=")
 }
 
 const plain_times: List<Str> = """
@@ -605,6 +607,8 @@ test "two numbers with a dash between them are minutes, if they're counted from 
   }
 }
 
+expect times_in("six-fifty… five") == ["6:55 pm"]
+expect times_in("six-thirty, five minutes after sunset") == ["6:30 pm", "5 minutes after sunset"]
 expect times_in("ten-twelve after sunset") == ["10 minutes after sunset"]
 expect understood("seven-thirty after sunset") == "7:30 pm"
 
