@@ -580,3 +580,30 @@ test "two tries at a count of minutes aren't a late hour" {
 
 expect times.read("10-12 minutes after sunset").best()?.in_words() == "10 minutes after sunset"
 expect of(seen_at("at 7, 20 minutes after sunset"), sample_sky()).has(:after_moonset)
+
+fn tilted(answers: [Str]) -> Interview { interview_of(on_topic[..3] + answers) }
+
+test "the way that the bright side points is where the bright edge is" {
+  (words, degrees) = each(
+    ("the bright edge points to 5 o'clock", 150),
+    ("bright side points down", 180),
+    ("the bright side points to the right", 90),
+    ("the points were up", 180),
+    ("horns up", 180),
+  )
+  best = tilted([words]).answers[3].reading.best()
+  expect best?.scale == :bright_edge and best?.value == degrees
+}
+
+test "points that could be the horns or the bright edge are followed up" {
+  given = tilted([each("points down", "it points down", "the curve points down")])
+  expect given.answers[3].reading.clarity == :vague and given.next_question()?.topic == :tilt
+}
+
+test "a tilt that was stored the wrong way round stays so, and the same words now are right" {
+  var given = tilted(["bright side up"])
+  given.answers[3].words = "bright side points down"
+  expect comparison.latest(given, sample_sky()).tilt?.value == 0 and of(given, sample_sky()) == []
+  given.correct(:tilt, "bright side points down", Moment.epoch())
+  expect given.answers[3..].map(answer => answer.reading.best()?.value) == [some(0), some(180)]
+}

@@ -597,6 +597,23 @@ test "a meaning covers one answer, and is set against the latest table" with sce
   })
 }
 
+test "a bright side that points at the moon's tilt fits it, from a witness or a member"
+    with scenarios {
+  with_server(() => {
+    chair = prepare_evening().chair
+    others = ["6:20 pm", "west", "three fingers"]
+    _ = testified("amina", others + ["the bright edge points to 5 o'clock"])
+    own = chair.get(testimony_path(chair, "amina"))
+    expect ["reported", "off_by", "is_within_margin"].map(
+      field => own.json_at("as_it_stands.moon.tilt.{field}")
+    ) == ["150", "2.00", "true"]
+
+    _ = testified("bilal", others + ["kashti ki tarah"])
+    report = interpret(chair, testimony_path(chair, "bilal"), 4, "bright side points down")
+    expect report.int_at("as_it_stands.moon.tilt.reported") == 180
+  })
+}
+
 test "a replaced or withdrawn meaning stays in the list, and counts for nothing" with scenarios {
   with_server(() => {
     chair = prepare_evening().chair
