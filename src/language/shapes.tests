@@ -96,3 +96,33 @@ test "the bright side may be named beside the hollow one, or beside a likeness" 
     )
   ).best()?.value == 180
 }
+
+const places: List<Str> = [
+  "down",
+  "up",
+  "to the right",
+  "towards the lower left",
+  "at 5 o'clock",
+  "straight down",
+]
+
+fn any_wording() -> List<Text> {
+  (harmless + phrases.always_harmless).map(run => run.join(" ")) + ["", ",", "horns up,"]
+}
+
+test "whatever comes before it, a clear points is the verb pointed, unless it has to be the horns" {
+  (before, place) = (each(any_wording()), each(places))
+  for opening in ["", "the bright ", "a thin crescent, its "] {
+    answer = "{opening}{before} points {place}"
+    is_noun = phrases.words_of("{opening}{before}").last() is some("the" | "its" | "with" | "had")
+    meant = "{opening}{before} {if is_noun { "horns" } else { "pointed" }} {place}"
+    expect (answer, read_tilt(answer).best()) == (answer, read_tilt(meant).best())
+  }
+}
+
+test "points that were, or face, somewhere are the horns" {
+  (before, place) = (each("", "the", "a crescent,", "thin", "the edge"), each(places))
+  verb = each("were", "were pointing", "pointing", "pointed", "facing", "faced")
+  horns = read_tilt("horns {place}")
+  expect horns.clarity == :clear and read_tilt("{before} points {verb} {place}") == horns
+}
