@@ -97,6 +97,8 @@ None.
   harmless as a hedge, as in "not sure, maybe west", but not in "I'm not sure it was west".
 - A tilt isn't clear if it gives two places for the horns ("at 2 o'clock and 8 o'clock") or turns a
   likeness ("a U on its side"). In "a thin one" or "like a 7", the number is no tilt or bearing.
+- "Points" is the horns after "the", "its", "with" or "had", or before a verb such as "were" or "facing".
+  Otherwise it means "pointed" after "side" or "edge", and anywhere else it makes the tilt vague.
 - An answer that mentions a crescent, a sliver, a curve, the hilal or the moon is never a point of light.
 - An answer is understood once, when it's given. A later version of the service doesn't read it again, so
   it keeps any misreading, and gains no follow-up or flag that would need its words read anew.

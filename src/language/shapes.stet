@@ -10,13 +10,15 @@ const bright_side: List<Str> = "bright brightest lit light white curve curved ar
 // "Tilted left" doesn't say from what, and "pointing left" doesn't say which part was.
 const harmless: Wordings = phrases.wordings("""
   bright, brightest, lit, light, of light, white, small, tiny, slim, narrow, fine, curve, curved,
-  arc, side, edge, part, side pointing, side pointed, side was pointing, edge pointing,
-  edge pointed, edge was pointing, facing, faced, to, toward, towards, at, on, with, and, had,
-  straight, oclock, position, nearest, closest, looked like, looks like, it looked, shape, shaped,
-  shape of, in the shape of, letter, a bit like, a little like, kind of, sort of
+  arc, side, edge, part, side pointing, side pointed, side points, side was pointing, edge pointing,
+  edge pointed, edge points, edge was pointing, facing, faced, to, toward, towards, at, on, with,
+  and, had, straight, oclock, position, nearest, closest, looked like, looks like, it looked, shape,
+  shaped, shape of, in the shape of, letter, a bit like, a little like, kind of, sort of
   """)
 
 const crescent_names: List<Str> = "crescent moon hilal sliver curve curved arc".words().list()
+
+const verbs: List<Str> = "were pointing pointed facing faced".words().list()
 
 const fillers: List<Str> = """
   side part was were pointing pointed facing faced to toward towards at on the about roughly straight
@@ -91,6 +93,7 @@ spec fn is_tilt_word(word: Str) -> Bool {
     or fillers.has(word)
     or word is "smile" | "boat" | "bowl" | "cup" | "u" | "frown" | "arch" | "rainbow" | "umbrella"
     or word is "c" | "backward" | "backwards" | "reversed" | "dot" | "speck" | "star" | "pinpoint"
+    or word is "its" | "with" | "had" | "edge"
     or word is "a" | "point" | "no" | "shape" | "and" | "to" | "the" | "slightly"
     or word is "top" | "up" | "upper" | "upward" | "upwards" | "right" | "left"
     or word is "bottom" | "down" | "lower" | "downward" | "downwards" | "underneath"
@@ -109,8 +112,16 @@ fn phrase_at(words: [Text]) -> Phrase? {
 }
 
 fn from_hollow_side(words: [Text]) -> Phrase? {
-  if not hollow_side.has(word_at(words, 0)) { return none }
-  Phrase { estimate, size, .. } = try facing(words, phrases.skip(words, 1, fillers))
+  // "Points" is the horns only where it can't be the verb, as it can in "it points down".
+  name_size = match words {
+    ["the" | "its" | "with" | "had", "points", ..] => 2
+    ["side" | "edge", "points", next, ..] if verbs.has(next) => 2
+    ["points", next, ..] if verbs.has(next) => 1
+    [name, ..] if name != "points" and hollow_side.has(name) => 1
+    else => return none
+  }
+
+  Phrase { estimate, size, .. } = try facing(words, phrases.skip(words, name_size, fillers))
   hollow = try estimate
   edge((hollow.value + 180) % 360, hollow.margin, size)
 }
