@@ -607,3 +607,37 @@ test "a tilt that was stored the wrong way round stays so, and the same words no
   given.correct(:tilt, "bright side points down", Moment.epoch())
   expect given.answers[3..].map(answer => answer.reading.best()?.value) == [some(0), some(180)]
 }
+
+test "a fraction of an hour, a time counted back and minutes added to sunset aren't late for that" {
+  (words, minute) = each(
+    ("1/2 hour after sunset", 30),
+    ("1/2 an hour after maghrib", 30),
+    ("1/4 hour after sunset", 15),
+    ("3/4 hour after sunset", 45),
+    ("quarter to 7:00", 45),
+    ("20 minutes before 7:00 pm", 40),
+    ("half an hour before 7", 30),
+    ("10 till 7", 50),
+    ("maghrib plus 20", 20),
+  )
+  given = interview_of([words])
+  expect not of(given, sample_sky()).has(:after_moonset)
+  if comparison.latest(given, sample_sky()).time is some(time) {
+    expect time.value == 18 * 60 + minute
+  } else {
+    expect_unclear_time(words, is_late: false)
+  }
+}
+
+test "a time that's said in one of those ways, and really is late, is flagged" {
+  words = each(
+    "1 1/2 hours after sunset",
+    "five to 7:00",
+    "5 minutes before 7:00 pm",
+    "6 till 7",
+    "7:10 pm, from the roof",
+  )
+  expect is_flagged_late(:time, words)
+  earlier_moonset = Sky { ..sample_sky(), moonset: ClockTime { minute: 18 * 60 + 40 } }
+  expect of(interview_of(["3/4 hour after sunset"]), earlier_moonset).has(:after_moonset)
+}
