@@ -641,3 +641,90 @@ test "a time that's said in one of those ways, and really is late, is flagged" {
   earlier_moonset = Sky { ..sample_sky(), moonset: ClockTime { minute: 18 * 60 + 40 } }
   expect of(interview_of(["3/4 hour after sunset"]), earlier_moonset).has(:after_moonset)
 }
+
+// The words have to be flagged by a moonset a minute before `minute`, and not by one at it.
+fn expect_late_only_before(minute: Int, topic: Topic, words: Str) {
+  given = interview_of(on_topic[..Int(topic)] + [words])
+  for moonset in [minute - 1, minute] {
+    flags = of(given, Sky { ..sample_sky(), moonset: ClockTime { minute: moonset } })
+    expect (words, moonset, flags.has(:after_moonset)) == (words, moonset, moonset < minute)
+  }
+
+  if topic == :time and comparison.latest(given, sample_sky()).time is some(time) {
+    expect (words, time.value) == (words, minute)
+  }
+}
+
+test "a fraction of an hour after sunset is late exactly if it's after moonset, on any topic" {
+  (topic, (fraction, minutes)) = (each(Topic.all), each(("1/4", 15), ("1/2", 30), ("3/4", 45)))
+  for unit in [" hour", " an hour", " of an hour", "-hour", "hr", " h", " hours", "th of an hour"] {
+    expect_late_only_before(18 * 60 + minutes, topic, "about {fraction}{unit} after maghrib")
+  }
+
+  for hours in 1..=4 {
+    for link in [" ", "-", " and ", " and a ", ", ", " hour and "] {
+      words = "{hours}{link}{fraction} hours after sunset"
+      expect_late_only_before((18 + hours) * 60 + minutes, topic, words)
+    }
+  }
+}
+
+test "a time that's counted back from the clock is late exactly if the result is" {
+  (count, minutes) = each(
+    ("five", 5),
+    ("10", 10),
+    ("a quarter", 15),
+    ("twenty-five", 25),
+    ("3 minutes", 3),
+    ("10 or 15 minutes", 10),
+    ("20 mins or so", 20),
+    ("half an hour", 30),
+    ("3/4 hour", 45),
+    ("an hour and ten minutes", 70),
+  )
+  hour = each(7, 8)
+  for clock in ["{hour}", "{hour}:00", "{hour}.00 pm", "{hour} o'clock", "{hour + 12}00 hrs"] {
+    for link in ["to", "till", "until", "before", "before about", "till, I think,"] {
+      expect_late_only_before((hour + 12) * 60 - minutes, :time, "at {count} {link} {clock}")
+    }
+  }
+
+  for clock in ["{hour}:20", "{hour} twenty", "{hour + 12}:20", "twenty past {hour}"] {
+    for topic in Topic.all {
+      words = "{count} before {clock} pm"
+      expect_late_only_before((hour + 12) * 60 + 20 - minutes, topic, words)
+    }
+  }
+}
+
+test "a range that looks like a time counted back is never clear, and its end counts" {
+  (words, end) = each(
+    ("6 till 7", 19 * 60),
+    ("5 to 6:55", 18 * 60 + 55),
+    ("from 5 till 7", 19 * 60),
+    ("from about 5 to 7:00 pm", 19 * 60),
+    ("between 5 to 6 pm", 18 * 60),
+    ("20 till 21", 21 * 60),
+    ("20 to 21 hrs", 21 * 60),
+    ("6:20 until 7:00", 19 * 60),
+    ("we waited 20 minutes till 7", 19 * 60),
+  )
+  expect times.read(words).best() is none
+  expect_late_only_before(end, :time, words)
+}
+
+test "minutes that are added to sunset are late exactly if the sum is, on any topic" {
+  (topic, minutes) = (each(Topic.all), each(1..=60))
+  for start in ["maghrib plus ", "sunset+", "at sundown + ", "the sun set, plus about "] {
+    for count in ["{minutes}", "{minutes} mins", "{minutes} I think", "1-{minutes}"] {
+      expect_late_only_before(18 * 60 + minutes, topic, "{start}{count}")
+    }
+  }
+
+  expect_late_only_before(18 * 60 - minutes, topic, "maghrib minus {minutes}")
+}
+
+test "a clock time is still found beside minutes that are added to sunset" {
+  words = each("maghrib plus 5, 7", "maghrib plus 20 or 7", "maghrib + 7pm", "after maghrib -7")
+  expect_late_only_before(19 * 60, :time, words)
+}
