@@ -83,6 +83,8 @@ None.
 - Two number words make one number only with just spaces, or just a hyphen with no spaces, between them.
   So "six thirty - seven" is two times. A last digit that can't be a later hour may only have come apart,
   so "six fifty… five" and "fifty… five minutes after sunset" are flagged as 55 minutes, but aren't clear.
+- Before "hour" or "hr", "1/2", "1/4" and "3/4" are fractions, as in "1 1/2 hours". With no whole number
+  they're vague before "hours" or "hrs", since "1/2 hours" may mean one or two.
 - An answer on another topic names a time only with a colon, am or pm, "past", "quarter" or "minutes", or
   from the sunset. That time can raise `after_moonset`, but never replaces the answer about the time.
   "At 7", "7 o'clock", "five to seven", and "7:30" about the tilt, can raise only `unchecked_time`.

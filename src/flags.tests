@@ -644,7 +644,7 @@ test "a time that's said in one of those ways, and really is late, is flagged" {
 
 // The words have to be flagged by a moonset a minute before `minute`, and not by one at it.
 fn expect_late_only_before(minute: Int, topic: Topic, words: Str) {
-  given = interview_of(on_topic[..Int(topic)] + [words])
+  given = interview_of(["I don't know"; 3][..Int(topic)] + [words])
   for moonset in [minute - 1, minute] {
     flags = of(given, Sky { ..sample_sky(), moonset: ClockTime { minute: moonset } })
     expect (words, moonset, flags.has(:after_moonset)) == (words, moonset, moonset < minute)

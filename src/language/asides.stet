@@ -53,6 +53,11 @@ fn carries_on(previous: Str, word: Str, aside: [Text], rest: [Text]) -> Bool {
 
 // A number that could be an hour stays one, unless what follows is more likely to count with it.
 fn carries_number_on(previous: Str, number: Int, aside: [Text], rest: [Text]) -> Bool {
+  // As in "1 and 1/2 hours", but not in "at 7, 1/2 hour after sunset".
+  if phrases.hundredths_in(rest[0]) is not none {
+    return number < 4 or (number <= 12 and word_at(rest, 1) == "hours")
+  }
+
   may_be_hour = number < 24
 
   // As in "at 7, just minutes after sunset".

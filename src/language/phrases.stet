@@ -237,7 +237,7 @@ internal fn words_of(answer: Str) -> List<Text> {
   }
 
   // Outside an abbreviation or a date, a slash is a pause.
-  words = dates.joined(with_abbreviations(with_digits(spaced)))
+  words = dates.joined(with_abbreviations(with_digits(with_fractions(spaced))))
   var text = " {words.join(" ")} ".replace(" /", " ,")
   for group in synonyms {
     for other in group[1..] { text = text.replace(" {other} ", " {group[0]} ") }
@@ -264,6 +264,35 @@ fn is_sign(before: [Char]) -> Bool {
     and not (last + 1 == before.size and unicode.is_letter(before[last]))
 }
 
+// Splits the text at its spaces, but makes one word of a fraction before "hour", as in "1/2 hour".
+fn with_fractions(text: Str) -> List<Text> {
+  words = text.words().map(word => copy word)
+  var kept = List<Text>(), at = 0
+  while at < words.size {
+    fraction = words[at..].first_items(3).join("")
+    end = skip(words, at + 3, ["th", "ths"])
+    if hundredths_in(fraction) is not none
+        and word_at(words, at + 1) == "/"
+        and word_at(words, skip(words, end, ["of", "a", "an", "=", "-", "(", "*"]))
+          is "hour" | "hours" | "hr" | "hrs" | "h" {
+      kept.push(fraction)
+      at = end
+    } else {
+      kept.push(words[at])
+      at += 1
+    }
+  }
+
+  kept
+}
+
+internal table hundredths_in(fraction: Str) -> Int? {
+  "1/4" => 25
+  "1/2" => 50
+  "3/4" => 75
+  else  => none
+}
+
 const small_numbers: List<Str> = """
   zero one two three four five six seven eight nine ten eleven twelve thirteen fourteen fifteen
   sixteen seventeen eighteen nineteen
@@ -273,10 +302,10 @@ const small_numbers: List<Str> = """
 const tens: List<Str> = "twenty thirty forty fifty sixty seventy eighty ninety".words().list()
 
 // Turns "six forty-five" into "6" and "45", and drops any sign that isn't between two amounts. In
-// the text, "=" is a hyphen with no spaces, "-" any other dash, "(" a bracket and "*" another sign.
-fn with_digits(text: Str) -> List<Text> {
+// `said`, "=" is a hyphen with no spaces, "-" any other dash, "(" a bracket and "*" another sign.
+fn with_digits(said: [Text]) -> List<Text> {
   var words = List<Text>(), last_spelled: Int? = none, open_signs = ""
-  for word in text.words() {
+  for word in said {
     if word is "=" | "-" | "(" | "*" {
       open_signs.add(word)
       continue
@@ -383,7 +412,7 @@ internal spec fn is_number(word: [u8]) -> Bool {
 }
 
 internal spec fn is_amount_word(word: Str) -> Bool {
-  is_number(word.bytes) or word is "half" | "quarter" | "quarters" | "of" | "a" | "an" | "and"
+  is_number(word.bytes) or hundredths_in(word) is not none or word is "half" | "quarter" | "quarters" | "of" | "a" | "an" | "and"
 }
 
 // A value, and the position of the word after it.
@@ -404,7 +433,7 @@ internal fn amount(words: [Text], unit_size: fn(Str) -> Int?) -> Amount? {
   next = skip(words, end, ["and"])
   if hundredths(words, next) is some(more)
       and unit_size(word_at(words, more.end)) is some(smaller)
-      and smaller < unit
+      and (smaller < unit or hundredths_in(words[next]) is not none)
       // "Half an hour - 40 minutes" is a range, and "a fist (10 degrees)" says one thing twice.
       and (next > end or more.value * smaller < total) {
     total += more.value * smaller
@@ -427,6 +456,13 @@ fn hundredths(words: [Text], at: Int) -> Amount? {
     ["quarter", ..] => Amount { value: 25, end: skip(words, at + 1, ["of", "a", "an"]) }
     ["3", "quarters", ..] => Amount { value: 75, end: skip(words, at + 2, ["of", "a", "an"]) }
     ["a" | "an", ..] => Amount { value: 100, end: at + 1 }
+    [fraction, ..] if hundredths_in(fraction) is some(value) =>
+      Amount { value, end: skip(words, at + 1, ["of", "a", "an"]) }
+
+    // A larger number is more likely a clock time's, as in "6 30 1/4 hour after sunset".
+    [number, fraction, ..]
+      if whole_number(number) is some(whole) and whole <= 12 and hundredths_in(fraction) is some(part) =>
+      Amount { value: 100 * whole + part, end: skip(words, at + 2, ["of", "a", "an"]) }
     [number, "and", "a", "half", ..] => Amount {
       value: 100 * (try whole_number(number)) + 50,
       end: at + 4,

@@ -116,11 +116,15 @@ fn from_sunset(words: [Text]) -> Phrase? {
   }
 
   duration = try counts.duration(words)
-  match words[duration.end..] {
-    ["after" | "past", "sunset", ..] => phrase(:after_sunset, duration.value, duration.end + 2)
-    ["before", "sunset", ..] => phrase(:after_sunset, -duration.value, duration.end + 2)
-    else => none
+  minutes = match words[duration.end..] {
+    ["after" | "past", "sunset", ..] => duration.value
+    ["before", "sunset", ..] => -duration.value
+    else => return none
   }
+
+  // "1/2 hours" may be one or two of them.
+  is_doubtful = words is [count, "hours" | "hrs", ..] and phrases.hundredths_in(count) is not none
+  Phrase { ..phrase(:after_sunset, minutes, duration.end + 2), is_doubtful }
 }
 
 fn past_or_to(words: [Text]) -> Phrase? {

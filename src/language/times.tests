@@ -625,3 +625,10 @@ test "a number before a count of minutes is the hour, unless it's a first try at
 }
 
 expect times_in("8, 9, 10 minutes after sunset") == ["10 minutes after sunset"]
+
+expect understood("1/2 an hour after maghrib") == "30 minutes after sunset"
+expect understood("1 1/2 hours after sunset") == "90 minutes after sunset"
+expect read("1/2 hours after sunset").clarity == :vague
+expect times_in("one/two hours after sunset") == ["120 minutes after sunset"]
+expect times_in("at 7, 1/2 hour after sunset") == ["7:00 pm", "30 minutes after sunset"]
+expect times_in("20 March, 1/2 hour after sunset") == ["30 minutes after sunset"]
