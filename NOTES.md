@@ -83,6 +83,11 @@ None.
 - Two number words make one number only with just spaces, or just a hyphen with no spaces, between them.
   So "six thirty - seven" is two times. A last digit that can't be a later hour may only have come apart,
   so "six fifty… five" and "fifty… five minutes after sunset" are flagged as 55 minutes, but aren't clear.
+- A time can be counted back from any clock time with "before", and from one on the hour with "to", "till"
+  or "until". It's late only if the result is. It's clear only with "to" or "before" between minutes and a
+  bare hour. With no unit, only 5, 10, 15, 20 and 25 count back, so "6 till 7" names 7 pm.
+- "From 5 to 7", "between 5 to 7" and "20 to 21" may be ranges, so they're vague and name their later hour.
+  So does "we waited 20 minutes till 7", where an unknown word comes before the minutes.
 - Before "hour" or "hr", "1/2", "1/4" and "3/4" are fractions, as in "1 1/2 hours". With no whole number
   they're vague before "hours" or "hrs", since "1/2 hours" may mean one or two.
 - An answer on another topic names a time only with a colon, am or pm, "past", "quarter" or "minutes", or

@@ -32,6 +32,16 @@ fn size_of_aside(previous: Str, words: [Text], harmless: Wordings) -> Int? {
   none
 }
 
+// Returns the position of the first word from `start` on that can't be part of an aside.
+internal fn end_of_aside(words: [Text], start: Int, harmless: Wordings) -> Int {
+  var end = start
+  while end < min(words.size, start + max_aside_words) {
+    end += phrases.harmless_size(words[end..], harmless) else break
+  }
+
+  end
+}
+
 fn carries_on(previous: Str, word: Str, aside: [Text], rest: [Text]) -> Bool {
   next = rest[0]
   match word {

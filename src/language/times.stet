@@ -3,7 +3,8 @@ import ../estimates { Estimate, Reading, Topic }
 import ./asides
 import ./counts
 import ./lone_minutes { minute_of_hour }
-import ./phrases { Phrase, Wordings, whole_number, word_at }
+import ./offsets
+import ./phrases { Amount, Phrase, Wordings, whole_number, word_at }
 
 const margin_minutes = 10
 
@@ -46,19 +47,23 @@ pub fn added_to(reading: Reading, topic: Topic, answer: Str) -> Reading {
 // On another topic, "7", "5 to 7" and "7.15" are more likely angles than times.
 fn unmistakable_at(words: [Text], topic: Topic) -> Phrase? {
   found = try phrase_at(words)
-  (time, said) = (try found.estimate, words[..found.size])
+
+  // The first end of a range shares its unit with the second.
+  (time, said) = (try found.estimate, words[..counts.leading(words)?.ending else found.size])
   if time.scale == :after_sunset or said.any(word => word is "am" | "pm" | "minutes") {
     return found
   }
 
   // A bright edge can be at "7:30", but not at "19:30".
-  is_on_face = time.value % 30 == 0 and whole_number(said[0].cut(':').0) is not some(0 | 13..=23)
+  hour = (said.first_where(word => word.has(':')) else said[0]).cut(':').0
+  is_on_face =
+    time.value % 30 == 0 and whole_number(hour) is not some(0 | 13..=23) and not said.has("before")
   if topic == :tilt and is_on_face { return none }
   if said.any(word => word.has(':') or word is "past" | "quarter") { found } else { none }
 }
 
 fn made_whole(said: [Text]) -> List<Text> {
-  words = asides.left_out(said, harmless)
+  words = asides.left_out(offsets.with_to_for_till(said, harmless), harmless)
   var whole = List<Text>()
   for at, word in words {
     if is_lone_number(words[at..]) { lone_minutes.add(edit whole, word) } else { whole.push(word) }
@@ -85,7 +90,7 @@ spec fn has_only_time_words(words: [Text]) -> Bool {
 spec fn is_time_word(word: Str) -> Bool {
   counts.is_count_word(word)
     or word is "at" | "around" | "sunset" | "after" | "before" | "past" | "oclock" | "am" | "pm"
-    or word is "oh" | "o"
+    or word is "oh" | "o" | "from"
 }
 
 spec fn takes_only_time_words(phrase: Phrase?, words: [Text]) -> Bool {
@@ -98,12 +103,12 @@ fn phrase_at(words: [Text]) -> Phrase? {
   claim takes_only_time_words(result, words)
 
   count = counts.leading(words)
-    else return from_sunset(words) else past_or_to(words) else on_the_clock(words)
+    else return from_sunset(words) else range_of_hours(words) else from_the_clock(words) else on_the_clock(words)
 
   // The first end of a range is read as if it had been said in full. It's never an hour.
   var in_full: List<Text> = ["{count.minutes}", "minutes"]
   in_full.extend(words[(try count.ending)..])
-  Phrase { ..try (from_sunset(in_full) else past_or_to(in_full)), size: count.size }
+  Phrase { ..try (from_sunset(in_full) else from_the_clock(in_full)), size: count.size }
 }
 
 fn from_sunset(words: [Text]) -> Phrase? {
@@ -127,6 +132,63 @@ fn from_sunset(words: [Text]) -> Phrase? {
   Phrase { ..phrase(:after_sunset, minutes, duration.end + 2), is_doubtful }
 }
 
+// "From 5 to 7" and "20 to 21" look like minutes before an hour, but may be a range that ends at it.
+fn range_of_hours(words: [Text]) -> Phrase? {
+  claim takes_only_time_words(result, words)
+
+  has_opener = word_at(words, 0) is "from" | "between"
+  start = if has_opener { phrases.skip(words, 1, counts.hedges) } else { 0 }
+  [digits, "to", end, ..] = words[start..] else return none
+  (first, last) = (try whole_number(digits), try whole_number(end.replace(".", ":").cut(':').0))
+  is_range = if has_opener { first < last } else { first > 12 and last == first + 1 }
+  if not is_range or counts.leading(words[start..]) is not none { return none }
+  before = try from_the_clock(words[start..])
+
+  // In "between five to seven and seven", it's only the range's first end.
+  size = start + before.size
+  if words[size..] is ["and" | "to", next, ..] and next[0].is_digit() { return none }
+  Phrase { ..phrase(:clock, (try before.estimate).value + first, size), is_doubtful: true }
+}
+
+// Reads minutes past or to an hour, or else a longer phrase that's counted back from a clock time.
+fn from_the_clock(words: [Text]) -> Phrase? {
+  claim takes_only_time_words(result, words)
+
+  longer = counted_back(words) else return past_or_to(words)
+  usual = past_or_to(words) else return longer
+  if usual.size >= longer.size or counts.starts_with_count(words[usual.size..]) {
+    usual
+  } else {
+    longer
+  }
+}
+
+// As in "quarter to 7:00" or "half an hour before 7". It's never clear, as "5 to 7:00" may be a range.
+fn counted_back(words: [Text]) -> Phrase? {
+  claim takes_only_time_words(result, words)
+
+  count = counts.last_count(words) else Amount { value: try usual_minutes(word_at(words, 0)), end: 1 }
+  link = word_at(words, count.end)
+  if link is not "to" | "before" { return none }
+  rest = words[count.end + 1..]
+  if from_sunset(rest) is not none or counts.leading(rest) is not none { return none }
+  clock = try (past_or_to(rest) else on_the_clock(rest))
+  time = (try clock.estimate).value
+
+  // "5 to 6:55" can only be a range.
+  if link == "to" and time % 60 != 0 { return none }
+  Phrase { ..phrase(:clock, time - count.value, count.end + 1 + clock.size), is_doubtful: true }
+}
+
+// Only these count minutes back with no unit, since "6 to 7" is more likely a range than 6:54.
+fn usual_minutes(word: Str) -> Int? {
+  claim if result is not none { is_time_word(word) }
+
+  if word == "quarter" { return 15 }
+  minutes = try whole_number(word)
+  if minutes is 5 | 10 | 15 | 20 | 25 { minutes } else { none }
+}
+
 fn past_or_to(words: [Text]) -> Phrase? {
   claim takes_only_time_words(result, words)
 
@@ -134,11 +196,10 @@ fn past_or_to(words: [Text]) -> Phrase? {
   minutes = match word_at(words, 0) {
     "quarter" => 15
     "half" => 30
-    else => try whole_number(words[0])
+    else => try whole_number(word_at(words, 0))
   }
 
-  // "6 to 7" is more likely a range than 6:54.
-  is_usual = at > 1 or minutes is 5 | 10 | 15 | 20 | 25
+  is_usual = at > 1 or usual_minutes(words[0]) is not none
   offset = match word_at(words, at) {
     "past" | "after" if minutes < 60 => minutes
     "to" | "before" if minutes < 60 and is_usual => -minutes

@@ -278,11 +278,18 @@ const plain_times: List<Str> = """
   50 to 55 minutes after sunset
   """.lines()
 
+// "From five to seven" may be a range, which is never clear and ends at 7 pm.
+fn makes_a_range(opening: Str, time: Str) -> Bool {
+  last = phrases.words_of(opening).last_where(word => not counts.hedges.has(word)) else return false
+  last is "from" | "between" and time == "five to seven"
+}
+
 test "no harmless word before or after a time hides it, or makes it unclear" {
   time = each(plain_times)
   for wording in harmless_wordings() {
     for answer in ["{time} {wording}", "{wording} {time}", "{wording} {time} {wording}"] {
-      expect (answer, read(answer)) == (answer, read(time))
+      is_range = makes_a_range(wording, time) and answer.starts_with(wording)
+      expect (answer, read(answer)) == (answer, if is_range { read("7pm").doubted() } else { read(time) })
     }
   }
 
@@ -303,8 +310,9 @@ test "no run of harmless words hides a time, whatever follows it" (before: Picks
   for time in plain_times {
     if has_an_hour and time.contains("minutes") { continue }
     answer = "{harmless_run(before)} {time} {harmless_run(after)}"
-    expect times_in(answer) == times_in(time)
-    expect times_in("{answer} sharp, from the roof") == times_in(time)
+    expected = times_in(if makes_a_range(opening, time) { "7pm" } else { time })
+    expect times_in(answer) == expected
+    expect times_in("{answer} sharp, from the roof") == expected
   }
 }
 
@@ -319,7 +327,7 @@ test "a harmless word that carries a count on doesn't make it an hour" {
   expect times_in(each("20 to sunset", "10 from sunset", "5 and a half minutes later")) == []
   expect times_in(each("10 and 15 minutes after sunset", "between 15 and 22 after sunset"))
     == ["15 minutes after sunset"]
-  expect times_in("10 to 7:00") == ["7:00 pm"]
+  expect times_in("10 to 7:00") == ["6:50 pm"]
 }
 
 // Each "_" is a place where a witness may break off.
@@ -632,3 +640,6 @@ expect read("1/2 hours after sunset").clarity == :vague
 expect times_in("one/two hours after sunset") == ["120 minutes after sunset"]
 expect times_in("at 7, 1/2 hour after sunset") == ["7:00 pm", "30 minutes after sunset"]
 expect times_in("20 March, 1/2 hour after sunset") == ["30 minutes after sunset"]
+
+expect times_in("between five to seven and seven") == ["6:55 pm", "7:00 pm"]
+expect understood(each("from ten to seven", "10 minutes before 7")) == "6:50 pm"
