@@ -88,6 +88,7 @@ None.
   bare hour. With no unit, only 5, 10, 15, 20 and 25 count back, so "6 till 7" names 7 pm.
 - "From 5 to 7", "between 5 to 7" and "20 to 21" may be ranges, so they're vague and name their later hour.
   So does "we waited 20 minutes till 7", where an unknown word comes before the minutes.
+- "Maghrib plus 20", "sunset + 20" and "sunset minus 20" are minutes from sunset and no hour, but are vague.
 - Before "hour" or "hr", "1/2", "1/4" and "3/4" are fractions, as in "1 1/2 hours". With no whole number
   they're vague before "hours" or "hrs", since "1/2 hours" may mean one or two.
 - An answer on another topic names a time only with a colon, am or pm, "past", "quarter" or "minutes", or

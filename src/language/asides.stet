@@ -35,7 +35,7 @@ fn size_of_aside(previous: Str, words: [Text], harmless: Wordings) -> Int? {
 // Returns the position of the first word from `start` on that can't be part of an aside.
 internal fn end_of_aside(words: [Text], start: Int, harmless: Wordings) -> Int {
   var end = start
-  while end < min(words.size, start + max_aside_words) {
+  while end < min(words.size, start + max_aside_words) and counts.duration(words[end..]) is none {
     end += phrases.harmless_size(words[end..], harmless) else break
   }
 

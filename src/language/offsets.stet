@@ -1,7 +1,7 @@
 // Rewords a time that's counted from another, as in "10 till 7", so that its numbers aren't hours.
 import ./asides
 import ./counts
-import ./phrases { Wordings, word_at }
+import ./phrases { Amount, Wordings, whole_number, word_at }
 
 // Puts "to" for each "till" that leads up to a number.
 internal fn with_to_for_till(words: [Text], harmless: Wordings) -> List<Text> {
@@ -31,4 +31,49 @@ fn may_be_a_wait(words: [Text], harmless: Wordings) -> Bool {
   }
 
   false
+}
+
+// Turns "sunset plus 20" into "sunset plus 20 minutes after sunset". "Plus" stays, as a stray word.
+internal fn with_added_minutes(words: [Text], harmless: Wordings) -> List<Text> {
+  var reworded = List<Text>(), at = 0
+  while at < words.size {
+    reworded.push(words[at])
+    at += 1
+    if words[at - 1] != "sunset" { continue }
+    sign = asides.end_of_aside(words, at, harmless)
+    side = match word_at(words, sign) {
+      "plus" => "after"
+
+      // In "after sunset -7", the minus is only a dash.
+      "minus" if words[..at] is not [.., "after" | "before", _] => "before"
+      else => continue
+    }
+
+    // There may be several tries, as in "plus 15 or 20".
+    var start = asides.end_of_aside(words, sign + 1, harmless), previous: Int? = none
+    while added_minutes(words[start..], harmless) is some(count) {
+      if previous is some(first) and not is_next_try(first, words[at..start], count.value) { break }
+      reworded.extend(words[at..start])
+      reworded.append(["{count.value}", "minutes", side, "sunset"])
+      at = start + count.end
+      start = phrases.skip(words, at, counts.links_and_pauses)
+      previous = count.value
+    }
+  }
+
+  reworded
+}
+
+// A number with no unit is minutes, unless it's a clock time or may be counting something else.
+fn added_minutes(words: [Text], harmless: Wordings) -> Amount? {
+  if counts.last_count(words) is some(count) { return count }
+  value = try whole_number(word_at(words, 0))
+  is_hour = word_at(words, 1) is "pm" | "oclock" | "hrs"
+  if is_hour or not phrases.starts_harmless(words[1..], harmless) { return none }
+  Amount { value, end: 1 }
+}
+
+// In "plus 20 or 7" and "plus 5, 7", the 7 may be the hour.
+fn is_next_try(first: Int, link: [Text], second: Int) -> Bool {
+  if link.has(",") { counts.steps_up(first, second) } else { second >= first }
 }

@@ -192,10 +192,12 @@ const synonyms: List<List<Str>> = [
   ["hrs", "h"],
   ["span", "hand span", "hands span"],
   ["spans", "hand spans", "hands spans"],
-  [
-    "sunset", "the sunset", "sundown", "maghrib", "the sun set", "the sun had set",
-    "the sun went down",
-  ],
+  names_of_sunset,
+]
+
+const names_of_sunset: List<Str> = [
+  "sunset", "the sunset", "sundown", "maghrib", "the sun set", "the sun had set",
+  "the sun went down",
 ]
 
 // Returns lower-case words, with numbers in ASCII digits, "," for any pause and "-" for a dash
@@ -227,6 +229,7 @@ internal fn words_of(answer: Str) -> List<Text> {
         '~' | '≈' => " about "
         '@' => " at "
         '&' => " and "
+        '+' if names_of_sunset.any(name => spaced.trim_end().ends_with(name)) => " plus "
         ',' | ';' | ':' | '!' | '?' | '\n' | '،' => " , "
         '(' | ')' | '…' => " ( "
         '.' | '/' => " {c} "

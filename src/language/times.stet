@@ -63,7 +63,9 @@ fn unmistakable_at(words: [Text], topic: Topic) -> Phrase? {
 }
 
 fn made_whole(said: [Text]) -> List<Text> {
-  words = asides.left_out(offsets.with_to_for_till(said, harmless), harmless)
+  var words = offsets.with_to_for_till(said, harmless)
+  words = asides.left_out(words, harmless)
+  words = offsets.with_added_minutes(words, harmless)
   var whole = List<Text>()
   for at, word in words {
     if is_lone_number(words[at..]) { lone_minutes.add(edit whole, word) } else { whole.push(word) }

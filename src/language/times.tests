@@ -643,3 +643,5 @@ expect times_in("20 March, 1/2 hour after sunset") == ["30 minutes after sunset"
 
 expect times_in("between five to seven and seven") == ["6:55 pm", "7:00 pm"]
 expect understood(each("from ten to seven", "10 minutes before 7")) == "6:50 pm"
+expect times_in("maghrib plus an hour") == ["60 minutes after sunset"]
+expect read("maghrib plus 15, maybe 20").estimates.map(found => found.value) == [15, 20]
