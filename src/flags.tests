@@ -728,3 +728,16 @@ test "a clock time is still found beside minutes that are added to sunset" {
   words = each("maghrib plus 5, 7", "maghrib plus 20 or 7", "maghrib + 7pm", "after maghrib -7")
   expect_late_only_before(19 * 60, :time, words)
 }
+
+test "a full stop or a comma after the hour doesn't hide a late time" {
+  words = each("1 hr. 10 mins. after sunset", "an hour, ten minutes after sunset")
+  expect is_flagged_late(:time, words)
+  given = facing(["west, {words}", "west"])
+  expect of(given, sample_sky()) == [:after_moonset]
+  expect given.answers.map(answer => is_after_moonset(answer, sample_sky()))
+    == [false, true, false, false, false]
+}
+
+test "half an hour, 40 minutes is two tries at one count, and not their sum" {
+  expect_unclear_time("half an hour, 40 minutes after sunset", is_late: false)
+}
