@@ -741,3 +741,47 @@ test "a full stop or a comma after the hour doesn't hide a late time" {
 test "half an hour, 40 minutes is two tries at one count, and not their sum" {
   expect_unclear_time("half an hour, 40 minutes after sunset", is_late: false)
 }
+
+const pauses: List<Str> = [", ", ". ", "... ", "… ", "; ", ": ", " (", "\n", " / ", ", um, "]
+
+test "a late time is flagged on any topic, with any pause between any two of its words" {
+  (time, minute) = each(
+    ("1 hr 10 mins after sunset", 70),
+    ("an hour ten minutes after maghrib", 70),
+    ("one hour and 5 minutes after sunset", 65),
+    ("2 hrs 45 min after sunset", 165),
+    ("3 hours 1 minute past sunset", 181),
+    ("an hour and a half after sunset", 90),
+    ("fifty five minutes after sunset", 55),
+    ("an hour maybe 50 minutes after sunset", 60),
+    ("55 minutes or 45 minutes after sunset", 55),
+    ("maghrib plus 1 hr 10 mins", 70),
+    ("six fifty five pm", 55),
+    ("half an hour before 7:45 pm", 75),
+  )
+  (topic, words) = (each(Topic.all), time.words().list())
+  for at in 1..words.size {
+    for pause in pauses {
+      broken = "{words[..at].join(" ")}{pause}{words[at..].join(" ")}"
+      expect_late_only_before(18 * 60 + minute, topic, broken)
+    }
+  }
+}
+
+test "minutes after whole hours are added to them, unless they may be a second try" {
+  (count, minutes) = each(
+    ("1 hr - 10 mins", 70),
+    ("an hour, I think, ten minutes", 70),
+    ("an hour, 45 minutes", 105),
+    ("an hour - 45 minutes", 60),
+    ("an hour, I think 45 minutes", 60),
+    ("an hour, or 20 minutes", 60),
+    ("an hour, sorry, 20 minutes", 60),
+    ("an hour, 60 minutes", 60),
+    ("2 hours, 90 minutes", 120),
+    ("half an hour, 25 minutes", 30),
+    ("half an hour, 40 minutes", 40),
+  )
+  expect times.read("{count} after sunset").best() is none
+  expect_late_only_before(18 * 60 + minutes, each(Topic.all), "{count} after sunset")
+}
