@@ -8,11 +8,11 @@ None.
 2. Nothing that I'm asked or shown as a witness gives away what another witness said.
 3. My first answers are kept word for word, beside any corrections, and nobody can edit them.
 4. A time after the tabled moonset, in words that the service knows, always raises `after_moonset`, even
-   if it's corrected later, and no harmless word before or after it hides it. An answer about the time
-   in unknown words raises `unchecked_time` until that answer is interpreted. On another topic, a time
-   that may be an angle falls under rule 10, and one in unknown words raises nothing. A count of minutes
-   or a date is never mistaken for the hour, except as the rules below on a number with no unit and on
-   four digits allow.
+   if it's corrected later, and no harmless word before or after it, or pause within it, hides it.
+   An answer about the time in unknown words raises `unchecked_time` until that answer is interpreted. On
+   another topic, a time that may be an angle falls under rule 10, and one in unknown words raises nothing.
+   A count of minutes or a date is never mistaken for the hour, except as the rules below on a number with
+   no unit and on four digits allow.
 5. Only the committee can accept or reject testimony. The service never does.
 6. The sky that's shown beside an account comes from the astronomer's latest table for its site and
    date, and is never a guess beyond its ends.
@@ -67,6 +67,10 @@ None.
 - A time that up to twelve harmless words interrupt, as in "an hour or so after sunset", is read without
   them and can be flagged, but is vague. A number that could be an hour stays one if a new thought may
   follow it, as in "7, just minutes after sunset", "20, after sunset" or "seven, um, ten".
+- Minutes that a pause parts from one to three whole hours are added to them, as in "1 hr. 10 mins. after
+  sunset", which is vague. After a dash or other harmless words, only minutes under 30 are added, and after
+  "or", "to", "sorry", "actually" or "I mean", none are. Two counts that aren't added, as in "half an hour,
+  25 minutes after sunset", are two tries, and the longer can be flagged.
 - A range of minutes before or after sunset, joined by "to", "or", a hyphen or "between … and", names
   its two ends and no other time. As with two clock times, it's clear and stands for the first if they're
   at most ten minutes apart, and is otherwise conflicting. "10 or 15 past six" is read the same way.

@@ -752,6 +752,7 @@ test "a late time is flagged on any topic, with any pause between any two of its
     ("2 hrs 45 min after sunset", 165),
     ("3 hours 1 minute past sunset", 181),
     ("an hour and a half after sunset", 90),
+    ("one and a half hours after sunset", 90),
     ("fifty five minutes after sunset", 55),
     ("an hour maybe 50 minutes after sunset", 60),
     ("55 minutes or 45 minutes after sunset", 55),

@@ -32,6 +32,37 @@ fn size_of_aside(previous: Str, words: [Text], harmless: Wordings) -> Int? {
   none
 }
 
+// Joins a length of time to a shorter one that an aside parts it from, as in "1 hr. 10 mins." They
+// become a sum or a range, so that the first isn't lost.
+internal fn with_counts_joined(words: [Text], harmless: Wordings) -> List<Text> {
+  var kept = List<Text>(), at = 0
+  while at < words.size {
+    first = counts.last_count(words[at..])
+    size = first?.end else 1
+    kept.extend(words[at..at + size])
+    at += size
+    longer = first else continue
+    end = end_of_aside(words, at, harmless)
+    shorter = counts.last_count(words[end..]) else continue
+    aside = words[at..end]
+    if aside is [] | ["and"] or shorter.value >= longer.value { continue }
+    is_sum = words[at - 1] != "minutes"
+      and longer.value % 60 == 0
+      and words[end + shorter.end - 1] == "minutes"
+      and shorter.value < limit_on_sum(aside)
+    kept.push(if is_sum { "and" } else { "or" })
+    at = end
+  }
+
+  kept
+}
+
+// Minutes below this are added to the whole hours before the aside. More may be a second try.
+fn limit_on_sum(aside: [Text]) -> Int {
+  if aside.all(word => word is "," | "and" | "um" | "er" | "hmm") { return 60 }
+  if aside.any(word => word is "or" | "to" | "sorry" | "actually" | "mean" | "meant") { 0 } else { 30 }
+}
+
 // Returns the position of the first word from `start` on that can't be part of an aside.
 internal fn end_of_aside(words: [Text], start: Int, harmless: Wordings) -> Int {
   var end = start
@@ -77,7 +108,8 @@ fn carries_number_on(previous: Str, number: Int, aside: [Text], rest: [Text]) ->
   is_unbroken = not may_be_hour or not aside.has(",")
   match rest {
     ["minutes" | "hours" | "quarters", ..] | ["and", "a", "half", ..] => true
-    ["hour", ..] => number == 1
+    ["hrs", _, "am" | "pm", ..] => false  // as in "2h30 am"
+    ["hour" | "hr" | "hrs", ..] => number < 4
     ["after" | "before" | "past", "sunset", ..] =>
       (is_rough_count or previous == "-") and is_unbroken
     ["after" | "before" | "past" | "to", hour, ..] if is_amount(hour) => is_rough_count
@@ -99,6 +131,7 @@ fn joins_counts(first: Str, joiner: Str, aside: [Text], second: Str) -> Bool {
   number =
     whole_number(first) else return first is "minutes" | "hour" | "hours" | "hr" | "hrs" | "quarter"
   if number >= 24 or joiner == "to" { return true }
+  if joiner == "and" and second == "a" { return number < 4 }  // as in "1 and, um, a half hours"
   other = whole_number(second) else return false
   aside is not ["so", ..] and (other - number is 1..=5 or counts.steps_up(number, other))
 }

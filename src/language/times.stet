@@ -65,6 +65,7 @@ fn unmistakable_at(words: [Text], topic: Topic) -> Phrase? {
 fn made_whole(said: [Text]) -> List<Text> {
   var words = offsets.with_to_for_till(said, harmless)
   words = asides.left_out(words, harmless)
+  words = asides.with_counts_joined(words, harmless)
   words = offsets.with_added_minutes(words, harmless)
   var whole = List<Text>()
   for at, word in words {

@@ -489,12 +489,16 @@ test "what follows a clock time is still a time of its own, if it says so" {
   expect times_in("{first}{each(" or ", ", ")}{second}") == times_in(first) + times_in(second)
 }
 
-test "a sign between two times never runs them into a third" {
+test "a sign between two times never runs them into a clear third" {
   (sign, end) = each((" (", ")"), ("… ", ""), ("، ", ""), (" ≈ ", ""), (" ~", ""))
   expect times_in("at 7{sign}20 minutes after sunset{end}")
     == ["7:00 pm", "20 minutes after sunset"]
-  expect read("an hour{each(sign, " - ", "–")}45 minutes{end} after sunset").estimates
-    .all(found => found.value is 45 | 60)
+
+  // After a mere pause, the minutes may belong to the hour. Their sum is flagged, but isn't clear.
+  between = each(sign, " - ", "–")
+  reading = read("an hour{between}45 minutes{end} after sunset")
+  found: List<Int> = if between is " (" | "… " | "، " { [105] } else { [60, 45] }
+  expect reading.best() is none and reading.estimates.map(time => time.value) == found
 }
 
 test "brackets or an ellipsis within one time don't change it" {
@@ -645,3 +649,4 @@ expect times_in("between five to seven and seven") == ["6:55 pm", "7:00 pm"]
 expect understood(each("from ten to seven", "10 minutes before 7")) == "6:50 pm"
 expect times_in("maghrib plus an hour") == ["60 minutes after sunset"]
 expect read("maghrib plus 15, maybe 20").estimates.map(found => found.value) == [15, 20]
+expect times_in("2h30 am") == ["2:30 am"]
