@@ -5,6 +5,10 @@ import ./phrases { Wordings, whole_number, word_at }
 // Without a limit, each word of a long answer could look through all the rest.
 const max_aside_words = 12
 
+// These show that the number before them is an hour, as in "7 pm, 8 minutes after sunset".
+const clock_words: List<Str> =
+  "pm oclock hrs sharp dot today tonight evening night local watch phone clock".words().list()
+
 // Returns the words without their asides, so that each interrupted time is whole again.
 internal fn left_out(words: [Text], harmless: Wordings) -> List<Text> {
   var kept = List<Text>(), at = 0
@@ -117,7 +121,8 @@ fn carries_number_on(previous: Str, number: Int, aside: [Text], rest: [Text]) ->
     _ if aside.any(word => is_joiner(word)) => false
     [word, ..] if whole_number(word) is some(second) => if counts.starts_with_count(rest) {
       // As in "10, I think 15 minutes" or "8, I think 9 minutes".
-      counts.steps_up(number, second) or counts.is_first_try(number, rest)
+      (counts.steps_up(number, second) or counts.is_first_try(number, rest))
+        and not aside.any(other => clock_words.has(other))
     } else {
       // As in "six, um, fifty-five", but not in "six ten, maybe twenty-five".
       number < 12 and 24 <= second < 60 and whole_number(previous) is none

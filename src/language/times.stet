@@ -106,7 +106,10 @@ fn phrase_at(words: [Text]) -> Phrase? {
   claim takes_only_time_words(result, words)
 
   count = counts.leading(words)
-    else return from_sunset(words) else range_of_hours(words) else from_the_clock(words) else on_the_clock(words)
+    else return from_sunset(words)
+      else range_of_hours(words)
+      else from_the_clock(words)
+      else on_the_clock(words)
 
   // The first end of a range is read as if it had been said in full. It's never an hour.
   var in_full: List<Text> = ["{count.minutes}", "minutes"]
@@ -135,7 +138,8 @@ fn from_sunset(words: [Text]) -> Phrase? {
   Phrase { ..phrase(:after_sunset, minutes, duration.end + 2), is_doubtful }
 }
 
-// "From 5 to 7" and "20 to 21" look like minutes before an hour, but may be a range that ends at it.
+// "From 5 to 7" and "20 to 21" look like minutes before an hour, but may be a range that ends at
+// it.
 fn range_of_hours(words: [Text]) -> Phrase? {
   claim takes_only_time_words(result, words)
 
@@ -166,11 +170,13 @@ fn from_the_clock(words: [Text]) -> Phrase? {
   }
 }
 
-// As in "quarter to 7:00" or "half an hour before 7". It's never clear, as "5 to 7:00" may be a range.
+// As in "quarter to 7:00" or "half an hour before 7". It's never clear, as "5 to 7:00" may be a
+// range.
 fn counted_back(words: [Text]) -> Phrase? {
   claim takes_only_time_words(result, words)
 
-  count = counts.last_count(words) else Amount { value: try usual_minutes(word_at(words, 0)), end: 1 }
+  count = counts.last_count(words)
+    else Amount { value: try usual_minutes(word_at(words, 0)), end: 1 }
   link = word_at(words, count.end)
   if link is not "to" | "before" { return none }
   rest = words[count.end + 1..]

@@ -289,7 +289,8 @@ test "no harmless word before or after a time hides it, or makes it unclear" {
   for wording in harmless_wordings() {
     for answer in ["{time} {wording}", "{wording} {time}", "{wording} {time} {wording}"] {
       is_range = makes_a_range(wording, time) and answer.starts_with(wording)
-      expect (answer, read(answer)) == (answer, if is_range { read("7pm").doubted() } else { read(time) })
+      expect (answer, read(answer))
+        == (answer, if is_range { read("7pm").doubted() } else { read(time) })
     }
   }
 
@@ -650,3 +651,11 @@ expect understood(each("from ten to seven", "10 minutes before 7")) == "6:50 pm"
 expect times_in("maghrib plus an hour") == ["60 minutes after sunset"]
 expect read("maghrib plus 15, maybe 20").estimates.map(found => found.value) == [15, 20]
 expect times_in("2h30 am") == ["2:30 am"]
+
+test "an hour that's said to be one is never a first try at the count after it" {
+  (hour, step) = (each(5, 7, 10, 19), each(1, 5))
+  for mark in ["pm", "o'clock", "hrs", "sharp", "this evening", "by my watch"] {
+    answer = "{hour} {mark}, {hour + step} minutes after sunset"
+    expect (answer, clock_times_in(answer)) == (answer, [(hour % 12 + 12) * 60, hour + step])
+  }
+}
