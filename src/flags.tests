@@ -786,3 +786,8 @@ test "minutes after whole hours are added to them, unless they may be a second t
   expect times.read("{count} after sunset").best() is none
   expect_late_only_before(18 * 60 + minutes, each(Topic.all), "{count} after sunset")
 }
+
+test "the minutes at the start of a range aren't counted back from its end, on any topic" {
+  words = each("six twenty", "6-20", "18 20") + each(" to 7 pm", " till 19:00")
+  expect_late_only_before(19 * 60, each(Topic.all), words)
+}

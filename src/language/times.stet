@@ -59,7 +59,11 @@ fn unmistakable_at(words: [Text], topic: Topic) -> Phrase? {
   is_on_face =
     time.value % 30 == 0 and whole_number(hour) is not some(0 | 13..=23) and not said.has("before")
   if topic == :tilt and is_on_face { return none }
-  if said.any(word => word.has(':') or word is "past" | "quarter") { found } else { none }
+  if said.any(word => word.has(':') or word is "past" | "quarter") { return found }
+
+  // The 20 of "six twenty to 7:00" isn't left to count back from the range's end.
+  is_range = word_at(words, found.size) is "to" | "before"
+  if is_range { Phrase { estimate: none, size: found.size } } else { none }
 }
 
 fn made_whole(said: [Text]) -> List<Text> {
