@@ -791,3 +791,9 @@ test "the minutes at the start of a range aren't counted back from its end, on a
   words = each("six twenty", "6-20", "18 20") + each(" to 7 pm", " till 19:00")
   expect_late_only_before(19 * 60, each(Topic.all), words)
 }
+
+test "a range of two fractions of an hour is late exactly if its later end is" {
+  link = each(" to ", " or ", "-", " - ")
+  range = each("1/2{link}3/4", "3/4{link}1/4", "between 1/4 and 3/4")
+  expect_late_only_before(18 * 60 + 45, each(Topic.all), "{range} of an hour after sunset")
+}

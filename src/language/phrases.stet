@@ -272,21 +272,37 @@ fn with_fractions(text: Str) -> List<Text> {
   words = text.words().map(word => copy word)
   var kept = List<Text>(), at = 0
   while at < words.size {
-    fraction = words[at..].first_items(3).join("")
-    end = skip(words, at + 3, ["th", "ths"])
-    if hundredths_in(fraction) is not none
-        and word_at(words, at + 1) == "/"
-        and word_at(words, skip(words, end, ["of", "a", "an", "=", "-", "(", "*"]))
-          is "hour" | "hours" | "hr" | "hrs" | "h" {
-      kept.push(fraction)
-      at = end
-    } else {
-      kept.push(words[at])
-      at += 1
+    if fraction_at(words, at) is some(fraction) {
+      end = skip(words, at + 3, ["th", "ths"])
+
+      // The first end of "1/2 to 3/4 hour" is given the unit too.
+      is_first_end = word_at(words, end) is "to" | "or" | "and" | "-" | "="
+        and fraction_at(words, end + 1) is not none
+        and is_hour_next(words, end + 4)
+      if is_first_end or is_hour_next(words, end) {
+        kept.push(fraction)
+        if is_first_end { kept.push("hour") }
+        at = end
+        continue
+      }
     }
+
+    kept.push(words[at])
+    at += 1
   }
 
   kept
+}
+
+fn fraction_at(words: [Text], at: Int) -> Text? {
+  if word_at(words, at + 1) != "/" { return none }
+  fraction = "{words[at]}/{word_at(words, at + 2)}"
+  if hundredths_in(fraction) is none { none } else { fraction }
+}
+
+fn is_hour_next(words: [Text], at: Int) -> Bool {
+  word_at(words, skip(words, at, ["of", "a", "an", "=", "-", "(", "*"]))
+    is "hour" | "hours" | "hr" | "hrs" | "h"
 }
 
 internal table hundredths_in(fraction: Str) -> Int? {
