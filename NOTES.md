@@ -67,10 +67,10 @@ None.
 - A time that up to twelve harmless words interrupt, as in "an hour or so after sunset", is read without
   them and can be flagged, but is vague. A number that could be an hour stays one if a new thought may
   follow it, as in "7, just minutes after sunset", "20, after sunset" or "seven, um, ten".
-- Minutes that a pause parts from one to three whole hours are added to them, as in "1 hr. 10 mins. after
-  sunset", which is vague. After a dash or other harmless words, only minutes under 30 are added, and after
-  "or", "to", "sorry", "actually" or "I mean", none are. Two counts that aren't added, as in "half an hour,
-  25 minutes after sunset", are two tries, and the longer can be flagged.
+- Minutes that a pause parts from whole hours are added to them, as in "1 hr. 10 mins. after sunset", which
+  is vague. After a dash or other harmless words, only minutes under 30 are added, and after "or", "to",
+  "sorry", "actually" or "I mean", none are. Two counts that aren't added, as in "half an hour, 25 minutes
+  after sunset", are two tries, and the longer can be flagged. From "4 hrs" or "13 hours" up, it's a clock time.
 - A range of minutes before or after sunset, joined by "to", "or", a hyphen or "between … and", names
   its two ends and no other time. As with two clock times, it's clear and stands for the first if they're
   at most ten minutes apart, and is otherwise conflicting. "10 or 15 past six" is read the same way.

@@ -774,6 +774,7 @@ test "minutes after whole hours are added to them, unless they may be a second t
     ("1 hr - 10 mins", 70),
     ("an hour, I think, ten minutes", 70),
     ("an hour, 45 minutes", 105),
+    ("4 hours, 10 minutes", 250),
     ("an hour - 45 minutes", 60),
     ("an hour, I think 45 minutes", 60),
     ("an hour, or 20 minutes", 60),

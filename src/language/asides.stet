@@ -1,6 +1,6 @@
 // Finds harmless words that interrupt a time, as in "55 minutes, I think, after sunset".
 import ./counts
-import ./phrases { Wordings, whole_number, word_at }
+import ./phrases { Amount, Wordings, whole_number, word_at }
 
 // Without a limit, each word of a long answer could look through all the rest.
 const max_aside_words = 12
@@ -41,7 +41,7 @@ fn size_of_aside(previous: Str, words: [Text], harmless: Wordings) -> Int? {
 internal fn with_counts_joined(words: [Text], harmless: Wordings) -> List<Text> {
   var kept = List<Text>(), at = 0
   while at < words.size {
-    first = counts.last_count(words[at..])
+    first = counts.last_count(words[at..]) else whole_hours(words[at..])
     size = first?.end else 1
     kept.extend(words[at..at + size])
     at += size
@@ -59,6 +59,16 @@ internal fn with_counts_joined(words: [Text], harmless: Wordings) -> List<Text> 
   }
 
   kept
+}
+
+// "6 hrs" and "18 hours" may be clock times, but "4 hours" isn't one.
+fn whole_hours(words: [Text]) -> Amount? {
+  hours = try whole_number(words[0])
+  if hours <= 12 and word_at(words, 1) is "hour" | "hours" | "hr" {
+    Amount { value: hours * 60, end: 2 }
+  } else {
+    none
+  }
 }
 
 // Minutes below this are added to the whole hours before the aside. More may be a second try.
