@@ -25,7 +25,7 @@ fn may_be_a_wait(words: [Text], harmless: Wordings) -> Bool {
   var at = start
   while at < words.size {
     at += counts.duration(words[at..])?.end
-      else counts.leading(words[at..])?.size
+      else whole_number(words[at]).map(_ => 1)
       else phrases.harmless_size(words[at..], harmless)
       else return true
   }
