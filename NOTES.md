@@ -1,7 +1,8 @@
 # Notes
 
 ## Open questions
-None.
+- Should "six fifty… five" be flagged for 6:55? Two number words with a pause between them aren't one
+  number, but no pause may hide a late time. For now it's never clear, and is flagged if 6:55 is late.
 
 ## Rules that must always hold
 1. Nothing that I'm asked or shown as a witness gives away where the moon should have been.
@@ -30,7 +31,8 @@ None.
     hold for a slip as for any other answer. So it still raises `after_moonset` and `unchecked_time`, or
     anyone could retype a late sighting away.
 15. An account with no slip gets the same questions, sky and flags as it did before slips were allowed.
-16. Two times that I give are never run together into a clear third.
+16. Two times that I give are never run together into a clear third, unless the same words spell that one
+    time, as "5 to 7" and "six thirty-seven" do.
 
 ## Other rules
 **People**

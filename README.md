@@ -141,6 +141,25 @@ These examples use the table above. Where one raises `unchecked_time`, that's un
   20", "20 at most after sunset" and "6: 10" are flagged as late, whatever was meant. Before any other
   word it isn't, so "7 outside the mosque" raises only `unchecked_time`. So does "10, maybe 15 minutes
   after sunset", where it's taken for a first try at the count.
+- **A clock time in digits with a hyphen or a dash** is never clear, so "6-20 pm" is followed up and raises
+  `unchecked_time`. It's late by its clock time, or by the next hour in "18-19". No later hour counts, so
+  "between 18-20 hrs" isn't `after_moonset`. Right before "after sunset" it's a range of minutes, so neither
+  is "7-20 after sunset". With a pause there, as in "10-12, after sunset", it's a clock time, and is late.
+- **Two numbers that spell one time are that time.** "Six thirty-seven", "six-ten" and "5 to 7" are clear,
+  even if two times were meant. "From 5 to 7" is vague, and names 7 pm, even if it meant 6:55.
+- **A number one below a count of minutes** is a first try at it. So "at 7, 8 minutes after sunset" raises
+  only `unchecked_time`, though "at 7 pm, 8 minutes after sunset" is late. The first hour of a range that
+  runs backwards, as in "7 - 6:45", isn't found either.
+- **A pause after the hour** is taken to join it to the minutes, so "an hour, 45 minutes after sunset" is
+  19:45, even if it was two tries. "An hour - 45 minutes" and "an hour, maybe 45 minutes" are two tries.
+  "4 hrs, 10 minutes after sunset" starts with 4 pm, and isn't late. Likewise "six fifty… five" is flagged
+  for 6:55, but "twenty… five minutes after sunset" is a range.
+- **Only some offsets are worked out,** and the others can still be flagged as late by mistake, as "1/3 hour
+  after sunset", "1/4 to 7", "12 till 7", "6 pm plus 20" and "maghrib prayer plus 20" are. "Quarter to 7:00",
+  "10 till 7", "maghrib plus 20" and "1/2 hours after sunset" are in time, but are followed up. "15 minutes
+  after 6:40 pm" raises only `unchecked_time`.
+- **"Points"** is clear after "side" or "edge", and where it can only be the horns, as in "the points were
+  up". So "points up" and "the crescent points down" are followed up.
 - **Four digits** are a time, unless they're the year of an English month. So "6:20 pm on 29 Ramadan
   2026" is flagged as late, for 20:26, and so is "20 March, 1920".
 - **An answer with a date in it is vague.** "6:20 pm on 20 March 2026" is followed up, and raises
@@ -148,7 +167,8 @@ These examples use the table above. Where one raises `unchecked_time`, that's un
 - **"Before sunset" or "after sunset" with no amount isn't compared,** so "6:20 pm, before sunset" doesn't
   raise `inconsistent_answer`.
 - **A stored answer isn't read again.** If an earlier version took "west, at seven fifteen" with no flag,
-  or "not sure, quite low" for a plain "I don't know", that stands, and the second can't be interpreted.
+  "not sure, quite low" for a plain "I don't know", or "bright side points down" for up, that stands, and the
+  last two can't be interpreted. Their witness can send the words again as a correction.
   A report's flags are worked out afresh from the stored readings, so an old account can gain
   `unchecked_planet` or `inconsistent_answer`. That alone doesn't set `standing.has_changed_since`, and a
   ruling keeps the flags that it was made with. The one exception is a slip about the time that was taken
@@ -176,12 +196,12 @@ anything is only tested.
 
 **Stray words.** It's proved that a clear answer has only signs and words that the service knows: numbers,
 the words of its topic's phrases, harmless wordings and "not sure". Splitting an answer into those words,
-which also rewrites synonyms, number words, abbreviations and dates, is only tested. So are which words
-count as a compass point or a hand measure, and that "not sure" passes only as a hedge.
+which also rewrites synonyms, number words, fractions, abbreviations and dates, is only tested. So are which
+words count as a compass point or a hand measure, and that "not sure" passes only as a hedge.
 
 **Nothing proves that known words are taken as the witness meant them,** and the proofs below start from
 what the service took them to mean. So read the witness's own words before a ruling turns on a flag or an
-`understood_as`. REVIEWS.md lists the misreadings that have been found.
+`understood_as`. REVIEWS.md lists the misreadings that have been found, and says which are fixed.
 
 **Moonset.** It's proved that:
 - A report, alone or in a page, is made from the stored account that it names, its interpretations, and
@@ -197,8 +217,10 @@ what the service took them to mean. So read the witness's own words before a rul
 
 Finding the times in a witness's words is only tested. The tests put every harmless wording before and
 after each kind of time, and most of them inside it. They also draw times that come with another topic,
-and ranges, dates and a clock time's minutes, which mustn't be taken for the hour. "Limits", above, has
-the cases that the words leave open.
+and ranges, dates and a clock time's minutes, which mustn't be taken for the hour. They put signs between
+two times, which mustn't become a clear third, and pauses inside late ones. They set fractions of an hour,
+and times that are counted from another, against a moonset at their own minute and one just before it.
+"Limits", above, has the cases that the words leave open.
 
 **The sky.** It's proved that each position in a report is the table's at the time shown, and that a body
 has one exactly from its first row to its last. That's a row itself, or its altitude, azimuth and tilt

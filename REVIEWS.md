@@ -1,5 +1,8 @@
 # Reviews
 
+Since these were written, the first review's bugs 1 to 4 and the second's bugs 1 and 6 have been fixed, for
+new answers. The question about a mistyped time is settled: a slip keeps its flags.
+
 ## 2027-01-07, after the ticket on slips
 
 All of this was seen over HTTP, in the built program. The table is the one in README.md: sunset is at

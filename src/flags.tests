@@ -351,6 +351,20 @@ test "an answer about the time that can't be read for certain is unchecked, and 
     ("6:20 pm on 20 March 2026", false),
     ("6:20 pm on 29 Ramadan 2026", true),
     ("20 March, 1920", true),
+    ("7-20 after sunset", false),
+    ("10-12, after sunset", true),
+    ("from 5 to 7", true),
+    ("at 7, 8 minutes after sunset", false),
+    ("7 - 6:45", false),
+    ("4 hrs, 10 minutes after sunset, from the roof", false),
+    ("twenty… five minutes after sunset", false),
+    ("1/3 hour after sunset", true),
+    ("1/4 to 7", true),
+    ("12 till 7", true),
+    ("6 pm plus 20", true),
+    ("maghrib prayer plus 20", true),
+    ("1/2 hours after sunset", false),
+    ("15 minutes after 6:40 pm", false),
   )
   given = interview_of([words])
   expect given.next_question()?.topic == :time

@@ -28,7 +28,11 @@
 //   before any clock time is read, as lone_minutes.stet does for a clock time's own minutes, and
 //   times.tests draws each kind. README.md has the limits.
 // - A harmless word hides a late time. asides.stet finds those that interrupt one, and times.tests
-//   tries every listed wording.
+//   tries every listed wording. flags.tests puts each kind of pause inside one.
+// - Two times are run together into a clear third. `phrases.words_of` keeps the sign between them,
+//   and a phrase that may be a range is doubtful. times.tests tries each sign.
+// - A time that's counted from another is flagged for one of its pieces. times.stet and
+//   offsets.stet read it whole, and flags.tests tries a moonset on each side of it.
 
 import cores
 import settings

@@ -74,7 +74,11 @@ fn whole_hours(words: [Text]) -> Amount? {
 // Minutes below this are added to the whole hours before the aside. More may be a second try.
 fn limit_on_sum(aside: [Text]) -> Int {
   if aside.all(word => word is "," | "and" | "um" | "er" | "hmm") { return 60 }
-  if aside.any(word => word is "or" | "to" | "sorry" | "actually" | "mean" | "meant") { 0 } else { 30 }
+  if aside.any(word => word is "or" | "to" | "sorry" | "actually" | "mean" | "meant") {
+    0
+  } else {
+    30
+  }
 }
 
 // Returns the position of the first word from `start` on that can't be part of an aside.

@@ -7,7 +7,10 @@ import ./phrases { Amount, whole_number, word_at }
 internal data Count { minutes: Int, size: Int, ending: Int? }
 
 const joiners: List<Str> = "to or - =".words().list()
-internal const hedges: List<Str> = "about around roughly approximately maybe perhaps even ish".words().list()
+
+internal const hedges: List<Str> =
+  "about around roughly approximately maybe perhaps even ish".words().list()
+
 const links: List<Str> = joiners + hedges
 internal const links_and_pauses: List<Str> = links + ",".words().list()
 

@@ -301,8 +301,8 @@ fn fraction_at(words: [Text], at: Int) -> Text? {
 }
 
 fn is_hour_next(words: [Text], at: Int) -> Bool {
-  word_at(words, skip(words, at, ["of", "a", "an", "=", "-", "(", "*"]))
-    is "hour" | "hours" | "hr" | "hrs" | "h"
+  word_at(words, skip(words, at, ["of", "a", "an", "=", "-", "(", "*"])) is "hour" | "hours" | "hr"
+    | "hrs" | "h"
 }
 
 internal table hundredths_in(fraction: Str) -> Int? {
@@ -431,7 +431,9 @@ internal spec fn is_number(word: [u8]) -> Bool {
 }
 
 internal spec fn is_amount_word(word: Str) -> Bool {
-  is_number(word.bytes) or hundredths_in(word) is not none or word is "half" | "quarter" | "quarters" | "of" | "a" | "an" | "and"
+  is_number(word.bytes)
+    or hundredths_in(word) is not none
+    or word is "half" | "quarter" | "quarters" | "of" | "a" | "an" | "and"
 }
 
 // A value, and the position of the word after it.
@@ -475,13 +477,19 @@ fn hundredths(words: [Text], at: Int) -> Amount? {
     ["quarter", ..] => Amount { value: 25, end: skip(words, at + 1, ["of", "a", "an"]) }
     ["3", "quarters", ..] => Amount { value: 75, end: skip(words, at + 2, ["of", "a", "an"]) }
     ["a" | "an", ..] => Amount { value: 100, end: at + 1 }
-    [fraction, ..] if hundredths_in(fraction) is some(value) =>
-      Amount { value, end: skip(words, at + 1, ["of", "a", "an"]) }
+    [fraction, ..] if hundredths_in(fraction) is some(value) => Amount {
+      value,
+      end: skip(words, at + 1, ["of", "a", "an"]),
+    }
 
     // A larger number is more likely a clock time's, as in "6 30 1/4 hour after sunset".
     [number, fraction, ..]
-      if whole_number(number) is some(whole) and whole <= 12 and hundredths_in(fraction) is some(part) =>
-      Amount { value: 100 * whole + part, end: skip(words, at + 2, ["of", "a", "an"]) }
+      if whole_number(number) is some(whole)
+        and whole <= 12
+        and hundredths_in(fraction) is some(part) => Amount {
+          value: 100 * whole + part,
+          end: skip(words, at + 2, ["of", "a", "an"]),
+        }
     [number, "and", "a", "half", ..] => Amount {
       value: 100 * (try whole_number(number)) + 50,
       end: at + 4,
