@@ -1,17 +1,22 @@
 import json
-import ./samples { interpret, interview_of, sample_sky, sample_table, urdu_account }
+import ./samples {
+  account_up_to, account_with, interpret, interview_of, plain_account, sample_sky, sample_table,
+  urdu_account,
+}
 import ./sky { ClockTime, Degrees, Planet, Position }
 
-fn seen_at(time: Str) -> Interview { interview_of([time, "west", "3 fingers", "5 o'clock"]) }
-
 test "a sighting is flagged from the minute after moonset" {
-  expect of(seen_at(each("6:20", "6:50", "50 minutes after sunset")), sample_sky()) == []
-  expect of(seen_at(each("6:51", "51 minutes after sunset", "6:45 or 6:55")), sample_sky())
-    == [:after_moonset]
+  expect of(account_with(:time, [each("6:20", "6:50", "50 minutes after sunset")]), sample_sky())
+    == []
+  expect of(
+    account_with(:time, [each("6:51", "51 minutes after sunset", "6:45 or 6:55")]),
+    sample_sky(),
+  ) == [:after_moonset]
 }
 
 test "a late hour is flagged whatever harmless words come after it" {
-  late = seen_at(each("about 7", "about 7 I think", "around 7 this evening", "at 7 sharp"))
+  late =
+    account_with(:time, [each("about 7", "about 7 I think", "around 7 this evening", "at 7 sharp")])
   expect of(late, sample_sky()) == [:after_moonset]
   expect of(interview_of(["at 7 from the roof"]), sample_sky()).has(:after_moonset)
 }
@@ -24,13 +29,13 @@ test "a late time is flagged though harmless words interrupt it" {
 }
 
 test "a sighting long after the table's last row is flagged" {
-  late = seen_at(each("11pm", "12:10 am", "6:20 am", "999 hours after sunset"))
+  late = account_with(:time, [each("11pm", "12:10 am", "6:20 am", "999 hours after sunset")])
   expect of(late, sample_sky()) == [:after_moonset, :outside_table]
 }
 
 test "no correction takes the moonset flag away, and one can bring it" {
   (first, second) = each(("6:55", "6:48"), ("6:48", "6:55"))
-  var given = seen_at(first)
+  var given = account_with(:time, [first])
   given.correct(:time, second, Moment.epoch())
   expect of(given, sample_sky()) == [:after_moonset]
 }
@@ -41,8 +46,8 @@ test "a late time in an unclear answer is flagged" {
 }
 
 test "an account that can't be checked against moonset says so" {
-  expect of(seen_at("6:20"), none) == [:no_table]
-  expect of(seen_at("I don't know"), sample_sky()) == [:unchecked_time]
+  expect of(account_with(:time, ["6:20"]), none) == [:no_table]
+  expect of(account_with(:time, ["I don't know"]), sample_sky()) == [:unchecked_time]
   expect of(interview_of(["سات بجے", "6:20", "west"]), sample_sky())
     == [:unchecked_time, :incomplete]
 }
@@ -56,7 +61,7 @@ test "a moonset may come before sunset, or after midnight" {
     ("24:40", "12:41 am", true),
   )
   table = json.decode<Sky>(sample_table.replace("18:50", moonset))
-  expect of(seen_at(time), table).has(:after_moonset) == is_late
+  expect of(account_with(:time, [time]), table).has(:after_moonset) == is_late
 }
 
 test "an account that first fitted a planet stays flagged once it's moved onto the moon" {
@@ -76,7 +81,7 @@ test "a planet is flagged if it fits the first account or the latest, and not on
 }
 
 test "a change that only the table shows is flagged, and isn't asked about" {
-  var given = seen_at("6:45")
+  var given = account_with(:time, ["6:45"])
   given.correct(:time, "10 minutes after sunset", Moment.epoch())
   expect of(given, sample_sky()) == [:changed_answer]
 }
@@ -94,9 +99,8 @@ test "a time with a stray word is followed up and left unchecked, and flagged if
 
 test "a crescent is never flagged as a point of light, and a dot is" {
   tilt = each("a thin crescent near a star", "a thin crescent and a star")
-  expect of(interview_of(["6:20", "west", "3 fingers", tilt]), sample_sky()) == [:incomplete]
-  expect of(interview_of(["6:20", "west", "3 fingers", "just a bright dot"]), sample_sky())
-    == [:point_of_light]
+  expect of(account_with(:tilt, [tilt]), sample_sky()) == [:incomplete]
+  expect of(account_with(:tilt, ["just a bright dot"]), sample_sky()) == [:point_of_light]
 }
 
 test "a range of minutes is flagged only if an end is after moonset" {
@@ -107,7 +111,7 @@ test "a range of minutes is flagged only if an end is after moonset" {
     ("between 15 and 20 minutes after sunset", 15, List<Flag>()),
     ("45 to 55 minutes after sunset", 45, List.filled(1, Flag.after_moonset)),
   )
-  given = seen_at(words)
+  given = account_with(:time, [words])
   expect given.answers[0].reading.best()?.in_words() == "{minutes} minutes after sunset"
   expect given.answers[1].topic == :direction
   expect of(given, sample_sky()) == flags
@@ -130,15 +134,12 @@ test "a date is never flagged as a time, and a late time beside one is" {
 }
 
 test "a late time is flagged though it's given with the direction" {
-  given = interview_of(["6:20", "west, and it was really 7:15"])
+  given = account_up_to(:direction, ["west, and it was really 7:15"])
   expect of(given, sample_sky()).has(:after_moonset)
 }
 
-// A plain answer on each topic.
-const on_topic: List<Str> = ["6:20", "west", "3 fingers", "5 o'clock"]
-
 fn is_flagged_late(topic: Topic, words: Str) -> Bool {
-  of(interview_of(on_topic[..Int(topic)] + [words]), sample_sky()).has(:after_moonset)
+  of(account_up_to(topic, [words]), sample_sky()).has(:after_moonset)
 }
 
 type Evening = Int where 17 * 60 <= it < 23 * 60
@@ -147,6 +148,9 @@ test "a time is flagged exactly if it's late, whichever question it answers" (ti
   (hour, minute) = (time / 60, time % 60)
   clock = "{hour - 12}:{minute.zero_pad(2)}"
   since_sunset = "{(time - 18 * 60).abs()} minutes{each("", " or so", ", I think,")} {if hour < 18 { "before" } else { "after" }} maghrib"
+
+  // All but one of these have a number of their own for the time to be confused with.
+  openings = ["6:20", "west", "3 fingers", "5 o'clock"]
   for topic in Topic.all {
     var ways: List<Text> = [
       "{clock} pm",
@@ -162,7 +166,7 @@ test "a time is flagged exactly if it's late, whichever question it answers" (ti
     // A bright edge can be at 7:30.
     if topic != :tilt or minute % 30 != 0 { ways.push(clock) }
     for said in ways {
-      for words in [said, "{on_topic[Int(topic)]}, and it was really {said}"] {
+      for words in [said, "{openings[Int(topic)]}, and it was really {said}"] {
         expect (words, is_flagged_late(topic, words)) == (words, time > 18 * 60 + 50)
       }
     }
@@ -217,7 +221,7 @@ fn with_mercury(last_altitude: Degrees) -> Sky {
 }
 
 test "a planet is excused only if its nearest row is more than 1° below the horizon" {
-  var given = seen_at("6:20 pm")
+  var given = account_with(:time, ["6:20 pm"])
   expect of(given, with_mercury(-1.01)) == []
   expect of(given, with_mercury(-1)) == [:unchecked_planet]
   given.correct(:time, "6:10 pm", Moment.epoch())
@@ -227,7 +231,7 @@ test "a planet is excused only if its nearest row is more than 1° below the hor
 test "a time before a planet's rows is judged by the first, however early it is" {
   (altitude, is_unchecked) = each((Degrees.units(-101), false), (Degrees.units(-100), true))
   mars = Planet { name: "Mars", positions: [row("18:30", 90, altitude), row("19:30", 95, 11)] }
-  given = seen_at(each("6:29 pm", "999 hours before sunset"))
+  given = account_with(:time, [each("6:29 pm", "999 hours before sunset")])
   expect of(given, Sky { ..sample_sky(), planets: [mars] }).has(:unchecked_planet) == is_unchecked
 }
 
@@ -238,34 +242,30 @@ test "a correction can move an account beyond a planet's rows" {
   expect of(given, with_mercury(0)) == [:unchecked_planet]
 }
 
-expect of(seen_at("I don't know"), with_mercury(0)) == [:unchecked_time]
+expect of(account_with(:time, ["I don't know"]), with_mercury(0)) == [:unchecked_time]
 
 test "a clock time that's over ten minutes from the same answer's time after sunset is flagged" {
   (clock, is_flagged) = each(("6:45", true), ("6:21", true), ("6:20", false))
   words = "{clock}, 10 minutes after sunset"
   expect interview_of([words]).next_question()?.topic == :direction
-  given = seen_at(words)
+  given = account_with(:time, [words])
   expect given.answers[0].reading.clarity == :clear
   expect of(given, sample_sky()) == if is_flagged { [:inconsistent_answer] } else { [] }
   expect of(given, none) == [:no_table]
 }
 
 test "a corrected table can clear an inconsistent answer, and a corrected answer can't" {
-  var given = seen_at("6:45, 10 minutes after sunset")
+  var given = account_with(:time, ["6:45, 10 minutes after sunset"])
   given.correct(:time, "6:45 pm", Moment.epoch())
   expect of(given, sample_sky()) == [:inconsistent_answer]
   expect of(given, Sky { ..sample_sky(), sunset: ClockTime { minute: 18 * 60 + 35 } }) == []
 }
 
-fn facing(direction: [Str]) -> Interview {
-  interview_of(["6:20 pm"] + direction + ["three fingers", "like a smile"])
-}
-
 test "a compass point that isn't where the sun set is flagged, and isn't followed up" {
-  east = facing(["east, where the sun set"])
+  east = account_with(:direction, ["east, where the sun set"])
   expect east.answers[1].reading.clarity == :clear and east.answers[2].topic == :height
   expect of(east, sample_sky()) == [:inconsistent_answer]
-  expect of(facing(["west, where the sun set"]), sample_sky()) == []
+  expect of(account_with(:direction, ["west, where the sun set"]), sample_sky()) == []
 }
 
 type Heading = Int where 0 <= it < 360
@@ -276,14 +276,15 @@ test "a compass point is inconsistent beyond its margin, wherever the sun set" (
     for (place, turn) in [("where the sun set", 0), ("two fists left of the sunset", -20)] {
       is_near = any off in -23..=23 { (bearing + off - sunset - turn) % 360 == 0 }
       for words in ["{point}, {place}", "{place}, {point}"] {
-        expect (words, of(facing([words]), table).has(:inconsistent_answer)) == (words, not is_near)
+        expect (words, of(account_with(:direction, [words]), table).has(:inconsistent_answer))
+          == (words, not is_near)
       }
     }
   }
 }
 
 test "a direction with what may be a late time in it stays unchecked after its follow-up" {
-  given = facing([each("west, at seven fifteen", "west, at 7 o'clock"), "west"])
+  given = account_with(:direction, [each("west, at seven fifteen", "west, at 7 o'clock"), "west"])
   expect of(given, sample_sky()) == [:unchecked_time]
 
   // It's judged by the latest table.
@@ -293,16 +294,16 @@ test "a direction with what may be a late time in it stays unchecked after its f
 
 test "a late time on another topic isn't also unchecked, though another answer may be" {
   late = "west, and it was really 7:15"
-  expect of(facing([late, "west"]), sample_sky()) == [:after_moonset]
-  expect of(facing([late, "west, at seven fifteen", "west"]), sample_sky())
+  expect of(account_with(:direction, [late, "west"]), sample_sky()) == [:after_moonset]
+  expect of(account_with(:direction, [late, "west, at seven fifteen", "west"]), sample_sky())
     == [:after_moonset, :unchecked_time]
 }
 
 test "an angle raises no flag if it's clear, or wouldn't be a late time" {
   given = each(
-    facing(["west, at 6 o'clock", "west"]),
-    interview_of(["6:20 pm", "west", "two or three fingers", "three fingers", "like a smile"]),
-    interview_of(["6:20 pm", "west", "three fingers", "bright edge at 7 o'clock"]),
+    account_with(:direction, ["west, at 6 o'clock", "west"]),
+    account_with(:height, ["two or three fingers", "three fingers"]),
+    account_with(:tilt, ["bright edge at 7 o'clock"]),
   )
   expect of(given, sample_sky()) == []
 }
@@ -320,19 +321,18 @@ test "an answer on another topic is unchecked exactly if it's unclear, and late 
 ) {
   words = picks.map(pick => times_or_angles[Int(pick) % times_or_angles.size]).join(" ")
   for topic in Topic.all[1..] {
-    var given = interview_of(on_topic[..Int(topic)] + [words[..]])
+    var given = account_up_to(topic, [words[..]])
     is_unchecked = given.answers[Int(topic)].reading.clarity != :clear
       and is_flagged_late(:time, words)
       and not is_flagged_late(topic, words)
-    given.correct(topic, on_topic[Int(topic)], Moment.epoch())
+    given.correct(topic, plain_account[Int(topic)], Moment.epoch())
     expect (words, of(given, sample_sky()).has(:unchecked_time)) == (words, is_unchecked)
   }
 }
 
 test "a hesitant time gets the sky beside it, once its follow-up is answered" {
   hesitant = "I don't know exactly, just after maghrib"
-  given =
-    interview_of([hesitant, "20 minutes after sunset", "west", "three fingers", "like a smile"])
+  given = account_with(:time, [hesitant, "20 minutes after sunset"])
   seen = comparison.latest(given, sample_sky())
   expect comparison.compare(seen, sample_sky())?.time.minute == 18 * 60 + 20
   expect of(given, sample_sky()) == [:unchecked_time]
@@ -373,11 +373,11 @@ test "an answer about the time that can't be read for certain is unchecked, and 
 }
 
 test "the words alone decide what's flagged, whatever the witness meant" {
-  expect of(seen_at("about 20"), sample_sky()).has(:after_moonset)
-  expect of(facing(["west, at midnight", "west"]), sample_sky()) == []
-  expect of(seen_at("6:20 pm, before sunset"), sample_sky()) == []
+  expect of(account_with(:time, ["about 20"]), sample_sky()).has(:after_moonset)
+  expect of(account_with(:direction, ["west, at midnight", "west"]), sample_sky()) == []
+  expect of(account_with(:time, ["6:20 pm, before sunset"]), sample_sky()) == []
 
-  in_degrees = interview_of(["6:20 pm", "west", "about 7", "7 degrees", "like a smile"])
+  in_degrees = account_with(:height, ["about 7", "7 degrees"])
   expect of(in_degrees, sample_sky()) == [:unchecked_time]
 }
 
@@ -388,7 +388,7 @@ fn interpreted_as(given: Interview, meant: [(Int, Str)]) -> List<Flag> {
 }
 
 test "the time stays unchecked until every answer behind that has a meaning" {
-  given = interview_of(urdu_account[..3] + ["west, at seven fifteen"] + on_topic[1..])
+  given = interview_of(urdu_account[..3] + ["west, at seven fifteen"] + plain_account[1..])
   meant: List<(Int, Str)> = [(1, "6:20"), (2, "6:20"), (3, "6:20"), (4, "west")]
   expect interpreted_as(given, meant) == [:interpreted]
   left_out = each(1..=4)
@@ -410,16 +410,17 @@ test "a meaning raises what the same words would as that answer" {
 }
 
 test "no meaning takes away the moonset flag of the witness's own words, on any topic" {
-  on_the_roof = interview_of(["7:10 pm, from the roof"] + on_topic)
+  on_the_roof = interview_of(["7:10 pm, from the roof"] + plain_account)
   expect interpreted_as(on_the_roof, [(1, "6:20 pm")]) == [:after_moonset, :interpreted]
-  expect interpreted_as(facing(["west, and it was really 7:15", "west"]), [(2, "west")])
-    == [:after_moonset, :interpreted]
+  expect interpreted_as(account_with(:direction, ["west, and it was really 7:15", "west"]), [
+    (2, "west"),
+  ]) == [:after_moonset, :interpreted]
 }
 
 test "a meaning neither opens a question nor closes one" {
-  given = interview_of(["dusk"] + on_topic)
+  given = interview_of(["dusk"] + plain_account)
   expect interpreted_as(given, [(1, "6:45")]) == [:changed_answer, :interpreted]
-  expect interpreted_as(interview_of(on_topic[..3] + ["nice"]), [(4, "a smile")])
+  expect interpreted_as(account_with(:tilt, ["nice"]), [(4, "a smile")])
     == [:incomplete, :interpreted]
 }
 
@@ -433,9 +434,9 @@ test "once every meaning is withdrawn, the flags are those of the witness's own 
 
 // A plain account, but for a slip on one topic that's retyped with the plain answer.
 fn with_slip(topic: Topic, slip: Str) -> Interview {
-  var given = interview_of(on_topic[..Int(topic)] + [slip])
-  given.retype(topic, on_topic[Int(topic)], Moment.epoch())
-  for words in on_topic[Int(topic) + 1..] {
+  var given = account_up_to(topic, [slip])
+  given.retype(topic, plain_account[Int(topic)], Moment.epoch())
+  for words in plain_account[Int(topic) + 1..] {
     given.answer(given.question_number(), words, Moment.epoch())
   }
 
@@ -473,7 +474,7 @@ test "a slip that may hide a late time is unchecked until it's interpreted" {
   )
   given = with_slip(topic, slip)
   expect of(given, sample_sky()) == [:unchecked_time, :has_slip]
-  expect interpreted_as(given, [(Int(topic) + 1, on_topic[Int(topic)])])
+  expect interpreted_as(given, [(Int(topic) + 1, plain_account[Int(topic)])])
     == [:interpreted, :has_slip]
 }
 
@@ -569,7 +570,7 @@ test "one time in words is clear, with a space or a hyphen in it" {
     ("six thirty seven", "6:37 pm"),
     ("six-thirty", "6:30 pm"),
   )
-  given = seen_at(words)
+  given = account_with(:time, [words])
   expect given.answers[0].reading.best()?.in_words() == time and of(given, sample_sky()) == []
 }
 
@@ -584,7 +585,7 @@ test "a clock time in digits that's joined by a hyphen is followed up, and flagg
   expect_unclear_time(words, is_late)
 }
 
-expect interpreted_as(interview_of(["6-20 pm"] + on_topic), [(1, "6:20 pm")]) == [:interpreted]
+expect interpreted_as(interview_of(["6-20 pm"] + plain_account), [(1, "6:20 pm")]) == [:interpreted]
 
 test "two tries at a count of minutes aren't a late hour" {
   words = each("10-12", "8-10", "15-22", "8, 9 minutes") + " after sunset"
@@ -593,9 +594,7 @@ test "two tries at a count of minutes aren't a late hour" {
 }
 
 expect times.read("10-12 minutes after sunset").best()?.in_words() == "10 minutes after sunset"
-expect of(seen_at("at 7, 20 minutes after sunset"), sample_sky()).has(:after_moonset)
-
-fn tilted(answers: [Str]) -> Interview { interview_of(on_topic[..3] + answers) }
+expect of(account_with(:time, ["at 7, 20 minutes after sunset"]), sample_sky()).has(:after_moonset)
 
 test "the way that the bright side points is where the bright edge is" {
   (words, degrees) = each(
@@ -605,17 +604,17 @@ test "the way that the bright side points is where the bright edge is" {
     ("the points were up", 180),
     ("horns up", 180),
   )
-  best = tilted([words]).answers[3].reading.best()
+  best = account_with(:tilt, [words]).answers[3].reading.best()
   expect best?.scale == :bright_edge and best?.value == degrees
 }
 
 test "points that could be the horns or the bright edge are followed up" {
-  given = tilted([each("points down", "it points down", "the curve points down")])
+  given = account_with(:tilt, [each("points down", "it points down", "the curve points down")])
   expect given.answers[3].reading.clarity == :vague and given.next_question()?.topic == :tilt
 }
 
 test "a tilt that was stored the wrong way round stays so, and the same words now are right" {
-  var given = tilted(["bright side up"])
+  var given = account_with(:tilt, ["bright side up"])
   given.answers[3].words = "bright side points down"
   expect comparison.latest(given, sample_sky()).tilt?.value == 0 and of(given, sample_sky()) == []
   given.correct(:tilt, "bright side points down", Moment.epoch())
@@ -746,7 +745,7 @@ test "a clock time is still found beside minutes that are added to sunset" {
 test "a full stop or a comma after the hour doesn't hide a late time" {
   words = each("1 hr. 10 mins. after sunset", "an hour, ten minutes after sunset")
   expect is_flagged_late(:time, words)
-  given = facing(["west, {words}", "west"])
+  given = account_with(:direction, ["west, {words}", "west"])
   expect of(given, sample_sky()) == [:after_moonset]
   expect given.answers.map(answer => is_after_moonset(answer, sample_sky()))
     == [false, true, false, false, false]

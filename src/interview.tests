@@ -1,4 +1,4 @@
-import ./samples { interview_of }
+import ./samples { account_up_to, account_with, interview_of, plain_account, plain_before }
 
 const now = Moment.epoch()
 
@@ -32,7 +32,7 @@ test "an answer with a stray word is followed up, and isn't taken to say anythin
     (Topic.tilt, "a thin crescent near a star"),
     (Topic.tilt, "a thin crescent and a star"),
   )
-  var interview = interview_of(["6:20", "west", "a fist"][..Int(topic)])
+  var interview = interview_of(plain_before(topic))
   interview.answer(interview.question_number(), words, now)
   expect is_asking(interview, topic, :vague)
   expect clear_estimates(interview.about(topic)) == []
@@ -143,9 +143,9 @@ test "a hesitant answer stays unsure, and is followed up once" {
 }
 
 test "a hesitant height is followed up, and a plain one isn't" {
-  expect is_asking(interview_of(["6:20 pm", "west", "not sure, quite low"]), :height, :vague)
+  expect is_asking(account_up_to(:height, ["not sure, quite low"]), :height, :vague)
   plain = each("I don't know", "sorry, I'm not sure", "I really don't know")
-  expect is_asking(interview_of(["6:20 pm", "west", plain]), :tilt, :opening)
+  expect is_asking(account_up_to(:height, [plain]), :tilt, :opening)
 }
 
 const ways_not_to_know: List<Str> = [
@@ -167,13 +167,11 @@ table hints(topic: Topic) -> List<Str> {
 // Tries the words as a first answer, as a correction, and as the answer to each kind of follow-up.
 fn expect_unsure(topic: Topic, words: Words, follow_up: Cause?) {
   expect (words, clarity_of(topic, words)) == (words, estimates.Clarity.unsure)
-  earlier = ["6:20", "west", "a fist"][..Int(topic)]
-  expect (words, cause_to_ask(interview_of(earlier + [words[..]]).about(topic)))
-    == (words, follow_up)
+  expect (words, cause_to_ask(account_up_to(topic, [words[..]]).about(topic))) == (words, follow_up)
 
   (plain, contrary) =
     [("6:20", "9pm"), ("west", "east"), ("a fist", "overhead"), ("5", "11")][Int(topic)]
-  var interview = interview_of(earlier + [plain])
+  var interview = account_up_to(topic, [plain])
   interview.correct(topic, words, now)
   expect (words, cause_to_ask(interview.about(topic))) == (words, follow_up)
 
@@ -203,7 +201,7 @@ test "an unsure answer with only harmless words is never followed up" {
 }
 
 test "an interview that ended before hesitant answers were followed up stays ended" {
-  var interview = interview_of(["6:20 pm", "west", "I don't know", "like a smile"])
+  var interview = account_with(:height, ["I don't know"])
   interview.answers[2].words = "not sure, quite low"
   interview.answers[2].reading = Reading { clarity: :unsure, estimates: [] }
   expect interview.next_question() is none
@@ -252,14 +250,14 @@ test "retyped words answer the question that the slip did" {
     ("west", "not sure, over the sea", Topic.direction, Cause.vague),
     ("{urdu};wset", "not sure, over the sea", Topic.height, Cause.opening),
   )
-  var interview = interview_of(["6:20 pm"] + said.split(';').list())
+  var interview = account_up_to(:direction, said.split(';').list())
   interview.retype(:direction, retyped, now)
   expect is_asking(interview, topic, cause)
 }
 
 test "a retyped correction is compared with the answer before the slip" {
   (slip, retyped, cause) = each(("east", "west", none), ("west", "east", some(Cause.changed)))
-  var interview = interview_of(["6:20", "west", "a fist", "5"])
+  var interview = interview_of(plain_account)
   interview.correct(:direction, slip, now)
   interview.retype(:direction, retyped, now)
   expect interview.next_question()?.cause == cause

@@ -6,7 +6,7 @@ import server/request_search
 import server/scenarios { Reply, TestClient, anonymous, as_user, kill, start }
 import server/two_worlds
 import ./interview { Words }
-import ./samples { sample_table, urdu_account }
+import ./samples { plain_account, plain_before, sample_table, urdu_account }
 
 const chair_settings: List<Text> = ["CHAIR_NAME=chair", "CHAIR_PASSWORD=chair password"]
 
@@ -270,7 +270,7 @@ test "the committee gets each account beside the sky, the planets and the other 
     with scenarios {
   with_server(() => {
     Officials { chair, astronomer } = prepare_evening()
-    amina = testified("amina", ["6:20", "west", "three fingers", "5 o'clock"])
+    amina = testified("amina", plain_account)
     _ = testified("bilal", ["6:25", "southwest", "three fists", "a dot"])
 
     report = chair.get(testimony_path(chair, "amina"))
@@ -538,8 +538,6 @@ test "a request to interpret is recorded whole or not at all, and only from the 
   })
 }
 
-const plain_account: List<Str> = ["6:20 pm", "west", "three fingers", "like a smile"]
-
 test "an account in Urdu is set beside the sky and the others, once it's interpreted"
     with scenarios {
   with_server(() => {
@@ -547,7 +545,7 @@ test "an account in Urdu is set beside the sky and the others, once it's interpr
     (amina, _) = (testified("amina", urdu_account), testified("bilal", plain_account))
     (path, other) = (testimony_path(chair, "amina"), testimony_path(chair, "bilal"))
     (before, own_view) = (chair.get(path), amina.get(interview_path).body)
-    meant = ["20 minutes after sunset", "west", "three fingers", "like a smile"]
+    meant = ["20 minutes after sunset"] + plain_account[1..]
     entries = List.filled_by(12, at => entry(at + 1, meant[at / 3])).join(",")
     reply = send_meanings(chair, path, before.json_at("basis"), "[{entries}]")
     expect reply.json_at("flags") == `["interpreted"]`
@@ -601,14 +599,13 @@ test "a bright side that points at the moon's tilt fits it, from a witness or a 
     with scenarios {
   with_server(() => {
     chair = prepare_evening().chair
-    others = ["6:20 pm", "west", "three fingers"]
-    _ = testified("amina", others + ["the bright edge points to 5 o'clock"])
+    _ = testified("amina", plain_before(:tilt) + ["the bright edge points to 5 o'clock"])
     own = chair.get(testimony_path(chair, "amina"))
     expect ["reported", "off_by", "is_within_margin"].map(
       field => own.json_at("as_it_stands.moon.tilt.{field}")
     ) == ["150", "2.00", "true"]
 
-    _ = testified("bilal", others + ["kashti ki tarah"])
+    _ = testified("bilal", plain_before(:tilt) + ["kashti ki tarah"])
     report = interpret(chair, testimony_path(chair, "bilal"), 4, "bright side points down")
     expect report.int_at("as_it_stands.moon.tilt.reported") == 180
   })
@@ -862,7 +859,7 @@ test "a slip that fits a planet isn't flagged for it" with scenarios {
 test "retyping after a ruling changes neither the verdict nor its flags" with scenarios {
   with_server(() => {
     chair = prepare_evening().chair
-    amina = testified("amina", plain_account[..3] + ["just a dot"])
+    amina = testified("amina", plain_before(:tilt) + ["just a dot"])
     path = testimony_path(chair, "amina")
     expect rule(chair, path, "rejected", 4).status() == 201
     expect retype(amina, "tilt", "like a smile").json_at("next_question") == "null"

@@ -2,6 +2,7 @@
 // of where the sun set, and Venus is well above it and further left.
 import json
 import time { Date }
+import ./estimates { Topic }
 import ./interview { Interview }
 import ./meanings { History, Offer }
 import ./sky { Sky }
@@ -32,6 +33,21 @@ pub fn interview_of(answers: [Str]) -> Interview {
   }
 
   interview
+}
+
+// A clear answer on each topic, which fits the moon and raises no flag.
+pub const plain_account: List<Str> = ["6:20 pm", "west", "three fingers", "like a smile"]
+
+pub fn plain_before(topic: Topic) -> List<Str> { plain_account[..Int(topic)] }
+
+// The plain account, but with these answers on one topic.
+pub fn account_with(topic: Topic, answers: [Str]) -> Interview {
+  interview_of(plain_before(topic) + answers + plain_account[Int(topic) + 1..])
+}
+
+// The same, but it stops after these answers.
+pub fn account_up_to(topic: Topic, answers: [Str]) -> Interview {
+  interview_of(plain_before(topic) + answers)
 }
 
 // The same words three times on each topic, as answers 1 to 12.
