@@ -1,3 +1,7 @@
+import ../comparison
+import ../flags
+import ../samples { account_with, sample_sky }
+
 test "a tilt is understood as the way that the bright edge faced" {
   (answer, degrees) = each(
     ("five o'clock", 150),
@@ -95,6 +99,32 @@ test "the bright side may be named beside the hollow one, or beside a likeness" 
       "a boat, lit on the lower side",
     )
   ).best()?.value == 180
+}
+
+test "the way that the bright side points is where the bright edge is" {
+  (words, degrees) = each(
+    ("the bright edge points to 5 o'clock", 150),
+    ("bright side points down", 180),
+    ("the bright side points to the right", 90),
+    ("the points were up", 180),
+    ("horns up", 180),
+  )
+  best = account_with(:tilt, [words]).answers[3].reading.best()
+  expect best?.scale == :bright_edge and best?.value == degrees
+}
+
+test "points that could be the horns or the bright edge are followed up" {
+  given = account_with(:tilt, [each("points down", "it points down", "the curve points down")])
+  expect given.answers[3].reading.clarity == :vague and given.next_question()?.topic == :tilt
+}
+
+test "a tilt that was stored the wrong way round stays so, and the same words now are right" {
+  var given = account_with(:tilt, ["bright side up"])
+  given.answers[3].words = "bright side points down"
+  expect comparison.latest(given, sample_sky()).tilt?.value == 0
+    and flags.of(given, sample_sky()) == []
+  given.correct(:tilt, "bright side points down", Moment.epoch())
+  expect given.answers[3..].map(answer => answer.reading.best()?.value) == [some(0), some(180)]
 }
 
 const places: List<Str> = [
