@@ -1,5 +1,24 @@
 fn understood(answer: Str) -> Text { read(answer).best()?.in_words() else "not understood" }
 
+fn times_in(answer: Str) -> List<Text> { read(answer).estimates.map(found => found.in_words()) }
+
+// Each is a minute of the day, or a count of minutes from sunset.
+fn values_in(answer: Str) -> List<Int> { read(answer).estimates.map(found => found.value) }
+
+const first_numbers: List<Str> = """
+  one two three four five six seven eight nine ten eleven twelve thirteen fourteen fifteen sixteen
+  seventeen eighteen nineteen
+  """.words()
+  .list()
+
+fn spelled(number: Int) -> Text {
+  if number < 20 { return first_numbers[number - 1] }
+  tens = ["twenty", "thirty", "forty", "fifty"][number / 10 - 2]
+  if number % 10 == 0 { tens } else { "{tens}-{spelled(number % 10)}" }
+}
+
+// ---- Plain times
+
 test "a time on the clock is understood in everyday words" {
   expect understood(
     each(
@@ -36,6 +55,13 @@ test "a time is understood from sunset" {
 test "a morning hour is the morning after" {
   expect read(each("12:20 am", "00:20")).best()?.value == 24 * 60 + 20
   expect read("6:10 in the morning").best()?.value == 30 * 60 + 10
+}
+
+expect times_in("2h30 am") == ["2:30 am"]
+
+test "every minute of an evening is understood as it's shown" {
+  estimate = Estimate { scale: :clock, value: each(13 * 60..36 * 60), margin: margin_minutes }
+  expect read(estimate.in_words()).best() == estimate
 }
 
 test "a time that could mean something else isn't guessed at" {
@@ -75,11 +101,6 @@ test "two times that are far apart conflict, and both are kept" {
 
 expect read(each("I don't know", "No, I can't remember")).clarity == :unsure
 
-test "every minute of an evening is understood as it's shown" {
-  estimate = Estimate { scale: :clock, value: each(13 * 60..36 * 60), margin: margin_minutes }
-  expect read(estimate.in_words()).best() == estimate
-}
-
 const vocabulary: List<Str> = """
   0 00 6 12 40 999 1840 6:40 0.5 : a an half quarter and past to after before sunset hour minutes am pm ,
   """.words()
@@ -89,7 +110,72 @@ test "any run of these words can be read" (picks: List<u8>) {
   _ = read(picks.map(pick => vocabulary[Int(pick) % vocabulary.size]).join(" "))
 }
 
-fn times_in(answer: Str) -> List<Text> { read(answer).estimates.map(found => found.in_words()) }
+// ---- The minutes of a clock time
+
+test "a clock time is read whole, however its minutes are set apart from its hour" {
+  (hour, minute) = (each(4..=11), each(1..60))
+  expected: List<Int> = [(hour + 12) * 60 + minute]
+  for said in [hour, hour + 12] {
+    if minute < 10 {
+      for zero in ["oh", "o", "zero"] {
+        reading = read("about {said} {zero} {minute}")
+        expect reading.clarity == :clear and reading.estimates.map(found => found.value) == expected
+      }
+    }
+
+    // "7, 10" and "18, 19" may be two hours.
+    if minute is 10..=12 or (minute is 13..=23 and minute == said + 1) { continue }
+    for gap in [": ", " : ", ",", ", ", ". ", ";", ", um, ", " hrs ", "h", " o'clock "] {
+      answer = "about {said}{gap}{minute.zero_pad(2)}"
+      expect (answer, values_in(answer)) == (answer, expected)
+    }
+  }
+}
+
+type Hour = Int where 4 <= it <= 11
+type Past = Int where 10 <= it < 60
+
+test "a range that gives its hour once names its two ends" (hour: Hour, first: Past, last: Past) {
+  for said in [hour, hour + 12] {
+    // "9:45 or 10" ends on the hour.
+    if last is 10..=23 and last - said is 0 | 1 { continue }
+    var expected: List<Int> = [(hour + 12) * 60 + first]
+    _ = expected.push_unique((hour + 12) * 60 + last)
+    for start in ["{said}:{first}", "{said}.{first}", "{said} {first}", "{said}:{first} pm"] {
+      for link in ["-", " to ", " or ", "/", ", maybe ", " or about "] {
+        // In "6 10/12", the last two numbers are a date.
+        if start == "{said} {first}" and link == "/" and first <= 31 and last <= 12 { continue }
+        answer = "{start}{link}{last}, I think"
+        expect (answer, values_in(answer)) == (answer, expected)
+      }
+    }
+  }
+}
+
+test "what follows a clock time is still a time of its own, if it says so" {
+  (first, second) = each(
+    ("9:45", "10"),
+    ("18:45", "19"),
+    ("6:45", "7"),
+    ("6:45", "10 pm"),
+    ("6:45", "19 hrs"),
+    ("6:45", "19 10"),
+    ("6:45", "10 to 7"),
+    ("6:45", "20 past 7"),
+    ("6:45", "50 or 55 minutes after sunset"),
+  )
+  expect times_in("{first}{each(" or ", ", ")}{second}") == times_in(first) + times_in(second)
+}
+
+test "a time in words is clear, with spaces or a hyphen between them" {
+  (hour, minute) = (each(4..=11), each(10..60))
+  for joiner in [" ", "  ", "\t", "\u{a0}", "-", "‐", "‑"] {
+    answer = "{spelled(hour)} {spelled(minute).replace("-", joiner)}"
+    expect (answer, understood(answer)) == (answer, "{hour}:{minute} pm")
+  }
+}
+
+// ---- Counts of minutes, and the hours beside them
 
 type Minutes = Int where 1 <= it <= 120
 
@@ -135,6 +221,15 @@ test "the ends of a range may be in words, or in parts of an hour" {
     == ["{first} minutes after sunset", "{last} minutes after sunset"]
 }
 
+test "a range that ends past twelve is never a clock time, even with no unit" {
+  (first, last) = (each(1..=30), each(13..=30))
+  for joiner in ["to", "or"] {
+    reading = read("{first} {joiner} {last} after sunset")
+    expect reading.clarity == :vague
+    expect reading.estimates.map(found => (found.scale, found.value)) == [(:after_sunset, first)]
+  }
+}
+
 test "a count of minutes is never the hour, even if the rest isn't understood" {
   count = each(1..=60)
   for words in [
@@ -164,6 +259,8 @@ test "a round number that leads up to a count of minutes is a count too" {
   expect times_in(each("10 or 15 past six", "10-15 minutes past six")) == ["6:10 pm", "6:15 pm"]
 }
 
+expect times_in("8, 9, 10 minutes after sunset") == ["10 minutes after sunset"]
+
 test "a clock time beside a count of minutes is still found" {
   clock = each("7", "7pm", "7:10", "7.10", "7-10", "seven ten", "1910", "ten to seven", "5 to 7")
   count = each("20", "15 or 20", "15-20", "between 15 and 20")
@@ -178,80 +275,45 @@ test "a clock time beside a count of minutes is still found" {
 expect times_in("five to seven after sunset") == ["6:55 pm"]
 expect read("at seven (ten minutes after sunset)").estimates.any(found => found.value >= 19 * 60)
 
-const month_names: List<Str> = """
-  January February March April May June July August September October November December
-  """.words()
-  .list()
-
-fn ways_to_write(day: Int, month: Int, year: Int) -> List<Text> {
-  (name, dd, mm) = (month_names[month - 1], day.zero_pad(2), month.zero_pad(2))
-  [
-    "{day} {name} {year}",
-    "{day} {name}",
-    "{day}, {name}, {year}",
-    "{dd}-{name[..3]}-{year}",
-    "{dd}/{name[..3]}/{year}",
-    "Friday the {day}th of {name}, {year}",
-    "the twenty-first of {name} {year}",
-    "{name} {day}, {year}",
-    "{name} {day}",
-    "{name[..3]}. {day}th {year}",
-    "{name} the twentieth, {year}",
-    "{name} {year}",
-    "{year} {name} {day}",
-    "19-20 {name} {year}",
-    "{dd}/{mm}/{year}",
-    "{day}/{month}/{year % 100}",
-    "{month}/{day}/{year}",
-    "{dd}-{mm}-{year}",
-    "{dd}.{mm}.{year}",
-    "{year}-{mm}-{dd}",
-    "20/{mm}",
-  ]
-}
-
-type Day = Int where 1 <= it <= 31
-type Month = Int where 1 <= it <= 12
-type Year = Int where 2010 <= it <= 2099
-
-test "a date names no time, and hides none that's beside it" (day: Day, month: Month, year: Year) {
-  for date in ways_to_write(day, month, year) {
-    expect times_in(date) == []
-    for time in ["6:20 pm", "7pm", "1920", "ten to seven", "45 to 55 minutes after sunset"] {
-      for answer in [
-        "{time} on {date}",
-        "{date} at {time}",
-        "{date} in the evening, {time}",
-        "on {date}, at about {time}",
-      ] {
-        expect times_in(answer) == times_in(time)
-
-        // It may not be the evening's own date, so somebody has to read it.
-        expect read(answer).clarity == :vague
-      }
+test "a number before a count of minutes is the hour, unless it's a first try at the count" {
+  (first, count) = (each(4..=11), each(1..=30))
+  is_try = count == first + 1 or (first % 5 == 0 and count - first is 5 | 10 | 15)
+  for gap in [", ", ", maybe ", " (", "… ", ", I think "] {
+    answer = "{first}{gap}{count} minutes after sunset"
+    expect (answer, times_in(answer).has("{first}:00 pm")) == (answer, not is_try)
+    if is_try {
+      expect (answer, read(answer).clarity) == (answer, estimates.Clarity.vague)
     }
   }
 }
 
-test "a time right beside a date isn't taken for a part of it" {
-  date = each("20 March 2026", "March 20, 2026", "20th March", "March 20th", "20/03/2026")
-  time = each(
-    "7",
-    "7 pm",
-    "7:20",
-    "seven twenty",
-    "1920",
-    "twenty past seven",
-    "20 minutes after sunset",
-  )
-  expect times_in(each("{time}, {date}", "{date}, {time}", "{time} {date}")) == times_in(time)
+test "an hour that's said to be one is never a first try at the count after it" {
+  (hour, step) = (each(5, 7, 10, 19), each(1, 5))
+  for mark in ["pm", "o'clock", "hrs", "sharp", "this evening", "by my watch"] {
+    answer = "{hour} {mark}, {hour + step} minutes after sunset"
+    expect (answer, values_in(answer)) == (answer, [(hour % 12 + 12) * 60, hour + step])
+  }
 }
 
-expect times_in(each("20 March 1920 hrs", "seven twenty may be right", "in March, 7 20"))
-  == ["7:20 pm"]
+test "an hour that's given in hrs is a clock time, and isn't counted from the sunset after it" {
+  expect understood(each("19 hrs", "19 hrs, just after sunset", "7 hrs I think, after sunset"))
+    == "7:00 pm"
+}
 
-expect times_in("2015 March 20 2026") == ["8:15 pm"]
-expect times_in("20 March, first seen at 6:20") == ["6:20 pm"]
+// ---- Fractions, and times that are counted from another
+
+expect understood("1/2 an hour after maghrib") == "30 minutes after sunset"
+expect understood("1 1/2 hours after sunset") == "90 minutes after sunset"
+expect read("1/2 hours after sunset").clarity == :vague
+expect times_in("one/two hours after sunset") == ["120 minutes after sunset"]
+expect times_in("at 7, 1/2 hour after sunset") == ["7:00 pm", "30 minutes after sunset"]
+expect times_in("20 March, 1/2 hour after sunset") == ["30 minutes after sunset"]
+expect times_in("between five to seven and seven") == ["6:55 pm", "7:00 pm"]
+expect understood(each("from ten to seven", "10 minutes before 7")) == "6:50 pm"
+expect times_in("maghrib plus an hour") == ["60 minutes after sunset"]
+expect values_in("maghrib plus 15, maybe 20") == [15, 20]
+
+// ---- Harmless words
 
 // These come from the lists themselves, so a wording that's added later is tried too. A dash is
 // left out, since it's only a word between two amounts.
@@ -411,83 +473,14 @@ test "an hour isn't run into the new thought that follows it" {
   expect times_in("at {hour}{thought}").has("{hour}:00 pm")
 }
 
+// ---- Pauses, dashes and other signs
+
 test "no pause before or after a time hides it" {
   (time, pause) =
     (each(plain_times), each(",", ".", "...", "…", ";", ":", "!", "?", "\n", " - ", "/"))
   for space in ["", " "] {
     expect read("I think{pause}{space}{time}{pause}{space}yes").estimates == read(time).estimates
   }
-}
-
-test "a range that ends past twelve is never a clock time, even with no unit" {
-  (first, last) = (each(1..=30), each(13..=30))
-  for joiner in ["to", "or"] {
-    reading = read("{first} {joiner} {last} after sunset")
-    expect reading.clarity == :vague
-    expect reading.estimates.map(found => (found.scale, found.value)) == [(:after_sunset, first)]
-  }
-}
-
-test "an hour that's given in hrs is a clock time, and isn't counted from the sunset after it" {
-  expect understood(each("19 hrs", "19 hrs, just after sunset", "7 hrs I think, after sunset"))
-    == "7:00 pm"
-}
-
-fn clock_times_in(answer: Str) -> List<Int> { read(answer).estimates.map(found => found.value) }
-
-test "a clock time is read whole, however its minutes are set apart from its hour" {
-  (hour, minute) = (each(4..=11), each(1..60))
-  expected: List<Int> = [(hour + 12) * 60 + minute]
-  for said in [hour, hour + 12] {
-    if minute < 10 {
-      for zero in ["oh", "o", "zero"] {
-        reading = read("about {said} {zero} {minute}")
-        expect reading.clarity == :clear and reading.estimates.map(found => found.value) == expected
-      }
-    }
-
-    // "7, 10" and "18, 19" may be two hours.
-    if minute is 10..=12 or (minute is 13..=23 and minute == said + 1) { continue }
-    for gap in [": ", " : ", ",", ", ", ". ", ";", ", um, ", " hrs ", "h", " o'clock "] {
-      answer = "about {said}{gap}{minute.zero_pad(2)}"
-      expect (answer, clock_times_in(answer)) == (answer, expected)
-    }
-  }
-}
-
-type Hour = Int where 4 <= it <= 11
-type Past = Int where 10 <= it < 60
-
-test "a range that gives its hour once names its two ends" (hour: Hour, first: Past, last: Past) {
-  for said in [hour, hour + 12] {
-    // "9:45 or 10" ends on the hour.
-    if last is 10..=23 and last - said is 0 | 1 { continue }
-    var expected: List<Int> = [(hour + 12) * 60 + first]
-    _ = expected.push_unique((hour + 12) * 60 + last)
-    for start in ["{said}:{first}", "{said}.{first}", "{said} {first}", "{said}:{first} pm"] {
-      for link in ["-", " to ", " or ", "/", ", maybe ", " or about "] {
-        // In "6 10/12", the last two numbers are a date.
-        if start == "{said} {first}" and link == "/" and first <= 31 and last <= 12 { continue }
-        answer = "{start}{link}{last}, I think"
-        expect (answer, clock_times_in(answer)) == (answer, expected)
-      }
-    }
-  }
-}
-
-test "what follows a clock time is still a time of its own, if it says so" {
-  (first, second) = each(
-    ("9:45", "10"),
-    ("18:45", "19"),
-    ("6:45", "7"),
-    ("6:45", "10 pm"),
-    ("6:45", "19 hrs"),
-    ("6:45", "19 10"),
-    ("6:45", "10 to 7"),
-    ("6:45", "20 past 7"),
-    ("6:45", "50 or 55 minutes after sunset"),
-  )
-  expect times_in("{first}{each(" or ", ", ")}{second}") == times_in(first) + times_in(second)
 }
 
 test "a sign between two times never runs them into a clear third" {
@@ -518,18 +511,6 @@ test "brackets or an ellipsis within one time don't change it" {
   expect read(each("{before} ({within}) {after}", "{before}… {within} {after}")) == read(time)
 }
 
-const first_numbers: List<Str> = """
-  one two three four five six seven eight nine ten eleven twelve thirteen fourteen fifteen sixteen
-  seventeen eighteen nineteen
-  """.words()
-  .list()
-
-fn spelled(number: Int) -> Text {
-  if number < 20 { return first_numbers[number - 1] }
-  tens = ["twenty", "thirty", "forty", "fifty"][number / 10 - 2]
-  if number % 10 == 0 { tens } else { "{tens}-{spelled(number % 10)}" }
-}
-
 // Each of these is more than spaces, or a hyphen alone.
 fn breaks() -> List<Text> {
   [
@@ -551,20 +532,12 @@ test "a later time in words is never run into the one before it" {
   }
 }
 
-test "a time in words is clear, with spaces or a hyphen between them" {
-  (hour, minute) = (each(4..=11), each(10..60))
-  for joiner in [" ", "  ", "\t", "\u{a0}", "-", "‐", "‑"] {
-    answer = "{spelled(hour)} {spelled(minute).replace("-", joiner)}"
-    expect (answer, understood(answer)) == (answer, "{hour}:{minute} pm")
-  }
-}
-
 test "a number word that breaks off is never clear as one, but still counts if that's later" {
   (tens, unit) = (each(20, 30, 40, 50), each(1..=9))
   for sign in breaks() {
     number = "{spelled(tens)}{sign}{spelled(unit)}"
     expect (number, understood("six {number}")) != (number, "6:{tens + unit} pm")
-    expect (number, clock_times_in("six {number}").max())
+    expect (number, values_in("six {number}").max())
       == (number, if unit > 6 { (unit + 12) * 60 } else { 18 * 60 + tens + unit })
 
     count = "{number} minutes after sunset"
@@ -591,7 +564,7 @@ test "an hour and minutes with a dash between them are never clear, and the late
     range = "{hour}{dash}{minute.zero_pad(2)}"
     for answer in [range, "between {range} hrs", "{range} pm, I think", "{range} outside"] {
       expect (answer, read(answer).best()) == (answer, none)
-      expect (answer, clock_times_in(answer).max()) == (answer, latest)
+      expect (answer, values_in(answer).max()) == (answer, latest)
     }
   }
 }
@@ -604,7 +577,7 @@ test "in words, a hyphen with no spaces is a clear time, unless the next hour ma
     is_clear = dash is "-" | "‑" and minute != hour + 1
     expect (answer, read(answer).best()?.value)
       == (answer, if is_clear { some(time) } else { none })
-    expect clock_times_in(answer).any(found => found >= time)
+    expect values_in(answer).any(found => found >= time)
   }
 }
 
@@ -625,37 +598,79 @@ expect times_in("six-thirty, five minutes after sunset") == ["6:30 pm", "5 minut
 expect times_in("ten-twelve after sunset") == ["10 minutes after sunset"]
 expect understood("seven-thirty after sunset") == "7:30 pm"
 
-test "a number before a count of minutes is the hour, unless it's a first try at the count" {
-  (first, count) = (each(4..=11), each(1..=30))
-  is_try = count == first + 1 or (first % 5 == 0 and count - first is 5 | 10 | 15)
-  for gap in [", ", ", maybe ", " (", "… ", ", I think "] {
-    answer = "{first}{gap}{count} minutes after sunset"
-    expect (answer, times_in(answer).has("{first}:00 pm")) == (answer, not is_try)
-    if is_try {
-      expect (answer, read(answer).clarity) == (answer, estimates.Clarity.vague)
+// ---- Dates
+
+const month_names: List<Str> = """
+  January February March April May June July August September October November December
+  """.words()
+  .list()
+
+fn ways_to_write(day: Int, month: Int, year: Int) -> List<Text> {
+  (name, dd, mm) = (month_names[month - 1], day.zero_pad(2), month.zero_pad(2))
+  [
+    "{day} {name} {year}",
+    "{day} {name}",
+    "{day}, {name}, {year}",
+    "{dd}-{name[..3]}-{year}",
+    "{dd}/{name[..3]}/{year}",
+    "Friday the {day}th of {name}, {year}",
+    "the twenty-first of {name} {year}",
+    "{name} {day}, {year}",
+    "{name} {day}",
+    "{name[..3]}. {day}th {year}",
+    "{name} the twentieth, {year}",
+    "{name} {year}",
+    "{year} {name} {day}",
+    "19-20 {name} {year}",
+    "{dd}/{mm}/{year}",
+    "{day}/{month}/{year % 100}",
+    "{month}/{day}/{year}",
+    "{dd}-{mm}-{year}",
+    "{dd}.{mm}.{year}",
+    "{year}-{mm}-{dd}",
+    "20/{mm}",
+  ]
+}
+
+type Day = Int where 1 <= it <= 31
+type Month = Int where 1 <= it <= 12
+type Year = Int where 2010 <= it <= 2099
+
+test "a date names no time, and hides none that's beside it" (day: Day, month: Month, year: Year) {
+  for date in ways_to_write(day, month, year) {
+    expect times_in(date) == []
+    for time in ["6:20 pm", "7pm", "1920", "ten to seven", "45 to 55 minutes after sunset"] {
+      for answer in [
+        "{time} on {date}",
+        "{date} at {time}",
+        "{date} in the evening, {time}",
+        "on {date}, at about {time}",
+      ] {
+        expect times_in(answer) == times_in(time)
+
+        // It may not be the evening's own date, so somebody has to read it.
+        expect read(answer).clarity == :vague
+      }
     }
   }
 }
 
-expect times_in("8, 9, 10 minutes after sunset") == ["10 minutes after sunset"]
-
-expect understood("1/2 an hour after maghrib") == "30 minutes after sunset"
-expect understood("1 1/2 hours after sunset") == "90 minutes after sunset"
-expect read("1/2 hours after sunset").clarity == :vague
-expect times_in("one/two hours after sunset") == ["120 minutes after sunset"]
-expect times_in("at 7, 1/2 hour after sunset") == ["7:00 pm", "30 minutes after sunset"]
-expect times_in("20 March, 1/2 hour after sunset") == ["30 minutes after sunset"]
-
-expect times_in("between five to seven and seven") == ["6:55 pm", "7:00 pm"]
-expect understood(each("from ten to seven", "10 minutes before 7")) == "6:50 pm"
-expect times_in("maghrib plus an hour") == ["60 minutes after sunset"]
-expect read("maghrib plus 15, maybe 20").estimates.map(found => found.value) == [15, 20]
-expect times_in("2h30 am") == ["2:30 am"]
-
-test "an hour that's said to be one is never a first try at the count after it" {
-  (hour, step) = (each(5, 7, 10, 19), each(1, 5))
-  for mark in ["pm", "o'clock", "hrs", "sharp", "this evening", "by my watch"] {
-    answer = "{hour} {mark}, {hour + step} minutes after sunset"
-    expect (answer, clock_times_in(answer)) == (answer, [(hour % 12 + 12) * 60, hour + step])
-  }
+test "a time right beside a date isn't taken for a part of it" {
+  date = each("20 March 2026", "March 20, 2026", "20th March", "March 20th", "20/03/2026")
+  time = each(
+    "7",
+    "7 pm",
+    "7:20",
+    "seven twenty",
+    "1920",
+    "twenty past seven",
+    "20 minutes after sunset",
+  )
+  expect times_in(each("{time}, {date}", "{date}, {time}", "{time} {date}")) == times_in(time)
 }
+
+expect times_in(each("20 March 1920 hrs", "seven twenty may be right", "in March, 7 20"))
+  == ["7:20 pm"]
+
+expect times_in("2015 March 20 2026") == ["8:15 pm"]
+expect times_in("20 March, first seen at 6:20") == ["6:20 pm"]
