@@ -15,7 +15,7 @@ fn outcome(reply: fn() -> InterviewView fails error.Error) -> Outcome {
   :replied(reply() catch failure { return :refused(failure) })
 }
 
-// This reads the table itself, so that a slip in `access.own_testimony` would fail the proofs.
+// This reads the table itself, so that a mistake in `access.own_testimony` would fail the proofs.
 fn look_alike(a: State, b: State, witness: Witness, date: Date, site: Str) -> Bool {
   key: state.TestimonyKey = (date, site, witness.id)
   a.sites.has(site) == b.sites.has(site) and a.testimony.get(key) == b.testimony.get(key)

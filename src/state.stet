@@ -87,7 +87,7 @@ pub fn State.latest_revision(self, date: Date, site: Str) -> Int {
 }
 
 // These say what's stored, for claims to compare with. They don't go through access.stet, so that a
-// slip in one of its getters would fail the proofs.
+// mistake in one of its getters would fail the proofs.
 pub spec fn State.latest_table(self, date: Date, site: Str) -> Sky? {
   stored = try @skies.row((date, site, @latest_revision(date, site)))
   stored.read(private_rows.read_as(stored.owner))?.sky

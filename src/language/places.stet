@@ -106,7 +106,7 @@ fn compass_point(words: [Text]) -> Phrase? {
 fn initials(word: Str) -> Text? {
   stem = word.trim_suffix("wards").trim_suffix("ward").trim_suffix("erly").trim_suffix("ern")
 
-  // Only a name that's spelled out takes an ending, or the slip "nerly west" would be northwest.
+  // Only a name that's spelled out takes an ending, or the typo "nerly west" would be northwest.
   if stem != word and not (stem.ends_with("th") or stem.ends_with("st")) { return none }
   letters =
     stem.replace("north", "n").replace("east", "e").replace("south", "s").replace("west", "w")
