@@ -36,6 +36,17 @@ fn with_slip(topic: Topic, slip: Str) -> Interview {
   given
 }
 
+test "flags are listed in one order, with or without a meaning" {
+  var given = interview_of(["7:10 pm, from the roof", "6:20 pm", "southeast"])
+  given.retype(:direction, "southwest", Moment.epoch())
+  given.answer(given.question_number(), "three fists", Moment.epoch())
+  expect of(given, sample_sky())
+    == [:after_moonset, :unchecked_time, :possible_planet, :incomplete, :has_slip]
+  expect interpreted_as(given, [(1, "6:40 pm")])
+    == [:after_moonset, :possible_planet, :changed_answer, :incomplete, :interpreted, :has_slip]
+  expect of(interview_of(["dusk"]), none) == [:no_table, :unchecked_time, :incomplete]
+}
+
 // ---- After moonset
 
 test "a sighting is flagged from the minute after moonset" {

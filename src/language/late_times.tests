@@ -11,6 +11,13 @@ pub fn is_flagged_late(topic: Topic, words: Str) -> Bool {
   flags.of(account_up_to(topic, [words]), sample_sky()).has(:after_moonset)
 }
 
+// Returns the time that's understood, or else the answer's clarity, and whether it's flagged as
+// late.
+fn outcome(words: Str) -> (Text, Bool) {
+  reading = times.read(words)
+  (reading.best()?.in_words() else "{reading.clarity.name}", is_flagged_late(:time, words))
+}
+
 // The words, as the time, have to be followed up, and to raise `after_moonset` just if they're
 // late.
 pub fn expect_unclear_time(words: Str, is_late: Bool) {
@@ -108,6 +115,16 @@ test "one time in words is clear, with a space or a hyphen in it" {
   )
   given = account_with(:time, [words])
   expect given.answers[0].reading.best()?.in_words() == time and flags.of(given, sample_sky()) == []
+}
+
+test "the words for an hour aren't all alike" {
+  (words, understood, is_late) = each(
+    ("6 hrs, after sunset", "6:00 pm", false),
+    ("6 hr, after sunset", "vague", true),
+    ("4 hrs after sunset", "240 minutes after sunset", true),
+    ("2 h after sunset", "120 minutes after sunset", true),
+  )
+  expect outcome(words) == (understood, is_late)
 }
 
 // ---- Harmless words and pauses
@@ -217,6 +234,18 @@ test "two tries at a count of minutes aren't a late hour" {
 
 expect flags.of(account_with(:time, ["at 7, 20 minutes after sunset"]), sample_sky())
   .has(:after_moonset)
+
+test "an equals sign or a star isn't a hyphen" {
+  (words, understood, is_late) = each(
+    ("six = thirty", "vague", false),
+    ("six * thirty", "vague", false),
+    ("6 = 20 pm", "vague", false),
+    ("six thirty = seven", "conflicting", true),
+    ("half-past six", "6:30 pm", false),
+    ("half-an-hour after sunset", "30 minutes after sunset", false),
+  )
+  expect outcome(words) == (understood, is_late)
+}
 
 test "two times in words are followed up, and flagged if the second is late" {
   words = each(

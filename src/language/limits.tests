@@ -1,6 +1,8 @@
 // The limits that README.md and NOTES.md admit to. If one is mended, take it out of those too.
+import ../estimates { Topic }
 import ../flags
-import ../samples { account_with, sample_sky }
+import ../samples { account_up_to, account_with, interview_of, sample_sky }
+import ../sky { ClockTime, Sky }
 import ./late_times { expect_unclear_time }
 
 test "an answer about the time that can't be read for certain is unchecked, and may be late too" {
@@ -29,6 +31,10 @@ test "an answer about the time that can't be read for certain is unchecked, and 
     ("maghrib prayer plus 20", true),
     ("1/2 hours after sunset", false),
     ("15 minutes after 6:40 pm", false),
+    ("06 20", true),
+    ("6:20, am sure", true),
+    ("6:20 pm on 20/3", true),
+    ("12:20 pm", false),
   )
   expect_unclear_time(words, is_late)
 }
@@ -40,4 +46,27 @@ test "the words alone decide what's flagged, whatever the witness meant" {
 
   in_degrees = account_with(:height, ["about 7", "7 degrees"])
   expect flags.of(in_degrees, sample_sky()) == [:unchecked_time]
+}
+
+test "the minutes of an afternoon time may be taken for the hour" {
+  (sunset, moonset) = (ClockTime { minute: 15 * 60 }, ClockTime { minute: 16 * 60 + 10 })
+  given = interview_of(["three twenty"])
+  expect given.next_question()?.topic == :time
+  expect flags.of(given, Sky { ..sample_sky(), sunset, moonset })
+    == [:after_moonset, :unchecked_time, :incomplete]
+}
+
+test "some answers are clear, but misread" {
+  (topic, words, understood) = each(
+    (Topic.tilt, "horns up and the right side was lit", "bright edge 225° clockwise from the top"),
+    (Topic.tilt, "a thin crescent on my left", "bright edge 270° clockwise from the top"),
+    (Topic.tilt, "a crescent curved upwards", "bright edge 0° clockwise from the top"),
+    (Topic.tilt, "I'm not sure I saw a dot", "a point of light"),
+    (Topic.height, "1 fist, 3 fingers", "6° above the horizon"),
+    (Topic.direction, "I saw it at 7", "bearing 7°"),
+    (Topic.time, "00:20 after sunset", "12:20 am"),
+  )
+  given = account_up_to(topic, [words])
+  expect given.answers[Int(topic)].reading.best()?.in_words() == understood
+  expect flags.of(given, sample_sky()).has(:after_moonset) == (topic == :time)
 }
