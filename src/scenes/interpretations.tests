@@ -236,6 +236,28 @@ test "a request to interpret is recorded whole or not at all, and only from the 
   })
 }
 
+test "a request with several faults is refused for the first that's checked" with scenarios {
+  with_server(() => {
+    Officials { chair, astronomer } = prepare_evening()
+    _ = testified("amina", ["dusk", "6:20 pm"])
+    path = testimony_path(chair, "amina")
+    stale = chair.get(path).json_at("basis")
+    expect astronomer.put(sky_path, sample_table).status() == 200
+    current = chair.get(path).json_at("basis")
+    (needless, unclear) = (entry(2, "6:20 pm"), entry(1, "dusk"))
+    for (basis, entries, status, code) in [
+      (stale, "{needless},{entry(99, "6:20 pm")}", 400, "no_such_answer"),
+      (stale, "{needless},{unclear}", 409, "speaks_for_itself"),
+      (stale, "{unclear},{needless}", 400, "unclear_meaning"),
+      (stale, entry(1, none), 409, "out_of_date"),
+      (current, entry(1, none), 409, "nothing_to_withdraw"),
+    ] {
+      reply = send_meanings(chair, path, basis, "[{entries}]")
+      expect (entries, reply.status(), reply.text_at("error")) == (entries, status, code)
+    }
+  })
+}
+
 test "an interpretation is refused if the account or the table has changed since it was read"
     with scenarios {
   with_server(() => {

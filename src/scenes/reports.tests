@@ -105,3 +105,11 @@ test "testimony comes in pages, and each account is compared within its own even
     expect chair.get("/testimony?date=2027-02-28").int_at("testimony.size") == 3
   })
 }
+
+test "a page has from 1 to 100 accounts" with scenarios {
+  with_server(() => {
+    chair = prepare_evening().chair
+    expect [0, 1, 100, 101].map(limit => chair.get("/testimony?limit={limit}").status())
+      == [400, 200, 200, 400]
+  })
+}

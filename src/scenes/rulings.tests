@@ -1,4 +1,5 @@
 // The committee rules on an account, and decides on an evening.
+import json
 import tasks
 import server/scenarios
 import ../samples { sample_table }
@@ -91,5 +92,21 @@ test "only the committee decides on an evening, and its earlier decisions are ke
     decided = chair.get(path)
     expect decided.text_at("outcome") == "sighted"
       and decided.text_at("decisions.0.reason") == "Cloud"
+  })
+}
+
+test "a ruling or a decision has a reason of 1 to 4,000 bytes" with scenarios {
+  with_server(() => {
+    chair = prepare_evening().chair
+    _ = testified("amina", ["6:20"])
+    path = testimony_path(chair, "amina")
+    for (size, status) in [(0, 400), (1, 201), (4_000, 201), (4_001, 400)] {
+      reason = "x".repeat(size)
+      basis = json.object().put("answers", 1).put("sky_revision", 1)
+      ruling = json.object().put("verdict", "accepted").put("reason", reason).object("basis", basis)
+      decision = json.object().put("outcome", "sighted").put("reason", reason)
+      expect chair.post("{path}/rulings", ruling.finish()).status() == status
+      expect chair.post("/decisions/2027-02-28", decision.finish()).status() == status
+    }
   })
 }
