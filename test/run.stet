@@ -3,14 +3,12 @@
 // Last comes the longest interview that has a slip on every topic.
 import exec
 import json { Json }
-import settings
 import unix
 import web
 import /src/sky { ClockTime, Planet, Position, Sky }
 import /src/verdicts { Basis }
+import ./built
 
-data Login is Json { name: Text, password: Text }
-data Session is Json { token: Text }
 data Question is Json { number: Int }
 data Progress is Json { next_question: Question? }
 data Answer is Json { words: Text }
@@ -20,33 +18,6 @@ data Offer is Json { answer: Int, meaning: Text?? }
 data Offers is Json { basis: Basis, interpretations: List<Offer> }
 
 const topics: List<Str> = ["time", "direction", "height", "tilt"]
-
-// Starts the server, and waits until it says that it's ready.
-fn start() -> exec.Child {
-  program = settings.program("PROGRAM") else panic("PROGRAM isn't set")
-  options = exec.Start {
-    output: :pipe,
-    error: :inherit,
-    env: [
-      exec.Variable { name: "CHAIR_NAME", value: "chair" },
-      exec.Variable { name: "CHAIR_PASSWORD", value: "chair password" },
-    ],
-    overrides: exec.any_environment(),
-  }
-
-  :started(server) = exec.start(program, options) else panic("the server didn't start")
-  if Exec.stream(server, :output)?.next() is none { panic("the server didn't start") }
-  server
-}
-
-fn signed_in(route: Url, name: Str) -> web.Client {
-  url = settings.url("URL") else panic("URL isn't set")
-  var api = web.Client { site: web.site(url) }
-  token =
-    api.post_json<Session>(route, json.encode(Login { name, password: "{name} password" })).token
-  api.auth = web.bearer_from_secret(copy token, url)
-  api
-}
 
 fn put(api: web.Client, path: Url, body: Text) {
   _ = api.request(path, web.Request { method: "PUT", body: :bytes("application/json", body.bytes) })
@@ -120,18 +91,18 @@ fn longest_meaning(topic: Str) -> Text {
 }
 
 fn main() {
-  var server = start()
-  (chair, astronomer) = (signed_in("/login", "chair"), signed_in("/join", "falak"))
+  var server = built.start()
+  (chair, astronomer) = (built.signed_in("/login", "chair"), built.signed_in("/join", "falak"))
   put(chair, "/staff/falak", `{"role":"astronomer"}`)
   put(astronomer, "/sites/hill", `{"name":"Signal Hill"}`)
   put(astronomer, "/sky/2024-03-10/hill", json.encode(largest_table()))
 
   // These 1,000 bytes are never clear, so each correction gets both of its follow-ups.
-  (witness, words) = (signed_in("/join", "amina"), "not " + "7,".repeat(498))
+  (witness, words) = (built.signed_in("/join", "amina"), "not " + "7,".repeat(498))
   give_longest(witness, words, ends_with_slips: false)
 
   _ = exec.stop(server, :kill, 0s)
-  server = start()
+  server = built.start()
   [report] = chair.get_json<Reports>("/testimony").testimony else panic("the testimony is lost")
   if report.answers != List.filled(132, Answer { words }) { panic("the answers have changed") }
   if report.flags != ["after_moonset", "unchecked_time"] { panic("the flags are {report.flags}") }
@@ -144,14 +115,14 @@ fn main() {
   }
 
   _ = exec.stop(server, :kill, 0s)
-  server = start()
+  server = built.start()
   expected = Report { ..report, basis: Basis { ..report.basis, interpretations: 132 * 20 } }
   if chair.get_json<Reports>("/testimony").testimony != [expected] {
     panic("the interpretations are lost, or the withdrawn ones still count")
   }
 
   // Each slip answers a second follow-up, so its retyping gets none.
-  give_longest(signed_in("/join", "bilal"), words, ends_with_slips: true)
+  give_longest(built.signed_in("/join", "bilal"), words, ends_with_slips: true)
   slipped =
     chair.get_json<Reports>("/testimony").testimony.filter(other => other.id != report.id)[0]
   if slipped.answers != List.filled(124, Answer { words }) { panic("a slip is lost") }
