@@ -29,8 +29,8 @@
 //   times.tests draws each kind. README.md has the limits.
 // - A harmless word hides a late time. asides.stet finds those that interrupt one, and times.tests
 //   tries every listed wording. flags.tests puts each kind of pause inside one.
-// - Two times are run together into a clear third. `phrases.words_of` keeps the sign between them,
-//   and a phrase that may be a range is doubtful. times.tests tries each sign.
+// - Two times are run together into a clear third. `splitting.words_of` keeps the sign between
+//   them, and a phrase that may be a range is doubtful. times.tests tries each sign.
 // - A time that's counted from another is flagged for one of its pieces. times.stet and
 //   offsets.stet read it whole, and flags.tests tries a moonset on each side of it.
 

@@ -1,6 +1,8 @@
 // Finds harmless words that interrupt a time, as in "55 minutes, I think, after sunset".
+import ./amounts { Amount, whole_number }
 import ./counts
-import ./phrases { Amount, Wordings, whole_number, word_at }
+import ./phrases { Wordings }
+import ./splitting { word_at }
 
 // Without a limit, each word of a long answer could look through all the rest.
 const max_aside_words = 12
@@ -113,7 +115,7 @@ fn carries_on(previous: Str, word: Str, aside: [Text], rest: [Text]) -> Bool {
 // A number that could be an hour stays one, unless what follows is more likely to count with it.
 fn carries_number_on(previous: Str, number: Int, aside: [Text], rest: [Text]) -> Bool {
   // As in "1 and 1/2 hours", but not in "at 7, 1/2 hour after sunset".
-  if phrases.hundredths_in(rest[0]) is not none {
+  if amounts.hundredths_in(rest[0]) is not none {
     return number < 4 or (number <= 12 and word_at(rest, 1) == "hours")
   }
 

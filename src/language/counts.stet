@@ -1,6 +1,7 @@
 // Finds counts of minutes. In "10 or 15 minutes after sunset", only the words after the 15 show
 // that the 10 is one, and not an hour.
-import ./phrases { Amount, whole_number, word_at }
+import ./amounts { Amount, whole_number }
+import ./splitting { word_at }
 
 // A count of `size` words, which shares its ending with a later count. That ending, such as "after
 // sunset" or "past 6", starts at `ending`, and is none if the words are too loosely joined to tell.
@@ -15,7 +16,7 @@ const links: List<Str> = joiners + hedges
 internal const links_and_pauses: List<Str> = links + ",".words().list()
 
 internal spec fn is_count_word(word: Str) -> Bool {
-  phrases.is_amount_word(word)
+  amounts.is_amount_word(word)
     or hedges.has(word)
     or word is "between" | "to" | "-" | "=" | "minutes" | "hour" | "hours" | "hr" | "hrs"
 }
@@ -33,7 +34,7 @@ internal fn leading(words: [Text]) -> Count? {
   // allow(may-not-terminate): each call has fewer words, and an answer is at most 1,000 bytes.
   if word_at(words, 0) == "between" { return after_between(words) }
   first = duration(words) else return without_unit(words)
-  next = phrases.skip(words, first.end, links)
+  next = splitting.skip(words, first.end, links)
   Count {
     minutes: first.value,
     size: first.end,
@@ -46,7 +47,7 @@ fn after_between(words: [Text]) -> Count? {
   proved require words.size > 0 and words[0] == "between"
   claim takes_only_count_words(result, words)
 
-  start = phrases.skip(words, 1, hedges)
+  start = splitting.skip(words, 1, hedges)
   var range = copy words[start..]
   for at in 0..range.size {
     if range[at] != "and" or range[at..] is ["and", "a", "half", ..] { continue }
@@ -69,7 +70,7 @@ fn without_unit(words: [Text]) -> Count? {
     return Count { minutes, size: 1, ending: none }
   }
 
-  next = phrases.skip(words, 1, links_and_pauses)
+  next = splitting.skip(words, 1, links_and_pauses)
   (link, rest) = (words[1..next], words[next..])
   is_joined = link.any(word => joiners.has(word)) and not link.has(",")
   ending: Int? = if last_count(rest) is some(last) {
@@ -132,7 +133,7 @@ internal fn last_count(words: [Text]) -> Amount? {
   if found.value < 4 * 60 or words[found.end - 1] == "minutes" { found } else { none }
 }
 
-internal fn duration(words: [Text]) -> Amount? { phrases.amount(words, unit => minutes_per(unit)) }
+internal fn duration(words: [Text]) -> Amount? { amounts.amount(words, unit => minutes_per(unit)) }
 
 internal fn minutes_per(unit: Str) -> Int? {
   match unit {

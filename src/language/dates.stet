@@ -1,5 +1,6 @@
 // Finds dates, as in "20 March 2026" or "20/03/2026", so that their numbers aren't read as times.
-import ./phrases { whole_number, word_at }
+import ./amounts { whole_number }
+import ./splitting { word_at }
 
 const months: List<Str> = """
   january february march april may june july august september october november december
@@ -24,7 +25,7 @@ internal fn joined(words: [Text]) -> List<Text> {
   var kept = List<Text>(), at = 0
   while at < words.size {
     rest = words[at..]
-    start = phrases.skip(rest, 0, openers)
+    start = splitting.skip(rest, 0, openers)
     if size_of_date(rest[start..]) is some(size) {
       kept.push(",")
       kept.push(rest[start..start + size].join("_"))
@@ -64,19 +65,20 @@ fn in_numbers(words: [Text]) -> Int? {
 // In "2015 March 20 2026", the first number is a time.
 fn with_year_first(words: [Text]) -> Int? {
   if not is_recent_year(word_at(words, 0)) or not months.has(word_at(words, 1)) { return none }
+
   size = 1 + (try with_month(words[1..]))
   if is_year(words[size - 1]) { none } else { size }
 }
 
 fn with_month(words: [Text]) -> Int? {
   day_end = end_of_day(words, 0) else 0
-  month = if day_end == 0 { 0 } else { phrases.skip(words, day_end, ["of", ",", "/"]) }
+  month = if day_end == 0 { 0 } else { splitting.skip(words, day_end, ["of", ",", "/"]) }
   is_verb = word_at(words, month + 1) is "be" | "have" | "not"
   if not months.has(word_at(words, month)) or is_verb { return none }
 
   // With a number on each side, one is a time: "20 March 7", but "7 March 20th" and "7, March 20".
   is_day_first = day_end > 0 and word_at(words, day_end) != ","
-  next = phrases.skip(words, month + 1, ["the", ",", "/"])
+  next = splitting.skip(words, month + 1, ["the", ",", "/"])
   if end_of_day(words, next) is some(end) and not is_time_at(words, end - 1) {
     is_plainly_day = end > next + 1 or end_of_year(words, end) is not none
     if is_plainly_day or (not is_day_first and words[month + 1] != ",") {
@@ -93,6 +95,7 @@ fn end_of_day(words: [Text], at: Int) -> Int? {
   day = try day_number(word_at(words, at))
   next = word_at(words, at + 1)
   if next is "-" | "=" | "/" and day_number(word_at(words, at + 2)) == day + 1 { return at + 3 }
+
   if next is "st" | "nd" | "rd" | "th" or (day % 10 == 0 and ordinals.has(next)) {
     at + 2
   } else {
@@ -102,7 +105,7 @@ fn end_of_day(words: [Text], at: Int) -> Int? {
 
 // After a pause, "1920" is more likely a time than a year.
 fn end_of_year(words: [Text], at: Int) -> Int? {
-  next = phrases.skip(words, at, [",", "/", "of", "in"])
+  next = splitting.skip(words, at, [",", "/", "of", "in"])
   year = word_at(words, next)
   is_likely = if word_at(words, at) == "," { is_recent_year(year) } else { is_year(year) }
   if is_likely and not is_time_at(words, next) { next + 1 } else { none }

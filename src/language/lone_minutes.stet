@@ -1,7 +1,8 @@
 // Finds the hour of minutes that have come apart from it, as in "6: 20" and "6:15 or 20". Alone,
 // that 20 would be 8 pm.
+import ./amounts { whole_number }
 import ./counts
-import ./phrases { Wordings, whole_number }
+import ./phrases { Wordings }
 
 const gaps: List<Str> = ", um er hrs oclock".words().list()
 const links: List<Str> = counts.links_and_pauses + "and pm".words().list()

@@ -1,7 +1,9 @@
 // Rewords a time that's counted from another, as in "10 till 7", so that its numbers aren't hours.
+import ./amounts { Amount, whole_number }
 import ./asides
 import ./counts
-import ./phrases { Amount, Wordings, whole_number, word_at }
+import ./phrases { Wordings }
+import ./splitting { word_at }
 
 // Puts "to" for each "till" that leads up to a number.
 internal fn with_to_for_till(words: [Text], harmless: Wordings) -> List<Text> {
@@ -56,7 +58,7 @@ internal fn with_added_minutes(words: [Text], harmless: Wordings) -> List<Text> 
       reworded.extend(words[at..start])
       reworded.append(["{count.value}", "minutes", side, "sunset"])
       at = start + count.end
-      start = phrases.skip(words, at, counts.links_and_pauses)
+      start = splitting.skip(words, at, counts.links_and_pauses)
       previous = count.value
     }
   }

@@ -1,6 +1,8 @@
 // Reads where in the sky a witness saw it, as in "a fist left of the sunset" or "three fingers up".
 import ../estimates { Estimate, Reading, Scale }
-import ./phrases { Amount, Phrase, Wordings, whole_number, word_at }
+import ./amounts { Amount, whole_number }
+import ./phrases { Phrase, Wordings }
+import ./splitting { word_at }
 
 const harmless_in_direction: Wordings = phrases.wordings("""
   facing, faced, looking, looked, to, toward, towards, in, at, near, due, straight, directly, and,
@@ -11,7 +13,7 @@ const harmless_in_direction: Wordings = phrases.wordings("""
 
 pub fn read_direction(answer: Str) -> Reading {
   claim if result.clarity == :clear { phrases.has_no_stray_sign(answer) }
-  claim if result.clarity == :clear { has_only_direction_words(phrases.words_of(answer)) }
+  claim if result.clarity == :clear { has_only_direction_words(splitting.words_of(answer)) }
 
   reading = phrases.read(answer, harmless_in_direction, words => direction_at(words))
 
@@ -21,7 +23,7 @@ pub fn read_direction(answer: Str) -> Reading {
     return reading.doubted()
   }
 
-  if phrases.has_number_for_thing(phrases.words_of(answer)) { reading.doubted() } else { reading }
+  if phrases.has_number_for_thing(splitting.words_of(answer)) { reading.doubted() } else { reading }
 }
 
 const bearing_margin = 8
@@ -64,14 +66,14 @@ fn from_sunset(words: [Text]) -> Phrase? {
   }
 
   distance = try length(words, max_distance)
-  side = phrases.skip(words, distance.end, ["to", "the", "width", "widths"])
+  side = splitting.skip(words, distance.end, ["to", "the", "width", "widths"])
   value = match word_at(words, side) {
     "left" => -distance.value
     "right" => distance.value
     else => return none
   }
 
-  anchor = phrases.skip(words, side + 1, ["of", "from", "where", "the"])
+  anchor = splitting.skip(words, side + 1, ["of", "from", "where", "the"])
   if word_at(words, anchor) is not ("sunset" | "sun") { return none }
   phrase(:right_of_sunset, value, margin_of(distance.value), anchor + 1)
 }
@@ -88,7 +90,7 @@ const compass_points: List<Str> =
 // Takes the longest run of words that names one point, as "west south west" does.
 fn compass_point(words: [Text]) -> Phrase? {
   // "A little south of west" is west-south-west, but "a little south" isn't south.
-  start = phrases.skip(words, 0, ["a", "bit", "little", "slightly"])
+  start = splitting.skip(words, 0, ["a", "bit", "little", "slightly"])
   if word_at(words, start + 1) == "of" and initials(word_at(words, start + 2)) is some(main) {
     first = try initials(word_at(words, start))
     return point("{main}{first}{main}", start + 3) else point("{main}{main}{first}", start + 3)
@@ -128,12 +130,12 @@ const harmless_in_height: Wordings = phrases.wordings("""
 
 pub fn read_height(answer: Str) -> Reading {
   claim if result.clarity == :clear { phrases.has_no_stray_sign(answer) }
-  claim if result.clarity == :clear { has_only_height_words(phrases.words_of(answer)) }
+  claim if result.clarity == :clear { has_only_height_words(splitting.words_of(answer)) }
 
   reading = phrases.read(answer, harmless_in_height, words => height_at(words))
 
   // These are harmless beside a measure, but in "not sure, quite low" they stand in for one.
-  has_hint = phrases.words_of(answer).any(word => word is "low" | "high")
+  has_hint = splitting.words_of(answer).any(word => word is "low" | "high")
   if has_hint { reading.saying_more() } else { reading }
 }
 
@@ -151,7 +153,7 @@ spec fn is_height_word(word: Str) -> Bool {
 }
 
 spec fn is_length_word(word: Str) -> Bool {
-  phrases.is_amount_word(word) or degrees_in(word) is not none or word is "width" | "widths"
+  amounts.is_amount_word(word) or degrees_in(word) is not none or word is "width" | "widths"
 }
 
 fn height_at(words: [Text]) -> Phrase? {
@@ -165,7 +167,7 @@ fn height_at(words: [Text]) -> Phrase? {
 // A height above anything but the horizon leaves "above" unread, which makes the answer vague.
 fn measured_height(words: [Text]) -> Phrase? {
   height = try length(words, 90)
-  anchor = phrases.skip(words, height.end, ["width", "widths", "up", "above", "over", "the"])
+  anchor = splitting.skip(words, height.end, ["width", "widths", "up", "above", "over", "the"])
   size = if is_horizon(word_at(words, anchor)) { anchor + 1 } else { height.end }
   phrase(:above_horizon, height.value, margin_of(height.value), size)
 }
@@ -184,7 +186,7 @@ fn named_height(words: [Text]) -> Phrase? {
 fn is_horizon(word: Str) -> Bool { word is "horizon" | "skyline" | "ground" | "sea" }
 
 fn length(words: [Text], largest: Int) -> Amount? {
-  found = try phrases.amount(words, unit => degrees_in(unit))
+  found = try amounts.amount(words, unit => degrees_in(unit))
   if found.value <= largest { found } else { none }
 }
 

@@ -1,6 +1,8 @@
 // Reads how it was tilted, as in "bright side at five o'clock" or "horns pointing up and left".
 import ../estimates { Estimate, Reading }
-import ./phrases { Phrase, Wordings, whole_number, word_at }
+import ./amounts { whole_number }
+import ./phrases { Phrase, Wordings }
+import ./splitting { word_at }
 
 // These face away from the bright edge.
 const hollow_side: List<Str> = "horns tips points ends opening open hollow dark".words().list()
@@ -27,10 +29,10 @@ const fillers: List<Str> = """
 
 pub fn read_tilt(answer: Str) -> Reading {
   claim if result.clarity == :clear { phrases.has_no_stray_sign(answer) }
-  claim if result.clarity == :clear { has_only_tilt_words(phrases.words_of(answer)) }
+  claim if result.clarity == :clear { has_only_tilt_words(splitting.words_of(answer)) }
 
   reading = phrases.read(answer, harmless, words => phrase_at(words))
-  said = phrases.words_of(answer)
+  said = splitting.words_of(answer)
 
   // In "a crescent and a star", the point of light is something else that was in the sky.
   is_other_light =
@@ -88,7 +90,7 @@ spec fn has_only_tilt_words(words: [Text]) -> Bool {
 
 // Only proofs use this list. A phrase that takes a word which isn't on it fails them.
 spec fn is_tilt_word(word: Str) -> Bool {
-  phrases.is_number(word.bytes)
+  amounts.is_number(word.bytes)
     or hollow_side.has(word)
     or fillers.has(word)
     or word is "smile" | "boat" | "bowl" | "cup" | "u" | "frown" | "arch" | "rainbow" | "umbrella"
@@ -121,7 +123,7 @@ fn from_hollow_side(words: [Text]) -> Phrase? {
     else => return none
   }
 
-  Phrase { estimate, size, .. } = try facing(words, phrases.skip(words, name_size, fillers))
+  Phrase { estimate, size, .. } = try facing(words, splitting.skip(words, name_size, fillers))
   hollow = try estimate
   edge((hollow.value + 180) % 360, hollow.margin, size)
 }
@@ -147,7 +149,7 @@ fn facing(words: [Text], at: Int) -> Phrase? {
   }
 
   angle = try side_at(words, at)
-  next = phrases.skip(words, at + 1, ["and", "to", "the", "slightly"])
+  next = splitting.skip(words, at + 1, ["and", "to", "the", "slightly"])
   match (angle, side_at(words, next)) {
     (0, some(90)) | (90, some(0)) => edge(45, 45, next + 1)
     (180, some(90)) | (90, some(180)) => edge(135, 45, next + 1)

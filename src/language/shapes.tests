@@ -1,6 +1,7 @@
 import ../comparison
 import ../flags
 import ../samples { account_with, sample_sky }
+import ./splitting
 
 test "a tilt is understood as the way that the bright edge faced" {
   (answer, degrees) = each(
@@ -146,7 +147,7 @@ test "whatever comes before it, a clear points is the verb pointed, unless it ha
   (before, place) = (each(any_wording()), each(places))
   for opening in ["", "the bright ", "a thin crescent, its "] {
     answer = "{opening}{before} points {place}"
-    is_noun = phrases.words_of("{opening}{before}").last() is some("the" | "its" | "with" | "had")
+    is_noun = splitting.words_of("{opening}{before}").last() is some("the" | "its" | "with" | "had")
     meant = "{opening}{before} {if is_noun { "horns" } else { "pointed" }} {place}"
     expect (answer, read_tilt(answer).best()) == (answer, read_tilt(meant).best())
   }

@@ -1,10 +1,12 @@
 // Reads when a witness saw it, as in "twenty to seven" or "half an hour after maghrib".
 import ../estimates { Estimate, Reading, Topic }
+import ./amounts { Amount, whole_number }
 import ./asides
 import ./counts
 import ./lone_minutes { minute_of_hour }
 import ./offsets
-import ./phrases { Amount, Phrase, Wordings, whole_number, word_at }
+import ./phrases { Phrase, Wordings }
+import ./splitting { word_at }
 
 const margin_minutes = 10
 
@@ -19,10 +21,10 @@ const harmless: Wordings = phrases.wordings("""
 // The witness may have meant something else, so they're still asked again.
 pub fn read(answer: Str) -> Reading {
   claim if result.clarity == :clear { phrases.has_no_stray_sign(answer) }
-  claim if result.clarity == :clear { has_only_time_words(phrases.words_of(answer)) }
+  claim if result.clarity == :clear { has_only_time_words(splitting.words_of(answer)) }
 
   as_said = phrases.read(answer, harmless, words => phrase_at(words))
-  said = phrases.words_of(answer)
+  said = splitting.words_of(answer)
   whole = made_whole(said)
   if whole == said { return as_said }
   mended = phrases.read_words(whole, harmless, words => phrase_at(words))
@@ -34,7 +36,7 @@ pub fn added_to(reading: Reading, topic: Topic, answer: Str) -> Reading {
   claim if result.clarity == :clear { result == reading }
   claim if result.clarity != :clear { result.possible_times == read(answer).estimates }
 
-  whole = made_whole(phrases.words_of(answer))
+  whole = made_whole(splitting.words_of(answer))
   found = phrases.read_words(whole, harmless, words => unmistakable_at(words, topic)).estimates
   if found.is_empty() and reading.clarity == :clear { return reading }
   Reading {
@@ -138,7 +140,7 @@ fn from_sunset(words: [Text]) -> Phrase? {
   }
 
   // "1/2 hours" may be one or two of them.
-  is_doubtful = words is [count, "hours" | "hrs", ..] and phrases.hundredths_in(count) is not none
+  is_doubtful = words is [count, "hours" | "hrs", ..] and amounts.hundredths_in(count) is not none
   Phrase { ..phrase(:after_sunset, minutes, duration.end + 2), is_doubtful }
 }
 
@@ -148,7 +150,7 @@ fn range_of_hours(words: [Text]) -> Phrase? {
   claim takes_only_time_words(result, words)
 
   has_opener = word_at(words, 0) is "from" | "between"
-  start = if has_opener { phrases.skip(words, 1, counts.hedges) } else { 0 }
+  start = if has_opener { splitting.skip(words, 1, counts.hedges) } else { 0 }
   [digits, "to", end, ..] = words[start..] else return none
   (first, last) = (try whole_number(digits), try whole_number(end.replace(".", ":").cut(':').0))
   is_range = if has_opener { first < last } else { first > 12 and last == first + 1 }
@@ -205,7 +207,7 @@ fn usual_minutes(word: Str) -> Int? {
 fn past_or_to(words: [Text]) -> Phrase? {
   claim takes_only_time_words(result, words)
 
-  at = phrases.skip(words, 1, ["minutes"])
+  at = splitting.skip(words, 1, ["minutes"])
   minutes = match word_at(words, 0) {
     "quarter" => 15
     "half" => 30
@@ -289,7 +291,7 @@ fn is_counting(words: [Text]) -> Bool {
 // An hour that could be either isn't guessed at, unless it's an ordinary one for an evening.
 fn on_the_hour(words: [Text], last: Int, digits: Str, offset: Int) -> Phrase? {
   said = try whole_number(digits)
-  next = phrases.skip(words, last + 1, ["oclock", "ish"])
+  next = splitting.skip(words, last + 1, ["oclock", "ish"])
   suffix = word_at(words, next)
   hour = match said {
     1..=12 if suffix == "am" => said % 12 + 24

@@ -1,3 +1,5 @@
+import ./splitting
+
 fn understood(answer: Str) -> Text { read(answer).best()?.in_words() else "not understood" }
 
 fn times_in(answer: Str) -> List<Text> { read(answer).estimates.map(found => found.in_words()) }
@@ -342,7 +344,8 @@ const plain_times: List<Str> = """
 
 // "From five to seven" may be a range, which is never clear and ends at 7 pm.
 fn makes_a_range(opening: Str, time: Str) -> Bool {
-  last = phrases.words_of(opening).last_where(word => not counts.hedges.has(word)) else return false
+  last =
+    splitting.words_of(opening).last_where(word => not counts.hedges.has(word)) else return false
   last is "from" | "between" and time == "five to seven"
 }
 
