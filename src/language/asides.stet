@@ -2,6 +2,7 @@
 import ./amounts { Amount, whole_number }
 import ./counts
 import ./phrases { Wordings }
+import ./signs
 import ./splitting { word_at }
 
 // Without a limit, each word of a long answer could look through all the rest.
@@ -131,7 +132,7 @@ fn carries_number_on(previous: Str, number: Int, aside: [Text], rest: [Text]) ->
     ["hrs", _, "am" | "pm", ..] => false  // as in "2h30 am"
     ["hour" | "hr" | "hrs", ..] => number < 4
     ["after" | "before" | "past", "sunset", ..] =>
-      (is_rough_count or previous == "-") and is_unbroken
+      (is_rough_count or previous == signs.dash) and is_unbroken
     ["after" | "before" | "past" | "to", hour, ..] if is_amount(hour) => is_rough_count
     ["or" | "to", ..] => is_unbroken and counts.starts_with_count(rest[1..])
     _ if aside.any(word => is_joiner(word)) => false
@@ -157,7 +158,7 @@ fn joins_counts(first: Str, joiner: Str, aside: [Text], second: Str) -> Bool {
   aside is not ["so", ..] and (other - number is 1..=5 or counts.steps_up(number, other))
 }
 
-fn is_joiner(word: Str) -> Bool { word is "to" | "or" | "and" | "-" | "=" }
+fn is_joiner(word: Str) -> Bool { word is "to" | "or" | "and" | signs.dash | signs.hyphen }
 
 fn is_amount(word: Str) -> Bool {
   word[0].is_digit() or word is "a" | "an" | "half" | "quarter"

@@ -1,13 +1,14 @@
 // Finds counts of minutes. In "10 or 15 minutes after sunset", only the words after the 15 show
 // that the 10 is one, and not an hour.
 import ./amounts { Amount, whole_number }
+import ./signs
 import ./splitting { word_at }
 
 // A count of `size` words, which shares its ending with a later count. That ending, such as "after
 // sunset" or "past 6", starts at `ending`, and is none if the words are too loosely joined to tell.
 internal data Count { minutes: Int, size: Int, ending: Int? }
 
-const joiners: List<Str> = "to or - =".words().list()
+const joiners: List<Str> = ["to", "or", signs.dash, signs.hyphen]
 
 internal const hedges: List<Str> =
   "about around roughly approximately maybe perhaps even ish".words().list()
@@ -18,7 +19,8 @@ internal const links_and_pauses: List<Str> = links + ",".words().list()
 internal spec fn is_count_word(word: Str) -> Bool {
   amounts.is_amount_word(word)
     or hedges.has(word)
-    or word is "between" | "to" | "-" | "=" | "minutes" | "hour" | "hours" | "hr" | "hrs"
+    or word is "between" | "to" | signs.dash | signs.hyphen | "minutes" | "hour" | "hours" | "hr"
+      | "hrs"
 }
 
 spec fn takes_only_count_words(count: Count?, words: [Text]) -> Bool {
@@ -100,10 +102,10 @@ fn without_unit(words: [Text]) -> Count? {
 
 fn is_range_with_no_unit(first: Int, link: [Text], second: Int, ending: [Text]) -> Bool {
   is_from_sunset = ending is ["after" | "before" | "past", "sunset", ..]
-  if link.has("-") { return is_from_sunset }
+  if link.has(signs.dash) { return is_from_sunset }
 
   // "Ten-twelve after sunset" is a range, but "seven-thirty after sunset" is a clock time.
-  if link.has("=") { return is_from_sunset and second - first is 1..=5 }
+  if link.has(signs.hyphen) { return is_from_sunset and second - first is 1..=5 }
 
   // Nobody means 9:45 pm by "15 to 22 after sunset".
   second > 12 and word_at(ending, 0) is "after" | "before"

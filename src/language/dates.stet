@@ -1,5 +1,6 @@
 // Finds dates, as in "20 March 2026" or "20/03/2026", so that their numbers aren't read as times.
 import ./amounts { whole_number }
+import ./signs
 import ./splitting { word_at }
 
 const months: List<Str> = """
@@ -47,9 +48,9 @@ fn size_of_date(words: [Text]) -> Int? {
 fn in_numbers(words: [Text]) -> Int? {
   size = match words {
     [dotted, ..] if dotted.count(".") == 2 => 1
-    [year, "/" | "-", month, "/" | "-", day, ..]
+    [year, "/" | signs.dash, month, "/" | signs.dash, day, ..]
       if is_recent_year(year) and is_day_and_month(day, month) => 5
-    [a, "/" | "-", b, "/" | "-", year, ..]
+    [a, "/" | signs.dash, b, "/" | signs.dash, year, ..]
       if words[1] == words[3]
         and (is_day_and_month(a, b) or is_day_and_month(b, a))
         and (is_year(year) or year.size == 2) => 5
@@ -94,7 +95,9 @@ fn end_of_day(words: [Text], at: Int) -> Int? {
   if ordinals.has(word_at(words, at)) { return at + 1 }
   day = try day_number(word_at(words, at))
   next = word_at(words, at + 1)
-  if next is "-" | "=" | "/" and day_number(word_at(words, at + 2)) == day + 1 { return at + 3 }
+  if next is signs.dash | signs.hyphen | "/" and day_number(word_at(words, at + 2)) == day + 1 {
+    return at + 3
+  }
 
   if next is "st" | "nd" | "rd" | "th" or (day % 10 == 0 and ordinals.has(next)) {
     at + 2

@@ -3,6 +3,7 @@
 import ./amounts { whole_number }
 import ./counts
 import ./phrases { Wordings }
+import ./signs
 
 const gaps: List<Str> = ", um er hrs oclock".words().list()
 const links: List<Str> = counts.links_and_pauses + "and pm".words().list()
@@ -31,7 +32,7 @@ internal fn add(edit words: List<Text>, digits: Str) {
 internal fn with_last_digits(words: [Text], harmless: Wordings) -> List<Text> {
   var kept = List<Text>()
   for at, word in words {
-    end = start_of_run(kept, [",", "-", "um", "er"])
+    end = start_of_run(kept, [",", signs.dash, "um", "er"])
     if 0 < end < kept.size
         and whole_number(kept[end - 1]) is some(tens)
         and tens is 20 | 30 | 40 | 50
@@ -50,18 +51,18 @@ internal fn with_last_digits(words: [Text], harmless: Wordings) -> List<Text> {
 
 // `broken` is the tens and the pause after them, and `rest` starts with the digit.
 fn is_last_digit(before: [Text], broken: [Text], rest: [Text], harmless: Wordings) -> Bool {
-  hour_end = start_of_run(before, ["-", "="])
+  hour_end = start_of_run(before, [signs.dash, signs.hyphen])
   if hour_end > 0 and whole_number(before[hour_end - 1]) is some(hour) {
     // A later hour, as in "six thirty - seven", is a time of its own.
     return whole_number(rest[0]) is some(digit)
       and digit <= hour % 12
       and phrases.starts_harmless(rest[1..], harmless)
-      and rest is not [_, "to" | "-" | "=" | "oclock", ..]
+      and rest is not [_, "to" | signs.dash | signs.hyphen | "oclock", ..]
       and not counts.starts_with_count(rest)
   }
 
   // "20, 5 minutes" starts with an hour, and "50-5 minutes" is a range.
-  broken[0] != "20" and not broken.has("-") and rest is [_, "minutes", "after" | "past", ..]
+  broken[0] != "20" and not broken.has(signs.dash) and rest is [_, "minutes", "after" | "past", ..]
 }
 
 // Returns where the words end, apart from any of `listed`.

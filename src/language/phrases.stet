@@ -2,6 +2,7 @@
 import unicode
 import ../estimates { Clarity, Estimate, Reading }
 import ./amounts { whole_number }
+import ./signs
 import ./splitting { word_at }
 
 // A phrase of `size` words. One with no estimate is understood, but adds nothing. A doubtful one
@@ -95,9 +96,10 @@ spec fn is_in_phrase(words: [Text], at: Int, phrase_at: fn([Text]) -> Phrase?) -
   }
 }
 
-// Whether the word at `at` is a pause, a hedge, or in a whole wording from one of the lists.
+// Whether the word at `at` is a pause, a dash, a hedge, or in a whole wording from one of the
+// lists.
 internal spec fn is_harmless_at(words: [Text], at: Int, harmless: Wordings) -> Bool {
-  words.get(at) is some("," | "unsure")
+  words.get(at) is some("," | signs.dash | signs.hyphen | "unsure")
     or is_in_wording(words, at, harmless)
     or is_in_wording(words, at, always_harmless)
 }
@@ -125,12 +127,12 @@ internal const always_harmless: Wordings = wordings("""
   think, believe, guess, reckon, suppose, would say, id say, sure, pretty sure, certain, definitely,
   as far as i remember, as i recall, saw, seen, spotted, sighted, noticed, appeared, seemed, to be,
   yes, ok, okay, well, oh, um, er, hmm, sorry, actually, mean, meant, crescent, moon, new moon,
-  hilal, sliver, thin, faint, in the sky, up in the sky, -, =
+  hilal, sliver, thin, faint, in the sky, up in the sky
   """)
 
 // Returns how many words at the start are harmless.
 internal fn harmless_size(words: [Text], harmless: Wordings) -> Int? {
-  if words[0] == "," { return 1 }
+  if words[0] == "," or words[0] is signs.dash | signs.hyphen { return 1 }
 
   // "Not sure, maybe west" is a hedge, but "I didn't notice a dot" is a denial.
   if words[0] == "unsure" and word_at(words, 1) is "," | "but" | "maybe" | "exactly" | "i" {

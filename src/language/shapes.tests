@@ -140,7 +140,7 @@ const places: List<Str> = [
 // "Side points" is left out, since "side points pointed down" is about the horns.
 fn any_wording() -> List<Text> {
   listed = (harmless + phrases.always_harmless).filter(run => not run.has("points"))
-  listed.map(run => run.join(" ")) + ["", ",", "horns up,"]
+  listed.map(run => run.join(" ")) + ["", ",", "-", "=", "horns up,"]
 }
 
 test "whatever comes before it, a clear points is the verb pointed, unless it has to be the horns" {

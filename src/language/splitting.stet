@@ -4,6 +4,21 @@ import ./amounts { whole_number }
 import ./counts
 import ./dates
 import ./places
+import ./signs
+
+// Returns lower-case words, with numbers in ASCII digits and "," for any pause. The only other
+// signs that it keeps are those in signs.stet. No word is empty.
+internal fn words_of(answer: Str) -> List<Text> {
+  words = dates.joined(with_abbreviations(with_digits(with_fractions(pieces_of(answer)))))
+
+  // Outside an abbreviation or a date, a slash is a pause.
+  var text = " {words.join(" ")} ".replace(" /", " ,")
+  for group in synonyms {
+    for other in group[1..] { text = text.replace(" {other} ", " {group[0]} ") }
+  }
+
+  text.words().map(word => copy word)
+}
 
 // Other ways of saying the same thing. Each is replaced by the first, in this order.
 const synonyms: List<List<Str>> = [
@@ -29,54 +44,73 @@ const names_of_sunset: List<Str> = [
   "the sun went down",
 ]
 
-// Returns lower-case words, with numbers in ASCII digits, "," for any pause and "-" for a dash
-// between two amounts. "=" is a hyphen that may bind two numbers into one time, as in "six-thirty".
-// None is empty.
-internal fn words_of(answer: Str) -> List<Text> {
+// A sign that matters only between two amounts, so `with_digits` drops it anywhere else.
+type Sign = hyphen | dash | bracket_or_ellipsis | other
+
+type Piece = word(Text) | sign(Sign)
+
+fn pieces_of(answer: Str) -> List<Piece> {
   chars = unicode.lower(answer).char_list()
-  var spaced = " "
+
+  // `spaced` has the words since the last sign.
+  var pieces = List<Piece>(), spaced = ""
   for at, c in chars {
-    is_after_digit = at > 0 and unicode.is_digit(chars[at - 1])
-    is_before_digit = at + 1 < chars.size and unicode.is_digit(chars[at + 1])
     if unicode.digit_value(c) is some(digit) {
       spaced.add_int(digit)
-      if not is_before_digit and chars.get(at + 1) is not some(':' | '.') { spaced.push(' ') }
+      is_number_going_on = is_digit_at(chars, at + 1) or chars.get(at + 1) is some(':' | '.')
+      if not is_number_going_on { spaced.push(' ') }
     } else if unicode.is_letter(c) {
       spaced.push_char(c)
-      if is_before_digit { spaced.push(' ') }
+      if is_digit_at(chars, at + 1) { spaced.push(' ') }
+    } else if spelling_at(chars, at, spaced) is some(spelling) {
+      spaced.add(spelling)
     } else {
-      spaced.add(match c {
-        '\'' | '’' | '‘' if is_inside_word(chars, at) => ""
-        ':' if is_after_digit and is_before_digit => ":"
-        '.' if is_after_digit and is_before_digit => "."
-        '.' if is_before_digit and starts_fraction(chars[..at]) => " 0."
-        '-' | '−' if is_before_digit and is_sign(chars[..at]) => " minus "
-        '-' | '‐' | '‑' if is_inside_word(chars, at) => " = "
-        '-' | '−' | '‐' | '‑' | '–' | '—' => " - "
-        '°' => " degrees "
-        '½' => " half "
-        '~' | '≈' => " about "
-        '@' => " at "
-        '&' => " and "
-        '+' if names_of_sunset.any(name => spaced.trim_end().ends_with(name)) => " plus "
-        ',' | ';' | ':' | '!' | '?' | '\n' | '،' => " , "
-        '(' | ')' | '…' => " ( "
-        '.' | '/' => " {c} "
-        _ if c.is_space() or unicode.is_default_ignorable(c) => " "
-        else => " * "
-      })
+      move_words(edit spaced, edit pieces)
+      pieces.push(:sign(sign_at(chars, at)))
     }
   }
 
-  // Outside an abbreviation or a date, a slash is a pause.
-  words = dates.joined(with_abbreviations(with_digits(with_fractions(spaced))))
-  var text = " {words.join(" ")} ".replace(" /", " ,")
-  for group in synonyms {
-    for other in group[1..] { text = text.replace(" {other} ", " {group[0]} ") }
-  }
-
-  text.words().map(word => copy word)
+  move_words(edit spaced, edit pieces)
+  pieces
 }
+
+fn move_words(edit spaced: Text, edit pieces: List<Piece>) {
+  for word in spaced.words() { pieces.push(:word(copy word)) }
+  spaced.clear()
+}
+
+// How a character that's no letter or digit is written among the words, or none if it's a `Sign`.
+fn spelling_at(chars: [Char], at: Size, spaced: Str) -> Text? {
+  (c, is_before_digit) = (chars[at], is_digit_at(chars, at + 1))
+  is_inside_number = is_before_digit and is_digit_at(chars, at - 1)
+  match c {
+    '\'' | '’' | '‘' if is_inside_word(chars, at) => ""
+    ':' | '.' if is_inside_number => "{c}"
+    '.' if is_before_digit and starts_fraction(chars[..at]) => " 0."
+    '-' | '−' if is_before_digit and is_minus(chars[..at]) => " minus "
+    '°' => " degrees "
+    '½' => " half "
+    '~' | '≈' => " about "
+    '@' => " at "
+    '&' => " and "
+    '+' if names_of_sunset.any(name => spaced.trim_end().ends_with(name)) => " plus "
+    ',' | ';' | ':' | '!' | '?' | '\n' | '،' => " , "
+    '.' | '/' => " {c} "
+    _ if c.is_space() or unicode.is_default_ignorable(c) => " "
+    else => none
+  }
+}
+
+fn sign_at(chars: [Char], at: Size) -> Sign {
+  match chars[at] {
+    '-' | '‐' | '‑' if is_inside_word(chars, at) => :hyphen
+    '-' | '−' | '‐' | '‑' | '–' | '—' => :dash
+    '(' | ')' | '…' => :bracket_or_ellipsis
+    else => :other
+  }
+}
+
+fn is_digit_at(chars: [Char], at: Int) -> Bool { chars.get(at) is some(c) and unicode.is_digit(c) }
 
 // Whether the sign at `at` has no space on either side.
 fn is_inside_word(chars: [Char], at: Int) -> Bool {
@@ -90,48 +124,48 @@ fn starts_fraction(before: [Char]) -> Bool {
 }
 
 // Whether a dash that follows these is a minus sign. It isn't in "15 -20" or "15min-20min".
-fn is_sign(before: [Char]) -> Bool {
+fn is_minus(before: [Char]) -> Bool {
   last = before.find_last_where(c => c != ' ') else return true
   not unicode.is_digit(before[last])
     and not (last + 1 == before.size and unicode.is_letter(before[last]))
 }
 
-// Splits the text at its spaces, but makes one word of a fraction before "hour", as in "1/2 hour".
-fn with_fractions(text: Str) -> List<Text> {
-  words = text.words().map(word => copy word)
-  var kept = List<Text>(), at = 0
-  while at < words.size {
-    if fraction_at(words, at) is some(fraction) {
-      end = skip(words, at + 3, ["th", "ths"])
+// Makes one word of a fraction before "hour", as in "1/2 hour".
+fn with_fractions(pieces: [Piece]) -> List<Piece> {
+  var kept = List<Piece>(), at = 0
+  while at < pieces.size {
+    if leading_fraction(pieces[at..]) is some(fraction) {
+      var end = at + 3
+      while pieces[end..] is [:word("th" | "ths"), ..] { end += 1 }
 
       // The first end of "1/2 to 3/4 hour" is given the unit too.
-      is_first_end = word_at(words, end) is "to" | "or" | "and" | "-" | "="
-        and fraction_at(words, end + 1) is not none
-        and is_hour_next(words, end + 4)
-      if is_first_end or is_hour_next(words, end) {
-        kept.push(fraction)
-        if is_first_end { kept.push("hour") }
+      is_first_end = pieces[end..] is [:word("to" | "or" | "and") | :sign(:dash | :hyphen), ..]
+        and leading_fraction(pieces[end + 1..]) is not none
+        and is_hour_next(pieces[end + 4..])
+      if is_first_end or is_hour_next(pieces[end..]) {
+        kept.push(:word(fraction))
+        if is_first_end { kept.push(:word("hour")) }
         at = end
         continue
       }
     }
 
-    kept.push(words[at])
+    kept.push(pieces[at])
     at += 1
   }
 
   kept
 }
 
-fn fraction_at(words: [Text], at: Int) -> Text? {
-  if word_at(words, at + 1) != "/" { return none }
-  fraction = "{words[at]}/{word_at(words, at + 2)}"
+fn leading_fraction(pieces: [Piece]) -> Text? {
+  [:word(above), :word("/"), :word(below), ..] = pieces else return none
+  fraction = "{above}/{below}"
   if amounts.hundredths_in(fraction) is none { none } else { fraction }
 }
 
-fn is_hour_next(words: [Text], at: Int) -> Bool {
-  word_at(words, skip(words, at, ["of", "a", "an", "=", "-", "(", "*"])) is "hour" | "hours" | "hr"
-    | "hrs" | "h"
+fn is_hour_next(pieces: [Piece]) -> Bool {
+  pieces.first_where(piece => piece is not :sign(_) | :word("of" | "a" | "an"))
+    is some(:word("hour" | "hours" | "hr" | "hrs" | "h"))
 }
 
 const small_numbers: List<Str> = """
@@ -142,35 +176,37 @@ const small_numbers: List<Str> = """
 
 const tens: List<Str> = "twenty thirty forty fifty sixty seventy eighty ninety".words().list()
 
-// Turns "six forty-five" into "6" and "45", and drops any sign that isn't between two amounts. In
-// `said`, "=" is a hyphen with no spaces, "-" any other dash, "(" a bracket and "*" another sign.
-fn with_digits(said: [Text]) -> List<Text> {
-  var words = List<Text>(), last_spelled: Int? = none, open_signs = ""
-  for word in said {
-    if word is "=" | "-" | "(" | "*" {
-      open_signs.add(word)
-      continue
+// Turns "six forty-five" into "6" and "45", and drops any sign that isn't between two amounts.
+fn with_digits(pieces: [Piece]) -> List<Text> {
+  var words = List<Text>(), last_spelled: Int? = none, open_signs = List<Sign>()
+  for piece in pieces {
+    word = match piece {
+      :word(text) => text
+      :sign(sign) => {
+        open_signs.push(sign)
+        continue
+      }
     }
 
     spelled = spelled_number(word)
-    (previous, signs) = (replace(edit last_spelled, spelled), replace(edit open_signs, ""))
+    (previous, between) = (replace(edit last_spelled, spelled), replace(edit open_signs, []))
     next: Text = if spelled is some(number) { "{number}" } else { word }
     if previous is some(base) and base >= 20 and spelled is some(unit) and 1 <= unit <= 9 {
-      if signs is "" | "=" {
+      if between is [] | [:hyphen] {
         words[words.size - 1] = "{base + unit}"
         continue
       }
 
       // Before a pause, twenty would be taken for the hour.
-      words.push(if base == 20 { "-" } else { "," })
+      words.push(if base == 20 { signs.dash } else { "," })
     } else if words.last() is some(last) and is_between_amounts(last, next) {
       is_in_words = previous is not none or spelled is not none
-      if signs == "=" and is_in_words and whole_number(last) is not none {
-        words.push("=")
-      } else if signs.has('-') or signs.has('=') {
-        words.push("-")
-      } else if signs.has('(')
-          or (signs.has('*') and previous is not none and spelled is not none) {
+      if between is [:hyphen] and is_in_words and whole_number(last) is not none {
+        words.push(signs.hyphen)
+      } else if between.has(:dash) or between.has(:hyphen) {
+        words.push(signs.dash)
+      } else if between.has(:bracket_or_ellipsis)
+          or (between.has(:other) and previous is not none and spelled is not none) {
         words.push(",")
       }
     }

@@ -6,6 +6,7 @@ import ./counts
 import ./lone_minutes { minute_of_hour }
 import ./offsets
 import ./phrases { Phrase, Wordings }
+import ./signs
 import ./splitting { word_at }
 
 const margin_minutes = 10
@@ -242,7 +243,8 @@ fn on_the_clock(words: [Text]) -> Phrase? {
     return on_the_hour(words, 2, first, minutes)
   }
 
-  if words is [_, "-" | "=", digits, ..] and minute_of_hour(digits) is some(minutes) {
+  if words is [_, signs.dash | signs.hyphen, digits, ..]
+      and minute_of_hour(digits) is some(minutes) {
     return across_a_dash(words, minutes)
   }
 
@@ -257,7 +259,8 @@ fn on_the_clock(words: [Text]) -> Phrase? {
 // "6-20" may be a range, so it's never clear, though "six-twenty" is. "18-19" and its like in words
 // may be two hours, and are as late as the later way to read them.
 fn across_a_dash(words: [Text], minutes: Int) -> Phrase? {
-  proved require words is [_, "-" | "=", _, ..] and whole_number(words[2]) is not none
+  proved require words is [_, signs.dash | signs.hyphen, _, ..]
+    and whole_number(words[2]) is not none
   claim takes_only_time_words(result, words)
 
   (first, second) = (words[0], words[2])
@@ -269,7 +272,7 @@ fn across_a_dash(words: [Text], minutes: Int) -> Phrase? {
     latest = next_hour
   }
 
-  Phrase { ..latest, is_doubtful: words[1] == "-" or may_be_next_hour }
+  Phrase { ..latest, is_doubtful: words[1] == signs.dash or may_be_next_hour }
 }
 
 // A number alone is an hour unless it may be counting something, as in "with 5 friends". A harmless
@@ -279,7 +282,7 @@ fn is_counting(words: [Text]) -> Bool {
   match words[1..] {
     ["am", ..] => false
     ["to" | "from", "sunset", ..] => true
-    ["to" | "-" | "=", next, ..] if next[0].is_digit() => true
+    ["to" | signs.dash | signs.hyphen, next, ..] if next[0].is_digit() => true
     ["and", ..] => counts.starts_with_count(words[2..])
     else => not phrases.starts_harmless(words[1..], harmless)
   }

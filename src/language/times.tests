@@ -317,12 +317,9 @@ expect values_in("maghrib plus 15, maybe 20") == [15, 20]
 
 // ---- Harmless words
 
-// These come from the lists themselves, so a wording that's added later is tried too. A dash is
-// left out, since it's only a word between two amounts.
+// These come from the lists themselves, so a wording that's added later is tried too.
 fn harmless_wordings() -> List<Text> {
-  (harmless + phrases.always_harmless)
-    .map(run => run.join(" "))
-    .filter(wording => wording is not "-" | "=")
+  (harmless + phrases.always_harmless).map(run => run.join(" "))
 }
 
 const plain_times: List<Str> = """
