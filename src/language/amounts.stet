@@ -1,4 +1,5 @@
 // Reads numbers and amounts, as in "20 minutes" or "a fist and a half".
+import ./hours
 import ./splitting { word_at }
 
 // Nothing that a witness measures takes more than three digits.
@@ -71,7 +72,7 @@ fn hundredths(words: [Text], at: Int) -> Amount? {
     // A larger number is more likely a clock time's, as in "6 30 1/4 hour after sunset".
     [number, fraction, ..]
       if whole_number(number) is some(whole)
-        and whole <= 12
+        and whole <= hours.on_a_clock_face
         and hundredths_in(fraction) is some(part) => Amount {
           value: 100 * whole + part,
           end: splitting.skip(words, at + 2, ["of", "a", "an"]),

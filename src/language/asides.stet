@@ -1,6 +1,7 @@
 // Finds harmless words that interrupt a time, as in "55 minutes, I think, after sunset".
 import ./amounts { Amount, whole_number }
 import ./counts
+import ./hours
 import ./phrases { Wordings }
 import ./signs
 import ./splitting { word_at }
@@ -66,9 +67,9 @@ internal fn with_counts_joined(words: [Text], harmless: Wordings) -> List<Text> 
 
 // "6 hrs" and "18 hours" may be clock times, but "4 hours" isn't one.
 fn whole_hours(words: [Text]) -> Amount? {
-  hours = try whole_number(words[0])
-  if hours <= 12 and word_at(words, 1) is "hour" | "hours" | "hr" {
-    Amount { value: hours * 60, end: 2 }
+  number = try whole_number(words[0])
+  if number <= hours.on_a_clock_face and hours.is_only_a_length(word_at(words, 1)) {
+    Amount { value: number * 60, end: 2 }
   } else {
     none
   }
@@ -97,14 +98,18 @@ internal fn end_of_aside(words: [Text], start: Int, harmless: Wordings) -> Int {
 fn carries_on(previous: Str, word: Str, aside: [Text], rest: [Text]) -> Bool {
   next = rest[0]
   match word {
+    // A fraction in words goes on only to an hour that's in words too.
     "a" | "an" => next is "hour" | "half"
     "half" | "quarter" | "quarters" | "of" =>
       next is "of" | "a" | "an" | "hour" | "hours" | "past" | "to" | "after" | "before"
 
     // "19 hrs, just after sunset" is a clock time.
-    "hours" | "hrs" if whole_number(previous) is some(4..=23) => false
-    "minutes" | "hour" | "hours" | "hr" | "hrs" =>
-      next is "after" | "before" | "past" or (is_joiner(next) and is_amount(word_at(rest, 1)))
+    _
+      if hours.is_plural(word)
+        and whole_number(previous) is some(hour)
+        and hours.is_evening_hour(hour) => false
+    _ if counts.minutes_per(word) is not none => next is "after" | "before" | "past"
+      or (counts.is_joiner(next) and is_amount(word_at(rest, 1)))
     "to" | "or" | "and" => is_amount(next) and joins_counts(previous, word, aside, next)
     "after" | "before" | "past" => next == "sunset" or is_amount(next)
     "at" | "around" => next == "sunset"
@@ -117,10 +122,11 @@ fn carries_on(previous: Str, word: Str, aside: [Text], rest: [Text]) -> Bool {
 fn carries_number_on(previous: Str, number: Int, aside: [Text], rest: [Text]) -> Bool {
   // As in "1 and 1/2 hours", but not in "at 7, 1/2 hour after sunset".
   if amounts.hundredths_in(rest[0]) is not none {
-    return number < 4 or (number <= 12 and word_at(rest, 1) == "hours")
+    return number < hours.first_of_evening
+      or (number <= hours.on_a_clock_face and word_at(rest, 1) == "hours")
   }
 
-  may_be_hour = number < 24
+  may_be_hour = number < hours.in_a_day
 
   // As in "at 7, just minutes after sunset".
   starts_afresh = aside.last() is some("a" | "an" | "just" | "only" | "right" | "shortly" | "soon")
@@ -128,21 +134,24 @@ fn carries_number_on(previous: Str, number: Int, aside: [Text], rest: [Text]) ->
   is_rough_count = not may_be_hour or number % 5 == 0
   is_unbroken = not may_be_hour or not aside.has(",")
   match rest {
+    // "Hours" in full is always counted, but "6, hr" and "6, hrs" may be on the clock.
     ["minutes" | "hours" | "quarters", ..] | ["and", "a", "half", ..] => true
     ["hrs", _, "am" | "pm", ..] => false  // as in "2h30 am"
-    ["hour" | "hr" | "hrs", ..] => number < 4
+    [unit, ..] if hours.is_unit(unit) => number < hours.first_of_evening
     ["after" | "before" | "past", "sunset", ..] =>
       (is_rough_count or previous == signs.dash) and is_unbroken
     ["after" | "before" | "past" | "to", hour, ..] if is_amount(hour) => is_rough_count
     ["or" | "to", ..] => is_unbroken and counts.starts_with_count(rest[1..])
-    _ if aside.any(word => is_joiner(word)) => false
+    _ if aside.any(word => counts.is_joiner(word)) => false
     [word, ..] if whole_number(word) is some(second) => if counts.starts_with_count(rest) {
       // As in "10, I think 15 minutes" or "8, I think 9 minutes".
       (counts.steps_up(number, second) or counts.is_first_try(number, rest))
         and not aside.any(other => clock_words.has(other))
     } else {
       // As in "six, um, fifty-five", but not in "six ten, maybe twenty-five".
-      number < 12 and 24 <= second < 60 and whole_number(previous) is none
+      number < hours.on_a_clock_face
+        and hours.in_a_day <= second < 60
+        and whole_number(previous) is none
     }
     else => false
   }
@@ -151,14 +160,14 @@ fn carries_number_on(previous: Str, number: Int, aside: [Text], rest: [Text]) ->
 // "8 or I think 9 minutes" is a range, but "7 or so (10 minutes after sunset)" starts with an hour.
 fn joins_counts(first: Str, joiner: Str, aside: [Text], second: Str) -> Bool {
   number =
-    whole_number(first) else return first is "minutes" | "hour" | "hours" | "hr" | "hrs" | "quarter"
-  if number >= 24 or joiner == "to" { return true }
-  if joiner == "and" and second == "a" { return number < 4 }  // as in "1 and, um, a half hours"
+    whole_number(first) else return counts.minutes_per(first) is not none or first == "quarter"
+  if number >= hours.in_a_day or joiner == "to" { return true }
+
+  // as in "1 and, um, a half hours"
+  if joiner == "and" and second == "a" { return number < hours.first_of_evening }
   other = whole_number(second) else return false
   aside is not ["so", ..] and (other - number is 1..=5 or counts.steps_up(number, other))
 }
-
-fn is_joiner(word: Str) -> Bool { word is "to" | "or" | "and" | signs.dash | signs.hyphen }
 
 fn is_amount(word: Str) -> Bool {
   word[0].is_digit() or word is "a" | "an" | "half" | "quarter"

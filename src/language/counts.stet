@@ -1,6 +1,7 @@
 // Finds counts of minutes. In "10 or 15 minutes after sunset", only the words after the 15 show
 // that the 10 is one, and not an hour.
 import ./amounts { Amount, whole_number }
+import ./hours
 import ./signs
 import ./splitting { word_at }
 
@@ -8,13 +9,18 @@ import ./splitting { word_at }
 // sunset" or "past 6", starts at `ending`, and is none if the words are too loosely joined to tell.
 internal data Count { minutes: Int, size: Int, ending: Int? }
 
-const joiners: List<Str> = ["to", "or", signs.dash, signs.hyphen]
+// These make a range of two numbers. "And" does that only after "between", and otherwise makes a
+// sum.
+const range_joiners: List<Str> = ["to", "or", signs.dash, signs.hyphen]
 
 internal const hedges: List<Str> =
   "about around roughly approximately maybe perhaps even ish".words().list()
 
-const links: List<Str> = joiners + hedges
+const links: List<Str> = range_joiners + hedges
 internal const links_and_pauses: List<Str> = links + ",".words().list()
+
+// Whether a word joins two amounts at all, into a range or into a sum.
+internal fn is_joiner(word: Str) -> Bool { word == "and" or range_joiners.has(word) }
 
 internal spec fn is_count_word(word: Str) -> Bool {
   amounts.is_amount_word(word)
@@ -74,7 +80,7 @@ fn without_unit(words: [Text]) -> Count? {
 
   next = splitting.skip(words, 1, links_and_pauses)
   (link, rest) = (words[1..next], words[next..])
-  is_joined = link.any(word => joiners.has(word)) and not link.has(",")
+  is_joined = link.any(word => range_joiners.has(word)) and not link.has(",")
   ending: Int? = if last_count(rest) is some(last) {
     // "20-00 hrs" is a clock time.
     is_rough = minutes % 5 == 0 and rest[0] is not "00" | "01" | "02" | "03"
@@ -108,7 +114,7 @@ fn is_range_with_no_unit(first: Int, link: [Text], second: Int, ending: [Text]) 
   if link.has(signs.hyphen) { return is_from_sunset and second - first is 1..=5 }
 
   // Nobody means 9:45 pm by "15 to 22 after sunset".
-  second > 12 and word_at(ending, 0) is "after" | "before"
+  second > hours.on_a_clock_face and word_at(ending, 0) is "after" | "before"
 }
 
 // Whether a number is a first try at the count that `rest` starts with, as in "8, 9 minutes".
@@ -132,15 +138,15 @@ internal fn starts_with_count(words: [Text]) -> Bool {
 // Four hours or more could be a clock time, as in "10 to 19 hrs".
 internal fn last_count(words: [Text]) -> Amount? {
   found = try duration(words)
-  if found.value < 4 * 60 or words[found.end - 1] == "minutes" { found } else { none }
+  if found.value < hours.first_of_evening * 60 or words[found.end - 1] == "minutes" {
+    found
+  } else {
+    none
+  }
 }
 
 internal fn duration(words: [Text]) -> Amount? { amounts.amount(words, unit => minutes_per(unit)) }
 
 internal fn minutes_per(unit: Str) -> Int? {
-  match unit {
-    "minutes" => 1
-    "hour" | "hours" | "hr" | "hrs" => 60
-    else => none
-  }
+  if unit == "minutes" { 1 } else if hours.is_unit(unit) { 60 } else { none }
 }

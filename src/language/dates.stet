@@ -1,5 +1,6 @@
 // Finds dates, as in "20 March 2026" or "20/03/2026", so that their numbers aren't read as times.
 import ./amounts { whole_number }
+import ./hours
 import ./signs
 import ./splitting { word_at }
 
@@ -117,7 +118,7 @@ fn end_of_year(words: [Text], at: Int) -> Int? {
 // Whether the word after the number at `at` shows that it's a time, or a count of minutes.
 fn is_time_at(words: [Text], at: Int) -> Bool {
   match word_at(words, at + 1) {
-    "hrs" | "hours" => true
+    unit if hours.is_plural(unit) => true
     "am" | "pm" | "p" | "oclock" | "minutes" | "mins" | "min" | "past" =>
       not is_recent_year(words[at])
     else => false

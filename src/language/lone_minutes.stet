@@ -2,6 +2,7 @@
 // that 20 would be 8 pm.
 import ./amounts { whole_number }
 import ./counts
+import ./hours { minute_of_hour }
 import ./phrases { Wordings }
 import ./signs
 
@@ -14,19 +15,24 @@ internal fn add(edit words: List<Text>, digits: Str) {
   link = start_of_run(words, links)
   if link < words.size and hour_of_last_time(words[..link]) is some(hour) {
     // "9:45 or 10" ends on the hour.
-    is_hour = number is 10..=23 and number - hour is 0 | 1
+    is_hour = may_be_an_hour(number) and number - hour is 0 | 1
     return words.push(if is_hour { "{digits}" } else { "{hour}:{digits}" })
   }
 
   gap = start_of_run(words, gaps)
-  if words[..gap] is [.., last] and whole_number(last) is some(hour) and 4 <= hour <= 23 {
+  if words[..gap] is [.., last]
+      and whole_number(last) is some(hour)
+      and hours.is_evening_hour(hour) {
     // "7, 10" and "18, 19" may be two hours.
-    is_hour = number is 10..=12 or (number is 13..=23 and number == hour + 1)
+    is_hour = may_be_an_hour(number) and (number <= hours.on_a_clock_face or number == hour + 1)
     if not is_hour { words.truncate(gap) }
   }
 
   words.push(digits)
 }
+
+// Two digits that start with a zero, as in "05", are always minutes.
+fn may_be_an_hour(two_digits: Int) -> Bool { 10 <= two_digits < hours.in_a_day }
 
 // Gives minutes the last digit that has come apart from them, as in "six fifty… five".
 internal fn with_last_digits(words: [Text], harmless: Wordings) -> List<Text> {
@@ -55,7 +61,7 @@ fn is_last_digit(before: [Text], broken: [Text], rest: [Text], harmless: Wording
   if hour_end > 0 and whole_number(before[hour_end - 1]) is some(hour) {
     // A later hour, as in "six thirty - seven", is a time of its own.
     return whole_number(rest[0]) is some(digit)
-      and digit <= hour % 12
+      and digit <= hour % hours.on_a_clock_face
       and phrases.starts_harmless(rest[1..], harmless)
       and rest is not [_, "to" | signs.dash | signs.hyphen | "oclock", ..]
       and not counts.starts_with_count(rest)
@@ -73,16 +79,11 @@ fn start_of_run(words: [Text], listed: [Str]) -> Int {
 // The words have to end with a time that has its minutes, as in "6:15", "6.15" or "6 15".
 fn hour_of_last_time(words: [Text]) -> Int? {
   last = try words.last()
-  if last.replace(".", ":").cut(':') is (hour, some(minutes)) {
+  if hours.cut_clock_time(last) is (hour, some(minutes)) {
     _ = try minute_of_hour(minutes)
     return whole_number(hour)
   }
 
   _ = try minute_of_hour(last)
   whole_number(try words.get(words.size - 2))
-}
-
-internal fn minute_of_hour(digits: Str) -> Int? {
-  minutes = try whole_number(digits)
-  if digits.size == 2 and minutes < 60 { minutes } else { none }
 }

@@ -2,6 +2,7 @@
 import ./amounts { Amount, whole_number }
 import ./asides
 import ./counts
+import ./hours
 import ./phrases { Wordings }
 import ./splitting { word_at }
 
@@ -70,7 +71,7 @@ internal fn with_added_minutes(words: [Text], harmless: Wordings) -> List<Text> 
 fn added_minutes(words: [Text], harmless: Wordings) -> Amount? {
   if counts.last_count(words) is some(count) { return count }
   value = try whole_number(word_at(words, 0))
-  is_hour = word_at(words, 1) is "pm" | "oclock" | "hrs"
+  is_hour = word_at(words, 1) == "pm" or hours.marks_a_clock_time(word_at(words, 1))
   if is_hour or not phrases.starts_harmless(words[1..], harmless) { return none }
   Amount { value, end: 1 }
 }

@@ -3,6 +3,7 @@ import unicode
 import ./amounts { whole_number }
 import ./counts
 import ./dates
+import ./hours
 import ./places
 import ./signs
 
@@ -163,9 +164,10 @@ fn leading_fraction(pieces: [Piece]) -> Text? {
   if amounts.hundredths_in(fraction) is none { none } else { fraction }
 }
 
+// This comes before the synonyms, so "h" isn't "hrs" yet.
 fn is_hour_next(pieces: [Piece]) -> Bool {
-  pieces.first_where(piece => piece is not :sign(_) | :word("of" | "a" | "an"))
-    is some(:word("hour" | "hours" | "hr" | "hrs" | "h"))
+  pieces.first_where(piece => piece is not :sign(_) | :word("of" | "a" | "an")) is some(:word(unit))
+    and (hours.is_unit(unit) or unit == "h")
 }
 
 const small_numbers: List<Str> = """

@@ -3,7 +3,8 @@ import ../estimates { Estimate, Reading, Topic }
 import ./amounts { Amount, whole_number }
 import ./asides
 import ./counts
-import ./lone_minutes { minute_of_hour }
+import ./hours { minute_of_hour }
+import ./lone_minutes
 import ./offsets
 import ./phrases { Phrase, Wordings }
 import ./signs
@@ -86,7 +87,8 @@ fn made_whole(said: [Text]) -> List<Text> {
 fn is_lone_number(words: [Text]) -> Bool {
   number = whole_number(words[0]) else return false
   next = word_at(words, 1)
-  is_hour = next is "hrs" | "oclock" or (number <= 12 and next is "am" | "pm")
+  is_hour =
+    hours.marks_a_clock_time(next) or (number <= hours.on_a_clock_face and next is "am" | "pm")
   not is_hour and not is_counting(words) and counts.leading(words) is none
 }
 
@@ -141,7 +143,7 @@ fn from_sunset(words: [Text]) -> Phrase? {
   }
 
   // "1/2 hours" may be one or two of them.
-  is_doubtful = words is [count, "hours" | "hrs", ..] and amounts.hundredths_in(count) is not none
+  is_doubtful = amounts.hundredths_in(words[0]) is not none and hours.is_plural(word_at(words, 1))
   Phrase { ..phrase(:after_sunset, minutes, duration.end + 2), is_doubtful }
 }
 
@@ -153,8 +155,13 @@ fn range_of_hours(words: [Text]) -> Phrase? {
   has_opener = word_at(words, 0) is "from" | "between"
   start = if has_opener { splitting.skip(words, 1, counts.hedges) } else { 0 }
   [digits, "to", end, ..] = words[start..] else return none
-  (first, last) = (try whole_number(digits), try whole_number(end.replace(".", ":").cut(':').0))
-  is_range = if has_opener { first < last } else { first > 12 and last == first + 1 }
+  (first, last) = (try whole_number(digits), try whole_number(hours.cut_clock_time(end).0))
+  is_range = if has_opener {
+    first < last
+  } else {
+    first > hours.on_a_clock_face and last == first + 1
+  }
+
   if not is_range or counts.leading(words[start..]) is not none { return none }
   before = try from_the_clock(words[start..])
 
@@ -229,7 +236,7 @@ fn on_the_clock(words: [Text]) -> Phrase? {
   claim takes_only_time_words(result, words)
 
   first = word_at(words, 0)
-  if first.replace(".", ":").cut(':') is (hour, some(minutes)) {
+  if hours.cut_clock_time(first) is (hour, some(minutes)) {
     return on_the_hour(words, 0, hour, try minute_of_hour(minutes))
   }
 
@@ -265,7 +272,8 @@ fn across_a_dash(words: [Text], minutes: Int) -> Phrase? {
 
   (first, second) = (words[0], words[2])
   var latest = try on_the_hour(words, 2, first, minutes)
-  may_be_next_hour = second == (((try whole_number(first)) + 1) % 24).zero_pad(first.size)
+  may_be_next_hour =
+    second == (((try whole_number(first)) + 1) % hours.in_a_day).zero_pad(first.size)
   if may_be_next_hour
       and on_the_hour(words, 2, second, 0) is some(next_hour)
       and (try next_hour.estimate).value > (try latest.estimate).value {
@@ -299,7 +307,8 @@ fn on_the_hour(words: [Text], last: Int, digits: Str, offset: Int) -> Phrase? {
   hour = match said {
     1..=12 if suffix == "am" => said % 12 + 24
     1..=11 if suffix == "pm" => said + 12
-    4..=11 if not digits.starts_with("0") => said + 12
+    _ if hours.first_of_evening <= said < hours.on_a_clock_face and not digits.starts_with("0") =>
+      said + 12
     13..=23 if suffix != "am" => said
     0 if digits == "00" => 24
     else => return none
