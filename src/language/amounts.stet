@@ -20,6 +20,10 @@ internal spec fn is_amount_word(word: Str) -> Bool {
     or word is "half" | "quarter" | "quarters" | "of" | "a" | "an" | "and"
 }
 
+internal fn starts_an_amount(word: Str) -> Bool {
+  word[0].is_digit() or word is "a" | "an" | "half" | "quarter"
+}
+
 // A value, and the position of the word after it.
 internal data Amount { value: Int, end: Int }
 

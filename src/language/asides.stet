@@ -1,17 +1,13 @@
 // Finds harmless words that interrupt a time, as in "55 minutes, I think, after sunset".
-import ./amounts { Amount, whole_number }
+import ./amounts { Amount, starts_an_amount, whole_number }
+import ./bare_numbers
 import ./counts
 import ./hours
 import ./phrases { Wordings }
-import ./signs
 import ./splitting { word_at }
 
 // Without a limit, each word of a long answer could look through all the rest.
 const max_aside_words = 12
-
-// These show that the number before them is an hour, as in "7 pm, 8 minutes after sunset".
-const clock_words: List<Str> =
-  "pm oclock hrs sharp dot today tonight evening night local watch phone clock".words().list()
 
 // Returns the words without their asides, so that each interrupted time is whole again.
 internal fn left_out(words: [Text], harmless: Wordings) -> List<Text> {
@@ -98,77 +94,27 @@ internal fn end_of_aside(words: [Text], start: Int, harmless: Wordings) -> Int {
 fn carries_on(previous: Str, word: Str, aside: [Text], rest: [Text]) -> Bool {
   next = rest[0]
   match word {
-    // A fraction in words goes on only to an hour that's in words too.
     "a" | "an" => next is "hour" | "half"
+
+    // Beyond an aside, "hr" and "hrs" aren't taken for the unit of a fraction.
     "half" | "quarter" | "quarters" | "of" =>
       next is "of" | "a" | "an" | "hour" | "hours" | "past" | "to" | "after" | "before"
-
-    // "19 hrs, just after sunset" is a clock time.
-    _
-      if hours.is_plural(word)
-        and whole_number(previous) is some(hour)
-        and hours.is_evening_hour(hour) => false
-    _ if counts.minutes_per(word) is not none => next is "after" | "before" | "past"
-      or (counts.is_joiner(next) and is_amount(word_at(rest, 1)))
-    "to" | "or" | "and" => is_amount(next) and joins_counts(previous, word, aside, next)
-    "after" | "before" | "past" => next == "sunset" or is_amount(next)
-    "at" | "around" => next == "sunset"
-    else => (next is "am" | "pm" and (word == "oclock" or is_amount(word)))
-      or (whole_number(word) is some(number) and carries_number_on(previous, number, aside, rest))
-  }
-}
-
-// A number that could be an hour stays one, unless what follows is more likely to count with it.
-fn carries_number_on(previous: Str, number: Int, aside: [Text], rest: [Text]) -> Bool {
-  // As in "1 and 1/2 hours", but not in "at 7, 1/2 hour after sunset".
-  if amounts.hundredths_in(rest[0]) is not none {
-    return number < hours.first_of_evening
-      or (number <= hours.on_a_clock_face and word_at(rest, 1) == "hours")
-  }
-
-  may_be_hour = number < hours.in_a_day
-
-  // As in "at 7, just minutes after sunset".
-  starts_afresh = aside.last() is some("a" | "an" | "just" | "only" | "right" | "shortly" | "soon")
-  if may_be_hour and starts_afresh { return false }
-  is_rough_count = not may_be_hour or number % 5 == 0
-  is_unbroken = not may_be_hour or not aside.has(",")
-  match rest {
-    // "Hours" in full is always counted, but "6, hr" and "6, hrs" may be on the clock.
-    ["minutes" | "hours" | "quarters", ..] | ["and", "a", "half", ..] => true
-    ["hrs", _, "am" | "pm", ..] => false  // as in "2h30 am"
-    [unit, ..] if hours.is_unit(unit) => number < hours.first_of_evening
-    ["after" | "before" | "past", "sunset", ..] =>
-      (is_rough_count or previous == signs.dash) and is_unbroken
-    ["after" | "before" | "past" | "to", hour, ..] if is_amount(hour) => is_rough_count
-    ["or" | "to", ..] => is_unbroken and counts.starts_with_count(rest[1..])
-    _ if aside.any(word => counts.is_joiner(word)) => false
-    [word, ..] if whole_number(word) is some(second) => if counts.starts_with_count(rest) {
-      // As in "10, I think 15 minutes" or "8, I think 9 minutes".
-      (counts.steps_up(number, second) or counts.is_first_try(number, rest))
-        and not aside.any(other => clock_words.has(other))
-    } else {
-      // As in "six, um, fifty-five", but not in "six ten, maybe twenty-five".
-      number < hours.on_a_clock_face
-        and hours.in_a_day <= second < 60
-        and whole_number(previous) is none
+    _ if counts.minutes_per(word) is not none => not ends_clock_time(previous, word)
+      and (next is "after" | "before" | "past"
+        or (counts.is_joiner(next) and starts_an_amount(word_at(rest, 1))))
+    "to" | "or" | "and" => starts_an_amount(next) and match whole_number(previous) {
+      some(number) => bare_numbers.starts_range_across_aside(number, word, aside, next)
+      none => counts.minutes_per(previous) is not none or previous == "quarter"
     }
-    else => false
+    "after" | "before" | "past" => next == "sunset" or starts_an_amount(next)
+    "at" | "around" => next == "sunset"
+    else => (next is "am" | "pm" and (word == "oclock" or starts_an_amount(word)))
+      or (whole_number(word) is some(number)
+        and bare_numbers.goes_on_after_aside(previous, number, aside, rest))
   }
 }
 
-// "8 or I think 9 minutes" is a range, but "7 or so (10 minutes after sunset)" starts with an hour.
-fn joins_counts(first: Str, joiner: Str, aside: [Text], second: Str) -> Bool {
-  number =
-    whole_number(first) else return counts.minutes_per(first) is not none or first == "quarter"
-  if number >= hours.in_a_day or joiner == "to" { return true }
-
-  // as in "1 and, um, a half hours"
-  if joiner == "and" and second == "a" { return number < hours.first_of_evening }
-  other = whole_number(second) else return false
-  aside is not ["so", ..] and (other - number is 1..=5 or counts.steps_up(number, other))
-}
-
-fn is_amount(word: Str) -> Bool {
-  word[0].is_digit() or word is "a" | "an" | "half" | "quarter"
+// As in "19 hrs, just after sunset".
+fn ends_clock_time(previous: Str, unit: Str) -> Bool {
+  hours.is_plural(unit) and whole_number(previous) is some(hour) and hours.is_evening_hour(hour)
 }

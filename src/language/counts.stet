@@ -1,6 +1,7 @@
 // Finds counts of minutes. In "10 or 15 minutes after sunset", only the words after the 15 show
 // that the 10 is one, and not an hour.
 import ./amounts { Amount, whole_number }
+import ./bare_numbers
 import ./hours
 import ./signs
 import ./splitting { word_at }
@@ -11,7 +12,7 @@ internal data Count { minutes: Int, size: Int, ending: Int? }
 
 // These make a range of two numbers. "And" does that only after "between", and otherwise makes a
 // sum.
-const range_joiners: List<Str> = ["to", "or", signs.dash, signs.hyphen]
+internal const range_joiners: List<Str> = ["to", "or", signs.dash, signs.hyphen]
 
 internal const hedges: List<Str> =
   "about around roughly approximately maybe perhaps even ish".words().list()
@@ -29,7 +30,7 @@ internal spec fn is_count_word(word: Str) -> Bool {
       | "hrs"
 }
 
-spec fn takes_only_count_words(count: Count?, words: [Text]) -> Bool {
+internal spec fn takes_only_count_words(count: Count?, words: [Text]) -> Bool {
   if count is some(found) {
     every at, word in words { at >= found.size or is_count_word(word) }
   }
@@ -41,7 +42,7 @@ internal fn leading(words: [Text]) -> Count? {
 
   // allow(may-not-terminate): each call has fewer words, and an answer is at most 1,000 bytes.
   if word_at(words, 0) == "between" { return after_between(words) }
-  first = duration(words) else return without_unit(words)
+  first = duration(words) else return bare_numbers.leading_count(words)
   next = splitting.skip(words, first.end, links)
   Count {
     minutes: first.value,
@@ -66,65 +67,6 @@ fn after_between(words: [Text]) -> Count? {
   }
 
   none
-}
-
-// A number with no unit may be an hour, as in "at 7, 20 minutes after sunset" or "5 to 7". Unless
-// it's plainly joined to a count, it's taken for one only if it's a first try at it.
-fn without_unit(words: [Text]) -> Count? {
-  claim takes_only_count_words(result, words)
-
-  minutes = try whole_number(word_at(words, 0))
-  if words[1..] is ["or", "more" | "less" | "fewer", "minutes", ..] {
-    return Count { minutes, size: 1, ending: none }
-  }
-
-  next = splitting.skip(words, 1, links_and_pauses)
-  (link, rest) = (words[1..next], words[next..])
-  is_joined = link.any(word => range_joiners.has(word)) and not link.has(",")
-  ending: Int? = if last_count(rest) is some(last) {
-    // "20-00 hrs" is a clock time.
-    is_rough = minutes % 5 == 0 and rest[0] is not "00" | "01" | "02" | "03"
-    is_range = is_joined and (rest[last.end - 1] == "minutes" or is_rough)
-    if not (is_range or is_first_try(minutes, rest)) { return none }
-    last.end
-  } else {
-    second = try whole_number(word_at(rest, 0))
-    (is_step, after) = (steps_up(minutes, second), word_at(rest, 1))
-    if is_step and (after is "after" | "before" | "past" or (after == "to" and is_joined)) {
-      1  // as in "10 or 15 past 6"
-    } else if is_joined and is_range_with_no_unit(minutes, link, second, rest[1..]) {
-      1
-    } else if is_step
-        or (is_joined and link.has("or"))
-        or (link.has(",") and second == minutes + 1) {
-      (try leading(rest)).ending  // as in "10 or 15 or 20 minutes"
-    } else {
-      return none
-    }
-  }
-
-  Count { minutes, size: 1, ending: if is_joined { ending.map(end => next + end) } else { none } }
-}
-
-fn is_range_with_no_unit(first: Int, link: [Text], second: Int, ending: [Text]) -> Bool {
-  is_from_sunset = ending is ["after" | "before" | "past", "sunset", ..]
-  if link.has(signs.dash) { return is_from_sunset }
-
-  // "Ten-twelve after sunset" is a range, but "seven-thirty after sunset" is a clock time.
-  if link.has(signs.hyphen) { return is_from_sunset and second - first is 1..=5 }
-
-  // Nobody means 9:45 pm by "15 to 22 after sunset".
-  second > hours.on_a_clock_face and word_at(ending, 0) is "after" | "before"
-}
-
-// Whether a number is a first try at the count that `rest` starts with, as in "8, 9 minutes".
-internal fn is_first_try(number: Int, rest: [Text]) -> Bool {
-  count = last_count(rest) else return false
-  count.value == number + 1 or steps_up(number, count.value)
-}
-
-internal fn steps_up(first: Int, second: Int) -> Bool {
-  first % 5 == 0 and second - first is 5 | 10 | 15
 }
 
 // Whether the words start with a count, even one with no unit, as in "20 after sunset".

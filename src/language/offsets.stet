@@ -1,8 +1,8 @@
 // Rewords a time that's counted from another, as in "10 till 7", so that its numbers aren't hours.
-import ./amounts { Amount, whole_number }
+import ./amounts { whole_number }
 import ./asides
+import ./bare_numbers
 import ./counts
-import ./hours
 import ./phrases { Wordings }
 import ./splitting { word_at }
 
@@ -54,8 +54,12 @@ internal fn with_added_minutes(words: [Text], harmless: Wordings) -> List<Text> 
 
     // There may be several tries, as in "plus 15 or 20".
     var start = asides.end_of_aside(words, sign + 1, harmless), previous: Int? = none
-    while added_minutes(words[start..], harmless) is some(count) {
-      if previous is some(first) and not is_next_try(first, words[at..start], count.value) { break }
+    while bare_numbers.added_minutes(words[start..], harmless) is some(count) {
+      if previous is some(first)
+          and not bare_numbers.is_next_try(first, words[at..start], count.value) {
+        break
+      }
+
       reworded.extend(words[at..start])
       reworded.append(["{count.value}", "minutes", side, "sunset"])
       at = start + count.end
@@ -65,18 +69,4 @@ internal fn with_added_minutes(words: [Text], harmless: Wordings) -> List<Text> 
   }
 
   reworded
-}
-
-// A number with no unit is minutes, unless it's a clock time or may be counting something else.
-fn added_minutes(words: [Text], harmless: Wordings) -> Amount? {
-  if counts.last_count(words) is some(count) { return count }
-  value = try whole_number(word_at(words, 0))
-  is_hour = word_at(words, 1) == "pm" or hours.marks_a_clock_time(word_at(words, 1))
-  if is_hour or not phrases.starts_harmless(words[1..], harmless) { return none }
-  Amount { value, end: 1 }
-}
-
-// In "plus 20 or 7" and "plus 5, 7", the 7 may be the hour.
-fn is_next_try(first: Int, link: [Text], second: Int) -> Bool {
-  if link.has(",") { counts.steps_up(first, second) } else { second >= first }
 }

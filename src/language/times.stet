@@ -2,6 +2,7 @@
 import ../estimates { Estimate, Reading, Topic }
 import ./amounts { Amount, whole_number }
 import ./asides
+import ./bare_numbers
 import ./counts
 import ./hours { minute_of_hour }
 import ./lone_minutes
@@ -77,19 +78,14 @@ fn made_whole(said: [Text]) -> List<Text> {
   words = offsets.with_added_minutes(words, harmless)
   var whole = List<Text>()
   for at, word in words {
-    if is_lone_number(words[at..]) { lone_minutes.add(edit whole, word) } else { whole.push(word) }
+    if bare_numbers.may_be_lone_minutes(words[at..], harmless) {
+      lone_minutes.add(edit whole, word)
+    } else {
+      whole.push(word)
+    }
   }
 
   lone_minutes.with_last_digits(whole, harmless)
-}
-
-// Whether the words start with a number, and nothing after it shows what it is.
-fn is_lone_number(words: [Text]) -> Bool {
-  number = whole_number(words[0]) else return false
-  next = word_at(words, 1)
-  is_hour =
-    hours.marks_a_clock_time(next) or (number <= hours.on_a_clock_face and next is "am" | "pm")
-  not is_hour and not is_counting(words) and counts.leading(words) is none
 }
 
 spec fn has_only_time_words(words: [Text]) -> Bool {
@@ -260,7 +256,7 @@ fn on_the_clock(words: [Text]) -> Phrase? {
   }
 
   hour = try on_the_hour(words, 0, first, 0)
-  if is_counting(words) { none } else { hour }
+  if bare_numbers.is_counting(words, harmless) { none } else { hour }
 }
 
 // "6-20" may be a range, so it's never clear, though "six-twenty" is. "18-19" and its like in words
@@ -281,19 +277,6 @@ fn across_a_dash(words: [Text], minutes: Int) -> Phrase? {
   }
 
   Phrase { ..latest, is_doubtful: words[1] == signs.dash or may_be_next_hour }
-}
-
-// A number alone is an hour unless it may be counting something, as in "with 5 friends". A harmless
-// word after it counts nothing, so "about 7 I think" is as late as "about 7".
-fn is_counting(words: [Text]) -> Bool {
-  if counts.last_count(words) is not none { return true }
-  match words[1..] {
-    ["am", ..] => false
-    ["to" | "from", "sunset", ..] => true
-    ["to" | signs.dash | signs.hyphen, next, ..] if next[0].is_digit() => true
-    ["and", ..] => counts.starts_with_count(words[2..])
-    else => not phrases.starts_harmless(words[1..], harmless)
-  }
 }
 
 // Finishes a phrase whose numbers end with the word at `last`, and which may go on with am or pm.
