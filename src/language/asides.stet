@@ -1,5 +1,5 @@
 // Finds harmless words that interrupt a time, as in "55 minutes, I think, after sunset".
-import ./amounts { Amount, starts_an_amount, whole_number }
+import ./amounts { starts_an_amount, whole_number }
 import ./bare_numbers
 import ./counts
 import ./hours
@@ -34,51 +34,6 @@ fn size_of_aside(previous: Str, words: [Text], harmless: Wordings) -> Int? {
   }
 
   none
-}
-
-// Joins a length of time to a shorter one that an aside parts it from, as in "1 hr. 10 mins." They
-// become a sum or a range, so that the first isn't lost.
-internal fn with_counts_joined(words: [Text], harmless: Wordings) -> List<Text> {
-  var kept = List<Text>(), at = 0
-  while at < words.size {
-    first = counts.last_count(words[at..]) else whole_hours(words[at..])
-    size = first?.end else 1
-    kept.extend(words[at..at + size])
-    at += size
-    longer = first else continue
-    end = end_of_aside(words, at, harmless)
-    shorter = counts.last_count(words[end..]) else continue
-    aside = words[at..end]
-    if aside is [] | ["and"] or shorter.value >= longer.value { continue }
-    is_sum = words[at - 1] != "minutes"
-      and longer.value % 60 == 0
-      and words[end + shorter.end - 1] == "minutes"
-      and shorter.value < limit_on_sum(aside)
-    kept.push(if is_sum { "and" } else { "or" })
-    at = end
-  }
-
-  kept
-}
-
-// "6 hrs" and "18 hours" may be clock times, but "4 hours" isn't one.
-fn whole_hours(words: [Text]) -> Amount? {
-  number = try whole_number(words[0])
-  if number <= hours.on_a_clock_face and hours.is_only_a_length(word_at(words, 1)) {
-    Amount { value: number * 60, end: 2 }
-  } else {
-    none
-  }
-}
-
-// Minutes below this are added to the whole hours before the aside. More may be a second try.
-fn limit_on_sum(aside: [Text]) -> Int {
-  if aside.all(word => word is "," | "and" | "um" | "er" | "hmm") { return 60 }
-  if aside.any(word => word is "or" | "to" | "sorry" | "actually" | "mean" | "meant") {
-    0
-  } else {
-    30
-  }
 }
 
 // Returns the position of the first word from `start` on that can't be part of an aside.

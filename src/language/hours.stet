@@ -7,7 +7,7 @@ internal const first_of_evening = 4
 internal const on_a_clock_face = 12
 internal const in_a_day = 24
 
-// Whether a number is an hour that needs no am or pm, by either clock.
+// Whether a number may be the hour of an evening, on a 12-hour clock or a 24-hour one.
 internal fn is_evening_hour(number: Int) -> Bool { first_of_evening <= number < in_a_day }
 
 // Any word for an hour as a length. `splitting.words_of` has already turned "h" into "hrs".
@@ -17,12 +17,10 @@ internal fn is_unit(word: Str) -> Bool { word is "hour" | "hours" | "hr" | "hrs"
 // two.
 internal fn is_plural(word: Str) -> Bool { word is "hours" | "hrs" }
 
-// Only "hrs" makes a clock time of an hour on the face: "6 hrs" is one, but "6 hours" and "6 hr"
-// aren't.
+// "6 hrs" may be a clock time, but "6 hours" and "6 hr" can't be.
 internal fn is_only_a_length(word: Str) -> Bool { is_unit(word) and not marks_a_clock_time(word) }
 
-// Whether a word shows that the number before it is on the clock, whichever half of the day that
-// is.
+// Unlike am and pm, these may follow an hour in either half of the day.
 internal fn marks_a_clock_time(word: Str) -> Bool { word is "hrs" | "oclock" }
 
 const clock_separators = ascii_set(":.")

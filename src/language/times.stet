@@ -1,12 +1,16 @@
 // Reads when a witness saw it, as in "twenty to seven" or "half an hour after maghrib".
+//
+// 1. splitting.stet makes words of the answer, with each date as one word.
+// 2. mending.stet makes a broken time whole, as in "an hour, I think, after sunset".
+// 3. `phrase_at` reads each time. It asks counts.stet for a count of minutes before it tries the
+//    clock, and bare_numbers.stet whether a number with no unit is an hour.
+// 4. phrases.stet judges the answer's clarity by the words that are left over.
 import ../estimates { Estimate, Reading, Topic }
 import ./amounts { Amount, whole_number }
-import ./asides
 import ./bare_numbers
 import ./counts
 import ./hours { minute_of_hour }
-import ./lone_minutes
-import ./offsets
+import ./mending
 import ./phrases { Phrase, Wordings }
 import ./signs
 import ./splitting { word_at }
@@ -28,7 +32,7 @@ pub fn read(answer: Str) -> Reading {
 
   as_said = phrases.read(answer, harmless, words => phrase_at(words))
   said = splitting.words_of(answer)
-  whole = made_whole(said)
+  whole = mending.made_whole(said, harmless)
   if whole == said { return as_said }
   mended = phrases.read_words(whole, harmless, words => phrase_at(words))
   if mended.estimates == as_said.estimates { as_said } else { mended.doubted() }
@@ -39,7 +43,7 @@ pub fn added_to(reading: Reading, topic: Topic, answer: Str) -> Reading {
   claim if result.clarity == :clear { result == reading }
   claim if result.clarity != :clear { result.possible_times == read(answer).estimates }
 
-  whole = made_whole(splitting.words_of(answer))
+  whole = mending.made_whole(splitting.words_of(answer), harmless)
   found = phrases.read_words(whole, harmless, words => unmistakable_at(words, topic)).estimates
   if found.is_empty() and reading.clarity == :clear { return reading }
   Reading {
@@ -69,23 +73,6 @@ fn unmistakable_at(words: [Text], topic: Topic) -> Phrase? {
   // The 20 of "six twenty to 7:00" isn't left to count back from the range's end.
   is_range = word_at(words, found.size) is "to" | "before"
   if is_range { Phrase { estimate: none, size: found.size } } else { none }
-}
-
-fn made_whole(said: [Text]) -> List<Text> {
-  var words = offsets.with_to_for_till(said, harmless)
-  words = asides.left_out(words, harmless)
-  words = asides.with_counts_joined(words, harmless)
-  words = offsets.with_added_minutes(words, harmless)
-  var whole = List<Text>()
-  for at, word in words {
-    if bare_numbers.may_be_lone_minutes(words[at..], harmless) {
-      lone_minutes.add(edit whole, word)
-    } else {
-      whole.push(word)
-    }
-  }
-
-  lone_minutes.with_last_digits(whole, harmless)
 }
 
 spec fn has_only_time_words(words: [Text]) -> Bool {

@@ -598,6 +598,14 @@ expect times_in("six-thirty, five minutes after sunset") == ["6:30 pm", "5 minut
 expect times_in("ten-twelve after sunset") == ["10 minutes after sunset"]
 expect understood("seven-thirty after sunset") == "7:30 pm"
 
+test "a time that needs two of the steps in mending.stet gets them in the right order" {
+  expect times_in("10 till, um, 7") == ["6:50 pm"]
+  expect times_in("1 hr. 10, um, mins. after sunset") == ["70 minutes after sunset"]
+  expect times_in("maghrib plus 1 hr, 10 mins") == ["70 minutes after sunset"]
+  expect times_in("maghrib plus 5, 20") == ["5 minutes after sunset", "20 minutes after sunset"]
+  expect times_in("six, twenty, five") == ["6:25 pm"]
+}
+
 // ---- Dates
 
 const month_names: List<Str> = """
