@@ -7,7 +7,7 @@ import server/private_rows { Private }
 import server/saved_state { Tx }
 import ./meanings { History }
 import ./roles { Role }
-import ./state { SkyRevision, State, Testimony }
+import ./state { SkyRevision, State, Testimony, TestimonyId }
 import ./verdicts { Decision, Ruling }
 
 pub fn name_of_caller(tx: Tx) -> Text {
@@ -40,8 +40,13 @@ fn not_a_witness() -> error.Error {
   error.forbidden("staff can't testify", code: "not_a_witness")
 }
 
+// A witness names only the date and the site, so they can't reach another's account.
+pub fn Witness.testimony_id(self, date: Date, site: Str) -> TestimonyId {
+  TestimonyId { date, site, witness_id: @id }
+}
+
 pub fn own_testimony(state: State, viewer: Witness, date: Date, site: Str) -> Testimony? {
-  open(try state.testimony.get((date, site, viewer.id)))
+  open(try state.testimony.get(viewer.testimony_id(date, site).key()))
 }
 
 // Someone who may see the astronomer's tables.
@@ -82,15 +87,17 @@ pub fn committee_in(tx: Tx) -> Committee {
   Committee { official: Official {} }
 }
 
-pub fn read_testimony(_: Committee, stored: Private<Testimony>) -> Testimony { open(stored) }
+pub fn read_testimony(state: State, _: Committee, id: TestimonyId) -> Testimony? {
+  open(try state.testimony.get(id.key()))
+}
 
-pub fn history(state: State, _: Committee, date: Date, site: Str, witness_id: Str) -> History {
-  open(state.interpretations.get((date, site, witness_id)) else return History {})
+pub fn history(state: State, _: Committee, id: TestimonyId) -> History {
+  open(state.interpretations.get(id.key()) else return History {})
 }
 
 // The oldest comes first.
-pub fn rulings(state: State, _: Committee, date: Date, site: Str, witness_id: Str) -> List<Ruling> {
-  state.rulings.all().under((date, site, witness_id)).map(row => open(row.value()))
+pub fn rulings(state: State, _: Committee, id: TestimonyId) -> List<Ruling> {
+  state.rulings.all().under(id.key()).map(row => open(row.value()))
 }
 
 pub fn decisions(state: State, _: Committee, date: Date) -> List<Decision> {

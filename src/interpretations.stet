@@ -5,7 +5,7 @@ import server/http { Request, Response }
 import server/private_rows { Private }
 import server/verbs { Verbs }
 import ./access { Committee }
-import ./interview { Interview }
+import ./dossiers
 import ./meanings { Offer, Proposal, Refusal }
 import ./reports
 import ./roles { CommitteeMember }
@@ -30,8 +30,8 @@ fn interpret(
   // The longest meanings take a third of a second to read, which is too long to hold up other
   // writes. That can come first, since a stored answer never changes.
   proposed = database.read(request, state => {
-    given = interview_of(state, access.committee(caller.caller), id)
-    meanings.proposals(given, new.interpretations) catch Refusal(refusal) {
+    given = error.found(access.read_testimony(state, access.committee(caller.caller), id))
+    meanings.proposals(given.interview, new.interpretations) catch Refusal(refusal) {
       fail explained(refusal)
     }
   })
@@ -52,29 +52,20 @@ fn record(
   name: Str,
   now: Moment,
 ) {
-  spec key = (id.date, id.site, id.witness_id)
-  spec earlier = (old state).history_at(key).entries
+  spec earlier = (old state).history_at(id).entries
   claim succeeds
-    == ((old state).is_basis_of(key, basis)
+    == ((old state).is_basis_of(id, basis)
       and every new in proposed { meanings.has_room_for(earlier, new) })
   claim if succeeds {
-    meanings.is_added(earlier, state.history_at(key).entries, proposed, name)
+    meanings.is_added(earlier, state.history_at(id).entries, proposed, name)
   }
 
-  claim state.interpretations.differs_only_at(old state.interpretations, key)
+  claim state.interpretations.differs_only_at(old state.interpretations, id.key())
 
-  TestimonyId { date, site, witness_id } = id
-  given = interview_of(state, committee, id)
-  var history = access.history(state, committee, date, site, witness_id)
-  sky_revision = access.latest_revision(state, committee.official, date, site)
-  verdicts.check_basis(basis, verdicts.basis_of(given, history, sky_revision))
-  history.record(proposed, name, now) catch Refusal(refusal) { fail explained(refusal) }
-  state.interpretations.put((date, site, witness_id), Private(staff_owner, history))
-}
-
-fn interview_of(state: State, committee: Committee, id: TestimonyId) -> Interview {
-  stored = error.found(state.testimony.get((id.date, id.site, id.witness_id)))
-  access.read_testimony(committee, stored).interview
+  var dossier = error.found(dossiers.find(state, committee, id))
+  verdicts.check_basis(basis, dossier.basis)
+  dossier.history.record(proposed, name, now) catch Refusal(refusal) { fail explained(refusal) }
+  state.interpretations.put(id.key(), Private(staff_owner, dossier.history))
 }
 
 fn explained(refusal: Refusal) -> error.Error {

@@ -7,12 +7,13 @@ import server/verbs { Verbs }
 import ./access { Committee }
 import ./agreement { Agreement, Speaker }
 import ./comparison { Comparison, Description }
+import ./dossiers { Dossier }
 import ./flags { Flag }
 import ./interview { Interview }
 import ./meanings { History, Interpretation }
 import ./roles { CommitteeMember }
 import ./sky { ClockTime, Sky }
-import ./state { database, State, Testimony, TestimonyId, TestimonyKey }
+import ./state { database, State, TestimonyId }
 import ./verdicts { Basis, Ruling, Standing }
 import ./witnesses { AnswerView }
 
@@ -41,23 +42,16 @@ fn page_of_reports(state: State, committee: Committee, wanted: Wanted) -> Report
     state.testimony.all()
   }
 
-  page = rows.reversed().page(
-    wanted.from,
-    wanted.limit,
-    (key, stored) => (key, access.read_testimony(committee, stored)),
-  )
-
-  prove every (key, given) in page.items { state.interview_at(key) == given.interview }
+  page = rows.reversed().page(wanted.from, wanted.limit, (key, _) => TestimonyId.of_key(key))
   var testimony = List<Report>()
-  for group in page.items.chunks_by(((key, _)) => (key.0, key.1[..])) {
+  for group in page.items.chunks_by(id => (id.date, id.site[..])) {
     invariant every made in testimony { is_true_to(state, made) }
 
-    (date, site, _) = group[0].0
-    evening = evening_at(state, committee, date, site)
-    for (key, given) in group {
-      prove key.0 == date and key.1 == site
-      prove state.interview_at(key) == given.interview
-      testimony.push(report(state, committee, evening, key.2, given))
+    evening = evening_at(state, committee, group[0].date, group[0].site)
+    for id in group {
+      prove id.date == evening.date and id.site == evening.site
+      dossier = dossiers.find(state, committee, id) else panic("the id came from this table")
+      testimony.push(report(state, committee, evening, dossier))
     }
   }
 
@@ -69,28 +63,25 @@ fn show(caller: CommitteeMember, request: Request, id: TestimonyId) -> Report {
 }
 
 pub fn report_on(state: State, committee: Committee, id: TestimonyId) -> Report {
-  claim succeeds == (state.interview_at((id.date, id.site, id.witness_id)) is not none)
+  claim succeeds == (state.interview_at(id) is not none)
   claim if succeeds { result.id == id and is_true_to(state, result) }
 
-  TestimonyId { date, site, witness_id } = id
-  stored = error.found(state.testimony.get((date, site, witness_id)))
-  evening = evening_at(state, committee, date, site)
-  report(state, committee, evening, witness_id, access.read_testimony(committee, stored))
+  dossier = error.found(dossiers.find(state, committee, id))
+  report(state, committee, evening_at(state, committee, id.date, id.site), dossier)
 }
 
 // Whether a report is made from the account that it names and its interpretations, and from the
 // latest table of that account's own site and date.
 spec fn is_true_to(state: State, made: Report) -> Bool {
-  key = (made.date, made.site, made.witness_id)
-  given = state.interview_at(key) else return false
-  (history, table) = (state.history_at(key), state.latest_table(made.date, made.site))
+  given = state.interview_at(made.id) else return false
+  (history, table) = (state.history_at(made.id), state.latest_table(made.date, made.site))
   meant = history.applied_to(given)
   made.id.date == made.date
     and made.id.site == made.site
     and made.id.witness_id == made.witness_id
     and witnesses.shows(made.answers, given.answers)
     and shows(made.interpretations, history.entries)
-    and state.is_basis_of(key, made.basis)
+    and state.is_basis_of(made.id, made.basis)
     and made.flags == flags.with_meanings(given, history, table)
     and made.flags_from_own_words == flags.of(given, table)
     and made.sunset == table?.sunset
@@ -117,13 +108,14 @@ spec fn is_current(state: State, evening: Evening) -> Bool {
         or evening.speakers.any(speaker => speaker.id == id)
     })
     and every speaker in evening.speakers {
-      speaker.seen == latest_at(state, (date, site, speaker.id), evening.table)
+      speaker.seen
+        == latest_at(state, TestimonyId { date, site, witness_id: speaker.id }, evening.table)
     }
 }
 
 // The account as it stands, with its meanings. It's none if there's no such account.
-spec fn latest_at(state: State, key: TestimonyKey, table: Sky?) -> Description? {
-  comparison.latest(state.history_at(key).applied_to(try state.interview_at(key)), table)
+spec fn latest_at(state: State, id: TestimonyId, table: Sky?) -> Description? {
+  comparison.latest(state.history_at(id).applied_to(try state.interview_at(id)), table)
 }
 
 // What all the reports from one site on one date have in common.
@@ -136,18 +128,22 @@ fn evening_at(state: State, committee: Committee, date: Date, site: Str) -> Even
   table = access.sky(state, committee.official, date, site, sky_revision)?.sky
   keys = state.testimony.all().under((date, site)).keys()
   prove every key in keys { key.0 == date and key.1 == site }
-  speakers = keys.map(key => speaker_at(state, committee, key, table))
+  speakers = keys.map(key => speaker_at(state, committee, TestimonyId.of_key(key), table))
+  prove every at, key in keys { speakers[at].id == key.2 }
+  prove every id: Text {
+    state.testimony.row((date, site, id)) is none or keys.has((date, site, id))
+  }
+
   Evening { date, site, sky_revision, table, speakers }
 }
 
-fn speaker_at(state: State, committee: Committee, key: TestimonyKey, table: Sky?) -> Speaker {
-  claim result.id == key.2
-  claim result.seen == latest_at(state, key, table)
+fn speaker_at(state: State, committee: Committee, id: TestimonyId, table: Sky?) -> Speaker {
+  claim result.id == id.witness_id
+  claim result.seen == latest_at(state, id, table)
 
-  stored = state.testimony.get(key) else panic("the key came from this table")
-  given = access.read_testimony(committee, stored)
-  meant = access.history(state, committee, key.0, key.1, key.2).applied_to(given.interview)
-  Speaker { id: key.2, name: given.witness_name, seen: comparison.latest(meant, table) }
+  given = access.read_testimony(state, committee, id) else panic("the id came from this table")
+  meant = access.history(state, committee, id).applied_to(given.interview)
+  Speaker { id: id.witness_id, name: given.witness_name, seen: comparison.latest(meant, table) }
 }
 
 pub data Report {
@@ -173,37 +169,29 @@ pub data Report {
 
 pub Report is Json { writes_null = true }
 
-fn report(
-  state: State,
-  committee: Committee,
-  evening: Evening,
-  witness_id: Str,
-  given: Testimony,
-) -> Report {
-  spec stored = state.history_at((evening.date, evening.site, witness_id))
-  proved require is_current(state, evening)
-  proved require state.interview_at((evening.date, evening.site, witness_id)) == given.interview
-  claim result.flags == flags.with_meanings(given.interview, stored, evening.table)
-  claim result.id == TestimonyId { date: evening.date, site: evening.site, witness_id }
+fn report(state: State, committee: Committee, evening: Evening, dossier: Dossier) -> Report {
+  proved require is_current(state, evening) and dossiers.is_current(state, dossier)
+  proved require dossier.id.date == evening.date and dossier.id.site == evening.site
+  spec stored = state.history_at(dossier.id)
+  claim result.flags == flags.with_meanings(dossier.interview, stored, evening.table)
+  claim result.id == dossier.id
   claim is_true_to(state, result)
   claim result.agreement == agreement.with_others(
-    witness_id,
-    comparison.latest(stored.applied_to(given.interview), evening.table),
+    dossier.id.witness_id,
+    comparison.latest(stored.applied_to(dossier.interview), evening.table),
     evening.speakers,
   )
 
-  rulings = access.rulings(state, committee, evening.date, evening.site, witness_id)
-  history = access.history(state, committee, evening.date, evening.site, witness_id)
-  (interview, table) = (given.interview, evening.table)
+  Dossier { id, witness_name, interview, history, basis } = dossier
+  (rulings, table) = (access.rulings(state, committee, id), evening.table)
   meant = history.applied_to(interview)
   (first, latest) = (comparison.earliest(meant, table), comparison.latest(meant, table))
-  basis = verdicts.basis_of(interview, history, evening.sky_revision)
   Report {
-    id: TestimonyId { date: evening.date, site: evening.site, witness_id },
-    date: evening.date,
-    site: evening.site,
-    witness_id,
-    witness: given.witness_name,
+    id,
+    date: id.date,
+    site: id.site,
+    witness_id: id.witness_id,
+    witness: witness_name,
     flags: flags.with_meanings(interview, history, table),
     flags_from_own_words: flags.of(interview, table),
     answers: witnesses.transcript(interview),
@@ -217,7 +205,7 @@ fn report(
     moonset: table?.moonset,
     as_first_given: if table is some(tabled) { comparison.compare(first, tabled) } else { none },
     as_it_stands: if table is some(tabled) { comparison.compare(latest, tabled) } else { none },
-    agreement: agreement.with_others(witness_id, latest, evening.speakers),
+    agreement: agreement.with_others(id.witness_id, latest, evening.speakers),
     basis,
     standing: verdicts.standing(rulings, basis),
     rulings,

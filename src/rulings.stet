@@ -7,6 +7,7 @@ import server/http { Request, Response }
 import server/private_rows { Private }
 import server/verbs { Verbs }
 import ./access { Committee }
+import ./dossiers
 import ./flags
 import ./roles { CommitteeMember }
 import ./state { database, staff_owner, State, TestimonyId }
@@ -21,11 +22,10 @@ pub fn add_routes(edit router: http.Router<Text>) {
 data NewRuling is Json { verdict: Verdict, reason: Reason, basis: Basis }
 
 fn rule(caller: CommitteeMember, request: Request, id: TestimonyId, new: NewRuling) -> Response {
-  TestimonyId { date, site, witness_id } = id
   database.write(request, caller.caller, (state, tx) => {
     ruling = ruling_on(state, access.committee_in(tx), id, new, access.name_of_caller(tx), tx.now)
-    number = state.rulings.count_under((date, site, witness_id)) + 1
-    state.rulings.insert((date, site, witness_id, number), Private(staff_owner, ruling))
+    number = state.rulings.count_under(id.key()) + 1
+    state.rulings.insert((id.date, id.site, id.witness_id, number), Private(staff_owner, ruling))
     http.json_of(201, ruling)
   })
 }
@@ -39,27 +39,21 @@ fn ruling_on(
   now: Moment,
 ) -> Ruling {
   // It's refused exactly when there's no such account, or the member read an older version of it.
-  spec key = (id.date, id.site, id.witness_id)
-  claim succeeds == state.is_basis_of(key, new.basis)
+  claim succeeds == state.is_basis_of(id, new.basis)
   claim if succeeds { result.verdict == new.verdict and result.basis == new.basis }
-  claim if succeeds and state.interview_at(key) is some(whole) {
+  claim if succeeds and state.interview_at(id) is some(whole) {
     result.flags
-      == flags.with_meanings(whole, state.history_at(key), state.latest_table(id.date, id.site))
+      == flags.with_meanings(whole, state.history_at(id), state.latest_table(id.date, id.site))
   }
 
-  TestimonyId { date, site, witness_id } = id
-  given =
-    access.read_testimony(committee, error.found(state.testimony.get((date, site, witness_id))))
-  sky_revision = access.latest_revision(state, committee.official, date, site)
-  history = access.history(state, committee, date, site, witness_id)
-  verdicts.check_basis(new.basis, verdicts.basis_of(given.interview, history, sky_revision))
-
-  table = access.sky(state, committee.official, date, site, sky_revision)?.sky
+  dossier = error.found(dossiers.find(state, committee, id))
+  verdicts.check_basis(new.basis, dossier.basis)
+  table = access.sky(state, committee.official, id.date, id.site, dossier.basis.sky_revision)?.sky
   Ruling {
     verdict: new.verdict,
     reason: new.reason,
     basis: new.basis,
-    flags: flags.with_meanings(given.interview, history, table),
+    flags: flags.with_meanings(dossier.interview, dossier.history, table),
     recorded_by: name,
     recorded_at: now,
   }

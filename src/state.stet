@@ -28,13 +28,11 @@ pub const staff_owner = "staff"
 
 pub data Testimony { witness_name: Text, interview: Interview }
 
-// The evening's date, the site and the witness's id. A witness has one interview for each, so they
-// can't leave their first answers behind by starting again.
-pub type TestimonyKey = (Date, Text, Text)
-
-// That key as one word, by which the committee's routes name an account. No part has a dot in it.
+// Names one account. A witness has one interview for each date and site, so they can't leave their
+// first answers behind by starting again.
 pub data TestimonyId { date: Date, site: Text, witness_id: Text }
 
+// The committee's routes write it as one word. No part has a dot in it.
 pub TestimonyId is Shown {
   fn text(self) -> Text { "{@date}.{@site}.{@witness_id}" }
 }
@@ -44,6 +42,17 @@ pub TestimonyId is FromText {
     [date, site, witness_id] = text.split('.').list() else return none
     TestimonyId { date: try Date.parse(date), site, witness_id }
   }
+}
+
+// That id as the tables store it, which lets them group accounts by date and site. Use it only to
+// reach a row, and pass the id everywhere else.
+pub type TestimonyKey = (Date, Text, Text)
+
+pub fn TestimonyId.key(self) -> TestimonyKey { (@date, @site, @witness_id) }
+
+pub fn TestimonyId.of_key(take key: TestimonyKey) -> TestimonyId {
+  (date, site, witness_id) = take key
+  TestimonyId { date, site, witness_id }
 }
 
 pub data TestimonyIndexes { witness: store.Index<Text> }
@@ -86,34 +95,34 @@ pub fn State.latest_revision(self, date: Date, site: Str) -> Int {
   @skies.all().under((date, site)).reversed().first()?.key().2 else 0
 }
 
-// These say what's stored, for claims to compare with. They don't go through access.stet, so that a
-// mistake in one of its getters would fail the proofs.
+// These say what's stored, for claims to compare with. They don't go through access.stet or
+// `TestimonyId.key`, so that a mistake in one of those would fail the proofs.
 pub spec fn State.latest_table(self, date: Date, site: Str) -> Sky? {
   stored = try @skies.row((date, site, @latest_revision(date, site)))
   stored.read(private_rows.read_as(stored.owner))?.sky
 }
 
-pub spec fn State.interview_at(self, key: TestimonyKey) -> Interview? {
-  stored = try @testimony.row(key)
+pub spec fn State.interview_at(self, id: TestimonyId) -> Interview? {
+  stored = try @testimony.row((id.date, id.site, id.witness_id))
   stored.read(private_rows.read_as(stored.owner))?.interview
 }
 
 // An interview that hasn't begun has no answers.
-pub spec fn State.answers_at(self, key: TestimonyKey) -> [Answer] {
-  if @interview_at(key) is some(given) { given.answers } else { [] }
+pub spec fn State.answers_at(self, id: TestimonyId) -> [Answer] {
+  if @interview_at(id) is some(given) { given.answers } else { [] }
 }
 
-pub spec fn State.history_at(self, key: TestimonyKey) -> History {
-  stored = @interpretations.row(key) else return History {}
+pub spec fn State.history_at(self, id: TestimonyId) -> History {
+  stored = @interpretations.row((id.date, id.site, id.witness_id)) else return History {}
   stored.read(private_rows.read_as(stored.owner)) else History {}
 }
 
 // Whether there's such an account, and this is what a report on it would now be made from.
-pub spec fn State.is_basis_of(self, key: TestimonyKey, basis: Basis) -> Bool {
-  @interview_at(key) is some(given)
+pub spec fn State.is_basis_of(self, id: TestimonyId, basis: Basis) -> Bool {
+  @interview_at(id) is some(given)
     and basis.answers == given.answers.size
-    and basis.sky_revision == @latest_revision(key.0, key.1)
-    and basis.interpretations == @history_at(key).entries.size
+    and basis.sky_revision == @latest_revision(id.date, id.site)
+    and basis.interpretations == @history_at(id).entries.size
 }
 
 pub State is store.Tables
@@ -170,8 +179,8 @@ pub State is saved_state.Stored {
 
     // This is proved and never run, since running it would read each new answer a second time.
     if not tx.skips_proof {
-      proved require every key: TestimonyKey {
-        adds_own_readings(before.answers_at(key), after.answers_at(key))
+      proved require every id: TestimonyId {
+        adds_own_readings(before.answers_at(id), after.answers_at(id))
       }
     }
 

@@ -2,8 +2,6 @@
 import error
 import json { Json }
 import ./flags { Flag }
-import ./interview { Interview }
-import ./meanings { History }
 
 pub type Verdict = accepted | rejected
 pub type Outcome = sighted | not_sighted
@@ -15,10 +13,6 @@ pub type Reason = Text where 1 <= it.size <= 4_000
 // What a report was made from. The revision is 0 if there was no table.
 pub data Basis { answers: Int, sky_revision: Int, interpretations: Int = 0 }
 pub Basis is Json
-
-pub fn basis_of(given: Interview, history: History, sky_revision: Int) -> Basis {
-  Basis { answers: given.answers.size, sky_revision, interpretations: history.entries.size }
-}
 
 pub fn check_basis(sent: Basis, current: Basis) {
   if sent != current {

@@ -9,7 +9,7 @@ import ./access { Witness }
 import ./estimates { Clarity, Topic }
 import ./interview { Answer, Interview, Refusal, Words, is_added }
 import ./questions { Cause }
-import ./state { database, SiteId, State, Testimony }
+import ./state { database, SiteId, State, Testimony, TestimonyId }
 
 pub fn add_routes(edit router: http.Router<Text>) {
   router.read("GET /interviews/:date/:site", show)
@@ -66,7 +66,7 @@ fn save(caller: SignedIn<Text>, request: Request, date: Date, site: Str, said: S
 // An interview needs no starting. Until its first answer, it's empty and isn't stored.
 pub fn so_far(state: State, witness: Witness, date: Date, site: Str) -> InterviewView {
   claim if succeeds {
-    shows(result.answers, state.answers_at((date, site, witness.id)))
+    shows(result.answers, state.answers_at(TestimonyId { date, site, witness_id: witness.id }))
   }
 
   view(own_interview(state, witness, date, site))
@@ -81,21 +81,19 @@ pub fn record(
   said: Said,
   now: Moment,
 ) -> InterviewView {
-  spec key = (date, site, witness.id)
+  spec id = TestimonyId { date, site, witness_id: witness.id }
   claim if succeeds {
-    is_added((old state).answers_at(key), state.answers_at(key), words_in(said))
+    is_added((old state).answers_at(id), state.answers_at(id), words_in(said))
   }
 
-  claim if succeeds and said is :correction(new) {
-    state.answers_at(key).last()?.topic == new.topic
-  }
+  claim if succeeds and said is :correction(new) { state.answers_at(id).last()?.topic == new.topic }
 
   claim if succeeds {
-    state.answers_at(key).last()?.mends_slip == (said is :correction(new) and new.slip)
+    state.answers_at(id).last()?.mends_slip == (said is :correction(new) and new.slip)
   }
 
-  claim if succeeds { shows(result.answers, state.answers_at(key)) }
-  claim state.testimony.differs_only_at(old state.testimony, key)
+  claim if succeeds { shows(result.answers, state.answers_at(id)) }
+  claim state.testimony.differs_only_at(old state.testimony, id.key())
 
   var interview = own_interview(state, witness, date, site)
   if not has_begun(date, now) {
@@ -112,7 +110,7 @@ pub fn record(
 
   reply = view(interview)
   row = Private(witness.id, Testimony { witness_name: name, interview })
-  state.testimony.put((date, site, witness.id), row)
+  state.testimony.put(witness.testimony_id(date, site).key(), row)
   reply
 }
 
