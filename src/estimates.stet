@@ -38,6 +38,9 @@ pub fn Reading.best(self) -> Estimate? {
   if @clarity == :clear { @estimates.min_by(estimate => estimate.margin) } else { none }
 }
 
+// Whether it's a plain "I don't know", which is a full answer.
+pub fn Reading.is_plainly_unsure(self) -> Bool { @clarity == :unsure and not @is_hesitant }
+
 // Keeps what was found, but never as a clear answer.
 pub fn Reading.doubted(take self) -> Reading {
   if @clarity == :clear { Reading { ..self, clarity: :vague } } else { self }

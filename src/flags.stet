@@ -24,6 +24,24 @@ pub type Flag =
 
 pub Flag is Json
 
+// Every list of flags is in this order.
+const in_order: List<Flag> = [
+  :after_moonset,
+  :no_table,
+  :unchecked_time,
+  :outside_table,
+  :possible_planet,
+  :unchecked_planet,
+  :point_of_light,
+  :changed_answer,
+  :inconsistent_answer,
+  :incomplete,
+  :interpreted,
+  :has_slip,
+]
+
+claim every flag: Flag { in_order.has(flag) }
+
 // The flags that a report and a ruling have.
 pub fn with_meanings(given: Interview, history: History, table: Sky?) -> List<Flag> {
   spec meant = history.applied_to(given)
@@ -61,13 +79,14 @@ pub fn with_meanings(given: Interview, history: History, table: Sky?) -> List<Fl
   own = of(given, table)
   if not history.interprets(given) { return own }
 
-  var flags =
-    of(history.applied_to(given), table).filter(flag => flag is not :incomplete | :has_slip)
-  if own.has(:after_moonset) and not flags.has(:after_moonset) { flags.insert(0, :after_moonset) }
-  if own.has(:incomplete) { flags.push(:incomplete) }
-  flags.push(:interpreted)
-  if own.has(:has_slip) { flags.push(:has_slip) }
-  flags
+  as_meant = of(history.applied_to(given), table)
+  in_order.filter(flag => match flag {
+    // No meaning explains a late time away, or answers a question for the witness.
+    :after_moonset => own.has(flag) or as_meant.has(flag)
+    :incomplete => own.has(flag)
+    :interpreted => true
+    else => as_meant.has(flag)
+  })
 }
 
 // The flags that these answers raise by themselves.
@@ -93,16 +112,25 @@ pub fn of(given: Interview, table: Sky?) -> List<Flag> {
   claim result.has(:inconsistent_answer)
     == (table is some(tabled) and has_parts_that_differ(given, tabled))
 
-  others = other_flags(given, table)
-  var flags = List<Flag>()
-  if table is some(tabled) {
-    if given.answers.any(answer => is_after_moonset(answer, tabled)) { flags.push(:after_moonset) }
-  } else {
-    flags.push(:no_table)
-  }
-
-  if has_unchecked_time(given, table) { flags.push(:unchecked_time) }
-  flags + others
+  (first, last) = (comparison.earliest(given, table), comparison.latest(given, table))
+  in_order.filter(flag => match flag {
+    :after_moonset =>
+      table is some(tabled) and given.answers.any(answer => is_after_moonset(answer, tabled))
+    :no_table => table is none
+    :unchecked_time => has_unchecked_time(given, table)
+    :outside_table =>
+      table is some(tabled) and (is_outside_table(first, tabled) or is_outside_table(last, tabled))
+    :possible_planet =>
+      table is some(tabled) and (fits_a_planet(first, tabled) or fits_a_planet(last, tabled))
+    :unchecked_planet => table is some(tabled)
+      and (has_unchecked_planet(first, tabled) or has_unchecked_planet(last, tabled))
+    :point_of_light => has_point_of_light(given)
+    :changed_answer => Topic.all.any(topic => has_changed(given, topic, table))
+    :inconsistent_answer => table is some(tabled) and has_inconsistent_answer(given, tabled)
+    :incomplete => given.next_question() is not none
+    :interpreted => false
+    :has_slip => given.answers.any(answer => answer.mends_slip)
+  })
 }
 
 // The harm would be late words that pass in silence because of the question that they answered.
@@ -161,47 +189,12 @@ fn only_says_unsure(answer: Answer) -> Bool {
     answer.reading.clarity == :unsure and not answer.reading.is_hesitant
   }
 
-  answer.reading.clarity == :unsure
-    and not answer.reading.is_hesitant
-    and answer.reading == times.read(answer.words)
+  answer.reading.is_plainly_unsure() and answer.reading == times.read(answer.words)
 }
 
 fn is_clear_time(answer: Answer) -> Bool {
   answer.reading.clarity == :clear
     and answer.reading.estimates.all(estimate => estimate.scale is :clock | :after_sunset)
-}
-
-fn other_flags(given: Interview, table: Sky?) -> List<Flag> {
-  claim not result.has(:after_moonset) and not result.has(:no_table)
-  claim result.has(:has_slip) == any answer in given.answers { answer.mends_slip }
-  claim not result.has(:interpreted)
-  claim result.has(:possible_planet) == (table is some(tabled) and may_be_a_planet(given, tabled))
-  claim result.has(:unchecked_planet) == (table is some(tabled) and skips_a_planet(given, tabled))
-  claim result.has(:inconsistent_answer)
-    == (table is some(tabled) and has_parts_that_differ(given, tabled))
-
-  (first, last) = (comparison.earliest(given, table), comparison.latest(given, table))
-  var flags = List<Flag>()
-  if table is some(tabled) {
-    if is_outside_table(first, tabled) or is_outside_table(last, tabled) {
-      flags.push(:outside_table)
-    }
-
-    if fits_a_planet(first, tabled) or fits_a_planet(last, tabled) { flags.push(:possible_planet) }
-    if has_unchecked_planet(first, tabled) or has_unchecked_planet(last, tabled) {
-      flags.push(:unchecked_planet)
-    }
-  }
-
-  if has_point_of_light(given) { flags.push(:point_of_light) }
-  if Topic.all.any(topic => has_changed(given, topic, table)) { flags.push(:changed_answer) }
-  if table is some(tabled) and has_inconsistent_answer(given, tabled) {
-    flags.push(:inconsistent_answer)
-  }
-
-  if given.next_question() is not none { flags.push(:incomplete) }
-  if given.answers.any(answer => answer.mends_slip) { flags.push(:has_slip) }
-  flags
 }
 
 fn is_outside_table(seen: Description, table: Sky) -> Bool {

@@ -60,11 +60,7 @@ fn proposal(given: Interview, offer: Offer) -> Proposal {
 }
 
 fn speaks_for_itself(reading: Reading) -> Bool {
-  match reading.clarity {
-    :clear => true
-    :unsure => not reading.is_hesitant
-    :vague | :conflicting => false
-  }
+  reading.clarity == :clear or reading.is_plainly_unsure()
 }
 
 // The answer is there and is neither clear nor a plain "I don't know", and the meaning has the
