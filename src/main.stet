@@ -1,38 +1,32 @@
 // Takes moon sighting testimony, and sets it beside the expected sky for a committee to weigh.
 //
-// What must never happen, and what stops it:
-// - A witness learns the expected sky, or another's account. secrecy.stet proves that their replies
-//   depend on neither, and only access.stet can open those rows.
-// - An answer is edited or lost. `State.rules` lets an interview only grow, and only by answers
-//   whose readings are made from their words. `witnesses.record` claims to store what it was sent.
-// - A sighting after moonset passes unflagged. See the claims on `flags.of`, and `is_true_to` in
-//   reports.stet for the table that it's given. `times.added_to` finds a time on any other topic,
-//   and `flags.no_question_hides_a_late_time` covers one that may be an angle.
-// - A slip is hidden from the committee, or is declared by someone else. It's marked on the answer
-//   that mends it, which `State.rules` keeps like any other. See the claims on `witnesses.record`,
-//   `witnesses.transcript` and `flags.with_meanings`.
-// - A slip hides a late time, or slips change an account that has none. The moonset claims on
-//   `flags.of` cover slips too, and `Interview.as_retyped` claims to leave such an account alone.
-// - An interpretation hides what the witness said. It's stored apart from their answers, and
-//   `flags.with_meanings` claims to keep their `after_moonset`. `is_true_to` keeps their other
-//   flags.
-// - An interpretation reaches the witness. secrecy.stet covers that too.
-// - Someone other than the committee interprets, or an interpretation is edited, lost or put under
-//   another's name. `State.rules` refuses those.
-// - A planet that wasn't checked looks ruled out. `flags.of` claims when it's `unchecked_planet`.
-// - Someone other than the committee rules on testimony. `State.rules` refuses that.
-// - The sky is guessed at beyond a table's ends. See the claims on `sky.position_at`.
-// - An answer is called clear despite a word that wasn't understood. Each topic's reader in
-//   src/language claims that a clear answer has only listed words.
-// - A count of minutes or a date is taken for the hour. counts.stet and dates.stet find those words
-//   before any clock time is read, as lone_minutes.stet does for a clock time's own minutes, and
-//   times.tests draws each kind. README.md has the limits.
-// - A harmless word hides a late time. asides.stet finds those that interrupt one, and times.tests
-//   tries every listed wording. flags.tests puts each kind of pause inside one.
-// - Two times are run together into a clear third. `splitting.words_of` keeps the sign between
-//   them, and a phrase that may be a range is doubtful. times.tests tries each sign.
-// - A time that's counted from another is flagged for one of its pieces. times.stet and
-//   offsets.stet read it whole, and flags.tests tries a moonset on each side of it.
+// What enforces each rule that NOTES.md says must always hold:
+//
+// 1. A witness isn't led. secrecy.stet proves that their replies depend on no table, other account
+//    or interpretation, and only access.stet can open those rows.
+// 2. Their words are kept. `State.rules` lets only its witness add to an interview, and only
+//    answers whose readings are made from their words. `witnesses.record` claims to store what it
+//    was sent. A slip is marked on the answer that mends it, and `witnesses.transcript` and
+//    `flags.of` claim to show it. `Interview.as_retyped` claims to leave an account with no slip
+//    alone.
+// 3. A late time never passes in silence.
+//    - It's found however it's broken up (mending.stet), and on any topic (`times.added_to`).
+//      times.tests and late_times.tests try every harmless wording and each kind of pause.
+//    - It's then flagged, even in a slip. See the claims on `flags.of`, and
+//      `flags.no_question_hides_a_late_time` for a time that may be an angle.
+//    - It stays flagged. Meanings are stored apart from answers, `flags.with_meanings` claims to
+//      keep the witness's `after_moonset`, and `reports.is_true_to` keeps their other flags.
+// 4. No other number is taken for the hour. dates.stet, counts.stet and mending.stet find those
+//    before a clock time is read, and bare_numbers.stet judges the rest. times.tests draws each
+//    kind, and late_times.tests tries a moonset on each side of a time that's counted from another.
+// 5. An answer in doubt isn't clear. Each topic's reader in src/language claims that a clear answer
+//    has only listed words. `splitting.words_of` keeps the sign between two times, and a phrase
+//    that may be a range is doubtful. times.tests tries each sign.
+// 6. Only the committee rules or interprets. `State.rules` refuses anyone else, and any change that
+//    edits an interpretation, loses one or puts it under another's name.
+// 7. The sky is the table's. `reports.is_true_to` says which table, and `sky.position_at` claims
+//    never to go beyond its ends.
+// 8. A planet that wasn't checked doesn't look ruled out. See the claims on `flags.of`.
 
 import cores
 import settings
