@@ -161,7 +161,7 @@ Some of these rules give a clear answer that the witness didn't mean. See "Misre
 - A table has at most 12 planets, and 1,440 rows for each body. Its angles have at most two decimal places.
 - Flags are worked out afresh for each report, so a corrected table or a new version of the service can add
   or remove one. A new version alone doesn't set `standing.has_changed_since`.
-- A page has from 1 to 100 reports, and 20 unless `limit` is given.
+- A page has from 1 to 100 reports, and 20 unless `limit` is given. One of long interviews may end early.
 
 **Interpretations**
 - A member may record what any answer or correction meant, unless it's clear or was taken for a plain

@@ -87,8 +87,10 @@ pub fn committee_in(tx: Tx) -> Committee {
   Committee { official: Official {} }
 }
 
-pub fn read_testimony(state: State, _: Committee, id: TestimonyId) -> Testimony? {
-  open(try state.testimony.get(id.key()))
+pub fn read_testimony(_: Committee, stored: Private<Testimony>) -> Testimony { open(stored) }
+
+pub fn testimony(state: State, committee: Committee, id: TestimonyId) -> Testimony? {
+  read_testimony(committee, try state.testimony.get(id.key()))
 }
 
 pub fn history(state: State, _: Committee, id: TestimonyId) -> History {

@@ -18,7 +18,20 @@ pub fn find(state: State, committee: Committee, id: TestimonyId) -> Dossier? {
   claim (result is none) == (state.interview_at(id) is none)
   claim if result is some(found) { found.id == id and is_current(state, found) }
 
-  Testimony { witness_name, interview } = try access.read_testimony(state, committee, id)
+  around(state, committee, id, try access.testimony(state, committee, id))
+}
+
+// The same, for a caller that has already read the account's testimony.
+pub fn around(
+  state: State,
+  committee: Committee,
+  take id: TestimonyId,
+  take given: Testimony,
+) -> Dossier {
+  proved require state.interview_at(id) == given.interview
+  claim result.id == old id and is_current(state, result)
+
+  Testimony { witness_name, interview } = take given
   history = access.history(state, committee, id)
   basis = Basis {
     answers: interview.answers.size,

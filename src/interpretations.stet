@@ -30,7 +30,7 @@ fn interpret(
   // The longest meanings take a third of a second to read, which is too long to hold up other
   // writes. That can come first, since a stored answer never changes.
   proposed = database.read(request, state => {
-    given = error.found(access.read_testimony(state, access.committee(caller.caller), id))
+    given = error.found(access.testimony(state, access.committee(caller.caller), id))
     meanings.proposals(given.interview, new.interpretations) catch Refusal(refusal) {
       fail explained(refusal)
     }

@@ -42,16 +42,26 @@ fn page_of_reports(state: State, committee: Committee, wanted: Wanted) -> Report
     state.testimony.all()
   }
 
-  page = rows.reversed().page(wanted.from, wanted.limit, (key, _) => TestimonyId.of_key(key))
+  // Each item holds its testimony, so that a page of long interviews ends early.
+  page = rows.reversed().page(
+    wanted.from,
+    wanted.limit,
+    (key, stored) => (TestimonyId.of_key(key), access.read_testimony(committee, stored)),
+  )
+
+  prove every (id, given) in page.items { state.interview_at(id) == given.interview }
   var testimony = List<Report>()
-  for group in page.items.chunks_by(id => (id.date, id.site[..])) {
+  for group in page.items.chunks_by(((id, _)) => (id.date, id.site[..])) {
     invariant every made in testimony { is_true_to(state, made) }
 
-    evening = evening_at(state, committee, group[0].date, group[0].site)
-    for id in group {
-      prove id.date == evening.date and id.site == evening.site
-      dossier = dossiers.find(state, committee, id) else panic("the id came from this table")
-      testimony.push(report(state, committee, evening, dossier))
+    TestimonyId { date, site, .. } = group[0].0
+    evening = evening_at(state, committee, date, site)
+    for (id, given) in group {
+      prove id.date == date and id.site == site
+      prove state.interview_at(id) == given.interview
+      testimony.push(
+        report(state, committee, evening, dossiers.around(state, committee, id, given))
+      )
     }
   }
 
@@ -141,7 +151,7 @@ fn speaker_at(state: State, committee: Committee, id: TestimonyId, table: Sky?) 
   claim result.id == id.witness_id
   claim result.seen == latest_at(state, id, table)
 
-  given = access.read_testimony(state, committee, id) else panic("the id came from this table")
+  given = access.testimony(state, committee, id) else panic("the id came from this table")
   meant = access.history(state, committee, id).applied_to(given.interview)
   Speaker { id: id.witness_id, name: given.witness_name, seen: comparison.latest(meant, table) }
 }

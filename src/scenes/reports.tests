@@ -2,7 +2,7 @@
 import server/scenarios
 import ../samples { plain_account, sample_table }
 import ./steps {
-  Officials, log_in, prepare_evening, sign_up, testified, testimony_path, with_server,
+  Officials, correct, log_in, prepare_evening, sign_up, testified, testimony_path, with_server,
 }
 
 test "the committee gets each account beside the sky, the planets and the other witnesses"
@@ -111,5 +111,23 @@ test "a page has from 1 to 100 accounts" with scenarios {
     chair = prepare_evening().chair
     expect [0, 1, 100, 101].map(limit => chair.get("/testimony?limit={limit}").status())
       == [400, 200, 200, 400]
+  })
+}
+
+test "a page of long interviews ends early, and the next has the rest" with scenarios {
+  set_time_limit(120s)
+  with_server(() => {
+    (chair, words) = (prepare_evening().chair, "x".repeat(1_000))
+    for number in 1..=24 {
+      witness = testified("witness{number}", plain_account)
+      for topic in ["time", "direction", "height", "tilt"] {
+        for _ in 0..10 { expect correct(witness, topic, words).status() == 201 }
+      }
+    }
+
+    first = chair.get("/testimony?limit=100")
+    expect first.int_at("testimony.size") < 24
+    second = chair.get("/testimony?limit=100&from={first.text_at("next")}")
+    expect first.int_at("testimony.size") + second.int_at("testimony.size") == 24
   })
 }
