@@ -18,24 +18,28 @@ pub fn find(state: State, committee: Committee, id: TestimonyId) -> Dossier? {
   claim (result is none) == (state.interview_at(id) is none)
   claim if result is some(found) { found.id == id and is_current(state, found) }
 
-  around(state, committee, id, try access.testimony(state, committee, id))
+  given = try access.testimony(state, committee, id)
+  sky_revision = access.latest_revision(state, committee.official, id.date, id.site)
+  around(state, committee, id, given, sky_revision)
 }
 
-// The same, for a caller that has already read the account's testimony.
+// The same, for a caller that has already read the testimony and its table's revision.
 pub fn around(
   state: State,
   committee: Committee,
   take id: TestimonyId,
   take given: Testimony,
+  sky_revision: Int,
 ) -> Dossier {
   proved require state.interview_at(id) == given.interview
+  proved require sky_revision == state.latest_revision(id.date, id.site)
   claim result.id == old id and is_current(state, result)
 
   Testimony { witness_name, interview } = take given
   history = access.history(state, committee, id)
   basis = Basis {
     answers: interview.answers.size,
-    sky_revision: access.latest_revision(state, committee.official, id.date, id.site),
+    sky_revision,
     interpretations: history.entries.size,
   }
 

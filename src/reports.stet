@@ -59,9 +59,8 @@ fn page_of_reports(state: State, committee: Committee, wanted: Wanted) -> Report
     for (id, given) in group {
       prove id.date == date and id.site == site
       prove state.interview_at(id) == given.interview
-      testimony.push(
-        report(state, committee, evening, dossiers.around(state, committee, id, given))
-      )
+      dossier = dossiers.around(state, committee, id, given, evening.sky_revision)
+      testimony.push(report(state, committee, evening, dossier))
     }
   }
 
