@@ -41,8 +41,9 @@ The examples have sunset at 18:00 and moonset at 18:50.
 **Interviews**
 - A witness has one interview for each site and date, and at most 1,000 in all. It can begin once
   it's noon on that date anywhere, whether or not there's a table.
-- An answer has at most 1,000 bytes, in any language. Each topic can be corrected ten times, even after a
-  ruling.
+- Questions are in English. An answer in any language is kept and shown, but only a clear one has an
+  `understood_as`.
+- An answer has at most 1,000 bytes. Each topic can be corrected ten times, even after a ruling.
 - An answer is followed up if it's `vague`, contradicts itself (`conflicting`), or contradicts the last
   clear one on its topic. It's never followed up for being unlikely, or for a contradiction that only the
   table shows, as in "6:45, 10 minutes after sunset". There are at most two follow-ups in a row.
